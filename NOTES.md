@@ -1,0 +1,20 @@
+# Notes
+
+## Open questions
+- **When does a published version satisfy a reference?** SPEC.md doesn't say. Here a reference names
+  an item and not a revision, so any published version satisfies it. To send a newer draft of the
+  target out too, choose it for the release.
+- **What if the editions move on while a release is in review?** It can't be adjusted, since it has
+  to publish exactly what was frozen. So it's refused if publishing it would now do harm, and the
+  user freezes a new one.
+- **What happens to the items that rely on a withdrawn one?** Published items that require it can't
+  stay, so they're listed, and are then withdrawn with it in one edition.
+
+## Rules that must always hold
+1. No edition contains a required reference to an unpublished item.
+2. A release publishes exactly the revisions that were frozen, however the drafts changed afterward.
+3. An item's draft is never pulled in when its published version already satisfies the reference.
+4. A past edition always reads as it did on the day it was published.
+5. A withdrawal first lists everything that relies on the item, and takes down nothing that it
+   didn't list.
+6. A call that's refused changes nothing.

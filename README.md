@@ -1,0 +1,3 @@
+# editions
+Keeps working and published versions of linked items. It works out what must go live together, and
+what a withdrawal would break.

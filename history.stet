@@ -1,0 +1,92 @@
+// Every edition that has been published. An edition is stored as the changes that it made, so it
+// costs no memory for the items that it left alone.
+
+import ./revision { Revision }
+
+// What an edition does to each item that it touches: it publishes a revision, or withdraws the
+// item.
+pub type Changes<T: Owned> = Map<Text, Frozen<Revision<T>>?>
+
+type Entry<T: Owned> { edition: Size, revision: Frozen<Revision<T>>? }
+
+// Edition 0 is the empty one that comes before the first release.
+pub type History<T: Owned> { pub readonly latest: Size, timelines: Map<Text, List<Entry<T>>> }
+  claim every _, timeline in @timelines { is_in_order(timeline, @latest) }
+
+pub fn History.new() -> History<T> {
+  claim result.latest == 0
+
+  History { latest: 0, timelines: Map() }
+}
+
+// Returns the revision that an edition has of an item.
+pub fn History.at(self, edition: Size, id: Str) -> read Revision<T>? {
+  from self
+
+  revision_in(try @timelines.get(id), edition)
+}
+
+// Returns the revision that the latest edition has of an item.
+pub fn History.live(self, id: Str) -> read Revision<T>? {
+  from self
+
+  @at(@latest, id)
+}
+
+// Returns the ids of an edition's items, in no particular order.
+pub fn History.ids_in(self, edition: Size) -> List<Text> {
+  claim every id: Text { result.has(id) == (@at(edition, id) is not none) }
+
+  @timelines.keys().filter(id => @at(edition, id) is not none)
+}
+
+// Adds an edition, which is the latest one with these changes.
+pub fn History.add_edition(edit self, changes: Changes<T>) {
+  claim @latest == old @latest + 1 and @continues(old self)
+  claim every id: Text { identical(@live(id), (old self).live_after(changes, id)) }
+
+  edition = @latest + 1
+  for id, revision in changes {
+    invariant every _, timeline in @timelines { is_in_order(timeline, edition) }
+    invariant every other: Text {
+      if changes.has(other) and not _rest.has(other) {
+        @timelines.get(other) is some(timeline)
+          and identical(
+            timeline,
+            ((old @timelines).get(other) else []) + [Entry { edition, revision: changes[other] }],
+          )
+      } else {
+        identical(@timelines.get(other), (old @timelines).get(other))
+      }
+    }
+
+    @timelines.get_or_insert(id, []).push(Entry { edition, revision })
+  }
+
+  @latest = edition
+}
+
+fn revision_in<T: Owned>(timeline: [Entry<T>], edition: Size) -> read Revision<T>? {
+  entries_so_far = timeline.partition_point(entry => entry.edition <= edition)
+  if entries_so_far == 0 { return none }
+  (try timeline[entries_so_far - 1].revision).value
+}
+
+// What would be live under an id, once the changes were made.
+pub spec fn History.live_after(self, changes: Changes<T>, id: Str) -> Revision<T>? {
+  change = changes.get(id) else return @live(id)
+  (try change).value
+}
+
+// Whether this history has all the editions of an earlier one, just as they were.
+pub spec fn History.continues(self, earlier: History<T>) -> Bool {
+  @latest >= earlier.latest and every edition in 0..=earlier.latest {
+    every id: Text { identical(@at(edition, id), earlier.at(edition, id)) }
+  }
+}
+
+spec fn is_in_order<T: Owned>(timeline: [Entry<T>], latest: Int) -> Bool {
+  (every entry in timeline { 1 <= entry.edition <= latest }) and every j in 0..timeline.size {
+    every i in 0..j { timeline[i].edition < timeline[j].edition }
+  }
+}

@@ -3,14 +3,20 @@
 
 pub module
 
+part releasing
+
+import ./history { History }
+import ./reach { reachable }
 import ./revision { Revisions }
 
 pub type Revision<T: Owned> = revision.Revision<T>
 
 // Holds items whose content is a T. Each item has an id, which is any text.
-pub type Catalog<T: Owned> { drafts: Revisions<T>, last_revision: Int }
+pub type Catalog<T: Owned> { drafts: Revisions<T>, last_revision: Int, history: History<T> }
 
-pub fn Catalog.new() -> Catalog<T> { Catalog { drafts: Map(), last_revision: 0 } }
+pub fn Catalog.new() -> Catalog<T> {
+  Catalog { drafts: Map(), last_revision: 0, history: History.new() }
+}
 
 // Makes this the item's draft, and returns its revision number. The items that it refers to don't
 // have to exist yet.
@@ -36,7 +42,11 @@ pub fn Catalog.save_draft(
 }
 
 // Returns the item's working version, which is the one that was saved last.
-pub fn Catalog.draft(self, id: Str) -> read Revision<T>? { (try @drafts.get(id)).value }
+pub fn Catalog.draft(self, id: Str) -> read Revision<T>? {
+  from self
+
+  (try @drafts.get(id)).value
+}
 
 // Returns the id of every item that has a draft, in alphabetical order.
 pub fn Catalog.draft_ids(self) -> List<Text> { @drafts.keys().sorted() }
@@ -49,4 +59,11 @@ pub fn Catalog.discard_draft(edit self, id: Str) -> ignorable Bool {
   }
 
   @drafts.swap_remove(id) is not none
+}
+
+// Returns the item's revision in the latest edition.
+pub fn Catalog.published(self, id: Str) -> read Revision<T>? {
+  from self
+
+  @history.live(id)
 }

@@ -29,3 +29,26 @@ test "content doesn't have to be something that can be copied" {
   vault.save_draft("deed", Original { title: "Deed" })
   expect vault.draft("deed")?.content.title == "Deed"
 }
+
+test "a page needs the drafts that it requires, and theirs, but not the optional ones" {
+  var site = Catalog<Text>.new()
+  site.save_draft("page", "", required: ["picture", "menu"], optional: ["blog"])
+  site.save_draft("picture", "", required: ["license"])
+  for id in ["menu", "license", "blog"] { site.save_draft(id, "") }
+  expect site.needed_for(["page"]) == ["page", "picture", "menu", "license"]
+  expect site.needed_for(["picture"]) == ["picture", "license"]
+  expect site.needed_for([]) == []
+}
+
+test "cycles and repeats list each item once" {
+  var site = Catalog<Text>.new()
+  site.save_draft("a", "", required: ["a", "b", "b"])
+  site.save_draft("b", "", required: ["a"])
+  expect site.needed_for(["b", "b"]) == ["b", "a"]
+}
+
+test "an item that nobody has written yet is needed too" {
+  var site = Catalog<Text>.new()
+  site.save_draft("page", "", required: ["picture"])
+  expect site.needed_for(["page"]) == ["page", "picture"]
+}

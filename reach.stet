@@ -1,0 +1,58 @@
+// Follows links between items. A release follows them forward, and a withdrawal backward.
+
+// Returns the starts, and then all that they lead to, nearest first. It only goes to the items for
+// which should_visit is true. Links may form cycles.
+pub fn reachable(
+  starts: [Text],
+  links_of: pure fn(Str) -> [Text],
+  should_visit: pure fn(Str) -> Bool,
+) -> List<Text> {
+  claim every id in starts { result.has(id) }
+  claim every id in result {
+    every target in links_of(id) { result.has(target) or not should_visit(target) }
+  }
+
+  // An earlier item leads to each one, so a cycle can't justify itself.
+  claim every at, id in result {
+    starts.has(id) or (should_visit(id) and any i in 0..at { links_of(result[i]).has(id) })
+  }
+
+  var found = List<Text>(), seen = Set<Text>(), done: Size = 0
+  for at, start in starts {
+    invariant every id: Text { seen.has(id) == found.has(id) }
+    invariant every id in starts[..at] { seen.has(id) }
+    invariant every id in found { starts.has(id) }
+
+    if seen.add(start) { found.push(start) }
+  }
+
+  while done < found.size {
+    invariant done <= found.size
+    invariant every id: Text { seen.has(id) == found.has(id) }
+    invariant every id in starts { seen.has(id) }
+    invariant every i in 0..done {
+      every target in links_of(found[i]) { seen.has(target) or not should_visit(target) }
+    }
+
+    invariant every at, id in found {
+      starts.has(id) or (should_visit(id) and any i in 0..at { links_of(found[i]).has(id) })
+    }
+
+    source = copy found[done]
+    spec found_before = found
+    for passed, target in links_of(source) {
+      invariant found_before.is_prefix_of(found)
+      invariant every id: Text { seen.has(id) == found.has(id) }
+      invariant every id in links_of(source)[..passed] { seen.has(id) or not should_visit(id) }
+      invariant every at in found_before.size..found.size {
+        should_visit(found[at]) and links_of(source).has(found[at])
+      }
+
+      if should_visit(target) and seen.add(target) { found.push(target) }
+    }
+
+    done += 1
+  }
+
+  found
+}

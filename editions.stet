@@ -3,7 +3,7 @@
 
 pub module
 
-part releasing
+part problems, releasing
 
 import ./history { History }
 import ./reach { reachable }
@@ -12,10 +12,27 @@ import ./revision { Revisions }
 pub type Revision<T: Owned> = revision.Revision<T>
 
 // Holds items whose content is a T. Each item has an id, which is any text.
-pub type Catalog<T: Owned> { drafts: Revisions<T>, last_revision: Int, history: History<T> }
+pub type Catalog<T: Owned> {
+  drafts: Revisions<T>,
+  last_revision: Int,
+  releases: Map<ReleaseId, Release<T>>,
+  last_release: ReleaseId,
+  history: History<T>,
+}
+  claim every id, _ in @releases { id <= @last_release }
+  // A release stays as it was frozen, for as long as it's pending.
+  claim every method except [discard_release] {
+    every id, release in old @releases { identical(@releases.get(id), some(release)) }
+  }
 
 pub fn Catalog.new() -> Catalog<T> {
-  Catalog { drafts: Map(), last_revision: 0, history: History.new() }
+  Catalog {
+    drafts: Map(),
+    last_revision: 0,
+    releases: Map(),
+    last_release: 0,
+    history: History.new(),
+  }
 }
 
 // Makes this the item's draft, and returns its revision number. The items that it refers to don't

@@ -52,3 +52,43 @@ test "an item that nobody has written yet is needed too" {
   site.save_draft("page", "", required: ["picture"])
   expect site.needed_for(["page"]) == ["page", "picture"]
 }
+
+// A page that requires a picture. Both are only drafts.
+fn page_and_picture() -> Catalog<Text> {
+  var site = Catalog<Text>.new()
+  site.save_draft("picture", "a heron")
+  site.save_draft("page", "Birds", required: ["picture"])
+  site
+}
+
+fn frozen_contents(site: Catalog<Text>, id: ReleaseId) -> List<Text> {
+  release = site.release(id) else panic("it isn't pending")
+  release.revisions.map((item, revision) => "{item}: {revision.content}")
+}
+
+test "a release keeps the revisions that it froze" {
+  var site = page_and_picture()
+  release = site.freeze(["page"])
+  site.save_draft("page", "Fish")
+  site.discard_draft("picture")
+  expect frozen_contents(site, release) == ["page: Birds", "picture: a heron"]
+  expect site.release(release)?.chosen == Set<Text>.of(["page"])
+}
+
+test "a release can't be frozen without all of its drafts" {
+  var site = page_and_picture()
+  site.save_draft("picture", "a heron", required: ["license"], optional: ["credits"])
+  expect site.freeze(["page", "typo"]) fails :no_draft(["typo", "license"])
+  expect site.freeze([]) fails :nothing_chosen
+  expect site.pending_releases() == []
+}
+
+test "a discarded release's id isn't used again" {
+  var site = page_and_picture()
+  first = site.freeze(["page"])
+  second = site.freeze(["picture"])
+  third = site.freeze(["page"])
+  expect site.discard_release(first) and not site.discard_release(first)
+  expect site.release(first) is none and site.pending_releases() == [second, third]
+  expect site.discard_release(third) and site.freeze(["page"]) > third
+}

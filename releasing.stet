@@ -1,6 +1,19 @@
-// Works out what has to go live together.
+// Works out what has to go live together, and freezes it for review.
 
 part of editions
+
+// Names a release. A catalog never gives out the same one twice.
+pub type ReleaseId = distinct Int
+
+// Revisions that were frozen for review, and will go live together or not at all.
+pub data Release<T: Owned> {
+  // The items that were asked for. Any others were pulled in to satisfy a required reference.
+  chosen: Set<Text>,
+  // In the order that needed_for gives.
+  revisions: Map<Text, Frozen<Revision<T>>>,
+  // The number of the edition that was the latest when this was frozen.
+  based_on: Size,
+}
 
 // Returns the items that would be in a release of the chosen ones. Those come first, and then the
 // unpublished items that their drafts require, directly or through each other, nearest first.
@@ -16,6 +29,64 @@ pub fn Catalog.needed_for(self, chosen: [Text]) -> List<Text> {
   }
 
   reachable(chosen, id => @required_by_draft(id), id => @published(id) is none)
+}
+
+// Freezes the drafts of the chosen items and of all that they need, as a pending release.
+pub fn Catalog.freeze(edit self, chosen: [Text]) -> ReleaseId fails FreezeProblem {
+  spec needed = (old self).needed_for(chosen)
+
+  claim fails == (chosen.is_empty() or needed.any(id => (old self).draft(id) is none))
+  claim if fails { identical(self, old self) }
+  claim if succeeds {
+    (old self).release(result) is none
+      and @release(result) is some(release)
+      and release.based_on == @history.latest
+      and every id: Text {
+        release.chosen.has(id) == chosen.has(id)
+          and identical(
+            release.revisions.get(id),
+            if needed.has(id) { (old @drafts).get(id) } else { none },
+          )
+      }
+  }
+
+  // A published item is only in the release if it was chosen.
+  claim if succeeds and @release(result) is some(release) {
+    every id, _ in release.revisions { chosen.has(id) or @published(id) is none }
+  }
+
+  if chosen.is_empty() { fail :nothing_chosen }
+  ids = @needed_for(chosen)
+  unwritten = ids.filter(id => not @drafts.has(id))
+  if not unwritten.is_empty() { fail :no_draft(unwritten) }
+
+  var revisions = Revisions<T>()
+  for id in ids { revisions[id] = @drafts[id] }
+
+  @last_release += 1
+  @releases[@last_release] = Release {
+    chosen: Set.of(chosen),
+    revisions,
+    based_on: @history.latest,
+  }
+
+  @last_release
+}
+
+// Returns a pending release, for review.
+pub fn Catalog.release(self, id: ReleaseId) -> read Release<T>? { @releases.get(id) }
+
+// Returns the releases that are frozen and not yet published or discarded, oldest first.
+pub fn Catalog.pending_releases(self) -> List<ReleaseId> { @releases.keys().sorted() }
+
+// Drops a pending release, and returns whether there was one. The drafts stay.
+pub fn Catalog.discard_release(edit self, id: ReleaseId) -> ignorable Bool {
+  claim result == ((old self).release(id) is not none) and @release(id) is none
+  claim every other: ReleaseId {
+    other == id or identical(@release(other), (old self).release(other))
+  }
+
+  @releases.swap_remove(id) is not none
 }
 
 fn Catalog.required_by_draft(self, id: Str) -> [Text] {

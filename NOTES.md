@@ -18,3 +18,7 @@
 5. A withdrawal first lists everything that relies on the item, and takes down nothing that it
    didn't list.
 6. A call that's refused changes nothing.
+
+## Other rules
+- Publishing leaves the drafts as they are, so an item's draft is its last save until it's discarded.
+- Every release that's published makes an edition, even if all its revisions were live already.

@@ -3,13 +3,14 @@
 
 pub module
 
-part problems, releasing
+part problems, publishing, releasing
 
-import ./history { History }
+import ./history { Changes, History }
 import ./reach { reachable }
 import ./revision { Revisions }
 
 pub type Revision<T: Owned> = revision.Revision<T>
+pub type Link = revision.Link
 
 // Holds items whose content is a T. Each item has an id, which is any text.
 pub type Catalog<T: Owned> {
@@ -20,8 +21,10 @@ pub type Catalog<T: Owned> {
   history: History<T>,
 }
   claim every id, _ in @releases { id <= @last_release }
+  // A past edition never changes.
+  claim every method { @history.continues(old @history) }
   // A release stays as it was frozen, for as long as it's pending.
-  claim every method except [discard_release] {
+  claim every method except [discard_release, publish] {
     every id, release in old @releases { identical(@releases.get(id), some(release)) }
   }
 
@@ -77,6 +80,9 @@ pub fn Catalog.discard_draft(edit self, id: Str) -> ignorable Bool {
 
   @drafts.swap_remove(id) is not none
 }
+
+// Returns the number of the latest edition. They count from 1, and 0 is the empty one before them.
+pub fn Catalog.latest_edition(self) -> Size { @history.latest }
 
 // Returns the item's revision in the latest edition.
 pub fn Catalog.published(self, id: Str) -> read Revision<T>? {

@@ -92,3 +92,75 @@ test "a discarded release's id isn't used again" {
   expect site.release(first) is none and site.pending_releases() == [second, third]
   expect site.discard_release(third) and site.freeze(["page"]) > third
 }
+
+fn publish_now(edit site: Catalog<Text>, chosen: [Text]) -> ignorable Size {
+  release = site.freeze(chosen)
+  site.publish(release)
+}
+
+test "a release publishes what was frozen, and leaves the later drafts as drafts" {
+  var site = page_and_picture()
+  release = site.freeze(["page"])
+  site.save_draft("page", "Fish", required: ["pond"])
+  site.discard_draft("picture")
+  expect site.latest_edition() == 0 and site.published("page") is none
+
+  expect site.publish(release) == 1
+  expect site.published("page")?.content == "Birds"
+  expect site.published("picture")?.content == "a heron"
+  expect site.draft("page")?.content == "Fish"
+}
+
+test "a release is published only once, and a discarded one never" {
+  var site = page_and_picture()
+  (kept, discarded) = (site.freeze(["page"]), site.freeze(["page"]))
+  site.discard_release(discarded)
+  expect site.publish(discarded) fails :not_pending
+  expect site.publish(kept) == 1
+  expect site.publish(kept) fails :not_pending
+  expect site.latest_edition() == 1
+}
+
+test "a published item's draft isn't pulled in, and nor is what that draft requires" {
+  var site = page_and_picture()
+  publish_now(edit site, ["picture"])
+  site.save_draft("picture", "half a stork", required: ["license"])
+  expect site.needed_for(["page"]) == ["page"]
+  expect site.needed_for(["page", "picture"]) == ["page", "picture", "license"]
+  publish_now(edit site, ["page"])
+  expect site.published("picture")?.content == "a heron"
+}
+
+test "two releases that pulled in the same revision can both be published" {
+  var site = page_and_picture()
+  site.save_draft("poster", "", required: ["picture"])
+  (page, poster) = (site.freeze(["page"]), site.freeze(["poster"]))
+  expect site.publish(poster) == 1 and site.publish(page) == 2
+}
+
+test "releases of one item can go out in the order that they were written, but not the other" {
+  var site = page_and_picture()
+  older = site.freeze(["picture"])
+  site.save_draft("picture", "a stork")
+  newer = site.freeze(["picture"])
+
+  var in_order = copy site
+  expect in_order.publish(older) == 1 and in_order.publish(newer) == 2
+
+  expect site.publish(newer) == 1
+  expect site.publish(older) fails :superseded("picture")
+  expect site.pending_releases() == [older]
+}
+
+test "a draft that was pulled in doesn't replace a version that was published during the review" {
+  var site = page_and_picture()
+  picture = site.freeze(["picture"])
+  site.save_draft("picture", "half a stork")
+  page = site.freeze(["page"])
+  expect site.obstacle_to(page) is none
+
+  expect site.publish(picture) == 1
+  expect site.publish(page) fails :already_satisfied("picture")
+  publish_now(edit site, ["page"])
+  expect site.published("picture")?.content == "a heron"
+}

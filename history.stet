@@ -12,6 +12,14 @@ type Entry<T: Owned> { edition: Size, revision: Frozen<Revision<T>>? }
 // Edition 0 is the empty one that comes before the first release.
 pub type History<T: Owned> { pub readonly latest: Size, timelines: Map<Text, List<Entry<T>>> }
   claim every _, timeline in @timelines { is_in_order(timeline, @latest) }
+  // No edition contains a required reference to an unpublished item.
+  claim every edition in 0..=@latest {
+    every id: Text {
+      if @at(edition, id) is some(revision) {
+        every target in revision.required { @at(edition, target) is not none }
+      }
+    }
+  }
 
 pub fn History.new() -> History<T> {
   claim result.latest == 0
@@ -40,8 +48,23 @@ pub fn History.ids_in(self, edition: Size) -> List<Text> {
   @timelines.keys().filter(id => @at(edition, id) is not none)
 }
 
+// Returns whether the item is unpublished because an edition after this one withdrew it.
+pub fn History.was_withdrawn_after(self, edition: Size, id: Str) -> Bool {
+  claim if @live(id) is none {
+    every later in edition..=@latest {
+      if @at(later, id) is not none { result }
+    }
+  }
+
+  @timelines.get(id) is some(timeline)
+    and timeline.last() is some(entry)
+    and entry.revision is none
+    and entry.edition > edition
+}
+
 // Adds an edition, which is the latest one with these changes.
 pub fn History.add_edition(edit self, changes: Changes<T>) {
+  proved require @stays_whole_after(changes)
   claim @latest == old @latest + 1 and @continues(old self)
   claim every id: Text { identical(@live(id), (old self).live_after(changes, id)) }
 
@@ -76,6 +99,15 @@ fn revision_in<T: Owned>(timeline: [Entry<T>], edition: Size) -> read Revision<T
 pub spec fn History.live_after(self, changes: Changes<T>, id: Str) -> Revision<T>? {
   change = changes.get(id) else return @live(id)
   (try change).value
+}
+
+// Whether every required reference would be to a live item, once the changes were made.
+pub spec fn History.stays_whole_after(self, changes: Changes<T>) -> Bool {
+  every id: Text {
+    if @live_after(changes, id) is some(revision) {
+      every target in revision.required { @live_after(changes, target) is not none }
+    }
+  }
 }
 
 // Whether this history has all the editions of an earlier one, just as they were.

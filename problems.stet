@@ -15,3 +15,29 @@ FreezeProblem is Shown {
     }
   }
 }
+
+// All but the first mean that editions have come out since the release was frozen, and that it
+// would now do harm. It stays pending.
+pub type PublishProblem =
+  | not_pending
+  // A frozen revision requires an item that has been withdrawn.
+  | broken_reference(Link)
+  // The release would bring back this item, which has been withdrawn.
+  | withdrawn(Text)
+  // The release would replace this item's published revision with an older one.
+  | superseded(Text)
+  // This item was only pulled in, and another revision of it now satisfies the reference.
+  | already_satisfied(Text)
+
+PublishProblem is Shown {
+  fn text(self) -> Text {
+    match self {
+      :not_pending => "there's no such pending release"
+      :broken_reference(link) =>
+        "{link.source} requires {link.target}, which is no longer published"
+      :withdrawn(id) => "{id} was withdrawn after the release was frozen"
+      :superseded(id) => "a newer revision of {id} has been published"
+      :already_satisfied(id) => "{id} has been published, so the release no longer needs its draft"
+    }
+  }
+}

@@ -11,3 +11,6 @@ pub data Revision<T: Owned> {
 
 // Some items' revisions, by their ids.
 pub type Revisions<T: Owned> = Map<Text, Frozen<Revision<T>>>
+
+// A reference that one item makes to another.
+pub data Link { source: Text, target: Text }

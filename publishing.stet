@@ -1,0 +1,106 @@
+// Turns a frozen release into an edition.
+
+part of editions
+
+// Publishes a pending release's revisions as one edition, and returns that edition's number.
+pub fn Catalog.publish(edit self, id: ReleaseId) -> Size fails PublishProblem {
+  claim fails == ((old self).obstacle_to(id) is not none)
+  claim if fails { identical(self, old self) }
+  claim if succeeds {
+    result == old @history.latest + 1 and result == @history.latest
+  }
+
+  // The edition has exactly the frozen revisions, and every other item as it was.
+  claim if succeeds {
+    (old self).release(id) is some(release) and every item: Text {
+      if release.revisions.get(item) is some(frozen) {
+        identical(@published(item), some(frozen.value))
+      } else {
+        identical(@published(item), (old self).published(item))
+      }
+    }
+  }
+
+  // No published item goes back to an older revision, and one that wasn't chosen isn't replaced.
+  claim if succeeds and (old self).release(id) is some(release) {
+    every item: Text {
+      if (old self).published(item) is some(was) {
+        @published(item) is some(now)
+          and now.number >= was.number
+          and (release.chosen.has(item) or now.number == was.number)
+      }
+    }
+  }
+
+  // An item that was withdrawn during the review doesn't come back.
+  claim if succeeds and (old self).release(id) is some(release) {
+    every item: Text {
+      every edition in release.based_on..=(old @history).latest {
+        if (old @history).at(edition, item) is not none and (old self).published(item) is none {
+          @published(item) is none
+        }
+      }
+    }
+  }
+
+  claim if succeeds { @release(id) is none }
+  claim every other: ReleaseId {
+    other == id or identical(@release(other), (old self).release(other))
+  }
+
+  if @obstacle_to(id) is some(problem) { fail problem }
+  @history.add_edition(publications(@releases[id].revisions))
+  @releases.swap_remove(id)
+  @history.latest
+}
+
+// Returns the reason why publish would refuse a release, or none if it wouldn't.
+pub fn Catalog.obstacle_to(self, id: ReleaseId) -> PublishProblem? {
+  claim (result is none)
+    == (@release(id) is some(release) and every item, frozen in release.revisions {
+      @conflict(release, item, frozen.number) is none
+        and every target in frozen.required { @will_have(release, target) }
+    })
+
+  release = @releases.get(id) else return :not_pending
+  for item, frozen in release.revisions {
+    if @conflict(release, item, frozen.number) is some(problem) { return problem }
+    if frozen.required.first_where(target => not @will_have(release, target)) is some(target) {
+      return :broken_reference(Link { source: item, target })
+    }
+  }
+
+  none
+}
+
+// Says how one frozen revision would undo what has been published or withdrawn since its freeze.
+fn Catalog.conflict(self, release: Release<T>, item: Str, frozen_number: Int) -> PublishProblem? {
+  if @history.was_withdrawn_after(release.based_on, item) { return :withdrawn(item) }
+  live = try @published(item)
+  if live.number > frozen_number { return :superseded(item) }
+
+  // Two releases may pull in the same revision, and neither then stands in the other's way.
+  if live.number < frozen_number and not release.chosen.has(item) {
+    return :already_satisfied(item)
+  }
+
+  none
+}
+
+fn Catalog.will_have(self, release: Release<T>, item: Str) -> Bool {
+  release.revisions.has(item) or @published(item) is not none
+}
+
+fn publications<T: Owned>(revisions: Revisions<T>) -> Changes<T> {
+  claim every id: Text {
+    if revisions.get(id) is some(frozen) {
+      result.get(id) is some(change) and identical(change, some(frozen))
+    } else {
+      not result.has(id)
+    }
+  }
+
+  var changes = Changes<T>()
+  for id, frozen in revisions { changes[id] = frozen }
+  changes
+}

@@ -3,7 +3,7 @@
 
 pub module
 
-part problems, publishing, releasing
+part problems, publishing, reading, releasing
 
 import ./history { Changes, History }
 import ./reach { reachable }
@@ -68,7 +68,7 @@ pub fn Catalog.draft(self, id: Str) -> read Revision<T>? {
   (try @drafts.get(id)).value
 }
 
-// Returns the id of every item that has a draft, in alphabetical order.
+// Returns the id of every item that has a draft, sorted.
 pub fn Catalog.draft_ids(self) -> List<Text> { @drafts.keys().sorted() }
 
 // Forgets the item's draft, and returns whether it had one.

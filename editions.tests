@@ -164,3 +164,17 @@ test "a draft that was pulled in doesn't replace a version that was published du
   publish_now(edit site, ["page"])
   expect site.published("picture")?.content == "a heron"
 }
+
+test "past editions stay readable" {
+  var site = page_and_picture()
+  publish_now(edit site, ["picture"])
+  site.save_draft("picture", "a stork")
+  publish_now(edit site, ["picture", "page"])
+
+  expect site.edition(0)?.ids() == []
+  expect site.edition(1)?.ids() == ["picture"]
+  expect site.edition(2)?.ids() == ["page", "picture"]
+  expect site.edition(1)?.get("picture")?.content == "a heron"
+  expect site.edition(2)?.get("picture")?.content == "a stork"
+  expect site.edition(each(-1, 3, Int.max_value())) is none
+}

@@ -41,11 +41,11 @@ pub fn History.live(self, id: Str) -> read Revision<T>? {
   @at(@latest, id)
 }
 
-// Returns the ids of an edition's items, in no particular order.
+// Returns the ids of an edition's items, sorted.
 pub fn History.ids_in(self, edition: Size) -> List<Text> {
   claim every id: Text { result.has(id) == (@at(edition, id) is not none) }
 
-  @timelines.keys().filter(id => @at(edition, id) is not none)
+  @timelines.keys().filter(id => @at(edition, id) is not none).sorted()
 }
 
 // Returns whether the item is unpublished because an edition after this one withdrew it.

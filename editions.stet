@@ -3,10 +3,10 @@
 
 pub module
 
-part problems, publishing, reading, releasing
+part problems, publishing, reading, releasing, withdrawing
 
 import ./history { Changes, History }
-import ./reach { reachable }
+import ./reach { Backlinks, reachable }
 import ./revision { Revisions }
 
 pub type Revision<T: Owned> = revision.Revision<T>

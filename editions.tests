@@ -178,3 +178,55 @@ test "past editions stay readable" {
   expect site.edition(2)?.get("picture")?.content == "a stork"
   expect site.edition(each(-1, 3, Int.max_value())) is none
 }
+
+// The home page requires the page, which requires the picture. The blog can do without either.
+fn published_site() -> Catalog<Text> {
+  var site = page_and_picture()
+  site.save_draft("home", "", required: ["page"], optional: ["picture"])
+  site.save_draft("blog", "", optional: ["page", "picture", "page", "unwritten"])
+  publish_now(edit site, ["home", "blog"])
+  site
+}
+
+test "a withdrawal lists the published items that rely on the item" {
+  site = published_site()
+  expect site.plan_withdrawal("picture") == Withdrawal {
+    id: "picture",
+    dependents: ["page", "home"],
+    optional_links: [
+      Link { source: "blog", target: "page" },
+      Link { source: "blog", target: "picture" },
+    ],
+    drafts: [],
+    releases: [],
+  }
+
+  expect site.plan_withdrawal("home").dependents == []
+}
+
+test "the list goes by the published references, whatever the drafts now say" {
+  var site = published_site()
+  site.save_draft("page", "no picture any more")
+  site.save_draft("blog", "", required: ["picture"])
+  plan = site.plan_withdrawal("picture")
+  expect plan.dependents == ["page", "home"] and plan.drafts == ["blog"]
+}
+
+test "a withdrawal lists the drafts and the releases that rely on the item" {
+  var site = published_site()
+  site.save_draft("poster", "", required: ["home"])
+  site.save_draft("shop", "", required: ["poster"])
+  site.save_draft("blog", "", required: ["home"])
+  site.save_draft("feed", "", required: ["blog"])  // The published blog will do for this.
+  shop = site.freeze(["shop"])
+  _ = site.freeze(["feed"])
+  home = site.freeze(["home"])
+
+  plan = site.plan_withdrawal("page")
+  expect plan.drafts == ["blog", "poster", "shop"] and plan.releases == [shop, home]
+}
+
+test "only a published item can be withdrawn" {
+  site = page_and_picture()
+  expect site.plan_withdrawal("page") fails :not_published("page")
+}

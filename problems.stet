@@ -41,3 +41,13 @@ PublishProblem is Shown {
     }
   }
 }
+
+pub type WithdrawProblem = | not_published(Text)
+
+WithdrawProblem is Shown {
+  fn text(self) -> Text {
+    match self {
+      :not_published(id) => "{id} isn't published"
+    }
+  }
+}

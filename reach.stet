@@ -7,6 +7,7 @@ pub fn reachable(
   links_of: pure fn(Str) -> [Text],
   should_visit: pure fn(Str) -> Bool,
 ) -> List<Text> {
+  claim has_no_repeats(result)
   claim every id in starts { result.has(id) }
   claim every id in result {
     every target in links_of(id) { result.has(target) or not should_visit(target) }
@@ -19,7 +20,7 @@ pub fn reachable(
 
   var found = List<Text>(), seen = Set<Text>(), done: Size = 0
   for at, start in starts {
-    invariant every id: Text { seen.has(id) == found.has(id) }
+    invariant has_no_repeats(found) and every id: Text { seen.has(id) == found.has(id) }
     invariant every id in starts[..at] { seen.has(id) }
     invariant every id in found { starts.has(id) }
 
@@ -28,7 +29,7 @@ pub fn reachable(
 
   while done < found.size {
     invariant done <= found.size
-    invariant every id: Text { seen.has(id) == found.has(id) }
+    invariant has_no_repeats(found) and every id: Text { seen.has(id) == found.has(id) }
     invariant every id in starts { seen.has(id) }
     invariant every i in 0..done {
       every target in links_of(found[i]) { seen.has(target) or not should_visit(target) }
@@ -42,7 +43,7 @@ pub fn reachable(
     spec found_before = found
     for passed, target in links_of(source) {
       invariant found_before.is_prefix_of(found)
-      invariant every id: Text { seen.has(id) == found.has(id) }
+      invariant has_no_repeats(found) and every id: Text { seen.has(id) == found.has(id) }
       invariant every id in links_of(source)[..passed] { seen.has(id) or not should_visit(id) }
       invariant every at in found_before.size..found.size {
         should_visit(found[at]) and links_of(source).has(found[at])
@@ -55,4 +56,61 @@ pub fn reachable(
   }
 
   found
+}
+
+spec fn has_no_repeats(ids: [Text]) -> Bool {
+  every j in 0..ids.size {
+    every i in 0..j { ids[i] != ids[j] }
+  }
+}
+
+// Links, turned around.
+pub type Backlinks { sources: Map<Text, List<Text>> }
+
+pub fn Backlinks.of(ids: [Text], links_of: pure fn(Str) -> [Text]) -> Backlinks {
+  claim every source: Text {
+    every target: Text {
+      result.to(target).has(source) == (ids.has(source) and links_of(source).has(target))
+    }
+  }
+
+  var backlinks = Backlinks { sources: Map() }
+  for at, id in ids {
+    invariant every source: Text {
+      every target: Text {
+        backlinks.to(target).has(source) == (ids[..at].has(source) and links_of(source).has(target))
+      }
+    }
+
+    backlinks.add(id, links_of(id))
+  }
+
+  backlinks
+}
+
+fn Backlinks.add(edit self, id: Str, targets: [Text]) {
+  claim every source: Text {
+    every target: Text {
+      @to(target).has(source)
+        == ((old self).to(target).has(source) or (source == id and targets.has(target)))
+    }
+  }
+
+  for at, linked in targets {
+    invariant every source: Text {
+      every target: Text {
+        @to(target).has(source)
+          == ((old self).to(target).has(source) or (source == id and targets[..at].has(target)))
+      }
+    }
+
+    @sources.get_or_insert(linked, []).push(id)
+  }
+}
+
+// Returns the items that link to this one, in the order that they were given.
+pub fn Backlinks.to(self, target: Str) -> [Text] {
+  from self
+
+  if @sources.get(target) is some(sources) { sources } else { [] }
 }

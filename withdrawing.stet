@@ -1,0 +1,97 @@
+// Works out what a withdrawal would break.
+
+part of editions
+
+// Everything that relies on a published item.
+pub data Withdrawal {
+  id: Text,
+  // The published items that require it, directly or through each other, nearest first. They would
+  // be withdrawn with it.
+  dependents: List<Text>,
+  // Optional references to a withdrawn item, from published items that would stay.
+  optional_links: List<Link>,
+  // Other items whose drafts couldn't be released without bringing back a withdrawn item.
+  drafts: List<Text>,
+  // Pending releases that hold or require a withdrawn item, and so would be refused.
+  releases: List<ReleaseId>,
+}
+
+// Lists what withdrawing an item would break, and changes nothing.
+pub fn Catalog.plan_withdrawal(self, id: Str) -> Withdrawal fails WithdrawProblem {
+  claim fails == (@published(id) is none)
+  claim if succeeds { result.id == id }
+
+  // No published item that relies on it is left off the list.
+  claim if succeeds {
+    every item: Text {
+      every target in @required_by_published(item) {
+        if result.takes_down(target) { result.takes_down(item) }
+      }
+    }
+  }
+
+  // Each one on the list requires the item itself, or one that's earlier on the list.
+  claim if succeeds {
+    every at, item in result.dependents {
+      @required_by_published(item).has(result.id)
+        or any i in 0..at { @required_by_published(item).has(result.dependents[i]) }
+    }
+  }
+
+  if @published(id) is none { fail :not_published(id) }
+  live = @history.ids_in(@history.latest)
+  requirers = Backlinks.of(live, item => @required_by_published(item))
+  going = reachable([id], item => requirers.to(item), _ => true)
+  prove going[0] == id
+  prove every at in 1..going.size {
+    any i in 0..at { @required_by_published(going[at]).has(going[i]) }
+  }
+
+  gone = Set.of(going)
+  Withdrawal {
+    id,
+    dependents: going[1..],
+    optional_links: @optional_links_to(gone, live),
+    drafts: @drafts_that_need(gone),
+    releases: @pending_releases().filter(release => @releases[release].relies_on(gone)),
+  }
+}
+
+// Whether an item is the one to be withdrawn, or goes with it.
+pub spec fn Withdrawal.takes_down(self, item: Text) -> Bool { item == @id or @dependents.has(item) }
+
+fn Catalog.required_by_published(self, id: Str) -> [Text] {
+  from self
+
+  if @published(id) is some(revision) { revision.required } else { [] }
+}
+
+fn Catalog.optional_links_to(self, gone: Set<Text>, live: [Text]) -> List<Link> {
+  var links = Set<Link>()
+  for source in live {
+    if not gone.has(source) and @published(source) is some(revision) {
+      for target in revision.optional {
+        if gone.has(target) { links.put(Link { source, target }) }
+      }
+    }
+  }
+
+  links.into_list()
+}
+
+fn Catalog.drafts_that_need(self, gone: Set<Text>) -> List<Text> {
+  requirers = Backlinks.of(@draft_ids(), item => @required_by_draft(item))
+
+  // A release never pulls in the draft of an item that stays published, so the search stops there.
+  found = reachable(
+    gone.keys(),
+    item => if gone.has(item) or @published(item) is none { requirers.to(item) } else { [] },
+    _ => true,
+  )
+
+  found.filter(item => not gone.has(item))
+}
+
+fn Release.relies_on(self, gone: Set<Text>) -> Bool {
+  @revisions.any((item, frozen) => gone.has(item) or frozen.required.any(id => gone.has(id)))
+}

@@ -22,3 +22,5 @@
 ## Other rules
 - Publishing leaves the drafts as they are, so an item's draft is its last save until it's discarded.
 - Every release that's published makes an edition, even if all its revisions were live already.
+- A withdrawn item keeps its draft, so a release that's frozen later can pull it back in. Discard the
+  draft to prevent that.

@@ -23,6 +23,10 @@ pub type Catalog<T: Owned> {
   claim every id, _ in @releases { id <= @last_release }
   // A past edition never changes.
   claim every method { @history.continues(old @history) }
+  // Nothing else changes what's published.
+  claim every method except [publish, withdraw] { identical(@history, old @history) }
+  // Nothing else changes a draft.
+  claim every method except [save_draft, discard_draft] { identical(@drafts, old @drafts) }
   // A release stays as it was frozen, for as long as it's pending.
   claim every method except [discard_release, publish] {
     every id, release in old @releases { identical(@releases.get(id), some(release)) }

@@ -230,3 +230,66 @@ test "only a published item can be withdrawn" {
   site = page_and_picture()
   expect site.plan_withdrawal("page") fails :not_published("page")
 }
+
+fn withdraw_now(edit site: Catalog<Text>, id: Str) -> ignorable Size {
+  plan = site.plan_withdrawal(id)
+  site.withdraw(plan)
+}
+
+test "a withdrawal is one edition, and leaves the drafts and the past alone" {
+  var site = published_site()
+  expect withdraw_now(edit site, "picture") == 2
+  expect site.edition(2)?.ids() == ["blog"]
+  expect site.edition(1)?.ids() == ["blog", "home", "page", "picture"]
+  expect site.needed_for(["home"]) == ["home", "page", "picture"]
+  expect publish_now(edit site, ["home"]) == 3
+}
+
+test "items that require each other are withdrawn together" {
+  var site = Catalog<Text>.new()
+  site.save_draft("a", "", required: ["a", "b"])
+  site.save_draft("b", "", required: ["a"])
+  publish_now(edit site, ["a"])
+  expect site.plan_withdrawal("a").dependents == ["b"]
+  withdraw_now(edit site, "a")
+  expect site.edition(2)?.ids() == []
+}
+
+test "a plan is refused once something else relies on the item, or if it was edited" {
+  var site = published_site()
+  plan = site.plan_withdrawal("page")
+  expect site.withdraw(Withdrawal { ..plan, dependents: [] }) fails :plan_is_out_of_date
+
+  site.save_draft("poster", "", required: ["page"])
+  publish_now(edit site, ["poster"])
+  expect site.withdraw(plan) fails :plan_is_out_of_date
+  expect site.latest_edition() == 2
+}
+
+test "a plan outlasts changes that don't touch it, and is used only once" {
+  var site = published_site()
+  plan = site.plan_withdrawal("page")
+  site.save_draft("about", "")
+  publish_now(edit site, ["about"])
+  expect site.withdraw(plan) == 3
+  expect site.withdraw(plan) fails :not_published("page")
+}
+
+test "a release is refused while something that it requires is withdrawn" {
+  var site = page_and_picture()
+  publish_now(edit site, ["picture"])
+  release = site.freeze(["page"])
+  withdraw_now(edit site, "picture")
+  expect site.publish(release) fails :broken_reference(Link { source: "page", target: "picture" })
+
+  publish_now(edit site, ["picture"])
+  expect site.publish(release) == 4
+}
+
+test "a release doesn't bring back an item that came and went during its review" {
+  var site = page_and_picture()
+  release = site.freeze(["page"])
+  publish_now(edit site, ["picture"])
+  withdraw_now(edit site, "picture")
+  expect site.publish(release) fails :withdrawn("picture")
+}

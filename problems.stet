@@ -42,12 +42,16 @@ PublishProblem is Shown {
   }
 }
 
-pub type WithdrawProblem = | not_published(Text)
+pub type WithdrawProblem =
+  | not_published(Text)
+  // What relies on the item isn't what the plan lists, so it needs a new plan.
+  | plan_is_out_of_date
 
 WithdrawProblem is Shown {
   fn text(self) -> Text {
     match self {
       :not_published(id) => "{id} isn't published"
+      :plan_is_out_of_date => "what relies on the item has changed since the withdrawal was planned"
     }
   }
 }

@@ -1,4 +1,4 @@
-// Works out what a withdrawal would break.
+// Works out what a withdrawal would break, and carries it out.
 
 part of editions
 
@@ -57,6 +57,31 @@ pub fn Catalog.plan_withdrawal(self, id: Str) -> Withdrawal fails WithdrawProble
   }
 }
 
+// Withdraws an item and its dependents as one edition, and returns that edition's number. It's
+// refused unless the plan is just what plan_withdrawal would return now, so nothing breaks unseen.
+pub fn Catalog.withdraw(edit self, plan: Withdrawal) -> Size fails WithdrawProblem {
+  claim succeeds == ((old self).plan_withdrawal(plan.id) returns current and current == plan)
+  claim if fails { identical(self, old self) }
+  claim if succeeds {
+    result == old @history.latest + 1 and result == @history.latest
+  }
+
+  // The listed items are gone, and every other is as it was.
+  claim if succeeds {
+    every item: Text {
+      if plan.takes_down(item) {
+        @published(item) is none
+      } else {
+        identical(@published(item), (old self).published(item))
+      }
+    }
+  }
+
+  if @plan_withdrawal(plan.id) != plan { fail :plan_is_out_of_date }
+  @history.add_edition(removals<T>(plan))
+  @history.latest
+}
+
 // Whether an item is the one to be withdrawn, or goes with it.
 pub spec fn Withdrawal.takes_down(self, item: Text) -> Bool { item == @id or @dependents.has(item) }
 
@@ -94,4 +119,14 @@ fn Catalog.drafts_that_need(self, gone: Set<Text>) -> List<Text> {
 
 fn Release.relies_on(self, gone: Set<Text>) -> Bool {
   @revisions.any((item, frozen) => gone.has(item) or frozen.required.any(id => gone.has(id)))
+}
+
+fn removals<T: Owned>(plan: Withdrawal) -> Changes<T> {
+  claim every id: Text { result.has(id) == plan.takes_down(id) }
+  claim every _, change in result { change is none }
+
+  var changes = Changes<T>()
+  changes[plan.id] = none
+  for id in plan.dependents { changes[id] = none }
+  changes
 }

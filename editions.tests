@@ -293,3 +293,13 @@ test "a release doesn't bring back an item that came and went during its review"
   withdraw_now(edit site, "picture")
   expect site.publish(release) fails :withdrawn("picture")
 }
+
+test "a plan holds if the same items rely on the item, even by other routes" {
+  var site = published_site()
+  plan = site.plan_withdrawal("picture")
+  site.save_draft("home", "", required: ["picture"])
+  publish_now(edit site, ["home"])
+  expect plan.dependents == ["page", "home"]
+  expect site.plan_withdrawal("picture").dependents == ["home", "page"]
+  expect site.withdraw(plan) == 3
+}

@@ -58,9 +58,10 @@ pub fn Catalog.plan_withdrawal(self, id: Str) -> Withdrawal fails WithdrawProble
 }
 
 // Withdraws an item and its dependents as one edition, and returns that edition's number. It's
-// refused unless the plan is just what plan_withdrawal would return now, so nothing breaks unseen.
+// refused unless the plan lists just what plan_withdrawal would now, so nothing breaks unseen.
 pub fn Catalog.withdraw(edit self, plan: Withdrawal) -> Size fails WithdrawProblem {
-  claim succeeds == ((old self).plan_withdrawal(plan.id) returns current and current == plan)
+  claim succeeds
+    == ((old self).plan_withdrawal(plan.id) returns current and current.lists_same_as(plan))
   claim if fails { identical(self, old self) }
   claim if succeeds {
     result == old @history.latest + 1 and result == @history.latest
@@ -77,13 +78,26 @@ pub fn Catalog.withdraw(edit self, plan: Withdrawal) -> Size fails WithdrawProbl
     }
   }
 
-  if @plan_withdrawal(plan.id) != plan { fail :plan_is_out_of_date }
+  if not @plan_withdrawal(plan.id).lists_same_as(plan) { fail :plan_is_out_of_date }
   @history.add_edition(removals<T>(plan))
   @history.latest
 }
 
 // Whether an item is the one to be withdrawn, or goes with it.
 pub spec fn Withdrawal.takes_down(self, item: Text) -> Bool { item == @id or @dependents.has(item) }
+
+// Order is ignored, since it changes when the same items come to rely on one by other routes.
+fn Withdrawal.lists_same_as(self, other: Withdrawal) -> Bool {
+  claim if result {
+    every item: Text { @takes_down(item) == other.takes_down(item) }
+  }
+
+  @id == other.id
+    and Set.of(@dependents) == Set.of(other.dependents)
+    and Set.of(@optional_links) == Set.of(other.optional_links)
+    and Set.of(@drafts) == Set.of(other.drafts)
+    and Set.of(@releases) == Set.of(other.releases)
+}
 
 fn Catalog.required_by_published(self, id: Str) -> [Text] {
   from self

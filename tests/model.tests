@@ -1,0 +1,271 @@
+// Compares a catalog with a slow model, which keeps every edition whole and finds sets by repeating
+// a rule until nothing changes. The model calls none of the package's code.
+
+import editions { Catalog, Link, ReleaseId, Revision, Withdrawal }
+import random
+
+// With so few items, random references often form chains and cycles.
+type Item = a | b | c | d | e
+
+type Step =
+  | save(Item, List<Item>, List<Item>)
+  | discard_draft(Item)
+  | freeze(List<Item>)
+  | discard_release(u8)
+  | publish(u8)
+  | plan(Item)
+  | withdraw(u8)
+
+type Items = Map<Text, Revision<Int>>
+
+data Pending { chosen: List<Text>, items: Items, editions_then: Size }
+
+data Breakage { gone: Set<Text>, links: Set<Link>, drafts: Set<Text>, releases: Set<ReleaseId> }
+
+type Model {
+  drafts: Items = Map(),
+  saves: Int = 0,
+  pending: Map<ReleaseId, Pending> = Map(),
+  editions: List<Items> = [Map()],
+}
+
+fn Model.live(self) -> read Items { @editions[@editions.size - 1] }
+
+// The chosen items, and whatever their drafts require that isn't among the published ones.
+fn Model.needed(self, chosen: [Text], published: Items) -> Set<Text> {
+  var needed = Set.of(chosen)
+  for _ in Item.all {
+    for id, draft in @drafts {
+      if needed.has(id) {
+        needed.extend(draft.required.filter(target => not published.has(target)))
+      }
+    }
+  }
+
+  needed
+}
+
+fn is_whole(items: Items) -> Bool {
+  items.all((_, revision) => revision.required.all(target => items.has(target)))
+}
+
+// The edition that a release would make, or none if it has to be refused.
+fn Model.published_with(self, release: Pending) -> Items? {
+  var next = copy @live()
+  for id, frozen in release.items {
+    if @live().get(id) is some(live) {
+      is_update = release.chosen.has(id) and frozen.number > live.number
+      if live != frozen and not is_update { return none }
+    } else if @editions[release.editions_then - 1..].any(edition => edition.has(id)) {
+      return none
+    }
+
+    next[id] = frozen
+  }
+
+  if is_whole(next) { next } else { none }
+}
+
+// Takes the item out, then whatever that leaves broken, and looks at what else has been hurt.
+fn Model.breakage(self, id: Str) -> Breakage {
+  var left = @live().filter((other, _) => other != id)
+  while not is_whole(left) {
+    left = left.filter((_, revision) => revision.required.all(target => left.has(target)))
+  }
+
+  gone = Set.of(@live().keys().filter(item => not left.has(item)))
+  var links = Set<Link>()
+  for source, revision in left {
+    for target in revision.optional {
+      if gone.has(target) { links.put(Link { source, target }) }
+    }
+  }
+
+  drafts = @drafts.keys().filter(item => not gone.has(item) and @needed([item], left).has_any(gone))
+  var releases = Set<ReleaseId>()
+  for release_id, release in @pending {
+    for item, frozen in release.items {
+      if gone.has(item) or gone.has_any(Set.of(frozen.required)) { releases.add(release_id) }
+    }
+  }
+
+  Breakage { gone, links, drafts: Set.of(drafts), releases }
+}
+
+fn as_breakage(plan: Withdrawal) -> Breakage {
+  Breakage {
+    gone: Set.of([plan.id] + plan.dependents),
+    links: Set.of(plan.optional_links),
+    drafts: Set.of(plan.drafts),
+    releases: Set.of(plan.releases),
+  }
+}
+
+// A catalog and a model that take the same steps.
+type Trial {
+  site: Catalog<Int> = Catalog.new(),
+  model: Model = Model {},
+  // All that were ever made, so that steps also use the stale ones.
+  releases: List<ReleaseId> = [],
+  plans: List<Withdrawal> = [],
+  outcomes: Set<Text> = Set(),
+}
+
+fn names(items: [Item]) -> List<Text> { items.map(item => Text(item.name)) }
+
+// Picks one of the last few values.
+fn recent<T: Copy>(values: [T], pick: u8) -> T? { values.get(values.size - 1 - Int(pick) % 4) }
+
+fn Trial.take_step(edit self, step: Step) {
+  match step {
+    :save(item, required, optional) => @save(item.name, names(required), names(optional))
+    :discard_draft(item) => {
+      expect @site.discard_draft(item.name) == (@model.drafts.swap_remove(item.name) is not none)
+    }
+    :freeze(chosen) => @freeze(names(chosen))
+    :discard_release(pick) => if recent(@releases, pick) is some(id) {
+      expect @site.discard_release(id) == (@model.pending.swap_remove(id) is not none)
+    }
+    :publish(pick) => if recent(@releases, pick) is some(id) { @publish(id) }
+    :plan(item) => @plan(item.name)
+    :withdraw(pick) => if recent(@plans, pick) is some(plan) { @withdraw(plan) }
+  }
+
+  @compare()
+}
+
+fn Trial.save(edit self, id: Str, required: List<Text>, optional: List<Text>) {
+  @model.saves += 1
+  (number, content) = (@model.saves, -@model.saves)
+  @model.drafts[id] = Revision { number, content, required, optional }
+  expect @site.save_draft(id, content, required, optional) == number
+}
+
+fn Trial.freeze(edit self, chosen: List<Text>) {
+  needed = @model.needed(chosen, @model.live())
+  expect @site.needed_for(chosen).sorted() == needed.keys().sorted()
+
+  unwritten = needed.filter(id => not @model.drafts.has(id))
+  id = @site.freeze(chosen) catch problem {
+    match problem {
+      :nothing_chosen => expect chosen.is_empty()
+      :no_draft(ids) => expect not ids.is_empty() and Set.of(ids) == unwritten
+    }
+
+    return
+  }
+
+  expect not chosen.is_empty() and unwritten.is_empty() and not @releases.has(id)
+  expect @site.obstacle_to(id) is none  // A release that was just frozen can always go out.
+  items = @model.drafts.filter((item, _) => needed.has(item))
+  @model.pending[id] = Pending { chosen, items, editions_then: @model.editions.size }
+  @releases.push(id)
+}
+
+fn Trial.publish(edit self, id: ReleaseId) {
+  expected = if @model.pending.get(id) is some(release) {
+    @model.published_with(release)
+  } else {
+    none
+  }
+
+  number = @site.publish(id) catch problem {
+    expect expected is none
+    @outcomes.add(match problem {
+      :not_pending => "not pending"
+      :broken_reference(_) => "broken reference"
+      :withdrawn(_) => "withdrawn"
+      :superseded(_) => "superseded"
+      :already_satisfied(_) => "already satisfied"
+    })
+
+    return
+  }
+
+  expect number == @model.editions.size
+  @model.editions.push(expected else panic("the model refuses this release"))
+  @model.pending.swap_remove(id)
+  @outcomes.add("published")
+}
+
+fn Trial.plan(edit self, id: Str) {
+  if not @model.live().has(id) {
+    expect @site.plan_withdrawal(id) fails :not_published(_)
+    return
+  }
+
+  plan = @site.plan_withdrawal(id)
+  expect plan.id == id and as_breakage(plan) == @model.breakage(id)
+  @plans.push(plan)
+}
+
+fn Trial.withdraw(edit self, plan: Withdrawal) {
+  is_current = @model.live().has(plan.id) and as_breakage(plan) == @model.breakage(plan.id)
+  number = @site.withdraw(plan) catch _ {
+    expect not is_current
+    @outcomes.add("stale plan")
+    return
+  }
+
+  expect is_current and number == @model.editions.size
+  @model.editions.push(@model.live().filter((id, _) => not as_breakage(plan).gone.has(id)))
+  @outcomes.add(if plan.dependents.is_empty() { "withdrew one" } else { "withdrew several" })
+}
+
+// Expects all that can be read from the catalog to match the model.
+fn Trial.compare(self) {
+  expect @site.draft_ids() == @model.drafts.keys().sorted()
+  for item in Item.all {
+    expect @site.draft(item.name) == @model.drafts.get(item.name)
+    expect @site.published(item.name) == @model.live().get(item.name)
+  }
+
+  expect @site.pending_releases() == @model.pending.keys().sorted()
+  for id, frozen in @model.pending {
+    release = @site.release(id) else panic("the release is gone")
+    expect release.revisions.size == frozen.items.size
+    expect release.revisions.all((item, revision) => frozen.items.get(item) == revision.value)
+  }
+
+  expect @site.latest_edition() == @model.editions.size - 1
+  for number, items in @model.editions {
+    edition = @site.edition(number) else panic("the edition is gone")
+    expect is_whole(items) and edition.ids() == items.keys().sorted()
+    expect items.all((id, revision) => edition.get(id) == revision)
+  }
+}
+
+test "a catalog agrees with the model" (steps: List<Step>) {
+  var trial = Trial {}
+  for step in steps { trial.take_step(step) }
+}
+
+fn random_items(edit rng: random.Rng, count: Size) -> List<Item> {
+  List.filled_by(count, _ => Item.all[rng.below(Item.all.size)])
+}
+
+fn random_step(edit rng: random.Rng) -> Step {
+  item = random_items(edit rng, 1)[0]
+  (few, pick) = (rng.below(3), u8(rng.below(4)))
+  match rng.below(20) {
+    0..=5 => :save(item, random_items(edit rng, few), random_items(edit rng, 1))
+    6 => :discard_draft(item)
+    7..=10 => :freeze([item] + random_items(edit rng, few / 2))
+    11 => :discard_release(pick)
+    12..=15 => :publish(pick)
+    16..=17 => :plan(item)
+    else => :withdraw(pick / 2)
+  }
+}
+
+// Generated lists are mostly too short for releases and withdrawals to get in each other's way.
+test "long runs agree with the model, and meet every outcome" {
+  var outcomes = Set<Text>()
+  for seed in 0..300 {
+    var rng = random.new(u64(seed)), trial = Trial {}
+    for _ in 0..120 { trial.take_step(random_step(edit rng)) }
+    outcomes.add_all(trial.outcomes)
+  }
+
+  expect outcomes.size == 9
+}

@@ -1,6 +1,9 @@
 // Every edition that has been published. An edition is stored as the changes that it made, so it
 // costs no memory for the items that it left alone.
 
+part replay
+
+import ./reach { Backlinks }
 import ./revision { Revision }
 
 // What an edition does to each item that it touches: it publishes a revision, or withdraws the
@@ -39,6 +42,13 @@ pub fn History.live(self, id: Str) -> read Revision<T>? {
   from self
 
   @at(@latest, id)
+}
+
+// Returns what the item's live revision requires, which is nothing if it has none.
+pub fn History.required_by(self, id: Str) -> [Text] {
+  from self
+
+  if @live(id) is some(revision) { revision.required } else { [] }
 }
 
 // Returns the ids of an edition's items, sorted.

@@ -15,3 +15,30 @@ test "an item stays as it is until an edition replaces it or withdraws it" {
   expect history.live("a")?.number == 3 and history.live("c") is none
   expect history.ids_in(0) == [] and history.ids_in(2) == ["a", "b"] and history.ids_in(3) == ["a"]
 }
+
+fn requiring(target: Str) -> Frozen<Revision<Text>>? {
+  Frozen.of(Revision { number: 9, content: "", required: [target], optional: [] })
+}
+
+fn replays(editions: [List<(Text, Frozen<Revision<Text>>?)>]) -> Bool {
+  changes = editions.map(pairs => Map.of_pairs(pairs))
+  history = History<Text>.replay(changes) else return false
+  expect history.changes() == changes
+  true
+}
+
+test "a replay refuses a reference to an item that isn't published yet" {
+  expect replays([[("page", requiring("picture")), ("picture", numbered(1))]])
+  expect not replays([[("page", requiring("picture"))], [("picture", numbered(1))]])
+}
+
+test "a replay refuses to withdraw an item that's still required" {
+  first: List<(Text, Frozen<Revision<Text>>?)> = [
+    ("page", requiring("picture")),
+    ("picture", numbered(1)),
+  ]
+  expect not replays([first, [("picture", none)]])
+  expect not replays([first, [("picture", none), ("page", requiring("picture"))]])
+  expect replays([first, [("picture", none), ("page", none)]])
+  expect replays([first, [("page", numbered(2))], [("picture", none)]])
+}

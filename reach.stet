@@ -67,6 +67,8 @@ spec fn has_no_repeats(ids: [Text]) -> Bool {
 // Links, turned around.
 pub type Backlinks { sources: Map<Text, List<Text>> }
 
+pub fn Backlinks.new() -> Backlinks { Backlinks { sources: Map() } }
+
 pub fn Backlinks.of(ids: [Text], links_of: pure fn(Str) -> [Text]) -> Backlinks {
   claim every source: Text {
     every target: Text {
@@ -74,7 +76,7 @@ pub fn Backlinks.of(ids: [Text], links_of: pure fn(Str) -> [Text]) -> Backlinks 
     }
   }
 
-  var backlinks = Backlinks { sources: Map() }
+  var backlinks = Backlinks.new()
   for at, id in ids {
     invariant every source: Text {
       every target: Text {
@@ -88,7 +90,8 @@ pub fn Backlinks.of(ids: [Text], links_of: pure fn(Str) -> [Text]) -> Backlinks 
   backlinks
 }
 
-fn Backlinks.add(edit self, id: Str, targets: [Text]) {
+// Records that an item links to each of the targets.
+pub fn Backlinks.add(edit self, id: Str, targets: [Text]) {
   claim every source: Text {
     every target: Text {
       @to(target).has(source)

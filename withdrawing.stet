@@ -24,7 +24,7 @@ pub fn Catalog.plan_withdrawal(self, id: Str) -> Withdrawal fails WithdrawProble
   // No published item that relies on it is left off the list.
   claim if succeeds {
     every item: Text {
-      every target in @required_by_published(item) {
+      every target in @history.required_by(item) {
         if result.takes_down(target) { result.takes_down(item) }
       }
     }
@@ -33,18 +33,18 @@ pub fn Catalog.plan_withdrawal(self, id: Str) -> Withdrawal fails WithdrawProble
   // Each one on the list requires the item itself, or one that's earlier on the list.
   claim if succeeds {
     every at, item in result.dependents {
-      @required_by_published(item).has(result.id)
-        or any i in 0..at { @required_by_published(item).has(result.dependents[i]) }
+      @history.required_by(item).has(result.id)
+        or any i in 0..at { @history.required_by(item).has(result.dependents[i]) }
     }
   }
 
   if @published(id) is none { fail :not_published(id) }
   live = @history.ids_in(@history.latest)
-  requirers = Backlinks.of(live, item => @required_by_published(item))
+  requirers = Backlinks.of(live, item => @history.required_by(item))
   going = reachable([id], item => requirers.to(item), _ => true)
   prove going[0] == id
   prove every at in 1..going.size {
-    any i in 0..at { @required_by_published(going[at]).has(going[i]) }
+    any i in 0..at { @history.required_by(going[at]).has(going[i]) }
   }
 
   gone = Set.of(going)
@@ -97,12 +97,6 @@ fn Withdrawal.lists_same_as(self, other: Withdrawal) -> Bool {
     and Set.of(@optional_links) == Set.of(other.optional_links)
     and Set.of(@drafts) == Set.of(other.drafts)
     and Set.of(@releases) == Set.of(other.releases)
-}
-
-fn Catalog.required_by_published(self, id: Str) -> [Text] {
-  from self
-
-  if @published(id) is some(revision) { revision.required } else { [] }
 }
 
 fn Catalog.optional_links_to(self, gone: Set<Text>, live: [Text]) -> List<Link> {

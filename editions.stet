@@ -3,8 +3,10 @@
 
 pub module
 
-part problems, publishing, reading, releasing, withdrawing
+part problems, publishing, reading, releasing, saving, withdrawing
 
+import bytes { Bytes }
+import json { Json }
 import ./history { Changes, History }
 import ./reach { Backlinks, reachable }
 import ./revision { Revisions }
@@ -15,7 +17,7 @@ pub type Link = revision.Link
 // Holds items whose content is a T. Each item has an id, which is any text.
 pub type Catalog<T: Owned> {
   drafts: Revisions<T>,
-  last_revision: Int,
+  last_revision: Size,
   releases: Map<ReleaseId, Release<T>>,
   last_release: ReleaseId,
   history: History<T>,

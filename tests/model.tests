@@ -2,6 +2,7 @@
 // a rule until nothing changes. The model calls none of the package's code.
 
 import editions { Catalog, Link, ReleaseId, Revision, Withdrawal }
+import json
 import random
 
 // With so few items, random references often form chains and cycles.
@@ -15,6 +16,7 @@ type Step =
   | publish(u8)
   | plan(Item)
   | withdraw(u8)
+  | reload
 
 type Items = Map<Text, Revision<Int>>
 
@@ -129,6 +131,7 @@ fn Trial.take_step(edit self, step: Step) {
     :publish(pick) => if recent(@releases, pick) is some(id) { @publish(id) }
     :plan(item) => @plan(item.name)
     :withdraw(pick) => if recent(@plans, pick) is some(plan) { @withdraw(plan) }
+    :reload => @site = json.decode<Catalog<Int>>(json.encode(@site))
   }
 
   @compare()
@@ -247,14 +250,15 @@ fn random_items(edit rng: random.Rng, count: Size) -> List<Item> {
 fn random_step(edit rng: random.Rng) -> Step {
   item = random_items(edit rng, 1)[0]
   (few, pick) = (rng.below(3), u8(rng.below(4)))
-  match rng.below(20) {
+  match rng.below(21) {
     0..=5 => :save(item, random_items(edit rng, few), random_items(edit rng, 1))
     6 => :discard_draft(item)
     7..=10 => :freeze([item] + random_items(edit rng, few / 2))
     11 => :discard_release(pick)
     12..=15 => :publish(pick)
     16..=17 => :plan(item)
-    else => :withdraw(pick / 2)
+    18..=19 => :withdraw(pick / 2)
+    else => :reload
   }
 }
 

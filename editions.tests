@@ -303,3 +303,21 @@ test "a plan holds if the same items rely on the item, even by other routes" {
   expect site.plan_withdrawal("picture").dependents == ["home", "page"]
   expect site.withdraw(plan) == 3
 }
+
+test "a problem's message names the items" {
+  expect "{FreezeProblem.no_draft(["a", "b"])}" == "the release needs a draft of a, b"
+  expect "{PublishProblem.broken_reference(Link { source: "a", target: "b" })}"
+    == "a requires b, which is no longer published"
+  expect "{WithdrawProblem.not_published("a")}" == "a isn't published"
+}
+
+fn revision_in_first_edition(site: Catalog<Text>, id: Str) -> read Revision<Text>? {
+  from site
+
+  site.edition(1)?.get(id)
+}
+
+test "a revision can outlive the Edition that it was read from" {
+  site = published_site()
+  expect revision_in_first_edition(site, "page")?.content == "Birds"
+}

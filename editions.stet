@@ -35,6 +35,8 @@ pub type Catalog<T: Owned> {
   }
 
 pub fn Catalog.new() -> Catalog<T> {
+  claim result.latest_edition() == 0 and result.drafts.is_empty() and result.releases.is_empty()
+
   Catalog {
     drafts: Map(),
     last_revision: 0,

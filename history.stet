@@ -60,6 +60,7 @@ pub fn History.ids_in(self, edition: Size) -> List<Text> {
 
 // Returns whether the item is unpublished because an edition after this one withdrew it.
 pub fn History.was_withdrawn_after(self, edition: Size, id: Str) -> Bool {
+  claim if result { @live(id) is none and edition < @latest }
   claim if @live(id) is none {
     every later in edition..=@latest {
       if @at(later, id) is not none { result }

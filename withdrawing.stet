@@ -88,6 +88,7 @@ pub spec fn Withdrawal.takes_down(self, item: Text) -> Bool { item == @id or @de
 
 // Order is ignored, since it changes when the same items come to rely on one by other routes.
 fn Withdrawal.lists_same_as(self, other: Withdrawal) -> Bool {
+  claim if self == other { result }
   claim if result {
     every item: Text { @takes_down(item) == other.takes_down(item) }
   }

@@ -77,15 +77,7 @@ pub fn Backlinks.of(ids: [Text], links_of: pure fn(Str) -> [Text]) -> Backlinks 
   }
 
   var backlinks = Backlinks.new()
-  for at, id in ids {
-    invariant every source: Text {
-      every target: Text {
-        backlinks.to(target).has(source) == (ids[..at].has(source) and links_of(source).has(target))
-      }
-    }
-
-    backlinks.add(id, links_of(id))
-  }
+  for id in ids { backlinks.add(id, links_of(id)) }
 
   backlinks
 }

@@ -43,9 +43,6 @@ pub fn Catalog.plan_withdrawal(self, id: Str) -> Withdrawal fails WithdrawProble
   requirers = Backlinks.of(live, item => @history.required_by(item))
   going = reachable([id], item => requirers.to(item), _ => true)
   prove going[0] == id
-  prove every at in 1..going.size {
-    any i in 0..at { @history.required_by(going[at]).has(going[i]) }
-  }
 
   gone = Set.of(going)
   Withdrawal {

@@ -55,6 +55,15 @@ pub fn Catalog.freeze(edit self, chosen: [Text]) -> ReleaseId fails FreezeProble
     every id, _ in release.revisions { chosen.has(id) or @published(id) is none }
   }
 
+  // The frozen revisions lack nothing, and each that was pulled in is required by one of them.
+  claim if succeeds and @release(result) is some(release) {
+    every id, frozen in release.revisions {
+      (every target in frozen.required {
+        release.revisions.has(target) or @published(target) is not none
+      }) and (chosen.has(id) or any _, other in release.revisions { other.required.has(id) })
+    }
+  }
+
   if chosen.is_empty() { fail :nothing_chosen }
   ids = @needed_for(chosen)
   unwritten = ids.filter(id => not @drafts.has(id))

@@ -1,6 +1,7 @@
 // Compares a catalog with a slow model, which keeps every edition whole and finds sets by repeating
 // a rule until nothing changes. The model calls none of the package's code.
 
+import bytes
 import editions { Catalog, Link, ReleaseId, Revision, Withdrawal }
 import json
 import random
@@ -16,11 +17,12 @@ type Step =
   | publish(u8)
   | plan(Item)
   | withdraw(u8)
-  | reload
+  | reload_json
+  | reload_bytes
 
 type Items = Map<Text, Revision<Int>>
 
-data Pending { chosen: List<Text>, items: Items, editions_then: Size }
+data Pending { chosen: List<Text>, items: Items, order: List<Text>, editions_then: Size }
 
 data Breakage { gone: Set<Text>, links: Set<Link>, drafts: Set<Text>, releases: Set<ReleaseId> }
 
@@ -131,7 +133,10 @@ fn Trial.take_step(edit self, step: Step) {
     :publish(pick) => if recent(@releases, pick) is some(id) { @publish(id) }
     :plan(item) => @plan(item.name)
     :withdraw(pick) => if recent(@plans, pick) is some(plan) { @withdraw(plan) }
-    :reload => @site = json.decode<Catalog<Int>>(json.encode(@site))
+    :reload_json => @site = json.decode<Catalog<Int>>(json.encode(@site))
+    :reload_bytes => {
+      @site = bytes.try_decode<Catalog<Int>>(bytes.encode(@site)) else panic("it was refused")
+    }
   }
 
   @compare()
@@ -161,7 +166,8 @@ fn Trial.freeze(edit self, chosen: List<Text>) {
   expect not chosen.is_empty() and unwritten.is_empty() and not @releases.has(id)
   expect @site.obstacle_to(id) is none  // A release that was just frozen can always go out.
   items = @model.drafts.filter((item, _) => needed.has(item))
-  @model.pending[id] = Pending { chosen, items, editions_then: @model.editions.size }
+  order = @site.needed_for(chosen)
+  @model.pending[id] = Pending { chosen, items, order, editions_then: @model.editions.size }
   @releases.push(id)
 }
 
@@ -226,7 +232,8 @@ fn Trial.compare(self) {
   expect @site.pending_releases() == @model.pending.keys().sorted()
   for id, frozen in @model.pending {
     release = @site.release(id) else panic("the release is gone")
-    expect release.revisions.size == frozen.items.size
+    expect release.chosen == Set.of(frozen.chosen) and release.based_on == frozen.editions_then - 1
+    expect release.revisions.size == frozen.items.size and release.revisions.keys() == frozen.order
     expect release.revisions.all((item, revision) => frozen.items.get(item) == revision.value)
   }
 
@@ -250,7 +257,7 @@ fn random_items(edit rng: random.Rng, count: Size) -> List<Item> {
 fn random_step(edit rng: random.Rng) -> Step {
   item = random_items(edit rng, 1)[0]
   (few, pick) = (rng.below(3), u8(rng.below(4)))
-  match rng.below(21) {
+  match rng.below(22) {
     0..=5 => :save(item, random_items(edit rng, few), random_items(edit rng, 1))
     6 => :discard_draft(item)
     7..=10 => :freeze([item] + random_items(edit rng, few / 2))
@@ -258,7 +265,8 @@ fn random_step(edit rng: random.Rng) -> Step {
     12..=15 => :publish(pick)
     16..=17 => :plan(item)
     18..=19 => :withdraw(pick / 2)
-    else => :reload
+    20 => :reload_json
+    else => :reload_bytes
   }
 }
 

@@ -23,6 +23,20 @@ pub type History<T: Owned> { pub readonly latest: Size, timelines: Map<Text, Lis
       }
     }
   }
+  // No edition takes a live item back to an older revision.
+  claim every edition in 0..@latest {
+    every id: Text {
+      if @at(edition, id) is some(was) and @at(edition + 1, id) is some(now) {
+        was.number <= now.number
+      }
+    }
+  }
+  // Only a live item is ever withdrawn.
+  claim every id, timeline in @timelines {
+    every entry in timeline {
+      entry.revision is not none or @at(entry.edition - 1, id) is not none
+    }
+  }
 
 pub fn History.new() -> History<T> {
   claim result.latest == 0
@@ -60,12 +74,7 @@ pub fn History.ids_in(self, edition: Size) -> List<Text> {
 
 // Returns whether the item is unpublished because an edition after this one withdrew it.
 pub fn History.was_withdrawn_after(self, edition: Size, id: Str) -> Bool {
-  claim if result { @live(id) is none and edition < @latest }
-  claim if @live(id) is none {
-    every later in edition..=@latest {
-      if @at(later, id) is not none { result }
-    }
-  }
+  claim result == (@live(id) is none and @has_had_since(edition, id))
 
   @timelines.get(id) is some(timeline)
     and timeline.last() is some(entry)
@@ -75,7 +84,7 @@ pub fn History.was_withdrawn_after(self, edition: Size, id: Str) -> Bool {
 
 // Adds an edition, which is the latest one with these changes.
 pub fn History.add_edition(edit self, changes: Changes<T>) {
-  proved require @stays_whole_after(changes)
+  proved require @stays_whole_after(changes) and @moves_forward_by(changes)
   claim @latest == old @latest + 1 and @continues(old self)
   claim every id: Text { identical(@live(id), (old self).live_after(changes, id)) }
 
@@ -119,6 +128,22 @@ pub spec fn History.stays_whole_after(self, changes: Changes<T>) -> Bool {
       every target in revision.required { @live_after(changes, target) is not none }
     }
   }
+}
+
+// Whether the changes only withdraw live items, and take none back to an older revision.
+pub spec fn History.moves_forward_by(self, changes: Changes<T>) -> Bool {
+  every id, change in changes {
+    if @live(id) is some(was) {
+      change is not some(now) or was.number <= now.number
+    } else {
+      change is not none
+    }
+  }
+}
+
+// Whether the item was in this edition, or in any later one.
+pub spec fn History.has_had_since(self, edition: Size, id: Str) -> Bool {
+  any later in edition..=@latest { @at(later, id) is not none }
 }
 
 // Whether this history has all the editions of an earlier one, just as they were.

@@ -17,7 +17,7 @@ test "an item stays as it is until an edition replaces it or withdraws it" {
 }
 
 fn requiring(target: Str) -> Frozen<Revision<Text>>? {
-  Frozen.of(Revision { number: 9, content: "", required: [target], optional: [] })
+  Frozen.of(Revision { number: 1, content: "", required: [target], optional: [] })
 }
 
 fn replays(editions: [List<(Text, Frozen<Revision<Text>>?)>]) -> Bool {
@@ -41,4 +41,15 @@ test "a replay refuses to withdraw an item that's still required" {
   expect not replays([first, [("picture", none), ("page", requiring("picture"))]])
   expect replays([first, [("picture", none), ("page", none)]])
   expect replays([first, [("page", numbered(2))], [("picture", none)]])
+}
+
+test "a replay refuses to withdraw an item that isn't live" {
+  expect replays([[("a", numbered(1))], [("a", none)]])
+  expect not replays([[("a", numbered(1))], [("b", none)]])
+  expect not replays([[("a", numbered(1))], [("a", none)], [("a", none)]])
+}
+
+test "a replay refuses to take a live item back to an older revision" {
+  expect replays([[("a", numbered(2))], [("a", numbered(each(2, 3)))]])
+  expect not replays([[("a", numbered(2))], [("a", numbered(1))]])
 }

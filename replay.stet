@@ -13,7 +13,8 @@ pub fn History.changes(self) -> List<Changes<T>> {
   editions
 }
 
-// Rebuilds a history, or returns none if an edition would have a broken reference.
+// Rebuilds a history, or returns none if an edition would have a broken reference, take an item
+// back to an older revision, or withdraw one that isn't live.
 pub fn History.replay(editions: [Changes<T>]) -> History<T>? {
   // This has every live revision's links and some older ones, so that checking a withdrawal doesn't
   // take a look at every item.
@@ -31,13 +32,17 @@ pub fn History.replay(editions: [Changes<T>]) -> History<T>? {
 }
 
 fn History.allows(self, changes: Changes<T>, requirers: Backlinks) -> Bool {
-  claim if result and @is_covered_by(requirers) { @stays_whole_after(changes) }
+  claim if @is_covered_by(requirers) {
+    result == (@stays_whole_after(changes) and @moves_forward_by(changes))
+  }
 
   changes.all((id, change) => {
     if change is some(revision) {
-      revision.required.all(target => @has_after(changes, target))
+      (@live(id) is not some(was) or was.number <= revision.number)
+        and revision.required.all(target => @has_after(changes, target))
     } else {
-      requirers.to(id).all(source => changes.has(source) or not @required_by(source).has(id))
+      @live(id) is not none
+        and requirers.to(id).all(source => changes.has(source) or not @required_by(source).has(id))
     }
   })
 }

@@ -26,7 +26,7 @@ pub Catalog<T> is StandIn {
     }
   }
 
-  rejection = "must have no broken reference in an edition, and no number past its counter"
+  rejection = "must have drafts, releases, editions and counters that agree with each other"
 
   fn from_stand_in(take saved: SavedCatalog<T>) -> Catalog<T>? {
     if not saved.has_sound_counters() { return none }

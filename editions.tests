@@ -286,6 +286,20 @@ test "a release is refused while something that it requires is withdrawn" {
   expect site.publish(release) == 4
 }
 
+test "a broken reference names the item that's missing, and the revision that requires it" {
+  var site = Catalog<Text>.new()
+  for id in ["menu", "picture", "footer", "caption"] { site.save_draft(id, "") }
+  publish_now(edit site, ["menu", "picture", "footer"])
+  site.save_draft("gallery", "", required: ["menu", "caption", "picture", "footer"])
+  site.save_draft("page", "", required: ["gallery"])
+  release = site.freeze(["page"])
+  withdraw_now(edit site, "picture")
+  expect site.publish(release) fails :broken_reference(Link {
+    source: "gallery",
+    target: "picture",
+  })
+}
+
 test "a release doesn't bring back an item that came and went during its review" {
   var site = page_and_picture()
   release = site.freeze(["page"])

@@ -5,6 +5,7 @@ part of editions
 // Publishes a pending release's revisions as one edition, and returns that edition's number.
 pub fn Catalog.publish(edit self, id: ReleaseId) -> Size fails PublishProblem {
   claim fails == ((old self).obstacle_to(id) is not none)
+  claim if fails problem { (old self).obstacle_to(id) == problem }
   claim if fails { identical(self, old self) }
   claim if succeeds {
     result == old @history.latest + 1 and result == @history.latest
@@ -56,6 +57,12 @@ pub fn Catalog.publish(edit self, id: ReleaseId) -> Size fails PublishProblem {
 
 // Returns the reason why publish would refuse a release, or none if it wouldn't.
 pub fn Catalog.obstacle_to(self, id: ReleaseId) -> PublishProblem? {
+  // What it names is really in the way, and it names something whenever anything is.
+  claim if result is some(problem) { @is_in_the_way(problem, id) }
+  claim every problem: PublishProblem {
+    if @is_in_the_way(problem, id) { result is not none }
+  }
+
   claim (result is none)
     == (@release(id) is some(release) and every item, frozen in release.revisions {
       @conflict(release, item, frozen.number) is none
@@ -71,6 +78,28 @@ pub fn Catalog.obstacle_to(self, id: ReleaseId) -> PublishProblem? {
   }
 
   none
+}
+
+// Whether a problem is true of a release, and of the very items that it names.
+spec fn Catalog.is_in_the_way(self, problem: PublishProblem, id: ReleaseId) -> Bool {
+  release = @release(id) else return problem is :not_pending
+  match problem {
+    :not_pending => false
+    :broken_reference(link) => release.revisions.get(link.source) is some(frozen)
+      and frozen.required.has(link.target)
+      and not release.revisions.has(link.target)
+      and @published(link.target) is none
+    :withdrawn(item) => release.revisions.has(item)
+      and @published(item) is none
+      and @history.has_had_since(release.based_on, item)
+    :superseded(item) => release.revisions.get(item) is some(frozen)
+      and @published(item) is some(live)
+      and live.number > frozen.number
+    :already_satisfied(item) => release.revisions.get(item) is some(frozen)
+      and not release.chosen.has(item)
+      and @published(item) is some(live)
+      and live.number < frozen.number
+  }
 }
 
 // Says how one frozen revision would undo what has been published or withdrawn since its freeze.

@@ -36,6 +36,13 @@ pub fn Catalog.freeze(edit self, chosen: [Text]) -> ReleaseId fails FreezeProble
   spec needed = (old self).needed_for(chosen)
 
   claim fails == (chosen.is_empty() or needed.any(id => (old self).draft(id) is none))
+  claim (fails :nothing_chosen) == chosen.is_empty()
+  claim if fails :no_draft(missing) {
+    every id: Text {
+      missing.has(id) == (needed.has(id) and (old self).draft(id) is none)
+    }
+  }
+
   claim if fails { identical(self, old self) }
   claim if succeeds {
     (old self).release(result) is none

@@ -19,6 +19,7 @@ pub data Withdrawal {
 // Lists what withdrawing an item would break, and changes nothing.
 pub fn Catalog.plan_withdrawal(self, id: Str) -> Withdrawal fails WithdrawProblem {
   claim fails == (@published(id) is none)
+  claim if fails problem { problem is :not_published(named) and named == id }
   claim if succeeds { result.id == id }
 
   // No published item that relies on it is left off the list.
@@ -59,6 +60,11 @@ pub fn Catalog.plan_withdrawal(self, id: Str) -> Withdrawal fails WithdrawProble
 pub fn Catalog.withdraw(edit self, plan: Withdrawal) -> Size fails WithdrawProblem {
   claim succeeds
     == ((old self).plan_withdrawal(plan.id) returns current and current.lists_same_as(plan))
+  claim if fails problem {
+    problem
+      == if @published(plan.id) is none { :not_published(plan.id) } else { :plan_is_out_of_date }
+  }
+
   claim if fails { identical(self, old self) }
   claim if succeeds {
     result == old @history.latest + 1 and result == @history.latest

@@ -2,7 +2,7 @@
 // a rule until nothing changes. The model calls none of the package's code.
 
 import bytes
-import editions { Catalog, Link, ReleaseId, Revision, Withdrawal }
+import editions { Catalog, Link, PublishProblem, ReleaseId, Revision, Withdrawal }
 import json
 import random
 
@@ -68,6 +68,31 @@ fn Model.published_with(self, release: Pending) -> Items? {
   }
 
   if is_whole(next) { next } else { none }
+}
+
+// Every reason that could be given for refusing a release.
+fn Model.problems_with(self, id: ReleaseId) -> List<PublishProblem> {
+  release = @pending.get(id) else return [:not_pending]
+  var problems = List<PublishProblem>()
+  for item, frozen in release.items {
+    if @live().get(item) is some(live) {
+      if live.number > frozen.number {
+        problems.push(:superseded(item))
+      } else if live != frozen and not release.chosen.has(item) {
+        problems.push(:already_satisfied(item))
+      }
+    } else if @editions[release.editions_then - 1..].any(edition => edition.has(item)) {
+      problems.push(:withdrawn(item))
+    }
+
+    for target in frozen.required {
+      if not release.items.has(target) and not @live().has(target) {
+        problems.push(:broken_reference(Link { source: item, target }))
+      }
+    }
+  }
+
+  problems
 }
 
 // Takes the item out, then whatever that leaves broken, and looks at what else has been hurt.
@@ -179,7 +204,8 @@ fn Trial.publish(edit self, id: ReleaseId) {
   }
 
   number = @site.publish(id) catch problem {
-    expect expected is none
+    expect expected is none and @model.problems_with(id).has(problem)
+    expect @site.obstacle_to(id) == problem
     @outcomes.add(match problem {
       :not_pending => "not pending"
       :broken_reference(_) => "broken reference"
@@ -199,7 +225,7 @@ fn Trial.publish(edit self, id: ReleaseId) {
 
 fn Trial.plan(edit self, id: Str) {
   if not @model.live().has(id) {
-    expect @site.plan_withdrawal(id) fails :not_published(_)
+    expect @site.plan_withdrawal(id) fails :not_published(named) and named == id
     return
   }
 
@@ -210,8 +236,10 @@ fn Trial.plan(edit self, id: Str) {
 
 fn Trial.withdraw(edit self, plan: Withdrawal) {
   is_current = @model.live().has(plan.id) and as_breakage(plan) == @model.breakage(plan.id)
-  number = @site.withdraw(plan) catch _ {
+  number = @site.withdraw(plan) catch problem {
     expect not is_current
+    expect problem
+      == if @model.live().has(plan.id) { :plan_is_out_of_date } else { :not_published(plan.id) }
     @outcomes.add("stale plan")
     return
   }
@@ -234,6 +262,7 @@ fn Trial.compare(self) {
     release = @site.release(id) else panic("the release is gone")
     expect release.chosen == Set.of(frozen.chosen) and release.based_on == frozen.editions_then - 1
     expect release.revisions.size == frozen.items.size and release.revisions.keys() == frozen.order
+    expect (@site.obstacle_to(id) is none) == @model.problems_with(id).is_empty()
     expect release.revisions.all((item, revision) => frozen.items.get(item) == revision.value)
   }
 

@@ -8,7 +8,7 @@ part problems, publishing, reading, releasing, saving, withdrawing
 import bytes { Bytes }
 import json { Json }
 import ./history { Changes, History }
-import ./reach { Backlinks, reachable }
+import ./reach { Backlinks, has_no_repeats, reachable }
 import ./revision { Revisions }
 
 pub type Revision<T: Owned> = revision.Revision<T>

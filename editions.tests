@@ -266,6 +266,49 @@ test "a plan is refused once something else relies on the item, or if it was edi
   expect site.latest_edition() == 2
 }
 
+test "a plan is refused when just its links, its drafts or its releases are out of date" {
+  var site = published_site()
+  site.save_draft("poster", "", required: ["page"])
+  site.save_draft("about", "", optional: ["page"])
+  before = site.plan_withdrawal("page")
+
+  var after = copy before
+  match each("links", "drafts", "releases") {
+    "links" => {
+      publish_now(edit site, ["about"])
+      after.optional_links.insert(0, Link { source: "about", target: "page" })
+    }
+    "drafts" => {
+      site.save_draft("shop", "", required: ["page"])
+      after.drafts.push("shop")
+    }
+    else => after.releases.push(site.freeze(["poster"]))
+  }
+
+  expect site.plan_withdrawal("page") == after
+  expect site.withdraw(before) fails :plan_is_out_of_date
+  expect site.withdraw(after) succeeds
+}
+
+test "what relies on an item in several ways is listed once" {
+  var site = Catalog<Text>.new()
+  site.save_draft("picture", "", required: ["page"])
+  site.save_draft("page", "", required: ["picture", "picture"])
+  site.save_draft("home", "", required: ["page", "picture"])
+  site.save_draft("blog", "", optional: ["page", "page"])
+  publish_now(edit site, ["home", "blog"])
+  site.save_draft("poster", "", required: ["page", "picture", "page", "poster"])
+  release = site.freeze(["poster", "page"])
+
+  expect site.plan_withdrawal("picture") == Withdrawal {
+    id: "picture",
+    dependents: ["home", "page"],
+    optional_links: [Link { source: "blog", target: "page" }],
+    drafts: ["poster"],
+    releases: [release],
+  }
+}
+
 test "a plan outlasts changes that don't touch it, and is used only once" {
   var site = published_site()
   plan = site.plan_withdrawal("page")

@@ -58,9 +58,9 @@ pub fn reachable(
   found
 }
 
-spec fn has_no_repeats(ids: [Text]) -> Bool {
-  every j in 0..ids.size {
-    every i in 0..j { ids[i] != ids[j] }
+pub spec fn has_no_repeats<Item: Exact + Equal>(items: [Item]) -> Bool {
+  every j in 0..items.size {
+    every i in 0..j { items[i] != items[j] }
   }
 }
 

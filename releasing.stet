@@ -18,6 +18,7 @@ pub data Release<T: Owned> {
 // Returns the items that would be in a release of the chosen ones. Those come first, and then the
 // unpublished items that their drafts require, directly or through each other, nearest first.
 pub fn Catalog.needed_for(self, chosen: [Text]) -> List<Text> {
+  claim has_no_repeats(result)
   claim every id in chosen { result.has(id) }
   claim every id in result {
     every target in @required_by_draft(id) { result.has(target) or @published(target) is not none }
@@ -93,7 +94,12 @@ pub fn Catalog.freeze(edit self, chosen: [Text]) -> ReleaseId fails FreezeProble
 pub fn Catalog.release(self, id: ReleaseId) -> read Release<T>? { @releases.get(id) }
 
 // Returns the releases that are frozen and not yet published or discarded, oldest first.
-pub fn Catalog.pending_releases(self) -> List<ReleaseId> { @releases.keys().sorted() }
+pub fn Catalog.pending_releases(self) -> List<ReleaseId> {
+  claim has_no_repeats(result)
+  claim every id: ReleaseId { result.has(id) == (@release(id) is not none) }
+
+  @releases.keys().sorted()
+}
 
 // Drops a pending release, and returns whether there was one. The drafts stay.
 pub fn Catalog.discard_release(edit self, id: ReleaseId) -> ignorable Bool {

@@ -22,21 +22,38 @@ pub fn Catalog.plan_withdrawal(self, id: Str) -> Withdrawal fails WithdrawProble
   claim if fails problem { problem is :not_published(named) and named == id }
   claim if succeeds { result.id == id }
 
-  // No published item that relies on it is left off the list.
-  claim if succeeds {
-    every item: Text {
-      every target in @history.required_by(item) {
-        if result.takes_down(target) { result.takes_down(item) }
-      }
-    }
-  }
+  claim if succeeds { @is_all_listed_in(result) }
 
-  // Each one on the list requires the item itself, or one that's earlier on the list.
+  // Each dependent requires the item itself, or one that's earlier on the list.
   claim if succeeds {
     every at, item in result.dependents {
       @history.required_by(item).has(result.id)
         or any i in 0..at { @history.required_by(item).has(result.dependents[i]) }
     }
+  }
+
+  // Each draft requires a withdrawn item, or an unpublished one that's earlier on the list.
+  claim if succeeds {
+    every at, item in result.drafts {
+      not result.takes_down(item) and any target in @required_by_draft(item) {
+        result.takes_down(target)
+          or (@published(target) is none and result.drafts[..at].has(target))
+      }
+    }
+  }
+
+  claim if succeeds {
+    (every link in result.optional_links { @would_cut(result, link) })
+      and every release in result.releases { @would_block(result, release) }
+  }
+
+  // Nothing is listed twice, and the item isn't its own dependent.
+  claim if succeeds {
+    has_no_repeats(result.dependents)
+      and not result.dependents.has(result.id)
+      and has_no_repeats(result.optional_links)
+      and has_no_repeats(result.drafts)
+      and has_no_repeats(result.releases)
   }
 
   if @published(id) is none { fail :not_published(id) }
@@ -51,7 +68,7 @@ pub fn Catalog.plan_withdrawal(self, id: Str) -> Withdrawal fails WithdrawProble
     dependents: going[1..],
     optional_links: @optional_links_to(gone, live),
     drafts: @drafts_that_need(gone),
-    releases: @pending_releases().filter(release => @releases[release].relies_on(gone)),
+    releases: @releases_that_need(gone),
   }
 }
 
@@ -68,6 +85,20 @@ pub fn Catalog.withdraw(edit self, plan: Withdrawal) -> Size fails WithdrawProbl
   claim if fails { identical(self, old self) }
   claim if succeeds {
     result == old @history.latest + 1 and result == @history.latest
+  }
+
+  // Nothing is withdrawn until all that relies on it has been listed.
+  claim if succeeds { (old self).is_all_listed_in(plan) }
+
+  // A release that wasn't listed isn't held up.
+  claim if succeeds {
+    every release: ReleaseId {
+      every problem: PublishProblem {
+        if @is_in_the_way(problem, release) and not plan.releases.has(release) {
+          (old self).is_in_the_way(problem, release)
+        }
+      }
+    }
   }
 
   // The listed items are gone, and every other is as it was.
@@ -89,12 +120,52 @@ pub fn Catalog.withdraw(edit self, plan: Withdrawal) -> Size fails WithdrawProbl
 // Whether an item is the one to be withdrawn, or goes with it.
 pub spec fn Withdrawal.takes_down(self, item: Text) -> Bool { item == @id or @dependents.has(item) }
 
+// Whether a plan leaves out no published item, link, draft or release that relies on what it
+// withdraws.
+spec fn Catalog.is_all_listed_in(self, plan: Withdrawal) -> Bool {
+  (every item: Text {
+    every target in @history.required_by(item) {
+      if plan.takes_down(target) { plan.takes_down(item) }
+    }
+  })
+    and (every item: Text {
+      every target in @required_by_draft(item) {
+        if plan.takes_down(target) or (@published(target) is none and plan.drafts.has(target)) {
+          plan.takes_down(item) or plan.drafts.has(item)
+        }
+      }
+    })
+    and (every link: Link {
+      if @would_cut(plan, link) { plan.optional_links.has(link) }
+    })
+    and every release: ReleaseId {
+      if @would_block(plan, release) { plan.releases.has(release) }
+    }
+}
+
+// Whether this is an optional reference from an item that would stay to one that would go.
+spec fn Catalog.would_cut(self, plan: Withdrawal, link: Link) -> Bool {
+  @published(link.source) is some(revision)
+    and revision.optional.has(link.target)
+    and not plan.takes_down(link.source)
+    and plan.takes_down(link.target)
+}
+
+// Whether this is a pending release that holds or requires an item that would go.
+spec fn Catalog.would_block(self, plan: Withdrawal, id: ReleaseId) -> Bool {
+  @release(id) is some(release) and any item, frozen in release.revisions {
+    plan.takes_down(item) or any target in frozen.required { plan.takes_down(target) }
+  }
+}
+
 // Order is ignored, since it changes when the same items come to rely on one by other routes.
 fn Withdrawal.lists_same_as(self, other: Withdrawal) -> Bool {
-  claim if self == other { result }
-  claim if result {
-    every item: Text { @takes_down(item) == other.takes_down(item) }
-  }
+  claim result
+    == (@id == other.id
+      and has_same_members(@dependents, other.dependents)
+      and has_same_members(@optional_links, other.optional_links)
+      and has_same_members(@drafts, other.drafts)
+      and has_same_members(@releases, other.releases))
 
   @id == other.id
     and Set.of(@dependents) == Set.of(other.dependents)
@@ -103,11 +174,33 @@ fn Withdrawal.lists_same_as(self, other: Withdrawal) -> Bool {
     and Set.of(@releases) == Set.of(other.releases)
 }
 
+spec fn has_same_members<Item: Exact + Equal>(a: [Item], b: [Item]) -> Bool {
+  (every item in a { b.has(item) }) and every item in b { a.has(item) }
+}
+
 fn Catalog.optional_links_to(self, gone: Set<Text>, live: [Text]) -> List<Link> {
+  claim has_no_repeats(result)
+  claim every link: Link {
+    result.has(link) == (live.has(link.source) and @is_optional_link_to(gone, link))
+  }
+
   var links = Set<Link>()
-  for source in live {
+  for done, source in live {
+    invariant every link: Link {
+      links.has(link) == (live[..done].has(link.source) and @is_optional_link_to(gone, link))
+    }
+
     if not gone.has(source) and @published(source) is some(revision) {
-      for target in revision.optional {
+      spec links_before = links
+      for at, target in revision.optional {
+        invariant every link: Link {
+          links.has(link)
+            == (links_before.has(link)
+              or (link.source == source
+                and gone.has(link.target)
+                and revision.optional[..at].has(link.target)))
+        }
+
         if gone.has(target) { links.put(Link { source, target }) }
       }
     }
@@ -116,7 +209,29 @@ fn Catalog.optional_links_to(self, gone: Set<Text>, live: [Text]) -> List<Link> 
   links.into_list()
 }
 
+spec fn Catalog.is_optional_link_to(self, gone: Set<Text>, link: Link) -> Bool {
+  @published(link.source) is some(revision)
+    and revision.optional.has(link.target)
+    and not gone.has(link.source)
+    and gone.has(link.target)
+}
+
 fn Catalog.drafts_that_need(self, gone: Set<Text>) -> List<Text> {
+  claim has_no_repeats(result)
+  claim every item: Text {
+    every target in @required_by_draft(item) {
+      if gone.has(target) or (@published(target) is none and result.has(target)) {
+        gone.has(item) or result.has(item)
+      }
+    }
+  }
+
+  claim every at, item in result {
+    not gone.has(item) and any target in @required_by_draft(item) {
+      gone.has(target) or (@published(target) is none and result[..at].has(target))
+    }
+  }
+
   requirers = Backlinks.of(@draft_ids(), item => @required_by_draft(item))
 
   // A release never pulls in the draft of an item that stays published, so the search stops there.
@@ -129,7 +244,20 @@ fn Catalog.drafts_that_need(self, gone: Set<Text>) -> List<Text> {
   found.filter(item => not gone.has(item))
 }
 
+fn Catalog.releases_that_need(self, gone: Set<Text>) -> List<ReleaseId> {
+  claim has_no_repeats(result)
+  claim every id: ReleaseId {
+    result.has(id) == (@release(id) is some(release) and release.relies_on(gone))
+  }
+
+  @pending_releases().filter(id => @releases[id].relies_on(gone))
+}
+
 fn Release.relies_on(self, gone: Set<Text>) -> Bool {
+  claim result == any item, frozen in @revisions {
+    gone.has(item) or any target in frozen.required { gone.has(target) }
+  }
+
   @revisions.any((item, frozen) => gone.has(item) or frozen.required.any(id => gone.has(id)))
 }
 

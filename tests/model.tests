@@ -130,6 +130,8 @@ fn as_breakage(plan: Withdrawal) -> Breakage {
   }
 }
 
+fn is_each_once<T: Key + Copy>(values: [T]) -> Bool { Set.of(values).size == values.size }
+
 // A catalog and a model that take the same steps.
 type Trial {
   site: Catalog<Int> = Catalog.new(),
@@ -231,6 +233,8 @@ fn Trial.plan(edit self, id: Str) {
 
   plan = @site.plan_withdrawal(id)
   expect plan.id == id and as_breakage(plan) == @model.breakage(id)
+  expect is_each_once([plan.id] + plan.dependents) and is_each_once(plan.optional_links)
+  expect is_each_once(plan.drafts) and is_each_once(plan.releases)
   @plans.push(plan)
 }
 

@@ -10,6 +10,9 @@ import json { Json }
 import ./history { Changes, History }
 import ./reach { Backlinks, has_no_repeats, reachable }
 import ./revision { Revisions }
+import ./saves {
+  Save, Saves, are_changes_saved, are_saved, is_part_of, is_saved, share_changes, share_revisions,
+}
 
 pub type Revision<T: Owned> = revision.Revision<T>
 pub type Link = revision.Link
@@ -21,7 +24,24 @@ pub type Catalog<T: Owned> {
   releases: Map<ReleaseId, Release<T>>,
   last_release: ReleaseId,
   history: History<T>,
+  // What each revision number stands for.
+  saves: ProofOnly<SpecMap<Int, Save<T>>>,
 }
+  // A number stands for the same revision of the same item, wherever it's found.
+  claim are_saved(@saves, @drafts)
+  claim every _, release in @releases { are_saved(@saves, release.revisions) }
+  claim every edition in 0..=@history.latest {
+    every id: Text {
+      if @history.at(edition, id) is some(revision) { is_saved(@saves, id, revision) }
+    }
+  }
+  // The counter is past every number, and an item's draft is its newest revision.
+  claim every number: Int {
+    if @saves.get(number) is some(save) {
+      1 <= number <= @last_revision
+        and (@drafts.get(save.item) is not some(draft) or number <= draft.number)
+    }
+  }
   claim every id, _ in @releases { id <= @last_release }
   // A past edition never changes.
   claim every method { @history.continues(old @history) }
@@ -43,6 +63,7 @@ pub fn Catalog.new() -> Catalog<T> {
     releases: Map(),
     last_release: 0,
     history: History.new(),
+    saves: proof_only(SpecMap<Int, Save<T>>()),
   }
 }
 
@@ -55,6 +76,7 @@ pub fn Catalog.save_draft(
   take required: List<Text> = [],
   take optional: List<Text> = [],
 ) -> ignorable Int {
+  claim result == old @last_revision + 1 and @last_revision == result
   claim @draft(id) is some(saved)
     and saved.number == result
     and identical(saved.content, old content)
@@ -66,6 +88,7 @@ pub fn Catalog.save_draft(
 
   @last_revision += 1
   @drafts[id] = Frozen.of(Revision { number: @last_revision, content, required, optional })
+  @saves = proof_only(@saves.with_entry(@last_revision, Save { item: id, revision: @drafts[id] }))
   @last_revision
 }
 

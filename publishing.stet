@@ -28,7 +28,7 @@ pub fn Catalog.publish(edit self, id: ReleaseId) -> Size fails PublishProblem {
       if (old self).published(item) is some(was) {
         @published(item) is some(now)
           and now.number >= was.number
-          and (release.chosen.has(item) or now.number == was.number)
+          and (release.chosen.has(item) or identical(now, was))
       }
     }
   }

@@ -72,6 +72,9 @@ pub fn Catalog.freeze(edit self, chosen: [Text]) -> ReleaseId fails FreezeProble
     }
   }
 
+  // It can be published, unless another edition comes out first.
+  claim if succeeds { @obstacle_to(result) is none }
+
   if chosen.is_empty() { fail :nothing_chosen }
   ids = @needed_for(chosen)
   unwritten = ids.filter(id => not @drafts.has(id))

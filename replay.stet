@@ -16,12 +16,17 @@ pub fn History.changes(self) -> List<Changes<T>> {
 // Rebuilds a history, or returns none if an edition would have a broken reference, take an item
 // back to an older revision, or withdraw one that isn't live.
 pub fn History.replay(editions: [Changes<T>]) -> History<T>? {
+  claim if result is some(history) {
+    history.latest == editions.size and history.comes_from(editions)
+  }
+
   // This has every live revision's links and some older ones, so that checking a withdrawal doesn't
   // take a look at every item.
   var requirers = Backlinks.new()
   var history = History<T>.new()
-  for changes in editions {
+  for done, changes in editions {
     invariant history.is_covered_by(requirers)
+    invariant history.latest == done and history.comes_from(editions)
 
     if not history.allows(changes, requirers) { return none }
     history.add_edition(changes)
@@ -81,5 +86,18 @@ spec fn requires<T: Owned>(changes: Changes<T>, source: Text, target: Text) -> B
 spec fn History.is_covered_by(self, requirers: Backlinks) -> Bool {
   every source: Text {
     every target in @required_by(source) { requirers.to(target).has(source) }
+  }
+}
+
+// Whether every revision in every edition is one that the changes publish.
+pub spec fn History.comes_from(self, editions: [Changes<T>]) -> Bool {
+  every edition in 0..=@latest {
+    every id: Text {
+      if @at(edition, id) is some(revision) {
+        any changes in editions {
+          changes.get(id) is some(some(frozen)) and identical(frozen.value, revision)
+        }
+      }
+    }
   }
 }

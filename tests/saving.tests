@@ -55,3 +55,71 @@ test "a damaged catalog is refused" {
   expect text.contains(sound)
   expect json.decode<Site>(text.replace(sound, damaged)) fails json.Error { path: "pages", .. }
 }
+
+// The picture is live, and a pending release has pulled in the same revision of it. So the text has
+// three copies of that revision: the draft, the release's and the edition's, in that order.
+fn with_shared_picture() -> Catalog<Text> {
+  var site = Catalog<Text>.new()
+  site.save_draft("picture", "heron")
+  site.save_draft("page", "Birds", required: ["picture"])
+  _ = site.freeze(["page"])
+  picture = site.freeze(["picture"])
+  _ = site.publish(picture)
+  site
+}
+
+const heron = `"picture":{"number":1,"content":"heron","required":[],"optional":[]}`
+
+// Replaces just one of the places where a text has a part.
+fn replace_at(text: Str, part: Str, place: Size, by: Str) -> Text {
+  pieces = text.split_text(part)
+  pieces[..place + 1].join(part) + by + pieces[place + 1..].join(part)
+}
+
+test "a catalog is refused if its copies of a revision differ" {
+  text = json.encode(with_shared_picture())
+  expect text.split_text(heron).size == 4 and json.decode<Catalog<Text>>(text) succeeds
+
+  damaged = each(
+    heron.replace("heron", "stork"),
+    heron.replace(`"required":[]`, `"required":["picture"]`),
+    heron.replace(`"optional":[]`, `"optional":["page"]`),
+  )
+
+  expect json.try_decode<Catalog<Text>>(replace_at(text, heron, each(0..3), damaged)) is none
+}
+
+test "a catalog is refused if two items have one number, or a number is under 1" {
+  var site = Catalog<Text>.new()
+  for id in ["a", "b"] { site.save_draft(id, "alike") }
+  text = json.encode(site).replace(`"number":2`, `"number":{N}`)
+  expect json.try_decode<Catalog<Text>>(text.replace(`{N}`, "2")) is not none
+  expect json.try_decode<Catalog<Text>>(text.replace(`{N}`, each("1", "0", "-1"))) is none
+}
+
+test "a catalog is refused if a draft is older than a revision that's live, withdrawn or frozen" {
+  var site = Catalog<Text>.new()
+  site.save_draft("picture", "heron")
+  site.save_draft("picture", "stork")
+  release = site.freeze(["picture"])
+  stage = each("frozen", "live", "withdrawn")
+  if stage != "frozen" { _ = site.publish(release) }
+  if stage == "withdrawn" { _ = site.withdraw(site.plan_withdrawal("picture")) }
+  site.save_draft("picture", "egret")
+
+  text = json.encode(site)
+  expect json.try_decode<Catalog<Text>>(text) is not none
+  expect json.try_decode<Catalog<Text>>(text.replace(`"number":3`, `"number":1`)) is none
+}
+
+test "content that isn't equal to itself reads back" {
+  var site = Catalog<F64>.new()
+  site.save_draft("reading", 0.0 / 0.0)
+  release = site.freeze(["reading"])
+  _ = site.publish(release)
+
+  text = json.encode(site)
+  expect json.decode<Catalog<F64>>(text).published("reading")?.content.is_nan() == true
+  expect bytes.try_decode<Catalog<F64>>(bytes.encode(site)) is not none
+  expect json.try_decode<Catalog<F64>>(replace_at(text, `"NaN"`, each(0..2), "1")) is none
+}

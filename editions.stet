@@ -42,7 +42,11 @@ pub type Catalog<T: Owned> {
         and (@drafts.get(save.item) is not some(draft) or number <= draft.number)
     }
   }
-  claim every id, _ in @releases { id <= @last_release }
+  // Every pending release is one that freeze could have made, under an id that's been given out.
+  claim @last_release >= 0
+  claim every id, release in @releases {
+    1 <= id <= @last_release and release.is_sound_in(@history)
+  }
   // A past edition never changes.
   claim every method { @history.continues(old @history) }
   // Nothing else changes what's published.

@@ -44,6 +44,11 @@ pub fn Catalog.publish(edit self, id: ReleaseId) -> Size fails PublishProblem {
     }
   }
 
+  // It publishes something.
+  claim if succeeds {
+    (old self).release(id) is some(release) and not release.revisions.is_empty()
+  }
+
   claim if succeeds { @release(id) is none }
   claim every other: ReleaseId {
     other == id or identical(@release(other), (old self).release(other))

@@ -83,13 +83,12 @@ pub fn Catalog.freeze(edit self, chosen: [Text]) -> ReleaseId fails FreezeProble
   var revisions = Revisions<T>()
   for id in ids { revisions[id] = @drafts[id] }
 
-  @last_release += 1
-  @releases[@last_release] = Release {
-    chosen: Set.of(chosen),
-    revisions,
-    based_on: @history.latest,
-  }
+  release = Release { chosen: Set.of(chosen), revisions, based_on: @history.latest }
+  prove release.is_explained_by(ids)
+  prove release.needs_all_its_items()
 
+  @last_release += 1
+  @releases[@last_release] = release
   @last_release
 }
 
@@ -118,4 +117,38 @@ fn Catalog.required_by_draft(self, id: Str) -> [Text] {
   from self
 
   if @drafts.get(id) is some(draft) { draft.required } else { [] }
+}
+
+fn Release.required_by(self, id: Str) -> [Text] {
+  from self
+
+  if @revisions.get(id) is some(frozen) { frozen.required } else { [] }
+}
+
+// Whether the release has all that its chosen items needed when it was frozen, and nothing else.
+spec fn Release.is_sound_in(self, history: History<T>) -> Bool {
+  @based_on <= history.latest
+    and not @chosen.is_empty()
+    and (every id in @chosen { @revisions.has(id) })
+    and (every id, frozen in @revisions {
+      (history.at(@based_on, id) is not some(live)
+          or (@chosen.has(id) and live.number <= frozen.number))
+        and every target in frozen.required {
+          @revisions.has(target) or history.at(@based_on, target) is not none
+        }
+    })
+    and @needs_all_its_items()
+}
+
+spec fn Release.needs_all_its_items(self) -> Bool {
+  opaque
+
+  any order: List<Text> { @is_explained_by(order) }
+}
+
+// Whether this lists the release's items so that each is chosen, or required by an earlier one.
+spec fn Release.is_explained_by(self, order: [Text]) -> Bool {
+  (every id, _ in @revisions { order.has(id) }) and every at, id in order {
+    @revisions.has(id) and (@chosen.has(id) or any i in 0..at { @required_by(order[i]).has(id) })
+  }
 }

@@ -33,6 +33,7 @@ pub Catalog<T: Equal + Owned> is StandIn {
     if not saved.share_copies(edit saves) or not saved.has_sound_numbers(saves) { return none }
     SavedCatalog { drafts, last_revision, releases, last_release, editions } = take saved
     history = try History.replay(editions)
+    if not releases.all((_, release) => release.could_be_frozen_in(history)) { return none }
     Catalog {
       drafts,
       last_revision,
@@ -102,5 +103,57 @@ fn SavedCatalog.has_sound_numbers(self, saves: Saves<T>) -> Bool {
   saves.all((number, save) => {
     1 <= number <= @last_revision
       and (@drafts.get(save.item) is not some(draft) or number <= draft.number)
-  }) and @releases.all((id, release) => id <= @last_release and release.based_on <= @editions.size)
+  })
+    and @last_release >= 0
+    and @releases.all((id, _) => 1 <= id <= @last_release)
+}
+
+fn Release.could_be_frozen_in(self, history: History<T>) -> Bool {
+  claim result == @is_sound_in(history)
+
+  @based_on <= history.latest
+    and not @chosen.is_empty()
+    and @chosen.all(id => @revisions.has(id))
+    and @revisions.all((id, frozen) => {
+      (history.at(@based_on, id) is not some(live)
+          or (@chosen.has(id) and live.number <= frozen.number))
+        and frozen.required.all(
+          target => @revisions.has(target) or history.at(@based_on, target) is not none
+        )
+    })
+    and @has_no_stray_item()
+}
+
+// This doesn't go by the order of the revisions, since a tool that stores JSON may sort them.
+fn Release.has_no_stray_item(self) -> Bool {
+  claim if every id in @chosen { @revisions.has(id) } { result == @needs_all_its_items() }
+
+  found = reachable(@chosen.keys(), id => @required_by(id), id => @revisions.has(id))
+  needed = Set.of(found)
+  prove if (every id in @chosen { @revisions.has(id) })
+      and (every id, _ in @revisions { found.has(id) }) {
+    @is_explained_by(found)
+  }
+
+  prove every order: List<Text> {
+    if @is_explained_by(order) {
+      every id in order { found.has(id) }
+    }
+  } by {
+    search_misses_nothing(self, order, found)
+  }
+
+  @revisions.all((id, _) => needed.has(id))
+}
+
+proof fn search_misses_nothing<T: Owned>(release: Release<T>, order: [Text], found: [Text]) {
+  require release.is_explained_by(order)
+  require every id in release.chosen { found.has(id) }
+  require every id in found {
+    every target in release.required_by(id) {
+      found.has(target) or not release.revisions.has(target)
+    }
+  }
+
+  claim every at in 0..order.size { found.has(order[at]) }
 }

@@ -1,5 +1,5 @@
 import bytes { Bytes }
-import editions { Catalog }
+import editions { Catalog, Revision, SavedCatalog }
 import json { Json }
 
 data Page is Json, Bytes { title: Text }
@@ -122,4 +122,73 @@ test "content that isn't equal to itself reads back" {
   expect json.decode<Catalog<F64>>(text).published("reading")?.content.is_nan() == true
   expect bytes.try_decode<Catalog<F64>>(bytes.encode(site)) is not none
   expect json.try_decode<Catalog<F64>>(replace_at(text, `"NaN"`, each(0..2), "1")) is none
+}
+
+fn loads(saved: SavedCatalog<Text>) -> Bool {
+  json.try_decode<Catalog<Text>>(json.encode(saved)) is not none
+}
+
+// The menu is live, and has a newer draft. The last release has the page and, pulled in, the
+// picture. Two other drafts require each other.
+fn with_pending_page() -> SavedCatalog<Text> {
+  var site = Catalog<Text>.new()
+  site.save_draft("menu", "first")
+  site.save_draft("menu", "second")
+  menu = site.freeze(["menu"])
+  _ = site.publish(menu)
+  site.save_draft("menu", "third")
+  site.save_draft("picture", "heron")
+  site.save_draft("page", "Birds", required: ["menu", "picture"])
+  site.save_draft("left", "", required: ["right"])
+  site.save_draft("right", "", required: ["left"])
+  _ = site.freeze(["page"])
+  json.decode<SavedCatalog<Text>>(json.encode(site))
+}
+
+type ReleaseDamage =
+  | emptied
+  | no_revisions
+  | nothing_chosen
+  | lacks_a_chosen_item
+  | lacks_a_required_item
+  | frozen_before_what_it_requires
+  | pulled_in_a_live_item
+  | older_than_what_was_live
+  | stray_cycle
+
+test "a catalog is refused if it has a release that freeze couldn't have made" {
+  var saved = with_pending_page()
+  expect loads(saved)
+
+  edit release = saved.releases[saved.last_release]
+  match each(ReleaseDamage.all) {
+    :emptied => (release.chosen, release.revisions) = (Set(), Map())
+    :no_revisions => release.revisions.clear()
+    :nothing_chosen => release.chosen.clear()
+    :lacks_a_chosen_item => release.chosen.add("menu")
+    :lacks_a_required_item => release.revisions.swap_remove("picture")
+    :frozen_before_what_it_requires => release.based_on = 0
+    :pulled_in_a_live_item => release.revisions["menu"] = saved.drafts["menu"]
+    :older_than_what_was_live => {
+      release.chosen.add("menu")
+      release.revisions["menu"] =
+        Frozen.of(Revision { number: 1, content: "first", required: [], optional: [] })
+    }
+    :stray_cycle => for id in ["left", "right"] { release.revisions[id] = saved.drafts[id] }
+  }
+
+  expect not loads(saved)
+}
+
+test "a release reads back with its revisions in any order" {
+  var saved = with_pending_page()
+  edit release = saved.releases[saved.last_release]
+  release.revisions = Map.of(["picture", "page"], id => (Text(id), saved.drafts[id]))
+  expect loads(saved)
+}
+
+test "a catalog is refused if a release's id is under 1" {
+  text = json.encode(sample())
+  expect text.contains(`"releases":[[2,`)
+  expect json.try_decode<Site>(text.replace(`[[2,`, each(`[[0,`, `[[-1,`))) is none
 }

@@ -2,6 +2,10 @@
 
 part of editions
 
+// A million calls a second would take 285 years to count this high, so a higher counter is damage.
+// One that's read has room for at least seven times as many calls again before it overflows.
+const max_counter = 1 << 53
+
 // What a catalog is written as.
 pub data SavedCatalog<T: Owned> {
   drafts: Map<Text, Frozen<Revision<T>>>,
@@ -29,6 +33,8 @@ pub Catalog<T: Equal + Owned> is StandIn {
   rejection = "must have drafts, releases, editions and counters that agree with each other"
 
   fn from_stand_in(take saved: SavedCatalog<T>) -> Catalog<T>? {
+    claim if result is some(catalog) { catalog.has_room_to_count() }
+
     var saves = Saves<T>()
     if not saved.share_copies(edit saves) or not saved.has_sound_numbers(saves) { return none }
     SavedCatalog { drafts, last_revision, releases, last_release, editions } = take saved
@@ -100,12 +106,17 @@ spec fn SavedCatalog.is_saved_in(self, saves: SpecMap<Int, Save<T>>) -> Bool {
 // A number that's past its counter would be given out again. A draft that isn't its item's newest
 // revision couldn't be published.
 fn SavedCatalog.has_sound_numbers(self, saves: Saves<T>) -> Bool {
-  saves.all((number, save) => {
-    1 <= number <= @last_revision
-      and (@drafts.get(save.item) is not some(draft) or number <= draft.number)
-  })
-    and @last_release >= 0
+  @last_revision <= max_counter
+    and 0 <= @last_release <= max_counter
     and @releases.all((id, _) => 1 <= id <= @last_release)
+    and saves.all((number, save) => {
+      1 <= number <= @last_revision
+        and (@drafts.get(save.item) is not some(draft) or number <= draft.number)
+    })
+}
+
+spec fn Catalog.has_room_to_count(self) -> Bool {
+  @last_revision <= 1 << 53 and Int(@last_release) <= 1 << 53
 }
 
 fn Release.could_be_frozen_in(self, history: History<T>) -> Bool {

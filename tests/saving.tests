@@ -192,3 +192,23 @@ test "a catalog is refused if a release's id is under 1" {
   expect text.contains(`"releases":[[2,`)
   expect json.try_decode<Site>(text.replace(`[[2,`, each(`[[0,`, `[[-1,`))) is none
 }
+
+fn with_counters(last_revision: Int, last_release: Int) -> Catalog<Text>? {
+  json.try_decode<Catalog<Text>>(
+    json.encode(Catalog<Text>.new())
+      .replace(`"last_revision":0`, "\"last_revision\":{last_revision}")
+      .replace(`"last_release":0`, "\"last_release\":{last_release}")
+  )
+}
+
+test "a catalog is refused if a counter is one that calls couldn't reach" {
+  counter = each(-1, (1 << 53) + 1, (1 << 56) - 1, 1 << 56, Int.max_value())
+  expect with_counters(counter, 0) is none and with_counters(0, counter) is none
+}
+
+test "a catalog with the highest counters that are read can go on counting" {
+  var site = try with_counters(1 << 53, 1 << 53)
+  expect site.save_draft("page", "") == (1 << 53) + 1
+  release = site.freeze(["page"])
+  expect Int(release) == (1 << 53) + 1 and site.publish(release) == 1
+}

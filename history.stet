@@ -31,6 +31,10 @@ pub type History<T: Owned> { pub readonly latest: Size, timelines: Map<Text, Lis
       }
     }
   }
+  // Every edition publishes or withdraws something.
+  claim every edition in 1..=@latest {
+    any id: Text { @touches(edition, id) }
+  }
   // Only a live item is ever withdrawn.
   claim every id, timeline in @timelines {
     every entry in timeline {
@@ -84,6 +88,7 @@ pub fn History.was_withdrawn_after(self, edition: Size, id: Str) -> Bool {
 
 // Adds an edition, which is the latest one with these changes.
 pub fn History.add_edition(edit self, changes: Changes<T>) {
+  proved require not changes.is_empty()
   proved require @stays_whole_after(changes) and @moves_forward_by(changes)
   claim @latest == old @latest + 1 and @continues(old self)
   claim every id: Text { identical(@live(id), (old self).live_after(changes, id)) }
@@ -107,6 +112,12 @@ pub fn History.add_edition(edit self, changes: Changes<T>) {
   }
 
   @latest = edition
+  prove @touches(edition, changes.key_at(0))
+  prove every earlier in 1..edition {
+    every id: Text {
+      if (old self).touches(earlier, id) { @touches(earlier, id) }
+    }
+  }
 }
 
 fn revision_in<T: Owned>(timeline: [Entry<T>], edition: Size) -> read Revision<T>? {
@@ -144,6 +155,11 @@ pub spec fn History.moves_forward_by(self, changes: Changes<T>) -> Bool {
 // Whether the item was in this edition, or in any later one.
 pub spec fn History.has_had_since(self, edition: Size, id: Str) -> Bool {
   any later in edition..=@latest { @at(later, id) is not none }
+}
+
+// Whether an edition published or withdrew the item.
+spec fn History.touches(self, edition: Size, id: Str) -> Bool {
+  @timelines.get(id) is some(timeline) and any entry in timeline { entry.edition == edition }
 }
 
 // Whether this history has all the editions of an earlier one, just as they were.

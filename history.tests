@@ -53,3 +53,8 @@ test "a replay refuses to take a live item back to an older revision" {
   expect replays([[("a", numbered(2))], [("a", numbered(each(2, 3)))]])
   expect not replays([[("a", numbered(2))], [("a", numbered(1))]])
 }
+
+test "a replay refuses an edition that neither publishes nor withdraws anything" {
+  expect replays([]) and not replays([[]])
+  expect not replays([[("a", numbered(1))], [], [("a", none)]])
+}

@@ -76,6 +76,13 @@ pub fn Catalog.obstacle_to(self, id: ReleaseId) -> PublishProblem? {
 
   release = @releases.get(id) else return :not_pending
   for item, frozen in release.revisions {
+    // Without this, the proof only just passes.
+    invariant every done, passed in release.revisions {
+      _rest.has(done)
+        or (@conflict(release, done, passed.number) is none
+          and every target in passed.required { @will_have(release, target) })
+    }
+
     if @conflict(release, item, frozen.number) is some(problem) { return problem }
     if frozen.required.first_where(target => not @will_have(release, target)) is some(target) {
       return :broken_reference(Link { source: item, target })

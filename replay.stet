@@ -13,8 +13,8 @@ pub fn History.changes(self) -> List<Changes<T>> {
   editions
 }
 
-// Rebuilds a history, or returns none if an edition would have a broken reference, take an item
-// back to an older revision, or withdraw one that isn't live.
+// Rebuilds a history, or returns none if an edition would be empty, have a broken reference, take
+// an item back to an older revision, or withdraw one that isn't live.
 pub fn History.replay(editions: [Changes<T>]) -> History<T>? {
   claim if result is some(history) {
     history.latest == editions.size and history.comes_from(editions)
@@ -28,7 +28,7 @@ pub fn History.replay(editions: [Changes<T>]) -> History<T>? {
     invariant history.is_covered_by(requirers)
     invariant history.latest == done and history.comes_from(editions)
 
-    if not history.allows(changes, requirers) { return none }
+    if changes.is_empty() or not history.allows(changes, requirers) { return none }
     history.add_edition(changes)
     add_links(edit requirers, changes)
   }

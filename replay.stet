@@ -5,9 +5,36 @@ part of history
 
 // Returns what each edition changed, starting with edition 1.
 pub fn History.changes(self) -> List<Changes<T>> {
+  claim @is_made_by(result)
+
   var editions = List.filled_by(@latest, _ => Changes<T>())
   for id, timeline in @timelines {
-    for entry in timeline { editions[entry.edition - 1][id] = entry.revision }
+    invariant editions.size == @latest
+    invariant every item: Text {
+      if @timelines.has(item) and not _rest.has(item) {
+        lists(editions, item, @timelines[item])
+      } else {
+        every changes in editions { not changes.has(item) }
+      }
+    }
+
+    spec before = editions
+    for done, entry in timeline {
+      invariant editions.size == @latest and lists(editions, id, timeline[..done])
+      invariant every at in 0..@latest {
+        every other: Text {
+          other == id or identical(editions[at].get(other), before[at].get(other))
+        }
+      }
+
+      editions[entry.edition - 1][id] = entry.revision
+    }
+  }
+
+  prove every at in 0..@latest {
+    every id: Text { @takes_step(at, id, editions[at].get(id)) }
+  } by {
+    entries_are_steps(self, editions, at, id)
   }
 
   editions
@@ -20,6 +47,11 @@ pub fn History.replay(editions: [Changes<T>]) -> History<T>? {
     history.latest == editions.size and history.comes_from(editions)
   }
 
+  // The changes of any real history are accepted, and make the same editions again.
+  claim every original: History<T> {
+    if original.is_made_by(editions) { result is some(history) and history.is_copy_of(original) }
+  }
+
   // This has every live revision's links and some older ones, so that checking a withdrawal doesn't
   // take a look at every item.
   var requirers = Backlinks.new()
@@ -27,6 +59,9 @@ pub fn History.replay(editions: [Changes<T>]) -> History<T>? {
   for done, changes in editions {
     invariant history.is_covered_by(requirers)
     invariant history.latest == done and history.comes_from(editions)
+    invariant every original: History<T> {
+      if original.is_made_by(editions) { original.continues(history) }
+    }
 
     if changes.is_empty() or not history.allows(changes, requirers) { return none }
     history.add_edition(changes)
@@ -100,4 +135,54 @@ pub spec fn History.comes_from(self, editions: [Changes<T>]) -> Bool {
       }
     }
   }
+}
+
+// Whether each edition differs from the one before it by just these changes.
+pub spec fn History.is_made_by(self, editions: [Changes<T>]) -> Bool {
+  editions.size == @latest and every at in 0..@latest {
+    not editions[at].is_empty() and every id: Text { @takes_step(at, id, editions[at].get(id)) }
+  }
+}
+
+// Whether the edition after this one makes that change to the item, or leaves it alone if it's
+// none.
+spec fn History.takes_step(self, edition: Size, id: Str, change: Frozen<Revision<T>>??) -> Bool {
+  edition < @latest and match change {
+    some(some(frozen)) => identical(@at(edition + 1, id), some(frozen.value))
+    some(none) => @at(edition, id) is not none and @at(edition + 1, id) is none
+    none => identical(@at(edition + 1, id), @at(edition, id))
+  }
+}
+
+pub spec fn History.is_copy_of(self, original: History<T>) -> Bool {
+  @latest == original.latest and @continues(original)
+}
+
+// Whether the editions' changes to an item are just the entries of this timeline.
+spec fn lists<T: Owned>(editions: [Changes<T>], id: Text, timeline: [Entry<T>]) -> Bool {
+  (every entry in timeline {
+    1 <= entry.edition <= editions.size
+      and identical(editions[entry.edition - 1].get(id), some(entry.revision))
+  })
+    and every at, changes in editions {
+      if changes.has(id) {
+        any entry in timeline { entry.edition == at + 1 }
+      }
+    }
+}
+
+proof fn entries_are_steps<T: Owned>(
+  history: History<T>,
+  editions: [Changes<T>],
+  at: Size,
+  id: Text,
+) {
+  require editions.size == history.latest and at < history.latest
+  require if history.timelines.get(id) is some(timeline) {
+    lists(editions, id, timeline)
+  } else {
+    not editions[at].has(id)
+  }
+
+  claim history.takes_step(at, id, editions[at].get(id))
 }

@@ -42,7 +42,7 @@ pub spec fn is_part_of<T: Owned>(
 }
 
 // Each of these replaces a revision with the first copy of it that was read, and returns false if
-// the two differ.
+// the two differ. Their claims about `real` say that an undamaged catalog passes, and is unchanged.
 
 pub fn share_revisions<T: Equal + Owned>(
   edit saves: Saves<T>,
@@ -50,8 +50,19 @@ pub fn share_revisions<T: Equal + Owned>(
 ) -> Bool {
   claim is_part_of(SpecMap.of(old saves), SpecMap.of(saves))
   claim if result { are_saved(SpecMap.of(saves), revisions) }
+  claim every real: SpecMap<Int, Save<T>> {
+    if is_part_of(SpecMap.of(old saves), real) and are_saved(real, old revisions) {
+      result and identical(revisions, old revisions) and is_part_of(SpecMap.of(saves), real)
+    }
+  }
 
   for item, edit frozen in revisions {
+    invariant every real: SpecMap<Int, Save<T>> {
+      if is_part_of(SpecMap.of(old saves), real) and are_saved(real, old revisions) {
+        identical(revisions, old revisions) and is_part_of(SpecMap.of(saves), real)
+      }
+    }
+
     invariant is_part_of(SpecMap.of(old saves), SpecMap.of(saves))
     invariant every done, shared in revisions {
       _rest.has(done) or is_saved(SpecMap.of(saves), done, shared.value)
@@ -66,8 +77,19 @@ pub fn share_revisions<T: Equal + Owned>(
 pub fn share_changes<T: Equal + Owned>(edit saves: Saves<T>, edit changes: Changes<T>) -> Bool {
   claim is_part_of(SpecMap.of(old saves), SpecMap.of(saves))
   claim if result { are_changes_saved(SpecMap.of(saves), changes) }
+  claim every real: SpecMap<Int, Save<T>> {
+    if is_part_of(SpecMap.of(old saves), real) and are_changes_saved(real, old changes) {
+      result and identical(changes, old changes) and is_part_of(SpecMap.of(saves), real)
+    }
+  }
 
   for item, edit change in changes {
+    invariant every real: SpecMap<Int, Save<T>> {
+      if is_part_of(SpecMap.of(old saves), real) and are_changes_saved(real, old changes) {
+        identical(changes, old changes) and is_part_of(SpecMap.of(saves), real)
+      }
+    }
+
     invariant is_part_of(SpecMap.of(old saves), SpecMap.of(saves))
     invariant every done, shared in changes {
       _rest.has(done)
@@ -88,6 +110,11 @@ fn share<T: Equal + Owned>(
 ) -> Bool {
   claim is_part_of(SpecMap.of(old saves), SpecMap.of(saves))
   claim if result { is_saved(SpecMap.of(saves), item, frozen.value) }
+  claim every real: SpecMap<Int, Save<T>> {
+    if is_part_of(SpecMap.of(old saves), real) and is_saved(real, item, (old frozen).value) {
+      result and identical(frozen, old frozen) and is_part_of(SpecMap.of(saves), real)
+    }
+  }
 
   first = saves.get_or_insert_by(frozen.number, () => Save { item, revision: frozen })
   if first.item != item or not is_copy(first.revision.value, frozen.value) { return false }

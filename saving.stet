@@ -21,6 +21,8 @@ pub SavedCatalog<T: Bytes<For> + Owned> is Bytes
 
 pub Catalog<T: Equal + Owned> is StandIn {
   fn stand_in(self) -> SavedCatalog<T> {
+    claim @is_written_as(result)
+
     SavedCatalog {
       drafts: @drafts,
       last_revision: @last_revision,
@@ -34,6 +36,11 @@ pub Catalog<T: Equal + Owned> is StandIn {
 
   fn from_stand_in(take saved: SavedCatalog<T>) -> Catalog<T>? {
     claim if result is some(catalog) { catalog.has_room_to_count() }
+    claim every original: Catalog<T> {
+      if original.is_written_as(old saved) and original.has_room_to_count() {
+        result is some(catalog) and catalog.is_copy_of(original)
+      }
+    }
 
     var saves = Saves<T>()
     if not saved.share_copies(edit saves) or not saved.has_sound_numbers(saves) { return none }
@@ -51,9 +58,31 @@ pub Catalog<T: Equal + Owned> is StandIn {
   }
 }
 
+spec fn Catalog.is_written_as(self, saved: SavedCatalog<T>) -> Bool {
+  identical(saved.drafts, @drafts)
+    and saved.last_revision == @last_revision
+    and identical(saved.releases, @releases)
+    and saved.last_release == @last_release
+    and @history.is_made_by(saved.editions)
+}
+
+// Whether this has the same drafts, pending releases, editions and counters as another catalog.
+pub spec fn Catalog.is_copy_of(self, original: Catalog<T>) -> Bool {
+  identical(@drafts, original.drafts)
+    and @last_revision == original.last_revision
+    and identical(@releases, original.releases)
+    and @last_release == original.last_release
+    and @history.is_copy_of(original.history)
+}
+
 // Makes all the copies of each revision one value, and returns false if any of them differ.
 fn SavedCatalog.share_copies<T: Equal + Owned>(edit self, edit saves: Saves<T>) -> Bool {
   claim if result { @is_saved_in(SpecMap.of(saves)) }
+  claim every real: SpecMap<Int, Save<T>> {
+    if is_part_of(SpecMap.of(old saves), real) and (old self).is_saved_in(real) {
+      result and identical(self, old self) and is_part_of(SpecMap.of(saves), real)
+    }
+  }
 
   share_editions(edit saves, edit @editions)
     and share_releases(edit saves, edit @releases)
@@ -66,7 +95,21 @@ fn share_editions<T: Equal + Owned>(edit saves: Saves<T>, edit editions: List<Ch
     every changes in editions { are_changes_saved(SpecMap.of(saves), changes) }
   }
 
+  claim every real: SpecMap<Int, Save<T>> {
+    if is_part_of(SpecMap.of(old saves), real)
+        and (every changes in old editions { are_changes_saved(real, changes) }) {
+      result and identical(editions, old editions) and is_part_of(SpecMap.of(saves), real)
+    }
+  }
+
   for at, edit changes in editions {
+    invariant every real: SpecMap<Int, Save<T>> {
+      if is_part_of(SpecMap.of(old saves), real)
+          and (every c in old editions { are_changes_saved(real, c) }) {
+        identical(editions, old editions) and is_part_of(SpecMap.of(saves), real)
+      }
+    }
+
     invariant is_part_of(SpecMap.of(old saves), SpecMap.of(saves))
     invariant every i in 0..at { are_changes_saved(SpecMap.of(saves), editions[i]) }
 
@@ -85,7 +128,21 @@ fn share_releases<T: Equal + Owned>(
     every _, release in releases { are_saved(SpecMap.of(saves), release.revisions) }
   }
 
+  claim every real: SpecMap<Int, Save<T>> {
+    if is_part_of(SpecMap.of(old saves), real)
+        and (every _, r in old releases { are_saved(real, r.revisions) }) {
+      result and identical(releases, old releases) and is_part_of(SpecMap.of(saves), real)
+    }
+  }
+
   for _, edit release in releases {
+    invariant every real: SpecMap<Int, Save<T>> {
+      if is_part_of(SpecMap.of(old saves), real)
+          and (every _, r in old releases { are_saved(real, r.revisions) }) {
+        identical(releases, old releases) and is_part_of(SpecMap.of(saves), real)
+      }
+    }
+
     invariant is_part_of(SpecMap.of(old saves), SpecMap.of(saves))
     invariant every id, shared in releases {
       _rest.has(id) or are_saved(SpecMap.of(saves), shared.revisions)
@@ -115,7 +172,7 @@ fn SavedCatalog.has_sound_numbers(self, saves: Saves<T>) -> Bool {
     })
 }
 
-spec fn Catalog.has_room_to_count(self) -> Bool {
+pub spec fn Catalog.has_room_to_count(self) -> Bool {
   @last_revision <= 1 << 53 and Int(@last_release) <= 1 << 53
 }
 

@@ -1,0 +1,57 @@
+// Proves that a catalog reads back as it was written. Nothing calls these functions. They take the
+// steps that a format takes for a type that has a stand-in, since a proof can't follow json.encode
+// through one.
+
+import bytes
+import json
+import ./editions { Catalog, SavedCatalog }
+
+pub fn through_json(catalog: Catalog<Int>) -> Catalog<Int>? {
+  claim if catalog.has_room_to_count() { result is some(loaded) and loaded.is_copy_of(catalog) }
+
+  proof maps_go_by_entries()
+  saved = catalog.stand_in()
+  decoded = try json.try_decode<SavedCatalog<Int>>(json.encode(saved))
+  proof same_entries_are_identical(decoded, saved)
+  Catalog<Int>.from_stand_in(decoded)
+}
+
+pub fn through_bytes(catalog: Catalog<Int>) -> Catalog<Int>? {
+  claim if catalog.has_room_to_count() { result is some(loaded) and loaded.is_copy_of(catalog) }
+
+  proof maps_go_by_entries()
+  saved = catalog.stand_in()
+  decoded = try bytes.try_decode<SavedCatalog<Int>>(bytes.encode(saved))
+  proof same_entries_are_identical(decoded, saved)
+  Catalog<Int>.from_stand_in(decoded)
+}
+
+proof fn same_entries_are_identical(a: SavedCatalog<Int>, b: SavedCatalog<Int>) {
+  require identical(a.drafts.entry_list(), b.drafts.entry_list())
+  require a.editions.size == b.editions.size and every i in 0..a.editions.size {
+    identical(a.editions[i].entry_list(), b.editions[i].entry_list())
+  }
+
+  spec ours = a.releases.entry_list()
+  spec theirs = b.releases.entry_list()
+
+  require ours.size == theirs.size and every i in 0..ours.size {
+    ours[i].key == theirs[i].key
+      and ours[i].value.based_on == theirs[i].value.based_on
+      and identical(ours[i].value.chosen.keys(), theirs[i].value.chosen.keys())
+      and identical(ours[i].value.revisions.entry_list(), theirs[i].value.revisions.entry_list())
+  }
+
+  claim identical(a.drafts, b.drafts)
+    and identical(a.editions, b.editions)
+    and identical(a.releases, b.releases)
+
+  maps_go_by_entries()
+  prove every i in 0..a.editions.size { identical(a.editions[i], b.editions[i]) }
+  prove every i in 0..ours.size { identical(ours[i].value.chosen, theirs[i].value.chosen) }
+  prove every i in 0..ours.size {
+    identical(ours[i].value.revisions, theirs[i].value.revisions)
+  }
+
+  prove identical(ours, theirs)
+}

@@ -88,8 +88,10 @@ pub fn History.was_withdrawn_after(self, edition: Size, id: Str) -> Bool {
 
 // Adds an edition, which is the latest one with these changes.
 pub fn History.add_edition(edit self, changes: Changes<T>) {
+  require @latest < 1 << 56  // The next number has to fit in a Size.
   proved require not changes.is_empty()
   proved require @stays_whole_after(changes) and @moves_forward_by(changes)
+  claim never panics
   claim @latest == old @latest + 1 and @continues(old self)
   claim every id: Text { identical(@live(id), (old self).live_after(changes, id)) }
 

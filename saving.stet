@@ -35,6 +35,7 @@ pub Catalog<T: Equal + Owned> is StandIn {
   rejection = "must have drafts, releases, editions and counters that agree with each other"
 
   fn from_stand_in(take saved: SavedCatalog<T>) -> Catalog<T>? {
+    claim never panics
     claim if result is some(catalog) { catalog.has_room_to_count() }
     claim every original: Catalog<T> {
       if original.is_written_as(old saved) and original.has_room_to_count() {

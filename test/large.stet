@@ -37,11 +37,13 @@ fn main() {
 
   plan = timed("plan a withdrawal of them all", () => site.plan_withdrawal("item 0"))
   _ = timed("withdraw them all", () => site.withdraw(plan))
+  again = site.freeze(["item {item_count - 1}"])  // A pending release is checked as it's read.
   saved = timed("write", () => json.encode(site))
   loaded = timed("read", () => json.decode<Catalog<Int>>(saved))
 
   is_right = plan.dependents.size == item_count - 1
     and loaded.edition(1)?.ids().size == item_count
+    and loaded.release(again)?.revisions.size == item_count
     and loaded.edition(501)?.get("item 0")?.content == 500
     and loaded.edition(small_releases + 2)?.ids() == []
   if not is_right { panic("the large catalog gave a wrong answer") }

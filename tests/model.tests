@@ -2,7 +2,7 @@
 // a rule until nothing changes. The model calls none of the package's code.
 
 import bytes
-import editions { Catalog, Link, PublishProblem, ReleaseId, Revision, Withdrawal }
+import editions { Catalog, Link, PublishProblem, ReleaseId, Revision, SavedCatalog, Withdrawal }
 import json
 import random
 
@@ -313,4 +313,76 @@ test "long runs agree with the model, and meet every outcome" {
   }
 
   expect outcomes.size == 9
+}
+
+// Changes one digit to another, or one item's name to another's.
+fn damaged(text: Str, edit rng: random.Rng) -> List<u8> {
+  var out = copy text.bytes
+  loop {
+    at = 1 + rng.below(out.size - 2)
+    if out[at].is_digit() {
+      out[at] = "0123456789"[rng.below(10)]
+      return out
+    }
+
+    if out[at - 1] == '"' and out[at + 1] == '"' and out[at].is_letter() {
+      out[at] = random_items(edit rng, 1)[0].name[0]
+      return out
+    }
+  }
+}
+
+// Starts a trial from a catalog that was read, with a model of what its file says.
+fn Trial.resume(take site: Catalog<Int>, file: SavedCatalog<Int>) -> Trial {
+  var model = Model { drafts: as_items(file.drafts), saves: file.last_revision }
+  for changes in file.editions {
+    var next = copy model.live()
+    for id, change in changes {
+      if change is some(revision) { next[id] = revision.value } else { next.swap_remove(id) }
+    }
+
+    model.editions.push(next)
+  }
+
+  for id, release in file.releases {
+    model.pending[id] = Pending {
+      chosen: release.chosen.keys(),
+      items: as_items(release.revisions),
+      order: release.revisions.keys(),
+      editions_then: release.based_on + 1,
+    }
+  }
+
+  Trial { site, model, releases: file.releases.keys() }
+}
+
+fn as_items(revisions: Map<Text, Frozen<Revision<Int>>>) -> Items {
+  Map.of_pairs(revisions.map((id, frozen) => (Text(id), copy frozen.value)))
+}
+
+// Some damage can't be seen, as when it changes the only copy of a revision's content.
+test "a damaged file is refused, or else reads as it's written and goes on keeping every rule" {
+  var refused = 0, accepted = 0
+  for seed in 0..150 {
+    var rng = random.new(u64(seed)), before = Trial {}
+    for _ in 0..40 { before.take_step(random_step(edit rng)) }
+    text = json.encode(before.site)
+
+    for _ in 0..20 {
+      file = try damaged(text, edit rng).into_text()
+      if file == text { continue }
+      site = json.try_decode<Catalog<Int>>(file) else {
+        refused += 1
+        continue
+      }
+
+      accepted += 1
+      var trial = Trial.resume(site, json.decode<SavedCatalog<Int>>(file))
+      trial.compare()
+      for id in copy trial.releases { trial.publish(id) }
+      for _ in 0..10 { trial.take_step(random_step(edit rng)) }
+    }
+  }
+
+  expect refused > 500 and accepted > 500
 }

@@ -47,6 +47,10 @@ pub type Catalog<T: Owned> {
   claim every id, release in @releases {
     1 <= id <= @last_release and release.is_sound_in(@history)
   }
+  // No revision number or release id is given out twice.
+  claim every method {
+    @last_revision >= old @last_revision and @last_release >= old @last_release
+  }
   // A past edition never changes.
   claim every method { @history.continues(old @history) }
   // Nothing else changes what's published.
@@ -104,7 +108,11 @@ pub fn Catalog.draft(self, id: Str) -> read Revision<T>? {
 }
 
 // Returns the id of every item that has a draft, sorted.
-pub fn Catalog.draft_ids(self) -> List<Text> { @drafts.keys().sorted() }
+pub fn Catalog.draft_ids(self) -> List<Text> {
+  claim every id: Text { result.has(id) == (@draft(id) is not none) }
+
+  @drafts.keys().sorted()
+}
 
 // Forgets the item's draft, and returns whether it had one.
 pub fn Catalog.discard_draft(edit self, id: Str) -> ignorable Bool {
@@ -122,6 +130,7 @@ pub fn Catalog.latest_edition(self) -> Size { @history.latest }
 // Returns the item's revision in the latest edition.
 pub fn Catalog.published(self, id: Str) -> read Revision<T>? {
   from self
+  claim identical(result, @history.at(@history.latest, id))
 
   @history.live(id)
 }

@@ -65,6 +65,9 @@ pub fn History.live(self, id: Str) -> read Revision<T>? {
 // Returns what the item's live revision requires, which is nothing if it has none.
 pub fn History.required_by(self, id: Str) -> [Text] {
   from self
+  claim every target: Text {
+    result.has(target) == (@live(id) is some(live) and live.required.has(target))
+  }
 
   if @live(id) is some(revision) { revision.required } else { [] }
 }

@@ -58,6 +58,8 @@ pub fn Catalog.freeze(edit self, chosen: [Text]) -> ReleaseId fails FreezeProble
       }
   }
 
+  claim if succeeds { result > old @last_release and result == @last_release }
+
   // A published item is only in the release if it was chosen.
   claim if succeeds and @release(result) is some(release) {
     every id, _ in release.revisions { chosen.has(id) or @published(id) is none }
@@ -115,6 +117,9 @@ pub fn Catalog.discard_release(edit self, id: ReleaseId) -> ignorable Bool {
 
 fn Catalog.required_by_draft(self, id: Str) -> [Text] {
   from self
+  claim every target: Text {
+    result.has(target) == (@draft(id) is some(draft) and draft.required.has(target))
+  }
 
   if @drafts.get(id) is some(draft) { draft.required } else { [] }
 }

@@ -82,12 +82,20 @@ pub fn Catalog.freeze(edit self, chosen: [Text]) -> ReleaseId fails FreezeProble
   unwritten = ids.filter(id => not @drafts.has(id))
   if not unwritten.is_empty() { fail :no_draft(unwritten) }
 
-  var revisions = Revisions<T>()
-  for id in ids { revisions[id] = @drafts[id] }
+  release = Release {
+    chosen: Set.of(chosen),
+    revisions: @drafts_of(ids),
+    based_on: @history.latest,
+  }
 
-  release = Release { chosen: Set.of(chosen), revisions, based_on: @history.latest }
+  // These steps keep the proof short enough to pass for other types of content too.
+  prove every id in ids { release.required_by(id) == @required_by_draft(id) }
+
+  // The search's order shows why each item is needed.
   prove release.is_explained_by(ids)
-  prove release.needs_all_its_items()
+
+  // This is what the catalog claims of every release.
+  prove release.is_sound_in(@history)
 
   @last_release += 1
   @releases[@last_release] = release
@@ -113,6 +121,15 @@ pub fn Catalog.discard_release(edit self, id: ReleaseId) -> ignorable Bool {
   }
 
   @releases.swap_remove(id) is not none
+}
+
+fn Catalog.drafts_of(self, ids: [Text]) -> Revisions<T> {
+  claim every id: Text { result.has(id) == ids.has(id) }
+  claim every id in ids { identical(result.get(id), @drafts.get(id)) }
+
+  var revisions = Revisions<T>()
+  for id in ids { revisions[id] = @drafts[id] }
+  revisions
 }
 
 fn Catalog.required_by_draft(self, id: Str) -> [Text] {

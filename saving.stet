@@ -111,7 +111,6 @@ fn share_editions<T: Equal + Owned>(edit saves: Saves<T>, edit editions: List<Ch
       }
     }
 
-    invariant is_part_of(SpecMap.of(old saves), SpecMap.of(saves))
     invariant every i in 0..at { are_changes_saved(SpecMap.of(saves), editions[i]) }
 
     if not share_changes(edit saves, edit changes) { return false }

@@ -241,6 +241,14 @@ fn Catalog.drafts_that_need(self, gone: Set<Text>) -> List<Text> {
     _ => true,
   )
 
+  // This is the last claim, before the filter. Without it, that takes a long search.
+  prove every at, item in found {
+    gone.has(item) or any i in 0..at {
+      @required_by_draft(item).has(found[i])
+        and (gone.has(found[i]) or @published(found[i]) is none)
+    }
+  }
+
   found.filter(item => not gone.has(item))
 }
 

@@ -58,7 +58,20 @@ release in these cases. Discard it, and freeze a new one.
 
 To keep a catalog, write it with `json.encode(site)` and read it with
 `json.decode<Catalog<Text>>(text)`, or use `bytes`. That includes past editions and pending releases,
-and works if your content has that format.
+and works if your content has that format and can be compared with `==`.
+
+A file is refused as it's read if it has:
+- an edition that's empty, has a broken reference, takes a live item back to an older revision, or
+  withdraws an item that isn't live
+- a pending release that has nothing chosen, lacks an item, has one that it didn't need, or has an
+  older revision than was live when it was frozen
+- one revision number for two items, or for two revisions that differ
+- a draft that's older than another revision of its item
+- a number or a release id that's under 1 or past its counter, or a counter that's negative or over 2^53.
+
+That isn't a checksum. Damage that leaves the file consistent, such as a change to the only copy of some
+content, isn't noticed. If two copies of a revision both hold a NaN, their content can't be compared,
+and the first is used for both.
 
 ## Cost
 A release takes time in proportion to its own items and references, and an edition stores only what
@@ -67,28 +80,54 @@ it changed. A withdrawal looks at every item. In test/large.stet, with a chain o
 reading the whole catalog each takes about a second or less.
 
 ## What's proved
-These are proved for calls that return, with the demo's type of content or with Int. The package never
-looks inside the content.
-- No edition contains a required reference to an unpublished item, even in a catalog that was read
-  from a damaged file.
+These are proved for calls that return, with the demo's type of content or with Int. They hold for any
+catalog that's read from a file too, even a damaged one. The package only looks at content to compare
+the copies in a file.
+
+**Editions**
+- No edition contains a required reference to an unpublished item, and none is empty.
+- No call changes a past edition.
+
+**Releases**
 - A release freezes the current drafts of the chosen items, and of just those unpublished items that
   they require, directly or through each other. A published item is only in it if it was chosen.
+- `freeze` is refused just when nothing is chosen or a draft is missing, and lists the missing ones.
 - A pending release never changes. Publishing it makes the next edition, with exactly its revisions
   and every other item as it was.
-- Publishing never takes a live item back to an older revision, moves a live item that wasn't chosen to
-  another revision, or brings back one that was withdrawn during the review.
-- No call changes a past edition.
-- A withdrawal's `dependents` are just the published items that require the item, directly or through
-  each other. The item and those are withdrawn, and nothing else is.
+- Publishing never takes a live item back to an older revision, changes anything about a live item that
+  wasn't chosen, or brings back one that was withdrawn during the review.
+- `publish` is refused just when the release isn't pending or has a problem in the table above, and the
+  problem is true of the items that it names. A release that was just frozen is never refused.
+- Each save gets a higher revision number than any before it, and each release a higher id.
+
+**Withdrawals**
+- A plan lists all of these, each once, and nothing else:
+  - `dependents`: the other published items that require the item, directly or through each other
+  - `optional_links`: the optional references from an item that stays published to one that goes
+  - `drafts`: the other items whose drafts require one that goes, directly or through the drafts of
+    unpublished items
+  - `releases`: the pending releases that hold or require one that goes.
+- `withdraw` is refused just when the item isn't published, or any of the four lists has other members
+  than it would now. It withdraws the item and its `dependents` and nothing else, and gives no new
+  problem to a release that wasn't listed.
+
+**Refusals and files**
 - A refused `freeze`, `publish` or `withdraw` changes nothing.
+- A catalog whose counters are at most 2^53 is never refused when it's read back from JSON or bytes, and
+  has the same drafts, pending releases, editions and counters. The proof, in proved.stet, is for Int
+  content. It converts the catalog to a `SavedCatalog`, encodes and decodes that, and converts it back.
+  That `encode` and `decode` of a `Catalog` take just those steps is only tested.
+- The checks on a file that has been decoded never panic.
 
 ## What's only tested
-tests/model.tests compares the package with a slow model, over generated steps and long random runs.
-That's what checks:
-- that `publish` refuses a release only in the cases above, and never one that was just frozen
-- a withdrawal's `optional_links`, `drafts` and `releases`
-- that each save gets a higher revision number
-- that a catalog reads back as it was written.
+tests/model.tests compares the package with a slow model, over generated steps and long random runs that
+reload the catalog through both formats. It also damages files, and expects any that's accepted to go on
+agreeing with the model. That and the other tests are all that check:
+- the order of each list, such as sorted or nearest first
+- the problems' messages
+- that a file whose copies of a revision differ is refused. The proof only shows that the catalog that's
+  read has one revision for each number.
 
-Nothing proves that a call ends, or that it doesn't panic. A few indexes and counters are checked at
-run time.
+Nothing proves that a call ends, or that the other calls don't panic. A few indexes and counters are
+checked at run time. A counter would overflow after more than 2^55 calls, even in a catalog that was read
+from a file.

@@ -241,7 +241,16 @@ fn Catalog.drafts_that_need(self, gone: Set<Text>) -> List<Text> {
     _ => true,
   )
 
-  // This is the last claim, before the filter. Without it, that takes a long search.
+  // The search missed nothing. Without this step and the next, the proof only just passes.
+  prove every item: Text {
+    every target in @required_by_draft(item) {
+      if gone.has(target) or (@published(target) is none and found.has(target)) { found.has(item) }
+    }
+  } by {
+    prove requirers.to(target).has(item) and found.has(target)
+  }
+
+  // An earlier item led to each one that it found.
   prove every at, item in found {
     gone.has(item) or any i in 0..at {
       @required_by_draft(item).has(found[i])
@@ -249,7 +258,20 @@ fn Catalog.drafts_that_need(self, gone: Set<Text>) -> List<Text> {
     }
   }
 
-  found.filter(item => not gone.has(item))
+  without(found, gone)
+}
+
+// Leaves out the items that are gone, and keeps the others in order.
+fn without(items: [Text], gone: Set<Text>) -> List<Text> {
+  claim if has_no_repeats(items) { has_no_repeats(result) }
+  claim every item: Text { result.has(item) == (items.has(item) and not gone.has(item)) }
+  claim every at, item in result {
+    any j in 0..items.size {
+      items[j] == item and every i in 0..j { gone.has(items[i]) or result[..at].has(items[i]) }
+    }
+  }
+
+  items.filter(item => not gone.has(item))
 }
 
 fn Catalog.releases_that_need(self, gone: Set<Text>) -> List<ReleaseId> {

@@ -103,15 +103,13 @@ fn share_editions<T: Equal + Owned>(edit saves: Saves<T>, edit editions: List<Ch
     }
   }
 
-  for at, edit changes in editions {
+  for edit changes in editions {
     invariant every real: SpecMap<Int, Save<T>> {
       if is_part_of(SpecMap.of(old saves), real)
           and (every c in old editions { are_changes_saved(real, c) }) {
         identical(editions, old editions) and is_part_of(SpecMap.of(saves), real)
       }
     }
-
-    invariant every i in 0..at { are_changes_saved(SpecMap.of(saves), editions[i]) }
 
     if not share_changes(edit saves, edit changes) { return false }
   }

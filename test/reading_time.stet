@@ -1,0 +1,80 @@
+// Checks that reading a catalog takes time in proportion to its file. The yardstick is the time to
+// parse the same file with no checks, so a slow machine doesn't fail this.
+
+import editions { Catalog, SavedCatalog }
+import json
+
+// A read takes two to four times as long as the parse. One that's quadratic takes dozens of times.
+const max_slowdown = 12
+
+fn best_of_three<E>(work: fn() fails E) -> Duration fails E {
+  var best = 24h
+  for _ in 0..3 {
+    start = Clock.monotonic()
+    work()
+    best = min(best, Clock.monotonic() - start)
+  }
+
+  best
+}
+
+fn reads_in_time(what: Str, site: Catalog<Int>) -> Bool {
+  file = json.encode(site)
+  parse = best_of_three(() => { _ = json.decode<SavedCatalog<Int>>(file) })
+  whole = best_of_three(() => { _ = json.decode<Catalog<Int>>(file) })
+  is_in_time = whole <= parse * max_slowdown + 50ms
+  verdict = if is_in_time { "ok" } else { "TOO SLOW" }
+  Console.print("{verdict}: {what}: parsed in {parse.ms()} ms, read in {whole.ms()} ms")
+  is_in_time
+}
+
+fn publish_now(edit site: Catalog<Int>, id: Str) {
+  release = site.freeze([id])
+  _ = site.publish(release)
+}
+
+fn withdraw_now(edit site: Catalog<Int>, id: Str) {
+  plan = site.plan_withdrawal(id)
+  _ = site.withdraw(plan)
+}
+
+// An index moves on to this season's products, and last season's are withdrawn.
+fn after_a_new_season() -> Catalog<Int> {
+  var site = Catalog<Int>.new()
+  for season in ["summer", "winter"] {
+    site.save_draft(season, 0)
+    products = List.filled_by(40_000, n => "{season} {n}")
+    for product in products { site.save_draft(product, 0, required: [season]) }
+    site.save_draft("index", 0, required: products)
+    publish_now(edit site, "index")
+  }
+
+  withdraw_now(edit site, "summer")
+  site
+}
+
+// A banner comes and goes, long after the many revisions of a page that required it.
+fn after_many_banners() -> Catalog<Int> {
+  var site = Catalog<Int>.new()
+  site.save_draft("banner", 0)
+  for n in 0..5_000 {
+    site.save_draft("page", n, required: ["banner"])
+    publish_now(edit site, "page")
+  }
+
+  site.save_draft("page", 0)
+  publish_now(edit site, "page")
+  for _ in 0..5_000 {
+    withdraw_now(edit site, "banner")
+    publish_now(edit site, "banner")
+  }
+
+  site
+}
+
+fn main() -> u8 {
+  var verdicts = List<Bool>()
+  verdicts.push(reads_in_time("a new season", after_a_new_season()))
+  verdicts.push(reads_in_time("many banners", after_many_banners()))
+  if verdicts.has(false) { 1 } else { 0 }
+}

@@ -3,6 +3,7 @@
 
 import editions { Catalog, SavedCatalog }
 import json
+import random
 
 // A read takes two to four times as long as the parse. One that's quadratic takes dozens of times.
 const max_slowdown = 12
@@ -72,9 +73,68 @@ fn after_many_banners() -> Catalog<Int> {
   site
 }
 
+// A section is an item with some pages, each of which requires it.
+const sections: List<Text> = ["a", "b", "c"]
+
+type Step =
+  // Publishes a new revision of the section, which requires those sections and all their pages.
+  | revise(Text, List<Text>)
+  | withdraw(Text)
+  | leave_pending(Text)
+
+fn random_step(edit rng: random.Rng) -> Step {
+  section = sections[rng.below(sections.size)]
+  match rng.below(6) {
+    0..=2 => :revise(section, sections.filter(_ => rng.below(3) == 0))
+    3..=4 => :withdraw(section)
+    else => :leave_pending(section)
+  }
+}
+
+fn pages_of(section: Str, count: Size) -> List<Text> { List.filled_by(count, n => "{section} {n}") }
+
+// Goes through random habits, each of which is a few steps that are repeated.
+fn random_site(seed: Int, page_count: Size, habits: Size, repeats: Size) -> Catalog<Int> {
+  var rng = random.new(u64(seed)), site = Catalog<Int>.new()
+  for section in sections {
+    site.save_draft(section, 0)
+    for page in pages_of(section, page_count) { site.save_draft(page, 0, required: [section]) }
+  }
+
+  for _ in 0..habits {
+    habit = List.filled_by(3, _ => random_step(edit rng))
+    for _ in 0..repeats {
+      for step in habit { take_step(edit site, step, page_count) }
+    }
+  }
+
+  site
+}
+
+fn take_step(edit site: Catalog<Int>, step: Step, page_count: Size) {
+  match step {
+    :revise(section, others) => {
+      pages = others.flat_map(other => pages_of(other, page_count))
+      site.save_draft(section, 0, required: others + pages)
+      publish_now(edit site, section)
+    }
+    :withdraw(section) => if site.published(section) is not none {
+      withdraw_now(edit site, section)
+    }
+    :leave_pending(section) => _ = site.freeze([section])
+  }
+}
+
 fn main() -> u8 {
   var verdicts = List<Bool>()
   verdicts.push(reads_in_time("a new season", after_a_new_season()))
   verdicts.push(reads_in_time("many banners", after_many_banners()))
+  for seed in 0..10 {
+    long = random_site(seed, page_count: 0, habits: 3, repeats: 10_000)
+    verdicts.push(reads_in_time("a long history, seed {seed}", long))
+    wide = random_site(seed, page_count: 20_000, habits: 8, repeats: 1)
+    verdicts.push(reads_in_time("many pages, seed {seed}", wide))
+  }
+
   if verdicts.has(false) { 1 } else { 0 }
 }

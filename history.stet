@@ -3,7 +3,7 @@
 
 part replay
 
-import ./reach { Backlinks }
+import ./link_set { LinkSet }
 import ./revision { Revision }
 
 // What an edition does to each item that it touches: it publishes a revision, or withdraws the

@@ -67,8 +67,6 @@ pub spec fn has_no_repeats<Item: Exact + Equal>(items: [Item]) -> Bool {
 // Links, turned around.
 pub type Backlinks { sources: Map<Text, List<Text>> }
 
-pub fn Backlinks.new() -> Backlinks { Backlinks { sources: Map() } }
-
 pub fn Backlinks.of(ids: [Text], links_of: pure fn(Str) -> [Text]) -> Backlinks {
   claim every source: Text {
     every target: Text {
@@ -76,14 +74,14 @@ pub fn Backlinks.of(ids: [Text], links_of: pure fn(Str) -> [Text]) -> Backlinks 
     }
   }
 
-  var backlinks = Backlinks.new()
+  var backlinks = Backlinks { sources: Map() }
   for id in ids { backlinks.add(id, links_of(id)) }
 
   backlinks
 }
 
 // Records that an item links to each of the targets.
-pub fn Backlinks.add(edit self, id: Str, targets: [Text]) {
+fn Backlinks.add(edit self, id: Str, targets: [Text]) {
   claim every source: Text {
     every target: Text {
       @to(target).has(source)

@@ -52,27 +52,27 @@ pub fn History.replay(editions: [Changes<T>]) -> History<T>? {
     if original.is_made_by(editions) { result is some(history) and history.is_copy_of(original) }
   }
 
-  // This has every live revision's links and some older ones, so that checking a withdrawal doesn't
-  // take a look at every item.
-  var requirers = Backlinks.new()
+  // This has just the live revisions' required links, so checking a withdrawal only looks at links
+  // that go with it.
+  var links = LinkSet.new()
   var history = History<T>.new()
   for done, changes in editions {
-    invariant history.is_covered_by(requirers)
+    invariant history.has_live_links(links)
     invariant history.latest == done and history.comes_from(editions)
     invariant every original: History<T> {
       if original.is_made_by(editions) { original.continues(history) }
     }
 
-    if changes.is_empty() or not history.allows(changes, requirers) { return none }
+    if changes.is_empty() or not history.allows(changes, links) { return none }
+    history.update_links(edit links, changes)
     history.add_edition(changes)
-    add_links(edit requirers, changes)
   }
 
   history
 }
 
-fn History.allows(self, changes: Changes<T>, requirers: Backlinks) -> Bool {
-  claim if @is_covered_by(requirers) {
+fn History.allows(self, changes: Changes<T>, links: LinkSet) -> Bool {
+  claim if @has_live_links(links) {
     result == (@stays_whole_after(changes) and @moves_forward_by(changes))
   }
 
@@ -81,8 +81,7 @@ fn History.allows(self, changes: Changes<T>, requirers: Backlinks) -> Bool {
       (@live(id) is not some(was) or was.number <= revision.number)
         and revision.required.all(target => @has_after(changes, target))
     } else {
-      @live(id) is not none
-        and requirers.to(id).all(source => changes.has(source) or not @required_by(source).has(id))
+      @live(id) is not none and links.all_sources(id, source => changes.has(source))
     }
   })
 }
@@ -91,36 +90,42 @@ fn History.has_after(self, changes: Changes<T>, id: Str) -> Bool {
   if changes.get(id) is some(change) { change is not none } else { @live(id) is not none }
 }
 
-fn add_links<T: Owned>(edit requirers: Backlinks, changes: Changes<T>) {
+// Swaps the links of each revision that the changes replace or withdraw for those of its successor.
+fn History.update_links(self, edit links: LinkSet, changes: Changes<T>) {
+  proved require @has_live_links(links)
   claim every source: Text {
     every target: Text {
-      if (old requirers).to(target).has(source) or requires(changes, source, target) {
-        requirers.to(target).has(source)
-      }
+      links.has(source, target) == @requires_after(changes, source, target)
     }
   }
 
   for id, change in changes {
     invariant every source: Text {
       every target: Text {
-        if (old requirers).to(target).has(source)
-            or (not _rest.has(source) and requires(changes, source, target)) {
-          requirers.to(target).has(source)
-        }
+        links.has(source, target)
+          == if _rest.has(source) {
+            @required_by(source).has(target)
+          } else {
+            @requires_after(changes, source, target)
+          }
       }
     }
 
-    if change is some(revision) { requirers.add(id, revision.required) }
+    links.remove(id, @required_by(id))
+    if change is some(revision) { links.add(id, revision.required) }
   }
 }
 
-spec fn requires<T: Owned>(changes: Changes<T>, source: Text, target: Text) -> Bool {
-  changes.get(source) is some(some(revision)) and revision.required.has(target)
+spec fn History.requires_after(self, changes: Changes<T>, source: Text, target: Text) -> Bool {
+  @live_after(changes, source) is some(revision) and revision.required.has(target)
 }
 
-spec fn History.is_covered_by(self, requirers: Backlinks) -> Bool {
+// Whether these are just the required links of the live revisions.
+spec fn History.has_live_links(self, links: LinkSet) -> Bool {
   every source: Text {
-    every target in @required_by(source) { requirers.to(target).has(source) }
+    every target: Text {
+      links.has(source, target) == @required_by(source).has(target)
+    }
   }
 }
 

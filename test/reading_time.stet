@@ -73,6 +73,12 @@ fn after_many_banners() -> Catalog<Int> {
   site
 }
 
+fn with_many_pending_releases() -> Catalog<Int> {
+  var site = after_many_banners()
+  for _ in 0..50_000 { _ = site.freeze(["page", "banner"]) }
+  site
+}
+
 // A section is an item with some pages, each of which requires it.
 const sections: List<Text> = ["a", "b", "c"]
 
@@ -103,8 +109,12 @@ fn random_site(seed: Int, page_count: Size, habits: Size, repeats: Size) -> Cata
 
   for _ in 0..habits {
     habit = List.filled_by(3, _ => random_step(edit rng))
-    for _ in 0..repeats {
-      for step in habit { take_step(edit site, step, page_count) }
+    for round in 0..repeats {
+      for step in habit {
+        // A withdrawal looks at every pending release, so thousands would make this slow to build.
+        if step is :leave_pending(_) and round % 100 != 0 { continue }
+        take_step(edit site, step, page_count)
+      }
     }
   }
 
@@ -129,6 +139,7 @@ fn main() -> u8 {
   var verdicts = List<Bool>()
   verdicts.push(reads_in_time("a new season", after_a_new_season()))
   verdicts.push(reads_in_time("many banners", after_many_banners()))
+  verdicts.push(reads_in_time("many pending releases", with_many_pending_releases()))
   for seed in 0..10 {
     long = random_site(seed, page_count: 0, habits: 3, repeats: 10_000)
     verdicts.push(reads_in_time("a long history, seed {seed}", long))

@@ -61,6 +61,13 @@ pub type Catalog<T: Owned> {
   claim every method except [discard_release, publish] {
     every id, release in old @releases { identical(@releases.get(id), some(release)) }
   }
+  // Only freeze makes a release, and one that was published or discarded never comes back.
+  claim every method except [freeze] { @last_release == old @last_release }
+  claim every method {
+    every id, _ in @releases {
+      (old @releases).has(id) or (id == @last_release and id > old @last_release)
+    }
+  }
 
 pub fn Catalog.new() -> Catalog<T> {
   claim result.latest_edition() == 0 and result.drafts.is_empty() and result.releases.is_empty()
@@ -109,6 +116,7 @@ pub fn Catalog.draft(self, id: Str) -> read Revision<T>? {
 
 // Returns the id of every item that has a draft, sorted.
 pub fn Catalog.draft_ids(self) -> List<Text> {
+  claim result.is_sorted() and has_no_repeats(result)
   claim every id: Text { result.has(id) == (@draft(id) is not none) }
 
   @drafts.keys().sorted()

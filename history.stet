@@ -4,6 +4,7 @@
 part replay
 
 import ./link_set { LinkSet }
+import ./reach { has_no_repeats }
 import ./revision { Revision }
 
 // What an edition does to each item that it touches: it publishes a revision, or withdraws the
@@ -74,6 +75,7 @@ pub fn History.required_by(self, id: Str) -> [Text] {
 
 // Returns the ids of an edition's items, sorted.
 pub fn History.ids_in(self, edition: Size) -> List<Text> {
+  claim result.is_sorted() and has_no_repeats(result)
   claim every id: Text { result.has(id) == (@at(edition, id) is not none) }
 
   @timelines.keys().filter(id => @at(edition, id) is not none).sorted()

@@ -62,6 +62,8 @@ pub fn Catalog.publish(edit self, id: ReleaseId) -> Size fails PublishProblem {
 
 // Returns the reason why publish would refuse a release, or none if it wouldn't.
 pub fn Catalog.obstacle_to(self, id: ReleaseId) -> PublishProblem? {
+  claim never panics
+
   // What it names is really in the way, and it names something whenever anything is.
   claim if result is some(problem) { @is_in_the_way(problem, id) }
   claim every problem: PublishProblem {

@@ -26,6 +26,7 @@ pub fn Edition.get(self, id: Str) -> read Revision<T>? {
 
 // Returns the id of every item in this edition, sorted.
 pub fn Edition.ids(self) -> List<Text> {
+  claim result.is_sorted() and has_no_repeats(result)
   claim every id: Text { result.has(id) == (@get(id) is not none) }
 
   @history.ids_in(@number)

@@ -18,6 +18,7 @@ pub data Release<T: Owned> {
 // Returns the items that would be in a release of the chosen ones. Those come first, and then the
 // unpublished items that their drafts require, directly or through each other, nearest first.
 pub fn Catalog.needed_for(self, chosen: [Text]) -> List<Text> {
+  claim never panics
   claim has_no_repeats(result)
   claim every id in chosen { result.has(id) }
   claim every id in result {
@@ -107,7 +108,7 @@ pub fn Catalog.release(self, id: ReleaseId) -> read Release<T>? { @releases.get(
 
 // Returns the releases that are frozen and not yet published or discarded, oldest first.
 pub fn Catalog.pending_releases(self) -> List<ReleaseId> {
-  claim has_no_repeats(result)
+  claim result.is_sorted() and has_no_repeats(result)
   claim every id: ReleaseId { result.has(id) == (@release(id) is not none) }
 
   @releases.keys().sorted()

@@ -21,6 +21,7 @@ pub SavedCatalog<T: Bytes<For> + Owned> is Bytes
 
 pub Catalog<T: Equal + Owned> is StandIn {
   fn stand_in(self) -> SavedCatalog<T> {
+    claim never panics
     claim @is_written_as(result)
 
     SavedCatalog {

@@ -18,6 +18,7 @@ pub data Withdrawal {
 
 // Lists what withdrawing an item would break, and changes nothing.
 pub fn Catalog.plan_withdrawal(self, id: Str) -> Withdrawal fails WithdrawProblem {
+  claim never panics
   claim fails == (@published(id) is none)
   claim if fails problem { problem is :not_published(named) and named == id }
   claim if succeeds { result.id == id }

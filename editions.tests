@@ -309,7 +309,7 @@ test "what relies on an item in several ways is listed once" {
   }
 }
 
-test "a plan outlasts changes that don't touch it, and is used only once" {
+test "a plan outlasts changes that don't touch it, and is refused once the item is gone" {
   var site = published_site()
   plan = site.plan_withdrawal("page")
   site.save_draft("about", "")
@@ -377,4 +377,24 @@ fn revision_in_first_edition(site: Catalog<Text>, id: Str) -> read Revision<Text
 test "a revision can outlive the Edition that it was read from" {
   site = published_site()
   expect revision_in_first_edition(site, "page")?.content == "Birds"
+}
+
+test "a release that a withdrawal held up can go out once the same revision is live again" {
+  var site = published_site()
+  release = site.freeze(["home"])
+  withdraw_now(edit site, "home")
+  expect site.publish(release) fails :withdrawn("home")
+
+  publish_now(edit site, ["home"])
+  expect site.publish(release) == 4
+}
+
+test "a plan goes by items and not revisions, so it holds again if they come back" {
+  var site = published_site()
+  plan = site.plan_withdrawal("home")
+  expect site.withdraw(plan) == 2
+
+  site.save_draft("home", "rewritten")
+  publish_now(edit site, ["home"])
+  expect site.withdraw(plan) == 4 and site.published("home") is none
 }

@@ -212,3 +212,34 @@ test "a catalog with the highest counters that are read can go on counting" {
   release = site.freeze(["page"])
   expect Int(release) == (1 << 53) + 1 and site.publish(release) == 1
 }
+
+test "any ids and optional content read back" (page: Text, picture: Text, content: Text?) {
+  var site = Catalog<Text?>.new()
+  site.save_draft(picture, none)
+  site.save_draft(page, content, required: [picture], optional: [page])
+  (first, second) = (site.freeze([page]), site.freeze([page]))
+  _ = site.publish(first)
+  _ = site.withdraw(site.plan_withdrawal(picture))
+
+  from_json = json.try_decode<Catalog<Text?>>(json.pretty(json.encode(site)))
+  from_bytes = bytes.try_decode<Catalog<Text?>>(bytes.encode(site))
+  for attempt in [from_json, from_bytes] {
+    loaded = attempt else panic("it was refused")
+    expect loaded.draft(page) == site.draft(page) and loaded.release(second) == site.release(second)
+    expect loaded.edition(1)?.get(page) == site.draft(page) and loaded.edition(2)?.ids() == []
+  }
+}
+
+// The copies of a revision are at different depths, so each is indented differently. See NOTES.md.
+test "raw JSON content reads back as written, but an indented file has to be compacted first" {
+  var site = Catalog<json.RawJson>.new()
+  site.save_draft("page", json.decode<json.RawJson>(`{"tags":[1,2]}`))
+  _ = site.freeze(["page"])
+
+  text = json.encode(site)
+  expect json.decode<Catalog<json.RawJson>>(text).draft("page") == site.draft("page")
+  indented = json.pretty(text)
+  expect json.try_decode<Catalog<json.RawJson>>(indented) is none
+  expect json.try_decode<Catalog<json.Tree>>(indented) is not none
+  expect json.encode(json.decode<json.Tree>(indented)) == text
+}

@@ -9,10 +9,21 @@
   user freezes a new one.
 - **What happens to the items that rely on a withdrawn one?** Published items that require it can't
   stay, so they're listed, and are then withdrawn with it in one edition.
-- **Should content that has no `==` be savable?** A file repeats a revision for each draft, release and
-  edition that has it, and only `==` can show that a damaged copy differs. So such content, like another
-  package's record with private fields and no `is Equal`, works in memory but can't be written or read.
-  A format that stored each revision once would lift that, but wouldn't match the files already written.
+- **Should a file store each revision once?** It now repeats a revision for each draft, release and
+  edition that has it, and compares the copies with `==`. Storing it once would end these three problems,
+  but it's a new format, and the files already written would have to be converted.
+  - An indented file can be refused if its content holds a `json.RawJson` or a `json.Unknown`.
+  - If content holds a NaN, a damaged copy isn't noticed, and may replace the good ones.
+  - Content with no `==`, like another package's record with private fields and no `is Equal`, works in
+    memory but can't be written or read.
+- **Should a plan expire when its items are republished?** It names items and not revisions, so it holds
+  whenever its lists are right. It can take down a revision that came out after it was made, even if it
+  has been used before. The alternative is to record the revisions in the plan, and refuse it then.
+- **Does an optional reference from a draft or a pending release rely on an item?** Here it doesn't, so a
+  plan lists only the optional links of published items. The others would need a list of their own.
+- **What should happen when a counter passes 2^53?** Calls go on working, but what's then written is
+  refused when it's read, which is an exception to rule 7. Only an edited file can come that close. The
+  alternative is for `save_draft` and `freeze` to fail there, which every caller would have to handle.
 
 ## Rules that must always hold
 1. No edition contains a required reference to an unpublished item.
@@ -29,5 +40,3 @@
 - Every release that's published makes an edition, even if all its revisions were live already.
 - A withdrawn item keeps its draft, so a release that's frozen later can pull it back in. Discard the
   draft to prevent that.
-- A file with a counter at exactly 2^53, or just under, is read, but once calls take the counter past
-  that, what's written is refused. Only an edited file can come that close.

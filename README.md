@@ -51,14 +51,18 @@ release in these cases. Discard it, and freeze a new one.
 
 | Problem | What happened since the freeze |
 |-|-|
-| `:broken_reference(link)` | Something that it requires was withdrawn. |
-| `:withdrawn(id)` | One of its own items was withdrawn. |
+| `:broken_reference(link)` | Something that it requires was withdrawn, and is still unpublished. |
+| `:withdrawn(id)` | One of its own items was withdrawn, and is still unpublished. |
 | `:superseded(id)` | A newer revision of one of its items was published. |
 | `:already_satisfied(id)` | An item that it only pulled in was published, in an older revision. |
 
 To keep a catalog, write it with `json.encode(site)` and read it with
 `json.decode<Catalog<Text>>(text)`, or use `bytes`. That includes past editions and pending releases,
 and works if your content has that format and can be compared with `==`.
+
+If your content holds a `json.RawJson` or a `json.Unknown`, don't indent the file. Those keep their
+whitespace, so after `json.pretty` the copies of a revision can differ, and the file is refused. To mend
+such a file, compact it with `json.encode(json.decode<json.Tree>(text))`. A `json.Tree` isn't affected.
 
 A file is refused as it's read if it has:
 - an edition that's empty, has a broken reference, takes a live item back to an older revision, or
@@ -70,14 +74,18 @@ A file is refused as it's read if it has:
 - a number or a release id that's under 1 or past its counter, or a counter that's negative or over 2^53.
 
 That isn't a checksum. Damage that leaves the file consistent, such as a change to the only copy of some
-content, isn't noticed. If two copies of a revision both hold a NaN, their content can't be compared,
-and the first is used for both.
+content, isn't noticed. Nor is an item that comes back from a withdrawal in an older revision. Two copies
+count as the same if they're `==`, as 0.0 and -0.0 are, or if both hold a NaN, whatever else they hold.
+One is then used for both: an edition's before a release's, and a release's before a draft's.
 
 ## Cost
 A release takes time in proportion to its own items and references, and an edition stores only what
-it changed. A withdrawal looks at every item. In test/large.stet, with a chain of 200,000 items and
-100,000 editions, a small release takes under a microsecond. Releasing, withdrawing, writing or
-reading the whole catalog each takes about a second or less.
+it changed. Reading a catalog takes time in proportion to its file. An edition's `ids()` looks at every
+item that was ever published. So does a withdrawal, and at every draft and pending release too.
+
+In test/large.stet, with a chain of 200,000 items and 100,000 editions, a small release takes under a
+microsecond. Releasing, withdrawing, writing or reading the whole catalog each takes about a second or
+less.
 
 ## What's proved
 These are proved for calls that return, with the demo's type of content or with Int. They hold for any
@@ -94,6 +102,7 @@ the copies in a file.
 - `freeze` is refused just when nothing is chosen or a draft is missing, and lists the missing ones.
 - A pending release never changes. Publishing it makes the next edition, with exactly its revisions
   and every other item as it was.
+- Only `freeze` makes a release, and one that was published or discarded is never pending again.
 - Publishing never takes a live item back to an older revision, changes anything about a live item that
   wasn't chosen, or brings back one that was withdrawn during the review.
 - `publish` is refused just when the release isn't pending or has a problem in the table above, and the
@@ -117,14 +126,20 @@ the copies in a file.
   has the same drafts, pending releases, editions and counters. The proof, in proved.stet, is for Int
   content. It converts the catalog to a `SavedCatalog`, encodes and decodes that, and converts it back.
   That `encode` and `decode` of a `Catalog` take just those steps is only tested.
-- The checks on a file that has been decoded never panic.
+- The checks on a file that has been decoded never panic. Nor do `needed_for`, `obstacle_to`,
+  `plan_withdrawal` or the conversion to a `SavedCatalog`.
+
+**Lists**
+- `draft_ids`, `pending_releases` and an edition's `ids` are complete and sorted, with nothing extra and
+  no repeats.
 
 ## What's only tested
 tests/model.tests compares the package with a slow model, over generated steps and long random runs that
 reload the catalog through both formats. It also damages files, and expects any that's accepted to go on
 agreeing with the model. That and the other tests are all that check:
-- the order of each list, such as sorted or nearest first
+- the order of the other lists, such as nearest first
 - the problems' messages
+- the time to read a catalog, which test/reading_time.stet checks on random long and wide histories
 - that a file whose copies of a revision differ is refused. The proof only shows that the catalog that's
   read has one revision for each number.
 

@@ -129,7 +129,10 @@ the copies in a file.
 - The checks on a file that has been decoded never panic. Nor do `needed_for`, `obstacle_to`,
   `plan_withdrawal` or the conversion to a `SavedCatalog`.
 
-**Lists**
+**Searches and lists**
+- The calls that follow references always end, whatever cycles there are: `needed_for`, `freeze`,
+  `obstacle_to`, `publish`, `plan_withdrawal`, `withdraw`, and converting to or from a `SavedCatalog`.
+  That says nothing of how long they take.
 - `draft_ids`, `pending_releases` and an edition's `ids` are complete and sorted, with nothing extra and
   no repeats.
 
@@ -143,6 +146,5 @@ agreeing with the model. That and the other tests are all that check:
 - that a file whose copies of a revision differ is refused. The proof only shows that the catalog that's
   read has one revision for each number.
 
-Nothing proves that a call ends, or that the other calls don't panic. A few indexes and counters are
-checked at run time. A counter would overflow after more than 2^55 calls, even in a catalog that was read
-from a file.
+Nothing proves that the other calls don't panic. A few indexes and counters are checked at run time. A
+counter would overflow after more than 2^55 calls, even in a catalog that was read from a file.

@@ -4,6 +4,7 @@ part of editions
 
 // Publishes a pending release's revisions as one edition, and returns that edition's number.
 pub fn Catalog.publish(edit self, id: ReleaseId) -> Size fails PublishProblem {
+  claim terminates
   claim fails == ((old self).obstacle_to(id) is not none)
   claim if fails problem { (old self).obstacle_to(id) == problem }
   claim if fails { identical(self, old self) }
@@ -62,6 +63,7 @@ pub fn Catalog.publish(edit self, id: ReleaseId) -> Size fails PublishProblem {
 
 // Returns the reason why publish would refuse a release, or none if it wouldn't.
 pub fn Catalog.obstacle_to(self, id: ReleaseId) -> PublishProblem? {
+  claim terminates
   claim never panics
 
   // What it names is really in the way, and it names something whenever anything is.

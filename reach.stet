@@ -28,6 +28,8 @@ pub fn reachable(
   }
 
   while done < found.size {
+    // Each pass is for a different item on the list, and no list is longer than this.
+    decreases (1 << 56) - done
     invariant done <= found.size
     invariant has_no_repeats(found) and every id: Text { seen.has(id) == found.has(id) }
     invariant every id in starts { seen.has(id) }

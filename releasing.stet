@@ -18,6 +18,7 @@ pub data Release<T: Owned> {
 // Returns the items that would be in a release of the chosen ones. Those come first, and then the
 // unpublished items that their drafts require, directly or through each other, nearest first.
 pub fn Catalog.needed_for(self, chosen: [Text]) -> List<Text> {
+  claim terminates
   claim never panics
   claim has_no_repeats(result)
   claim every id in chosen { result.has(id) }
@@ -37,6 +38,7 @@ pub fn Catalog.needed_for(self, chosen: [Text]) -> List<Text> {
 pub fn Catalog.freeze(edit self, chosen: [Text]) -> ReleaseId fails FreezeProblem {
   spec needed = (old self).needed_for(chosen)
 
+  claim terminates
   claim fails == (chosen.is_empty() or needed.any(id => (old self).draft(id) is none))
   claim (fails :nothing_chosen) == chosen.is_empty()
   claim if fails :no_draft(missing) {

@@ -21,6 +21,7 @@ pub SavedCatalog<T: Bytes<For> + Owned> is Bytes
 
 pub Catalog<T: Equal + Owned> is StandIn {
   fn stand_in(self) -> SavedCatalog<T> {
+    claim terminates
     claim never panics
     claim @is_written_as(result)
 
@@ -36,6 +37,7 @@ pub Catalog<T: Equal + Owned> is StandIn {
   rejection = "must have drafts, releases, editions and counters that agree with each other"
 
   fn from_stand_in(take saved: SavedCatalog<T>) -> Catalog<T>? {
+    claim terminates
     claim never panics
     claim if result is some(catalog) { catalog.has_room_to_count() }
     claim every original: Catalog<T> {

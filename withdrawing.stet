@@ -18,6 +18,7 @@ pub data Withdrawal {
 
 // Lists what withdrawing an item would break, and changes nothing.
 pub fn Catalog.plan_withdrawal(self, id: Str) -> Withdrawal fails WithdrawProblem {
+  claim terminates
   claim never panics
   claim fails == (@published(id) is none)
   claim if fails problem { problem is :not_published(named) and named == id }
@@ -76,6 +77,7 @@ pub fn Catalog.plan_withdrawal(self, id: Str) -> Withdrawal fails WithdrawProble
 // Withdraws an item and its dependents as one edition, and returns that edition's number. It's
 // refused unless the plan lists just what plan_withdrawal would now, so nothing breaks unseen.
 pub fn Catalog.withdraw(edit self, plan: Withdrawal) -> Size fails WithdrawProblem {
+  claim terminates
   claim succeeds
     == ((old self).plan_withdrawal(plan.id) returns current and current.lists_same_as(plan))
   claim if fails problem {

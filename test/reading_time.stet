@@ -8,25 +8,24 @@ import random
 // A read takes two to four times as long as the parse. One that's quadratic takes dozens of times.
 const max_slowdown = 12
 
-fn best_of_three<E>(work: fn() fails E) -> Duration fails E {
-  var best = 24h
-  for _ in 0..3 {
-    start = Clock.monotonic()
-    work()
-    best = min(best, Clock.monotonic() - start)
-  }
-
-  best
+fn time_of<E>(work: fn() fails E) -> Duration fails E {
+  start = Clock.monotonic()
+  work()
+  Clock.monotonic() - start
 }
 
+// A busy machine can spoil one timing, so this takes the best of up to three.
 fn reads_in_time(what: Str, site: Catalog<Int>) -> Bool {
   file = json.encode(site)
-  parse = best_of_three(() => { _ = json.decode<SavedCatalog<Int>>(file) })
-  whole = best_of_three(() => { _ = json.decode<Catalog<Int>>(file) })
-  is_in_time = whole <= parse * max_slowdown + 50ms
-  verdict = if is_in_time { "ok" } else { "TOO SLOW" }
-  Console.print("{verdict}: {what}: parsed in {parse.ms()} ms, read in {whole.ms()} ms")
-  is_in_time
+  var parse = 24h, whole = 24h
+  for _ in 0..3 {
+    parse = min(parse, time_of(() => { _ = json.decode<SavedCatalog<Int>>(file) }))
+    whole = min(whole, time_of(() => { _ = json.decode<Catalog<Int>>(file) }))
+    if whole <= parse * max_slowdown + 50ms { return true }
+  }
+
+  Console.print("TOO SLOW: {what}: parsed in {parse.ms()} ms, read in {whole.ms()} ms")
+  false
 }
 
 fn publish_now(edit site: Catalog<Int>, id: Str) {

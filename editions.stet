@@ -142,3 +142,8 @@ pub fn Catalog.published(self, id: Str) -> read Revision<T>? {
 
   @history.live(id)
 }
+
+// Whether this catalog has all the editions of an earlier one, as it does after any calls.
+pub spec fn Catalog.continues(self, earlier: Catalog<T>) -> Bool {
+  @history.continues(earlier.history)
+}

@@ -1,11 +1,34 @@
-// Proves that a catalog reads back as it was written. Nothing calls these functions. They take the
-// steps that a format takes for a type that has a stand-in, since a proof can't follow json.encode
-// through one.
+// Proves the rules that span several calls. Nothing calls these functions.
 
 import bytes
 import json
-import ./editions { Catalog, SavedCatalog }
+import ./editions { Catalog, SavedCatalog, Withdrawal }
 
+// A plan takes down only revisions that have been live ever since it was made.
+pub fn withdraw_later(earlier: Catalog<Int>, id: Str, edit site: Catalog<Int>) {
+  claim if (old site).continues(earlier) {
+    every item: Text {
+      if (old site).published(item) is some(was) and site.published(item) is none {
+        every number in earlier.latest_edition()..=(old site).latest_edition() {
+          (old site).edition(number) is some(edition) and identical(edition.get(item), some(was))
+        }
+      }
+    }
+  }
+
+  _ = site.withdraw(earlier.plan_withdrawal(id))
+}
+
+// A plan is carried out once at most, whatever is published afterward.
+pub fn withdraw_twice(plan: Withdrawal, edit site: Catalog<Int>, edit later: Catalog<Int>) {
+  claim if (old later).continues(site) { fails }
+
+  _ = site.withdraw(plan)
+  _ = later.withdraw(plan)
+}
+
+// A catalog reads back as it was written. This and through_bytes take the steps that a format takes
+// for a type that has a stand-in, since a proof can't follow json.encode through one.
 pub fn through_json(catalog: Catalog<Int>) -> Catalog<Int>? {
   claim if catalog.has_room_to_count() { result is some(loaded) and loaded.is_copy_of(catalog) }
 

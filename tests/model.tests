@@ -121,6 +121,12 @@ fn Model.breakage(self, id: Str) -> Breakage {
   Breakage { gone, links, drafts: Set.of(drafts), releases }
 }
 
+// Whether each of the items has stayed just as it was, since there were this many editions.
+fn Model.has_left_alone(self, ids: Set<Text>, editions_then: Size) -> Bool {
+  then = @editions[editions_then - 1]
+  @editions[editions_then..].all(edition => ids.all(id => edition.get(id) == then.get(id)))
+}
+
 fn as_breakage(plan: Withdrawal) -> Breakage {
   Breakage {
     gone: Set.of([plan.id] + plan.dependents),
@@ -132,13 +138,16 @@ fn as_breakage(plan: Withdrawal) -> Breakage {
 
 fn is_each_once<T: Key + Copy>(values: [T]) -> Bool { Set.of(values).size == values.size }
 
+data Planned { plan: Withdrawal, editions_then: Size }
+
 // A catalog and a model that take the same steps.
 type Trial {
   site: Catalog<Int> = Catalog.new(),
   model: Model = Model {},
   // All that were ever made, so that steps also use the stale ones.
   releases: List<ReleaseId> = [],
-  plans: List<Withdrawal> = [],
+  plans: List<Planned> = [],
+  carried_out: List<Planned> = [],
   outcomes: Set<Text> = Set(),
 }
 
@@ -159,7 +168,7 @@ fn Trial.take_step(edit self, step: Step) {
     }
     :publish(pick) => if recent(@releases, pick) is some(id) { @publish(id) }
     :plan(item) => @plan(item.name)
-    :withdraw(pick) => if recent(@plans, pick) is some(plan) { @withdraw(plan) }
+    :withdraw(pick) => if recent(@plans, pick) is some(planned) { @withdraw(planned) }
     :reload_json => @site = json.decode<Catalog<Int>>(json.encode(@site))
     :reload_bytes => {
       @site = bytes.try_decode<Catalog<Int>>(bytes.encode(@site)) else panic("it was refused")
@@ -235,20 +244,24 @@ fn Trial.plan(edit self, id: Str) {
   expect plan.id == id and as_breakage(plan) == @model.breakage(id)
   expect is_each_once([plan.id] + plan.dependents) and is_each_once(plan.optional_links)
   expect is_each_once(plan.drafts) and is_each_once(plan.releases)
-  @plans.push(plan)
+  @plans.push(Planned { plan, editions_then: @model.editions.size })
 }
 
-fn Trial.withdraw(edit self, plan: Withdrawal) {
-  is_current = @model.live().has(plan.id) and as_breakage(plan) == @model.breakage(plan.id)
+fn Trial.withdraw(edit self, planned: Planned) {
+  plan = planned.plan
+  has_right_lists = @model.live().has(plan.id) and as_breakage(plan) == @model.breakage(plan.id)
+  is_current =
+    has_right_lists and @model.has_left_alone(as_breakage(plan).gone, planned.editions_then)
   number = @site.withdraw(plan) catch problem {
     expect not is_current
     expect problem
       == if @model.live().has(plan.id) { :plan_is_out_of_date } else { :not_published(plan.id) }
-    @outcomes.add("stale plan")
+    @outcomes.add(if has_right_lists { "stale revisions" } else { "stale lists" })
     return
   }
 
-  expect is_current and number == @model.editions.size
+  expect is_current and number == @model.editions.size and not @carried_out.has(planned)
+  @carried_out.push(planned)
   @model.editions.push(@model.live().filter((id, _) => not as_breakage(plan).gone.has(id)))
   @outcomes.add(if plan.dependents.is_empty() { "withdrew one" } else { "withdrew several" })
 }
@@ -312,7 +325,7 @@ test "long runs agree with the model, and meet every outcome" {
     outcomes.add_all(trial.outcomes)
   }
 
-  expect outcomes.size == 9
+  expect outcomes.size == 10
 }
 
 // Changes one digit to another, or one item's name to another's.

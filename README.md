@@ -44,7 +44,7 @@ An item has an id, which is any text. Each save of it is a `Revision`, with a `n
 | `published(id)`, `latest_edition()` | Read what's live. |
 | `edition(number)` | Returns any edition, which has `get(id)` and `ids()`. Edition 0 is empty. |
 | `plan_withdrawal(id)` | Lists the published items, optional links, drafts and pending releases that rely on an item. |
-| `withdraw(plan)` | Withdraws the item and its `dependents` as the next edition. It fails if the lists are out of date. |
+| `withdraw(plan)` | Withdraws the item and its `dependents` as the next edition. It fails if the plan is out of date. |
 
 Several releases can be in review at once. If other editions come out first, `publish` refuses a
 release in these cases. Discard it, and freeze a new one.
@@ -55,6 +55,11 @@ release in these cases. Discard it, and freeze a new one.
 | `:withdrawn(id)` | One of its own items was withdrawn, and is still unpublished. |
 | `:superseded(id)` | A newer revision of one of its items was published. |
 | `:already_satisfied(id)` | An item that it only pulled in was published, in an older revision. |
+
+`withdraw` refuses a plan as `:plan_is_out_of_date` if its lists are no longer right, or if the item or
+a dependent has been withdrawn, or published in another revision, since the edition that the plan is
+`based_on`. That holds even if the same revision is live again. A plan outlasts any other change, and
+saving and reading the catalog. If the item isn't published, the problem is `:not_published(id)`.
 
 To keep a catalog, write it with `json.encode(site)` and read it with
 `json.decode<Catalog<Text>>(text)`, or use `bytes`. That includes past editions and pending releases,

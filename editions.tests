@@ -199,6 +199,7 @@ test "a withdrawal lists the published items that rely on the item" {
     ],
     drafts: [],
     releases: [],
+    based_on: 1,
   }
 
   expect site.plan_withdrawal("home").dependents == []
@@ -276,6 +277,7 @@ test "a plan is refused when just its links, its drafts or its releases are out 
   match each("links", "drafts", "releases") {
     "links" => {
       publish_now(edit site, ["about"])
+      after.based_on = 2
       after.optional_links.insert(0, Link { source: "about", target: "page" })
     }
     "drafts" => {
@@ -306,6 +308,7 @@ test "what relies on an item in several ways is listed once" {
     optional_links: [Link { source: "blog", target: "page" }],
     drafts: ["poster"],
     releases: [release],
+    based_on: 1,
   }
 }
 
@@ -351,14 +354,25 @@ test "a release doesn't bring back an item that came and went during its review"
   expect site.publish(release) fails :withdrawn("picture")
 }
 
-test "a plan holds if the same items rely on the item, even by other routes" {
+test "a plan holds if the same drafts rely on the item, even by other routes" {
+  var site = published_site()
+  site.save_draft("poster", "", required: ["home"])
+  site.save_draft("flyer", "", required: ["poster"])
+  plan = site.plan_withdrawal("home")
+  site.save_draft("flyer", "", required: ["home"])
+  expect plan.drafts == ["poster", "flyer"]
+  expect site.plan_withdrawal("home").drafts == ["flyer", "poster"]
+  expect site.withdraw(plan) == 2
+}
+
+test "a plan is refused if a dependent's new revision relies on the item by another route" {
   var site = published_site()
   plan = site.plan_withdrawal("picture")
   site.save_draft("home", "", required: ["picture"])
   publish_now(edit site, ["home"])
   expect plan.dependents == ["page", "home"]
   expect site.plan_withdrawal("picture").dependents == ["home", "page"]
-  expect site.withdraw(plan) == 3
+  expect site.withdraw(plan) fails :plan_is_out_of_date
 }
 
 test "a problem's message names the items" {
@@ -389,12 +403,19 @@ test "a release that a withdrawal held up can go out once the same revision is l
   expect site.publish(release) == 4
 }
 
-test "a plan goes by items and not revisions, so it holds again if they come back" {
+test "a plan doesn't take down a revision that came out after it was used" {
   var site = published_site()
   plan = site.plan_withdrawal("home")
   expect site.withdraw(plan) == 2
 
   site.save_draft("home", "rewritten")
   publish_now(edit site, ["home"])
-  expect site.withdraw(plan) == 4 and site.published("home") is none
+  expect site.withdraw(plan) fails :plan_is_out_of_date
+  expect site.published("home")?.content == "rewritten"
+}
+
+test "a plan is refused if its edition didn't have the item, or hasn't come out" {
+  var site = published_site()
+  plan = Withdrawal { ..site.plan_withdrawal("home"), based_on: each(0, 2, 1 << 56) }
+  expect site.withdraw(plan) fails :plan_is_out_of_date
 }

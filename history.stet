@@ -91,6 +91,19 @@ pub fn History.was_withdrawn_after(self, edition: Size, id: Str) -> Bool {
     and entry.edition > edition
 }
 
+// Returns whether this edition and all the later ones have the same revision of the item.
+pub fn History.has_kept_since(self, edition: Size, id: Str) -> Bool {
+  claim result
+    == (edition <= @latest
+      and @live(id) is some(live)
+      and every later in edition..=@latest { @at(later, id)?.number == live.number })
+
+  timeline = @timelines.get(id) else return false
+  was = revision_in(timeline, edition) else return false
+  since = timeline[entries_up_to(timeline, edition)..]
+  edition <= @latest and since.all(entry => entry.revision?.number == was.number)
+}
+
 // Adds an edition, which is the latest one with these changes.
 pub fn History.add_edition(edit self, changes: Changes<T>) {
   require @latest < 1 << 56  // The next number has to fit in a Size.
@@ -128,9 +141,13 @@ pub fn History.add_edition(edit self, changes: Changes<T>) {
 }
 
 fn revision_in<T: Owned>(timeline: [Entry<T>], edition: Size) -> read Revision<T>? {
-  entries_so_far = timeline.partition_point(entry => entry.edition <= edition)
+  entries_so_far = entries_up_to(timeline, edition)
   if entries_so_far == 0 { return none }
   (try timeline[entries_so_far - 1].revision).value
+}
+
+fn entries_up_to<T: Owned>(timeline: [Entry<T>], edition: Size) -> Int {
+  timeline.partition_point(entry => entry.edition <= edition)
 }
 
 // What would be live under an id, once the changes were made.

@@ -44,14 +44,16 @@ PublishProblem is Shown {
 
 pub type WithdrawProblem =
   | not_published(Text)
-  // What relies on the item isn't what the plan lists, so it needs a new plan.
+  // What relies on the item isn't what the plan lists, or the item or a dependent has been
+  // withdrawn or published in another revision since. It needs a new plan.
   | plan_is_out_of_date
 
 WithdrawProblem is Shown {
   fn text(self) -> Text {
     match self {
       :not_published(id) => "{id} isn't published"
-      :plan_is_out_of_date => "what relies on the item has changed since the withdrawal was planned"
+      :plan_is_out_of_date =>
+        "the item or what relies on it has changed since the withdrawal was planned"
     }
   }
 }

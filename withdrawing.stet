@@ -14,6 +14,8 @@ pub data Withdrawal {
   drafts: List<Text>,
   // Pending releases that hold or require a withdrawn item, and so would be refused.
   releases: List<ReleaseId>,
+  // The number of the edition that was the latest when this was planned.
+  based_on: Size,
 }
 
 // Lists what withdrawing an item would break, and changes nothing.
@@ -22,7 +24,7 @@ pub fn Catalog.plan_withdrawal(self, id: Str) -> Withdrawal fails WithdrawProble
   claim never panics
   claim fails == (@published(id) is none)
   claim if fails problem { problem is :not_published(named) and named == id }
-  claim if succeeds { result.id == id }
+  claim if succeeds { result.id == id and result.based_on == @history.latest }
 
   claim if succeeds { @is_all_listed_in(result) }
 
@@ -71,15 +73,19 @@ pub fn Catalog.plan_withdrawal(self, id: Str) -> Withdrawal fails WithdrawProble
     optional_links: @optional_links_to(gone, live),
     drafts: @drafts_that_need(gone),
     releases: @releases_that_need(gone),
+    based_on: @history.latest,
   }
 }
 
 // Withdraws an item and its dependents as one edition, and returns that edition's number. It's
-// refused unless the plan lists just what plan_withdrawal would now, so nothing breaks unseen.
+// refused unless the plan lists just what plan_withdrawal would now, and the revisions that it
+// takes down have been live ever since it was made. So nothing goes or breaks unseen.
 pub fn Catalog.withdraw(edit self, plan: Withdrawal) -> Size fails WithdrawProblem {
   claim terminates
   claim succeeds
-    == ((old self).plan_withdrawal(plan.id) returns current and current.lists_same_as(plan))
+    == ((old self).plan_withdrawal(plan.id) returns current
+      and current.lists_same_as(plan)
+      and (old self).has_kept_items_of(plan))
   claim if fails problem {
     problem
       == if @published(plan.id) is none { :not_published(plan.id) } else { :plan_is_out_of_date }
@@ -115,9 +121,26 @@ pub fn Catalog.withdraw(edit self, plan: Withdrawal) -> Size fails WithdrawProbl
     }
   }
 
-  if not @plan_withdrawal(plan.id).lists_same_as(plan) { fail :plan_is_out_of_date }
+  current = @plan_withdrawal(plan.id)
+  if not current.lists_same_as(plan) or not @has_kept_items_of(plan) { fail :plan_is_out_of_date }
   @history.add_edition(removals<T>(plan))
   @history.latest
+}
+
+// Returns whether all that a plan takes down has been live, in one revision, ever since it was
+// made.
+fn Catalog.has_kept_items_of(self, plan: Withdrawal) -> Bool {
+  claim result
+    == (plan.based_on <= @history.latest and every item: Text {
+      if plan.takes_down(item) {
+        @published(item) is some(live) and every edition in plan.based_on..=@history.latest {
+          identical(@history.at(edition, item), some(live))
+        }
+      }
+    })
+
+  @history.has_kept_since(plan.based_on, plan.id)
+    and plan.dependents.all(item => @history.has_kept_since(plan.based_on, item))
 }
 
 // Whether an item is the one to be withdrawn, or goes with it.

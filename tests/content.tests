@@ -1,0 +1,50 @@
+// A catalog can be saved with any content that can be saved by itself.
+
+import editions { Catalog, ReleaseId }
+import json { Json }
+
+// Leaves the item's draft in edition 1 and in a pending release, and returns that release.
+fn publish_and_freeze<T: Owned>(edit site: Catalog<T>, id: Str) -> ReleaseId {
+  (first, second) = (site.freeze([id]), site.freeze([id]))
+  expect site.publish(first) == 1
+  second
+}
+
+data Tagged is Json { tags: List<Int> }
+
+test "an indented file with raw JSON content loads" {
+  var site = Catalog<json.RawJson>.new()
+  site.save_draft("page", json.decode<json.RawJson>(`{"tags":[1,2]}`))
+  pending = publish_and_freeze(edit site, "page")
+
+  var loaded = json.decode<Catalog<json.RawJson>>(json.pretty(json.encode(site)))
+  draft = try loaded.draft("page")
+  expect draft.number == 1 and draft.content.decode<Tagged>().tags == [1, 2]
+  expect (try loaded.release(pending)).revisions["page"].value == draft
+  expect loaded.edition(1)?.get("page") == draft
+  expect loaded.publish(pending) == 2
+}
+
+data Picture is Json { name: Text, exposure: F64 }
+
+fn with_nan_picture() -> Catalog<Picture> {
+  var site = Catalog<Picture>.new()
+  for name in ["egret", "heron"] {
+    site.save_draft("pic", Picture { name, exposure: 0.0 / 0.0 })
+  }
+
+  _ = publish_and_freeze(edit site, "pic")
+  site
+}
+
+test "content with a NaN is written once, so it has no copies that could disagree" {
+  text = json.encode(with_nan_picture())
+  expect text.count("heron") == 1 and not text.contains("egret")
+
+  loaded = json.decode<Catalog<Picture>>(text)
+  for revision in [try loaded.draft("pic"), try loaded.published("pic")] {
+    expect revision.content.name == "heron" and revision.content.exposure.is_nan()
+  }
+
+  expect json.encode(loaded) == text
+}

@@ -1,5 +1,6 @@
 // A catalog can be saved with any content that can be saved by itself.
 
+import bytes
 import editions { Catalog, ReleaseId }
 import json { Json }
 
@@ -47,4 +48,26 @@ test "content with a NaN is written once, so it has no copies that could disagre
   }
 
   expect json.encode(loaded) == text
+}
+
+type Use = freeze | publish | withdraw
+
+test "both formats hold content once, wherever it's used" (uses: List<Use>) {
+  var site = Catalog<Text>.new()
+  for name in ["egret", "heron"] { site.save_draft("pic", name) }
+  for use in uses {
+    match use {
+      :freeze => _ = site.freeze(["pic"])
+      :publish => {
+        release = site.freeze(["pic"])
+        _ = site.publish(release)
+      }
+      :withdraw => if site.published("pic") is not none {
+        _ = site.withdraw(site.plan_withdrawal("pic"))
+      }
+    }
+  }
+
+  file = if each(true, false) { json.encode(site) } else { bytes.encode(site).utf8_lossy() }
+  expect file.count("heron") == 1 and not file.contains("egret")
 }

@@ -127,6 +127,12 @@ fn Model.has_left_alone(self, ids: Set<Text>, editions_then: Size) -> Bool {
   @editions[editions_then..].all(edition => ids.all(id => edition.get(id) == then.get(id)))
 }
 
+// Counts the different revisions that the drafts, pending releases and editions have.
+fn Model.revision_count(self) -> Int {
+  holders = [@drafts] + @pending.map((_, release) => release.items) + @editions
+  Set.of(holders.flat_map(items => items.map((_, revision) => revision.number))).size
+}
+
 fn as_breakage(plan: Withdrawal) -> Breakage {
   Breakage {
     gone: Set.of([plan.id] + plan.dependents),
@@ -169,7 +175,11 @@ fn Trial.take_step(edit self, step: Step) {
     :publish(pick) => if recent(@releases, pick) is some(id) { @publish(id) }
     :plan(item) => @plan(item.name)
     :withdraw(pick) => if recent(@plans, pick) is some(planned) { @withdraw(planned) }
-    :reload_json => @site = json.decode<Catalog<Int>>(json.encode(@site))
+    :reload_json => {
+      text = json.encode(@site)
+      expect text.count(`"content":`) == @model.revision_count()
+      @site = json.decode<Catalog<Int>>(text)
+    }
     :reload_bytes => {
       @site = bytes.try_decode<Catalog<Int>>(bytes.encode(@site)) else panic("it was refused")
     }

@@ -1,13 +1,7 @@
 # Notes
 
 ## Open questions
-- **Should a file store each revision once?** It now repeats a revision for each draft, release and
-  edition that has it, and compares the copies with `==`. Storing it once would end these three problems,
-  but it's a new format, and the files already written would have to be converted.
-  - An indented file can be refused if its content holds a `json.RawJson` or a `json.Unknown`.
-  - If content holds a NaN, a damaged copy isn't noticed, and may replace the good ones.
-  - Content with no `==`, like another package's record with private fields and no `is Equal`, works in
-    memory but can't be written or read.
+None.
 
 ## Rules that must always hold
 1. No edition contains a required reference to an unpublished item.
@@ -19,7 +13,8 @@
 6. A plan is carried out once at most, and takes down only revisions that have been live ever since it
    was made.
 7. A call that's refused changes nothing, and what the refusal names is really in the way.
-8. A catalog reads back as it was written, and any that's read keeps the rules above.
+8. A catalog reads back as it was written, with any content that itself reads back in that format, and
+   any catalog that's read keeps the rules above.
 
 ## Other rules
 - A reference names an item and not a revision, so any published version satisfies it. To send a newer

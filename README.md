@@ -63,25 +63,24 @@ saving and reading the catalog. If the item isn't published, the problem is `:no
 
 To keep a catalog, write it with `json.encode(site)` and read it with
 `json.decode<Catalog<Text>>(text)`, or use `bytes`. That includes past editions and pending releases,
-and works if your content has that format and can be compared with `==`.
+and works if your content has that format. A file holds each revision once, and its drafts, releases
+and editions name theirs by number. A revision that none of them has isn't written, and is dropped if
+it's read. You may indent the JSON. A `json.RawJson` then reads back with the new whitespace.
 
-If your content holds a `json.RawJson` or a `json.Unknown`, don't indent the file. Those keep their
-whitespace, so after `json.pretty` the copies of a revision can differ, and the file is refused. To mend
-such a file, compact it with `json.encode(json.decode<json.Tree>(text))`. A `json.Tree` isn't affected.
+A catalog only reads back while its counters of revisions and of releases are at most 2^53.
 
 A file is refused as it's read if it has:
+- a number for which it holds no revision, or one item's revision used for another item
 - an edition that's empty, has a broken reference, takes a live item back to an older revision, or
   withdraws an item that isn't live
 - a pending release that has nothing chosen, lacks an item, has one that it didn't need, or has an
   older revision than was live when it was frozen
-- one revision number for two items, or for two revisions that differ
+- two revisions with one number, even if they're alike
 - a draft that's older than another revision of its item
 - a number or a release id that's under 1 or past its counter, or a counter that's negative or over 2^53.
 
-That isn't a checksum. Damage that leaves the file consistent, such as a change to the only copy of some
-content, isn't noticed. Nor is an item that comes back from a withdrawal in an older revision. Two copies
-count as the same if they're `==`, as 0.0 and -0.0 are, or if both hold a NaN, whatever else they hold.
-One is then used for both: an edition's before a release's, and a release's before a draft's.
+That isn't a checksum. Damage that leaves the file consistent, such as a change to a revision's content,
+isn't noticed. Nor is an item that comes back from a withdrawal in an older revision.
 
 ## Cost
 A release takes time in proportion to its own items and references, and an edition stores only what
@@ -94,8 +93,7 @@ less.
 
 ## What's proved
 These are proved for calls that return, with the demo's type of content or with Int. They hold for any
-catalog that's read from a file too, even a damaged one. The package only looks at content to compare
-the copies in a file.
+catalog that's read from a file too, even a damaged one. The package never looks at content.
 
 **Editions**
 - No edition contains a required reference to an unpublished item, and none is empty.

@@ -11,10 +11,13 @@ import ./history { Changes, History }
 import ./reach { Backlinks, has_no_repeats, reachable }
 import ./revision { Revisions }
 import ./saves {
-  Save, Saves, are_changes_saved, are_saved, is_part_of, is_saved, share_changes, share_revisions,
+  Save, Saves, are_changes_saved, are_numbers_of, are_numbers_of_changes, are_saved, by_number,
+  is_list_of, is_part_of, is_saved, look_up_changes, look_up_revisions, store_changes,
+  store_revisions,
 }
 
 pub type Revision<T: Owned> = revision.Revision<T>
+pub type SavedRevision<T: Owned> = Save<T>
 pub type Link = revision.Link
 
 // Holds items whose content is a T. Each item has an id, which is any text.

@@ -1,6 +1,5 @@
-// A revision's number stands for one save of one item, and publish goes by numbers alone. But a
-// catalog is written with a copy of a revision for each draft, release and edition that has it, and
-// a damaged file's copies may differ. This checks that they don't, and makes them one value again.
+// A revision's number stands for one save of one item. So a file holds each revision once, and its
+// drafts, releases and editions have just the numbers. This turns revisions into numbers, and back.
 
 import ./history { Changes }
 import ./revision { Revision, Revisions }
@@ -9,6 +8,58 @@ pub data Save<T: Owned> { item: Text, revision: Frozen<Revision<T>> }
 
 // What each revision number stands for.
 pub type Saves<T: Owned> = Map<Int, Save<T>>
+
+// Adds the revisions to the saves, and returns their numbers.
+pub fn store_revisions<T: Owned>(edit saves: Saves<T>, revisions: Revisions<T>) -> Map<Text, Int> {
+  var numbers = Map<Text, Int>()
+  for item, revision in revisions { numbers[item] = store(edit saves, item, revision) }
+  numbers
+}
+
+pub fn store_changes<T: Owned>(edit saves: Saves<T>, changes: Changes<T>) -> Map<Text, Int?> {
+  var numbers = Map<Text, Int?>()
+  for item, change in changes {
+    numbers[item] = if change is some(revision) { store(edit saves, item, revision) } else { none }
+  }
+
+  numbers
+}
+
+fn store<T: Owned>(edit saves: Saves<T>, item: Str, revision: Frozen<Revision<T>>) -> Int {
+  saves[revision.number] = Save { item, revision }
+  revision.number
+}
+
+// Returns none if two of the saves have one number.
+pub fn by_number<T: Owned>(list: [Save<T>]) -> Saves<T>? {
+  var saves = Saves<T>()
+  for save in list {
+    if saves.put(save.revision.number, save) is not none { return none }
+  }
+
+  saves
+}
+
+// Returns the revisions that the numbers stand for, or none if any is missing or is another item's.
+pub fn look_up_revisions<T: Owned>(saves: Saves<T>, numbers: Map<Text, Int>) -> Revisions<T>? {
+  var revisions = Revisions<T>()
+  for item, number in numbers { revisions[item] = try look_up(saves, item, number) }
+  revisions
+}
+
+pub fn look_up_changes<T: Owned>(saves: Saves<T>, numbers: Map<Text, Int?>) -> Changes<T>? {
+  var changes = Changes<T>()
+  for item, change in numbers {
+    changes[item] = if change is some(number) { try look_up(saves, item, number) } else { none }
+  }
+
+  changes
+}
+
+fn look_up<T: Owned>(saves: Saves<T>, item: Str, number: Int) -> Frozen<Revision<T>>? {
+  save = try saves.get(number)
+  if save.item == item { save.revision } else { none }
+}
 
 // Whether the revision is just what its number stands for.
 pub spec fn is_saved<T: Owned>(
@@ -41,91 +92,33 @@ pub spec fn is_part_of<T: Owned>(
   }
 }
 
-// Each of these replaces a revision with the first copy of it that was read, and returns false if
-// the two differ. Their claims about `real` say that an undamaged catalog passes, and is unchanged.
-
-pub fn share_revisions<T: Equal + Owned>(
-  edit saves: Saves<T>,
-  edit revisions: Revisions<T>,
-) -> Bool {
-  claim is_part_of(SpecMap.of(old saves), SpecMap.of(saves))
-  claim if result { are_saved(SpecMap.of(saves), revisions) }
-  claim every real: SpecMap<Int, Save<T>> {
-    if is_part_of(SpecMap.of(old saves), real) and are_saved(real, old revisions) {
-      result and identical(revisions, old revisions) and is_part_of(SpecMap.of(saves), real)
-    }
-  }
-
-  for item, edit frozen in revisions {
-    invariant every real: SpecMap<Int, Save<T>> {
-      if is_part_of(SpecMap.of(old saves), real) and are_saved(real, old revisions) {
-        identical(revisions, old revisions) and is_part_of(SpecMap.of(saves), real)
+// Whether the list has just these saves, each once.
+pub spec fn is_list_of<T: Owned>(list: [Save<T>], saves: SpecMap<Int, Save<T>>) -> Bool {
+  (every save in list { identical(saves.get(save.revision.number), some(save)) })
+    and (every number: Int {
+      if saves.has(number) {
+        any save in list { save.revision.number == number }
       }
+    })
+    and every j in 0..list.size {
+      every i in 0..j { list[i].revision.number != list[j].revision.number }
     }
-
-    invariant is_part_of(SpecMap.of(old saves), SpecMap.of(saves))
-    invariant every done, shared in revisions {
-      _rest.has(done) or is_saved(SpecMap.of(saves), done, shared.value)
-    }
-
-    if not share(edit saves, item, edit frozen) { return false }
-  }
-
-  true
 }
 
-pub fn share_changes<T: Equal + Owned>(edit saves: Saves<T>, edit changes: Changes<T>) -> Bool {
-  claim is_part_of(SpecMap.of(old saves), SpecMap.of(saves))
-  claim if result { are_changes_saved(SpecMap.of(saves), changes) }
-  claim every real: SpecMap<Int, Save<T>> {
-    if is_part_of(SpecMap.of(old saves), real) and are_changes_saved(real, old changes) {
-      result and identical(changes, old changes) and is_part_of(SpecMap.of(saves), real)
-    }
+// Whether these are the revisions' numbers, under the same ids and in the same order.
+pub spec fn are_numbers_of<T: Owned>(numbers: Map<Text, Int>, revisions: Revisions<T>) -> Bool {
+  numbers.size == revisions.size and every at in 0..numbers.size {
+    numbers.key_at(at) == revisions.key_at(at)
+      and numbers.value_at(at) == revisions.value_at(at).number
   }
-
-  for item, edit change in changes {
-    invariant every real: SpecMap<Int, Save<T>> {
-      if is_part_of(SpecMap.of(old saves), real) and are_changes_saved(real, old changes) {
-        identical(changes, old changes) and is_part_of(SpecMap.of(saves), real)
-      }
-    }
-
-    invariant is_part_of(SpecMap.of(old saves), SpecMap.of(saves))
-    invariant every done, shared in changes {
-      _rest.has(done)
-        or shared is not some(frozen)
-        or is_saved(SpecMap.of(saves), done, frozen.value)
-    }
-
-    if edit change is some(frozen) and not share(edit saves, item, edit frozen) { return false }
-  }
-
-  true
 }
 
-fn share<T: Equal + Owned>(
-  edit saves: Saves<T>,
-  item: Str,
-  edit frozen: Frozen<Revision<T>>,
+pub spec fn are_numbers_of_changes<T: Owned>(
+  numbers: Map<Text, Int?>,
+  changes: Changes<T>,
 ) -> Bool {
-  claim is_part_of(SpecMap.of(old saves), SpecMap.of(saves))
-  claim if result { is_saved(SpecMap.of(saves), item, frozen.value) }
-  claim every real: SpecMap<Int, Save<T>> {
-    if is_part_of(SpecMap.of(old saves), real) and is_saved(real, item, (old frozen).value) {
-      result and identical(frozen, old frozen) and is_part_of(SpecMap.of(saves), real)
-    }
+  numbers.size == changes.size and every at in 0..numbers.size {
+    numbers.key_at(at) == changes.key_at(at)
+      and numbers.value_at(at) == changes.value_at(at)?.number
   }
-
-  first = saves.get_or_insert_by(frozen.number, () => Save { item, revision: frozen })
-  if first.item != item or not is_copy(first.revision.value, frozen.value) { return false }
-  frozen = copy first.revision
-  true
-}
-
-// Content that holds a NaN isn't equal even to itself, so that mustn't count as a difference.
-fn is_copy<T: Equal + Owned>(a: Revision<T>, b: Revision<T>) -> Bool {
-  a.number == b.number
-    and a.required == b.required
-    and a.optional == b.optional
-    and (a.content == b.content or (a.content != a.content and b.content != b.content))
 }

@@ -6,31 +6,39 @@ part of editions
 // One that's read has room for at least seven times as many calls again before it overflows.
 const max_counter = 1 << 53
 
-// What a catalog is written as.
+// What a catalog is written as. The drafts, releases and editions name their revisions by number.
 pub data SavedCatalog<T: Owned> {
-  drafts: Map<Text, Frozen<Revision<T>>>,
+  revisions: List<SavedRevision<T>>,
+  drafts: Map<Text, Int>,
   last_revision: Size,
-  releases: Map<ReleaseId, Release<T>>,
+  releases: Map<ReleaseId, SavedRelease>,
   last_release: ReleaseId,
   // What each edition changed. An item with no revision was withdrawn.
-  editions: List<Map<Text, Frozen<Revision<T>>?>>,
+  editions: List<Map<Text, Int?>>,
 }
+
+pub data SavedRelease { chosen: Set<Text>, revisions: Map<Text, Int>, based_on: Size }
 
 pub SavedCatalog<T: Json + Owned> is Json
 pub SavedCatalog<T: Bytes<For> + Owned> is Bytes
 
-pub Catalog<T: Equal + Owned> is StandIn {
+pub Catalog<T: Owned> is StandIn {
   fn stand_in(self) -> SavedCatalog<T> {
     claim terminates
     claim never panics
     claim @is_written_as(result)
 
+    var saves = Saves<T>()
+    editions = store_editions(edit saves, @history.changes())
+    releases = store_releases(edit saves, @releases)
+    drafts = store_revisions(edit saves, @drafts)
     SavedCatalog {
-      drafts: @drafts,
+      revisions: saves.values(),
+      drafts,
       last_revision: @last_revision,
-      releases: @releases,
+      releases,
       last_release: @last_release,
-      editions: @history.changes(),
+      editions,
     }
   }
 
@@ -46,16 +54,18 @@ pub Catalog<T: Equal + Owned> is StandIn {
       }
     }
 
-    var saves = Saves<T>()
-    if not saved.share_copies(edit saves) or not saved.has_sound_numbers(saves) { return none }
-    SavedCatalog { drafts, last_revision, releases, last_release, editions } = take saved
+    saves = try by_number(saved.revisions)
+    if not saved.has_sound_numbers(saves) { return none }
+    drafts = try look_up_revisions(saves, saved.drafts)
+    releases = try look_up_releases(saves, saved.releases)
+    editions = try look_up_editions(saves, saved.editions)
     history = try History.replay(editions)
     if not releases.all((_, release) => release.could_be_frozen_in(history)) { return none }
     Catalog {
       drafts,
-      last_revision,
+      last_revision: saved.last_revision,
       releases,
-      last_release,
+      last_release: saved.last_release,
       history,
       saves: proof_only(SpecMap.of(saves)),
     }
@@ -63,11 +73,47 @@ pub Catalog<T: Equal + Owned> is StandIn {
 }
 
 spec fn Catalog.is_written_as(self, saved: SavedCatalog<T>) -> Bool {
-  identical(saved.drafts, @drafts)
-    and saved.last_revision == @last_revision
-    and identical(saved.releases, @releases)
+  saved.last_revision == @last_revision
     and saved.last_release == @last_release
-    and @history.is_made_by(saved.editions)
+    and any held: SpecMap<Int, Save<T>> {
+      is_list_of(saved.revisions, held)
+        and is_part_of(held, @saves)
+        and are_numbers_of(saved.drafts, @drafts)
+        and are_saved(held, @drafts)
+        and stand_for_releases(saved.releases, @releases, held)
+        and any editions: List<Changes<T>> {
+          @history.is_made_by(editions) and stand_for_editions(saved.editions, editions, held)
+        }
+    }
+}
+
+spec fn stand_for_releases<T: Owned>(
+  saved: Map<ReleaseId, SavedRelease>,
+  releases: Map<ReleaseId, Release<T>>,
+  saves: SpecMap<Int, Save<T>>,
+) -> Bool {
+  saved.size == releases.size
+    and (every at in 0..saved.size {
+      saved.key_at(at) == releases.key_at(at)
+        and releases.value_at(at).is_written_as(saved.value_at(at))
+    })
+    and every _, release in releases { are_saved(saves, release.revisions) }
+}
+
+spec fn Release.is_written_as(self, saved: SavedRelease) -> Bool {
+  identical(saved.chosen, @chosen)
+    and are_numbers_of(saved.revisions, @revisions)
+    and saved.based_on == @based_on
+}
+
+spec fn stand_for_editions<T: Owned>(
+  saved: [Map<Text, Int?>],
+  editions: [Changes<T>],
+  saves: SpecMap<Int, Save<T>>,
+) -> Bool {
+  saved.size == editions.size and every at, changes in editions {
+    are_numbers_of_changes(saved[at], changes) and are_changes_saved(saves, changes)
+  }
 }
 
 // Whether this has the same drafts, pending releases, editions and counters as another catalog.
@@ -79,86 +125,42 @@ pub spec fn Catalog.is_copy_of(self, original: Catalog<T>) -> Bool {
     and @history.is_copy_of(original.history)
 }
 
-// Makes all the copies of each revision one value, and returns false if any of them differ.
-fn SavedCatalog.share_copies<T: Equal + Owned>(edit self, edit saves: Saves<T>) -> Bool {
-  claim if result { @is_saved_in(SpecMap.of(saves)) }
-  claim every real: SpecMap<Int, Save<T>> {
-    if is_part_of(SpecMap.of(old saves), real) and (old self).is_saved_in(real) {
-      result and identical(self, old self) and is_part_of(SpecMap.of(saves), real)
-    }
-  }
-
-  share_editions(edit saves, edit @editions)
-    and share_releases(edit saves, edit @releases)
-    and share_revisions(edit saves, edit @drafts)
+fn store_editions<T: Owned>(edit saves: Saves<T>, editions: [Changes<T>]) -> List<Map<Text, Int?>> {
+  var saved = List<Map<Text, Int?>>()
+  for changes in editions { saved.push(store_changes(edit saves, changes)) }
+  saved
 }
 
-fn share_editions<T: Equal + Owned>(edit saves: Saves<T>, edit editions: List<Changes<T>>) -> Bool {
-  claim is_part_of(SpecMap.of(old saves), SpecMap.of(saves))
-  claim if result {
-    every changes in editions { are_changes_saved(SpecMap.of(saves), changes) }
-  }
-
-  claim every real: SpecMap<Int, Save<T>> {
-    if is_part_of(SpecMap.of(old saves), real)
-        and (every changes in old editions { are_changes_saved(real, changes) }) {
-      result and identical(editions, old editions) and is_part_of(SpecMap.of(saves), real)
-    }
-  }
-
-  for edit changes in editions {
-    invariant every real: SpecMap<Int, Save<T>> {
-      if is_part_of(SpecMap.of(old saves), real)
-          and (every c in old editions { are_changes_saved(real, c) }) {
-        identical(editions, old editions) and is_part_of(SpecMap.of(saves), real)
-      }
-    }
-
-    if not share_changes(edit saves, edit changes) { return false }
-  }
-
-  true
-}
-
-fn share_releases<T: Equal + Owned>(
+fn store_releases<T: Owned>(
   edit saves: Saves<T>,
-  edit releases: Map<ReleaseId, Release<T>>,
-) -> Bool {
-  claim is_part_of(SpecMap.of(old saves), SpecMap.of(saves))
-  claim if result {
-    every _, release in releases { are_saved(SpecMap.of(saves), release.revisions) }
+  releases: Map<ReleaseId, Release<T>>,
+) -> Map<ReleaseId, SavedRelease> {
+  var saved = Map<ReleaseId, SavedRelease>()
+  for id, release in releases {
+    revisions = store_revisions(edit saves, release.revisions)
+    saved[id] = SavedRelease { chosen: release.chosen, revisions, based_on: release.based_on }
   }
 
-  claim every real: SpecMap<Int, Save<T>> {
-    if is_part_of(SpecMap.of(old saves), real)
-        and (every _, r in old releases { are_saved(real, r.revisions) }) {
-      result and identical(releases, old releases) and is_part_of(SpecMap.of(saves), real)
-    }
-  }
-
-  for _, edit release in releases {
-    invariant every real: SpecMap<Int, Save<T>> {
-      if is_part_of(SpecMap.of(old saves), real)
-          and (every _, r in old releases { are_saved(real, r.revisions) }) {
-        identical(releases, old releases) and is_part_of(SpecMap.of(saves), real)
-      }
-    }
-
-    invariant is_part_of(SpecMap.of(old saves), SpecMap.of(saves))
-    invariant every id, shared in releases {
-      _rest.has(id) or are_saved(SpecMap.of(saves), shared.revisions)
-    }
-
-    if not share_revisions(edit saves, edit release.revisions) { return false }
-  }
-
-  true
+  saved
 }
 
-spec fn SavedCatalog.is_saved_in(self, saves: SpecMap<Int, Save<T>>) -> Bool {
-  are_saved(saves, @drafts)
-    and (every _, release in @releases { are_saved(saves, release.revisions) })
-    and every changes in @editions { are_changes_saved(saves, changes) }
+fn look_up_editions<T: Owned>(saves: Saves<T>, saved: [Map<Text, Int?>]) -> List<Changes<T>>? {
+  var editions = List<Changes<T>>()
+  for numbers in saved { editions.push(try look_up_changes(saves, numbers)) }
+  editions
+}
+
+fn look_up_releases<T: Owned>(
+  saves: Saves<T>,
+  saved: Map<ReleaseId, SavedRelease>,
+) -> Map<ReleaseId, Release<T>>? {
+  var releases = Map<ReleaseId, Release<T>>()
+  for id, release in saved {
+    revisions = try look_up_revisions(saves, release.revisions)
+    releases[id] = Release { chosen: release.chosen, revisions, based_on: release.based_on }
+  }
+
+  releases
 }
 
 // A number that's past its counter would be given out again. A draft that isn't its item's newest
@@ -169,7 +171,7 @@ fn SavedCatalog.has_sound_numbers(self, saves: Saves<T>) -> Bool {
     and @releases.all((id, _) => 1 <= id <= @last_release)
     and saves.all((number, save) => {
       1 <= number <= @last_revision
-        and (@drafts.get(save.item) is not some(draft) or number <= draft.number)
+        and (@drafts.get(save.item) is not some(draft) or number <= draft)
     })
 }
 

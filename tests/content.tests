@@ -18,7 +18,11 @@ test "an indented file with raw JSON content loads" {
   site.save_draft("page", json.decode<json.RawJson>(`{"tags":[1,2]}`))
   pending = publish_and_freeze(edit site, "page")
 
-  var loaded = json.decode<Catalog<json.RawJson>>(json.pretty(json.encode(site)))
+  text = json.encode(site)
+  expect json.decode<Catalog<json.RawJson>>(text).draft("page") == site.draft("page")
+  expect json.decode<Catalog<json.Tree>>(json.pretty(text)) succeeds
+
+  var loaded = json.decode<Catalog<json.RawJson>>(json.pretty(text))
   draft = try loaded.draft("page")
   expect draft.number == 1 and draft.content.decode<Tagged>().tags == [1, 2]
   expect (try loaded.release(pending)).revisions["page"].value == draft

@@ -357,11 +357,12 @@ fn damaged(text: Str, edit rng: random.Rng) -> List<u8> {
 
 // Starts a trial from a catalog that was read, with a model of what its file says.
 fn Trial.resume(take site: Catalog<Int>, file: SavedCatalog<Int>) -> Trial {
-  var model = Model { drafts: as_items(file.drafts), saves: file.last_revision }
+  held = Map.of(file.revisions, save => (save.revision.number, copy save.revision.value))
+  var model = Model { drafts: as_items(file.drafts, held), saves: file.last_revision }
   for changes in file.editions {
     var next = copy model.live()
     for id, change in changes {
-      if change is some(revision) { next[id] = revision.value } else { next.swap_remove(id) }
+      if change is some(number) { next[id] = held[number] } else { next.swap_remove(id) }
     }
 
     model.editions.push(next)
@@ -370,7 +371,7 @@ fn Trial.resume(take site: Catalog<Int>, file: SavedCatalog<Int>) -> Trial {
   for id, release in file.releases {
     model.pending[id] = Pending {
       chosen: release.chosen.keys(),
-      items: as_items(release.revisions),
+      items: as_items(release.revisions, held),
       order: release.revisions.keys(),
       editions_then: release.based_on + 1,
     }
@@ -379,11 +380,11 @@ fn Trial.resume(take site: Catalog<Int>, file: SavedCatalog<Int>) -> Trial {
   Trial { site, model, releases: file.releases.keys() }
 }
 
-fn as_items(revisions: Map<Text, Frozen<Revision<Int>>>) -> Items {
-  Map.of_pairs(revisions.map((id, frozen) => (Text(id), copy frozen.value)))
+fn as_items(numbers: Map<Text, Int>, held: Map<Int, Revision<Int>>) -> Items {
+  Map.of_pairs(numbers.map((id, number) => (Text(id), copy held[number])))
 }
 
-// Some damage can't be seen, as when it changes the only copy of a revision's content.
+// Some damage can't be seen, as when it changes a revision's content.
 test "a damaged file is refused, or else reads as it's written and goes on keeping every rule" {
   var refused = 0, accepted = 0
   for seed in 0..150 {

@@ -1,5 +1,6 @@
 import bytes { Bytes }
-import editions { Catalog, Revision, SavedCatalog }
+import codec
+import editions { Catalog, Revision, SavedCatalog, SavedRevision }
 import json { Json }
 
 data Page is Json, Bytes { title: Text }
@@ -20,7 +21,8 @@ fn sample() -> Site {
 }
 
 test "a catalog can be written by itself" {
-  text = `{"drafts":{},"last_revision":0,"releases":[],"last_release":0,"editions":[]}`
+  text =
+    `{"revisions":[],"drafts":{},"last_revision":0,"releases":[],"last_release":0,"editions":[]}`
   expect json.encode(Catalog<Page>.new()) == text
   expect json.decode<Catalog<Page>>(text).latest_edition() == 0
   expect bytes.try_decode<Catalog<Page>>(bytes.encode(sample().pages))?.latest_edition() == 2
@@ -43,10 +45,12 @@ test "a release that was frozen before a save can be published after a load" {
 test "a damaged catalog is refused" {
   (sound, damaged) = each(
     (`{"home":null}`, `{"logo":null}`),
-    (`"logo":{"number":2`, `"icon":{"number":2`),
+    (`"logo":2`, `"icon":2`),
+    (`"item":"logo"`, `"item":"icon"`),
+    (`"required":["logo"]`, `"required":["icon"]`),
     (`"last_revision":2`, `"last_revision":1`),
-    (`"drafts":{"home":{"number":1`, `"drafts":{"home":{"number":3`),
-    (`"revisions":{"home":{"number":1`, `"revisions":{"home":{"number":3`),
+    (`"drafts":{"home":1`, `"drafts":{"home":3`),
+    (`"revisions":{"home":1`, `"revisions":{"home":3`),
     (`"last_release":2`, `"last_release":1`),
     (`"based_on":2`, `"based_on":3`),
   )
@@ -56,8 +60,8 @@ test "a damaged catalog is refused" {
   expect json.decode<Site>(text.replace(sound, damaged)) fails json.Error { path: "pages", .. }
 }
 
-// The picture is live, and a pending release has pulled in the same revision of it. So the text has
-// three copies of that revision: the draft, the release's and the edition's, in that order.
+// The picture is live, and a pending release has pulled in the same revision of it. So the text
+// names that revision three times: as a draft, in the release and in the edition.
 fn with_shared_picture() -> Catalog<Text> {
   var site = Catalog<Text>.new()
   site.save_draft("picture", "heron")
@@ -68,7 +72,8 @@ fn with_shared_picture() -> Catalog<Text> {
   site
 }
 
-const heron = `"picture":{"number":1,"content":"heron","required":[],"optional":[]}`
+const heron =
+  `{"item":"picture","revision":{"number":1,"content":"heron","required":[],"optional":[]}}`
 
 // Replaces just one of the places where a text has a part.
 fn replace_at(text: Str, part: Str, place: Size, by: Str) -> Text {
@@ -76,23 +81,52 @@ fn replace_at(text: Str, part: Str, place: Size, by: Str) -> Text {
   pieces[..place + 1].join(part) + by + pieces[place + 1..].join(part)
 }
 
-test "a catalog is refused if its copies of a revision differ" {
+test "a catalog is refused if it holds a revision twice, whether or not the copies differ" {
   text = json.encode(with_shared_picture())
-  expect text.split_text(heron).size == 4 and json.decode<Catalog<Text>>(text) succeeds
+  expect text.count(heron) == 1 and json.decode<Catalog<Text>>(text) succeeds
 
-  damaged = each(
+  other = each(
+    heron,
     heron.replace("heron", "stork"),
     heron.replace(`"required":[]`, `"required":["picture"]`),
     heron.replace(`"optional":[]`, `"optional":["page"]`),
   )
 
-  expect json.try_decode<Catalog<Text>>(replace_at(text, heron, each(0..3), damaged)) is none
+  both = each("{heron},{other}", "{other},{heron}")
+  expect json.try_decode<SavedCatalog<Text>>(text.replace(heron, both)) is not none
+  expect json.try_decode<Catalog<Text>>(text.replace(heron, both)) is none
+}
+
+test "a catalog is refused wherever it names a revision that it doesn't hold, or another item's" {
+  text = json.encode(with_shared_picture())
+  expect text.count(`"picture":1`) == 3
+  damaged = replace_at(text, `"picture":1`, each(0..3), "\"picture\":{each(0, 2, 3)}")
+  expect json.try_decode<Catalog<Text>>(damaged) is none
+}
+
+test "a catalog is refused if an edition's revision is taken out, or given to another item" {
+  var site = Catalog<Text>.new()
+  heron_number = site.save_draft("heron", "")
+  site.save_draft("birds", "", required: ["heron"])
+  release = site.freeze(["birds"])
+  _ = site.publish(release)
+  for id in ["birds", "heron"] { site.discard_draft(id) }
+
+  var saved = site.stand_in()
+  expect loads(saved)
+  if each(true, false) {
+    saved.revisions.retain(save => save.item != "heron")
+  } else {
+    saved.editions[0]["birds"] = heron_number
+  }
+
+  expect not loads(saved)
 }
 
 test "a catalog is refused if two items have one number, or a number is under 1" {
   var site = Catalog<Text>.new()
   for id in ["a", "b"] { site.save_draft(id, "alike") }
-  text = json.encode(site).replace(`"number":2`, `"number":{N}`)
+  text = json.encode(site).replace(`"number":2`, `"number":{N}`).replace(`"b":2`, `"b":{N}`)
   expect json.try_decode<Catalog<Text>>(text.replace(`{N}`, "2")) is not none
   expect json.try_decode<Catalog<Text>>(text.replace(`{N}`, each("1", "0", "-1"))) is none
 }
@@ -109,7 +143,9 @@ test "a catalog is refused if a draft is older than a revision that's live, with
 
   text = json.encode(site)
   expect json.try_decode<Catalog<Text>>(text) is not none
-  expect json.try_decode<Catalog<Text>>(text.replace(`"number":3`, `"number":1`)) is none
+  renumbered = text.replace(`"number":3`, `"number":1`).replace(`"picture":3`, `"picture":1`)
+  expect json.try_decode<Catalog<Text>>(renumbered) is none
+  expect json.try_decode<Catalog<Text>>(text.replace(`"picture":3`, `"picture":2`)) is none
 }
 
 test "content that isn't equal to itself reads back" {
@@ -121,11 +157,13 @@ test "content that isn't equal to itself reads back" {
   text = json.encode(site)
   expect json.decode<Catalog<F64>>(text).published("reading")?.content.is_nan() == true
   expect bytes.try_decode<Catalog<F64>>(bytes.encode(site)) is not none
-  expect json.try_decode<Catalog<F64>>(replace_at(text, `"NaN"`, each(0..2), "1")) is none
+  expect text.count(`"NaN"`) == 1
 }
 
 fn loads(saved: SavedCatalog<Text>) -> Bool {
-  json.try_decode<Catalog<Text>>(json.encode(saved)) is not none
+  is_accepted = json.try_decode<Catalog<Text>>(json.encode(saved)) is not none
+  expect is_accepted == (bytes.try_decode<Catalog<Text>>(bytes.encode(saved)) is not none)
+  is_accepted
 }
 
 // The menu is live, and has a newer draft. The last release has the page and, pulled in, the
@@ -145,6 +183,19 @@ fn with_pending_page() -> SavedCatalog<Text> {
   json.decode<SavedCatalog<Text>>(json.encode(site))
 }
 
+// Nothing in with_pending_page has this revision any more.
+fn first_menu() -> SavedRevision<Text> {
+  revision = Revision<Text> { number: 1, content: "first", required: [], optional: [] }
+  SavedRevision { item: "menu", revision: Frozen.of(revision) }
+}
+
+test "a revision that nothing names is dropped as it's read" {
+  var saved = with_pending_page()
+  text = json.encode(saved)
+  saved.revisions.push(first_menu())
+  expect json.encode(json.decode<Catalog<Text>>(json.encode(saved))) == text
+}
+
 type ReleaseDamage =
   | emptied
   | no_revisions
@@ -158,6 +209,7 @@ type ReleaseDamage =
 
 test "a catalog is refused if it has a release that freeze couldn't have made" {
   var saved = with_pending_page()
+  saved.revisions.push(first_menu())
   expect loads(saved)
 
   edit release = saved.releases[saved.last_release]
@@ -171,8 +223,7 @@ test "a catalog is refused if it has a release that freeze couldn't have made" {
     :pulled_in_a_live_item => release.revisions["menu"] = saved.drafts["menu"]
     :older_than_what_was_live => {
       release.chosen.add("menu")
-      release.revisions["menu"] =
-        Frozen.of(Revision { number: 1, content: "first", required: [], optional: [] })
+      release.revisions["menu"] = 1
     }
     :stray_cycle => for id in ["left", "right"] { release.revisions[id] = saved.drafts[id] }
   }
@@ -184,6 +235,7 @@ test "a release reads back with its revisions in any order" {
   var saved = with_pending_page()
   edit release = saved.releases[saved.last_release]
   release.revisions = Map.of(["picture", "page"], id => (Text(id), saved.drafts[id]))
+  saved.revisions.reverse()
   expect loads(saved)
 }
 
@@ -230,16 +282,17 @@ test "any ids and optional content read back" (page: Text, picture: Text, conten
   }
 }
 
-// The copies of a revision are at different depths, so each is indented differently. See NOTES.md.
-test "raw JSON content reads back as written, but an indented file has to be compacted first" {
-  var site = Catalog<json.RawJson>.new()
-  site.save_draft("page", json.decode<json.RawJson>(`{"tags":[1,2]}`))
-  _ = site.freeze(["page"])
+test "a file in the form that repeated its revisions is refused" {
+  revision = `{"a":{"number":1,"content":1,"required":[],"optional":[]}}`
+  text = each(
+    `{"drafts":{},"last_revision":0,"releases":[],"last_release":0,"editions":[]}`,
+    `{"drafts":A,"last_revision":1,"releases":[],"last_release":1,"editions":[A]}`,
+  )
 
-  text = json.encode(site)
-  expect json.decode<Catalog<json.RawJson>>(text).draft("page") == site.draft("page")
-  indented = json.pretty(text)
-  expect json.try_decode<Catalog<json.RawJson>>(indented) is none
-  expect json.try_decode<Catalog<json.Tree>>(indented) is not none
-  expect json.encode(json.decode<json.Tree>(indented)) == text
+  expect json.try_decode<Catalog<Int>>(text.replace("A", revision)) is none
+  encoded = each(
+    "hRkqqjb5WGRtBLZgAGBgAA==",
+    "hRkqqjb5WGRtBLZhYkFhhKwCfFN2azyRYAEBYAFiQWGErAJ8U3ZrPJFgAQFgYAE=",
+  )
+  expect bytes.try_decode<Catalog<Int>>(try codec.from_base64(encoded)) is none
 }

@@ -1,7 +1,7 @@
 // Checks that reading a catalog takes time in proportion to its file. The yardstick is the time to
 // parse the same file with no checks, so a slow machine doesn't fail this.
 
-import editions { Catalog, SavedCatalog }
+import editions { Catalog, SavedCatalog, SavedRelease }
 import json
 import random
 
@@ -15,7 +15,7 @@ fn time_of<E>(work: fn() fails E) -> Duration fails E {
 }
 
 // A busy machine can spoil one timing, so this takes the best of up to three.
-fn reads_in_time(what: Str, site: Catalog<Int>) -> Bool {
+fn reads_in_time<Site: json.Json>(what: Str, site: Site) -> Bool {
   file = json.encode(site)
   var parse = 24h, whole = 24h
   for _ in 0..3 {
@@ -134,6 +134,59 @@ fn take_step(edit site: Catalog<Int>, step: Step, page_count: Size) {
   }
 }
 
+// The index, the map and the mosaic are live, and have many references each. So has the proposal,
+// which is only a draft.
+fn with_many_references() -> Catalog<Int> {
+  var site = Catalog<Int>.new()
+  pages = pages_of("page", 3_000)
+  for id in pages + ["banner", "sketch"] { site.save_draft(id, 0) }
+  site.save_draft("index", 0, required: pages + ["banner"])
+  site.save_draft("map", 0, required: pages + ["index"])
+  site.save_draft("mosaic", 0, required: pages.map(_ => Text("banner")))
+  site.save_draft("proposal", 0, required: pages + ["index", "sketch"])
+  for id in ["map", "mosaic"] { publish_now(edit site, id) }
+  site
+}
+
+// Uses the same revisions over and over, in a random habit. Each use adds only a number to the
+// file, so the reader can't afford to look at all the revision's references again.
+fn with_reused_revisions(seed: Int) -> SavedCatalog<Int> {
+  var rng = random.new(u64(seed)), site = with_many_references()
+  start = site.latest_edition()
+  ids: List<Text> = ["banner", "page 7", "index", "map", "mosaic"]
+  for _ in 0..4 {
+    id = ids[rng.below(ids.size)]
+    match rng.below(4) {
+      0 => publish_now(edit site, id)
+      1 => if site.published(id) is not none { withdraw_now(edit site, id) }
+      2 => _ = site.freeze([id])
+      else => _ = site.freeze(["proposal"])
+    }
+  }
+
+  for id in ids {
+    if site.published(id) is none { publish_now(edit site, id) }
+  }
+
+  repeated(site.stand_in(), start, times: 3_000)
+}
+
+// Repeats the pending releases, and the editions after `start`. Making the calls would be too slow.
+fn repeated(once: SavedCatalog<Int>, start: Size, times: Size) -> SavedCatalog<Int> {
+  var saved = copy once
+  for _ in 0..times {
+    for _, release in once.releases {
+      based_on = release.based_on - start + saved.editions.size
+      saved.last_release += 1
+      saved.releases[saved.last_release] = SavedRelease { ..release, based_on }
+    }
+
+    saved.editions.extend(once.editions[start..])
+  }
+
+  saved
+}
+
 fn main() -> u8 {
   var verdicts = List<Bool>()
   verdicts.push(reads_in_time("a new season", after_a_new_season()))
@@ -144,6 +197,7 @@ fn main() -> u8 {
     verdicts.push(reads_in_time("a long history, seed {seed}", long))
     wide = random_site(seed, page_count: 20_000, habits: 8, repeats: 1)
     verdicts.push(reads_in_time("many pages, seed {seed}", wide))
+    verdicts.push(reads_in_time("reused revisions, seed {seed}", with_reused_revisions(seed)))
   }
 
   if verdicts.has(false) { 1 } else { 0 }

@@ -9,6 +9,7 @@ import bytes { Bytes }
 import json { Json }
 import ./history { Changes, History }
 import ./reach { Backlinks, has_no_repeats, reachable }
+import ./requirements { Requirements }
 import ./revision { Revisions }
 import ./saves {
   Save, Saves, are_changes_saved, are_numbers_of, are_numbers_of_changes, are_saved, by_number,

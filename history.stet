@@ -3,9 +3,10 @@
 
 part replay
 
-import ./link_set { LinkSet }
 import ./reach { has_no_repeats }
+import ./requirements { Requirements }
 import ./revision { Revision }
+import ./saves { Saves, are_changes_saved, is_saved }
 
 // What an edition does to each item that it touches: it publishes a revision, or withdraws the
 // item.

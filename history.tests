@@ -17,12 +17,14 @@ test "an item stays as it is until an edition replaces it or withdraws it" {
 }
 
 fn requiring(target: Str) -> Frozen<Revision<Text>>? {
-  Frozen.of(Revision { number: 1, content: "", required: [target], optional: [] })
+  Frozen.of(Revision { number: 2, content: "", required: [target], optional: [] })
 }
 
 fn replays(editions: [List<(Text, Frozen<Revision<Text>>?)>]) -> Bool {
   changes = editions.map(pairs => Map.of_pairs(pairs))
-  history = History<Text>.replay(changes) else return false
+  var held = Saves<Text>()
+  for edition in changes { _ = saves.store_changes(edit held, edition) }
+  history = History<Text>.replay(changes, held) else return false
   expect history.changes() == changes
   true
 }
@@ -40,7 +42,18 @@ test "a replay refuses to withdraw an item that's still required" {
   expect not replays([first, [("picture", none)]])
   expect not replays([first, [("picture", none), ("page", requiring("picture"))]])
   expect replays([first, [("picture", none), ("page", none)]])
-  expect replays([first, [("page", numbered(2))], [("picture", none)]])
+  expect replays([first, [("page", numbered(3))], [("picture", none)]])
+}
+
+test "a replay checks a revision again when it comes back" {
+  page = (Text("page"), requiring("picture"))
+  picture = (Text("picture"), numbered(1))
+  neither: List<(Text, Frozen<Revision<Text>>?)> = [("page", none), ("picture", none)]
+  expect replays([[page, picture], neither, [page, picture]])
+  expect not replays([[page, picture], neither, [page]])
+  expect not replays([[page, picture], [("page", none)], [page, ("picture", none)]])
+  expect not replays([[page, picture], [("page", none)], [page], [("picture", none)]])
+  expect not replays([[page, picture], neither, [page, picture], [("picture", none)]])
 }
 
 test "a replay refuses to withdraw an item that isn't live" {

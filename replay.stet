@@ -42,102 +42,94 @@ pub fn History.changes(self) -> List<Changes<T>> {
 
 // Rebuilds a history, or returns none if an edition would be empty, have a broken reference, take
 // an item back to an older revision, or withdraw one that isn't live.
-pub fn History.replay(editions: [Changes<T>]) -> History<T>? {
-  claim if result is some(history) {
-    history.latest == editions.size and history.comes_from(editions)
-  }
+pub fn History.replay(editions: [Changes<T>], saves: Saves<T>) -> History<T>? {
+  proved require every changes in editions { are_changes_saved(SpecMap.of(saves), changes) }
+  claim if result is some(history) { history.is_made_by(editions) and history.is_saved_in(saves) }
 
   // The changes of any real history are accepted, and make the same editions again.
   claim every original: History<T> {
     if original.is_made_by(editions) { result is some(history) and history.is_copy_of(original) }
   }
 
-  // This has just the live revisions' required links, so checking a withdrawal only looks at links
-  // that go with it.
-  var links = LinkSet.new()
-  var history = History<T>.new()
+  var history = History<T>.new(), requirements = Requirements.of(saves)
   for done, changes in editions {
-    invariant history.has_live_links(links)
-    invariant history.latest == done and history.comes_from(editions)
+    invariant requirements.are_those_of(saves) and history.meets(requirements)
+    invariant history.is_made_by(editions[..done]) and history.is_saved_in(saves)
     invariant every original: History<T> {
       if original.is_made_by(editions) { original.continues(history) }
     }
 
-    if changes.is_empty() or not history.allows(changes, links) { return none }
-    history.update_links(edit links, changes)
+    if changes.is_empty() or not history.allows(changes, saves, edit requirements) { return none }
     history.add_edition(changes)
   }
 
   history
 }
 
-fn History.allows(self, changes: Changes<T>, links: LinkSet) -> Bool {
-  claim if @has_live_links(links) {
-    result == (@stays_whole_after(changes) and @moves_forward_by(changes))
-  }
+// Returns whether the changes can be the next edition. If so, the requirements have moved on to it.
+fn History.allows(
+  self,
+  changes: Changes<T>,
+  saves: Saves<T>,
+  edit requirements: Requirements,
+) -> Bool {
+  proved require @is_saved_in(saves) and are_changes_saved(SpecMap.of(saves), changes)
+  proved require requirements.are_those_of(saves) and @meets(requirements)
+  claim result == (@stays_whole_after(changes) and @moves_forward_by(changes))
+  claim requirements.are_those_of(saves)
+  claim if result { @meets_after(changes, requirements) }
 
-  changes.all((id, change) => {
+  spares_live_items = changes.all((id, change) => {
     if change is some(revision) {
-      (@live(id) is not some(was) or was.number <= revision.number)
-        and revision.required.all(target => @has_after(changes, target))
+      @live(id) is not some(was) or was.number <= revision.number
     } else {
-      @live(id) is not none and links.all_sources(id, source => changes.has(source))
+      @live(id) is not none
+        and requirements.met_by(id)
+          .all(number => @number_after(changes, saves[number].item) != number)
     }
   })
-}
 
-fn History.has_after(self, changes: Changes<T>, id: Str) -> Bool {
-  if changes.get(id) is some(change) { change is not none } else { @live(id) is not none }
-}
-
-// Swaps the links of each revision that the changes replace or withdraw for those of its successor.
-fn History.update_links(self, edit links: LinkSet, changes: Changes<T>) {
-  proved require @has_live_links(links)
-  claim every source: Text {
-    every target: Text {
-      links.has(source, target) == @requires_after(changes, source, target)
-    }
+  if not spares_live_items { return false }
+  requirements.follow(changes)
+  for _, change in changes {
+    revision = change else continue
+    requirements.check(revision.number)
+    if not requirements.open_for(revision.number).is_empty() { return false }
   }
 
-  for id, change in changes {
-    invariant every source: Text {
-      every target: Text {
-        links.has(source, target)
-          == if _rest.has(source) {
-            @required_by(source).has(target)
-          } else {
-            @requires_after(changes, source, target)
-          }
+  true
+}
+
+fn History.number_after(self, changes: Changes<T>, id: Str) -> Int? {
+  if changes.get(id) is some(change) { change?.number } else { @live(id)?.number }
+}
+
+// Whether the requirements are at the latest edition, with every live revision's references met.
+spec fn History.meets(self, requirements: Requirements) -> Bool {
+  requirements.are_at(self, @latest) and every id: Text {
+    if @live(id) is some(revision) {
+      every target in revision.required { requirements.met_by(target).has(revision.number) }
+    }
+  }
+}
+
+// The same, once the changes were made.
+spec fn History.meets_after(self, changes: Changes<T>, requirements: Requirements) -> Bool {
+  (every id: Text {
+    requirements.is_live(id) == (@live_after(changes, id) is not none)
+  })
+    and every id: Text {
+      if @live_after(changes, id) is some(revision) {
+        every target in revision.required { requirements.met_by(target).has(revision.number) }
       }
     }
-
-    links.remove(id, @required_by(id))
-    if change is some(revision) { links.add(id, revision.required) }
-  }
 }
 
-spec fn History.requires_after(self, changes: Changes<T>, source: Text, target: Text) -> Bool {
-  @live_after(changes, source) is some(revision) and revision.required.has(target)
-}
-
-// Whether these are just the required links of the live revisions.
-spec fn History.has_live_links(self, links: LinkSet) -> Bool {
-  every source: Text {
-    every target: Text {
-      links.has(source, target) == @required_by(source).has(target)
-    }
-  }
-}
-
-// Whether every revision in every edition is one that the changes publish.
-pub spec fn History.comes_from(self, editions: [Changes<T>]) -> Bool {
+// Whether every revision in every edition is just what its number stands for.
+pub spec fn History.is_saved_in(self, saves: Saves<T>) -> Bool {
   every edition in 0..=@latest {
     every id: Text {
-      if @at(edition, id) is some(revision) {
-        any changes in editions {
-          changes.get(id) is some(some(frozen)) and identical(frozen.value, revision)
-        }
-      }
+      if @at(edition, id) is some(revision) { is_saved(SpecMap.of(saves), id, revision) }
     }
   }
 }

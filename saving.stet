@@ -59,8 +59,8 @@ pub Catalog<T: Owned> is StandIn {
     drafts = try look_up_revisions(saves, saved.drafts)
     releases = try look_up_releases(saves, saved.releases)
     editions = try look_up_editions(saves, saved.editions)
-    history = try History.replay(editions)
-    if not releases.all((_, release) => release.could_be_frozen_in(history)) { return none }
+    history = try History.replay(editions, saves)
+    if not could_all_be_frozen(releases, history, editions, saves) { return none }
     Catalog {
       drafts,
       last_revision: saved.last_revision,
@@ -179,32 +179,79 @@ pub spec fn Catalog.has_room_to_count(self) -> Bool {
   @last_revision <= 1 << 53 and Int(@last_release) <= 1 << 53
 }
 
-fn Release.could_be_frozen_in(self, history: History<T>) -> Bool {
+// Goes through the editions, and checks each release at the one that it's based on.
+fn could_all_be_frozen<T: Owned>(
+  releases: Map<ReleaseId, Release<T>>,
+  history: History<T>,
+  editions: [Changes<T>],
+  saves: Saves<T>,
+) -> Bool {
+  proved require history.is_made_by(editions)
+  proved require every _, release in releases { are_saved(SpecMap.of(saves), release.revisions) }
+  claim result == every _, release in releases { release.is_sound_in(history) }
+
+  var requirements = Requirements.of(saves), edition: Size = 0
+  for id in releases.keys().sorted_by(id => releases[id].based_on) {
+    release = releases[id]
+    if release.based_on > editions.size { return false }
+    while edition < release.based_on {
+      requirements.follow(editions[edition])
+      edition += 1
+    }
+
+    for _, frozen in release.revisions { requirements.check(frozen.number) }
+    if not release.could_be_frozen_in(history, requirements) { return false }
+  }
+
+  true
+}
+
+fn Release.could_be_frozen_in(self, history: History<T>, requirements: Requirements) -> Bool {
+  proved require @based_on <= history.latest and @is_checked_in(history, requirements)
   claim result == @is_sound_in(history)
 
-  @based_on <= history.latest
-    and not @chosen.is_empty()
+  not @chosen.is_empty()
     and @chosen.all(id => @revisions.has(id))
     and @revisions.all((id, frozen) => {
       (history.at(@based_on, id) is not some(live)
           or (@chosen.has(id) and live.number <= frozen.number))
-        and frozen.required.all(
-          target => @revisions.has(target) or history.at(@based_on, target) is not none
-        )
+        and @pulled_in_by(id, requirements).all(target => @revisions.has(target))
     })
-    and @has_no_stray_item()
+    and @has_no_stray_item(requirements)
+}
+
+// Returns what one of the release's items requires, but was unpublished at the freeze.
+fn Release.pulled_in_by(self, id: Str, requirements: Requirements) -> [Text] {
+  from requirements
+
+  if @revisions.get(id) is some(frozen) { requirements.open_for(frozen.number) } else { [] }
+}
+
+// Whether the release's revisions have been checked at the edition that it's based on.
+spec fn Release.is_checked_in(self, history: History<T>, requirements: Requirements) -> Bool {
+  every id: Text {
+    every target: Text {
+      @pulled_in_by(id, requirements).has(target)
+        == (@required_by(id).has(target) and history.at(@based_on, target) is none)
+    }
+  }
 }
 
 // This doesn't go by the order of the revisions, since a tool that stores JSON may sort them.
-fn Release.has_no_stray_item(self) -> Bool {
-  claim if every id in @chosen { @revisions.has(id) } { result == @needs_all_its_items() }
-
-  found = reachable(@chosen.keys(), id => @required_by(id), id => @revisions.has(id))
-  needed = Set.of(found)
-  prove if (every id in @chosen { @revisions.has(id) })
-      and (every id, _ in @revisions { found.has(id) }) {
-    @is_explained_by(found)
+fn Release.has_no_stray_item(self, requirements: Requirements) -> Bool {
+  proved require every id in @chosen { @revisions.has(id) }
+  proved require every id: Text {
+    every target, _ in @revisions {
+      @chosen.has(target)
+        or @pulled_in_by(id, requirements).has(target) == @required_by(id).has(target)
+    }
   }
+
+  claim result == @needs_all_its_items()
+
+  found = reachable(@chosen.keys(), id => @pulled_in_by(id, requirements), id => @revisions.has(id))
+  needed = Set.of(found)
+  prove if (every id, _ in @revisions { found.has(id) }) { @is_explained_by(found) }
 
   prove every order: List<Text> {
     if @is_explained_by(order) {

@@ -3,7 +3,7 @@
 
 pub module
 
-part problems, publishing, reading, releasing, saving, withdrawing
+part problems, proofs/saving, publishing, reading, releasing, saving, withdrawing
 
 import bytes { Bytes }
 import json { Json }
@@ -13,8 +13,8 @@ import ./requirements { Requirements }
 import ./revision { Revisions }
 import ./saves {
   Save, Saves, are_changes_saved, are_numbers_of, are_numbers_of_changes, are_saved, by_number,
-  is_list_of, is_part_of, is_saved, look_up_changes, look_up_revisions, store_changes,
-  store_revisions,
+  is_by_number, is_list_of, is_part_of, is_saved, look_up_changes, look_up_revisions, only_gained,
+  store_changes, store_revisions,
 }
 
 pub type Revision<T: Owned> = revision.Revision<T>

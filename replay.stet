@@ -79,25 +79,63 @@ fn History.allows(
   claim requirements.are_those_of(saves)
   claim if result { @meets_after(changes, requirements) }
 
-  spares_live_items = changes.all((id, change) => {
-    if change is some(revision) {
-      @live(id) is not some(was) or was.number <= revision.number
-    } else {
-      @live(id) is not none
-        and requirements.met_by(id)
-          .all(number => @number_after(changes, saves[number].item) != number)
-    }
-  })
-
-  if not spares_live_items { return false }
+  if not @spares_live_items(changes, saves, requirements) { return false }
   requirements.follow(changes)
-  for _, change in changes {
+  for item, change in changes {
+    invariant requirements.are_those_of(saves)
+    invariant every id: Text {
+      requirements.is_live(id) == (@live_after(changes, id) is not none)
+    }
+
+    invariant every id: Text {
+      if not _rest.has(id) and @live_after(changes, id) is some(live) {
+        every target in live.required { requirements.met_by(target).has(live.number) }
+      }
+    }
+
     revision = change else continue
     requirements.check(revision.number)
+    prove identical(@live_after(changes, item), some(revision.value))
+    prove if requirements.open_for(revision.number).first() is some(target) {
+      revision.required.has(target) and @live_after(changes, target) is none
+    }
+
     if not requirements.open_for(revision.number).is_empty() { return false }
   }
 
   true
+}
+
+// Returns whether the changes take no item back, and only withdraw live items that no revision
+// which would then be live is known to require.
+fn History.spares_live_items(
+  self,
+  changes: Changes<T>,
+  saves: Saves<T>,
+  requirements: Requirements,
+) -> Bool {
+  proved require @is_saved_in(saves) and are_changes_saved(SpecMap.of(saves), changes)
+  proved require requirements.are_those_of(saves)
+  claim if @stays_whole_after(changes) and @moves_forward_by(changes) { result }
+  claim if result {
+    @moves_forward_by(changes) and every id: Text {
+      if @live_after(changes, id) is some(revision) {
+        every target, change in changes {
+          change is not none or not requirements.met_by(target).has(revision.number)
+        }
+      }
+    }
+  }
+
+  changes.all((id, change) => {
+    if change is some(revision) {
+      @live(id) is not some(was) or was.number <= revision.number
+    } else {
+      requirers = requirements.met_by(id)
+      @live(id) is not none
+        and requirers.all(number => @number_after(changes, saves[number].item) != number)
+    }
+  })
 }
 
 fn History.number_after(self, changes: Changes<T>, id: Str) -> Int? {

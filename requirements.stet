@@ -4,6 +4,7 @@
 // time would take quadratic time. Here one that was met stays so until its target is withdrawn.
 
 import ./history { Changes, History }
+import ./revision { Revisions }
 import ./saves { Saves }
 
 // Each required reference of each revision is either met or open. Revisions go by their numbers.
@@ -75,7 +76,17 @@ fn Requirements.withdraw(edit self, id: Str) {
   claim every other: Text { other == id or @met_by(other) == (old self).met_by(other) }
 
   numbers = @met.swap_remove(id) else return
-  for number in numbers { @open.get_or_insert(number, []).push(id) }
+  for done, number in numbers {
+    invariant every other: Int {
+      every target: Text {
+        @open_for(other).has(target)
+          == ((old self).open_for(other).has(target)
+            or (target == id and numbers[..done].has(other)))
+      }
+    }
+
+    @open.get_or_insert(number, []).push(id)
+  }
 }
 
 // Checks a revision's open references, and leaves open just those to unpublished items.
@@ -91,13 +102,37 @@ pub fn Requirements.check(edit self, number: Int) {
   }
 
   targets = @open.swap_remove(number) else return
-  for target in targets {
+  for done, target in targets {
+    invariant every id: Text { @is_live(id) == (old self).is_live(id) }
+    invariant every other: Int {
+      other == number or @open_for(other) == (old self).open_for(other)
+    }
+
+    invariant every id: Text {
+      @open_for(number).has(id) == (targets[..done].has(id) and not @is_live(id))
+    }
+
+    invariant every other: Int {
+      every id: Text {
+        @met_by(id).has(other)
+          == ((old self).met_by(id).has(other)
+            or (other == number and targets[..done].has(id) and @is_live(id)))
+      }
+    }
+
     if edit @met.get(target) is some(numbers) {
       numbers.push(number)
     } else {
       @open.get_or_insert(number, []).push(target)
     }
   }
+}
+
+pub fn Requirements.check_all<T: Owned>(edit self, revisions: Revisions<T>) {
+  claim every _, revision in revisions { @is_checked(revision.number) }
+  claim every id: Text { @is_live(id) == (old self).is_live(id) }
+
+  for _, revision in revisions { @check(revision.number) }
 }
 
 pub spec fn Requirements.is_live(self, id: Text) -> Bool { @met.has(id) }

@@ -28,11 +28,16 @@ pub Catalog<T: Owned> is StandIn {
     claim never panics
     claim @is_written_as(result)
 
+    // Each revision is written once, and only if a draft, a pending release or an edition has it.
+    claim result.revisions.all_distinct(save => save.revision.number)
+    claim every save in result.revisions { @has_use_for(save) }
+
     var saves = Saves<T>()
-    editions = store_editions(edit saves, @history.changes())
+    changes = @history.changes()
+    editions = store_editions(edit saves, changes)
     releases = store_releases(edit saves, @releases)
     drafts = store_revisions(edit saves, @drafts)
-    SavedCatalog {
+    saved = SavedCatalog {
       revisions: saves.values(),
       drafts,
       last_revision: @last_revision,
@@ -40,6 +45,18 @@ pub Catalog<T: Owned> is StandIn {
       last_release: @last_release,
       editions,
     }
+
+    spec held = SpecMap.of(saves)
+    proof changes_are_saved(self, changes)
+    proof values_are_a_list(saves)
+    prove every _, save in saves { @has_use_for(save) }
+    prove every _, save in saves { is_saved(@saves, save.item, save.revision.value) }
+    prove is_part_of(held, @saves)
+    prove are_saved(held, @drafts)
+    prove stand_for_releases(saved.releases, @releases, held)
+    prove stand_for_editions(saved.editions, changes, held)
+    prove is_list_of(saved.revisions, held) and @is_numbered_in(saved, held)
+    saved
   }
 
   rejection = "must have drafts, releases, editions and counters that agree with each other"
@@ -55,11 +72,50 @@ pub Catalog<T: Owned> is StandIn {
     }
 
     saves = try by_number(saved.revisions)
+    spec held = SpecMap.of(saves)
+    prove every original: Catalog<T> {
+      if original.is_written_as(saved) { original.is_numbered_in(saved, held) }
+    } by {
+      prove every real: SpecMap<Int, Save<T>> {
+        if is_list_of(saved.revisions, real) and original.is_numbered_in(saved, real) {
+          original.is_numbered_in(saved, held)
+        }
+      } by {
+        order_of_saves_is_ignored(original, saved, real, held)
+      }
+    }
+
     if not saved.has_sound_numbers(saves) { return none }
     drafts = try look_up_revisions(saves, saved.drafts)
     releases = try look_up_releases(saves, saved.releases)
     editions = try look_up_editions(saves, saved.editions)
+    prove every original: Catalog<T> {
+      if original.is_written_as(saved) {
+        identical(drafts.entry_list(), original.drafts.entry_list())
+          and are_copies(releases, original.releases)
+          and original.history.is_made_by(editions)
+      }
+    } by {
+      numbers_fix_revisions(saved.drafts, drafts, original.drafts, held)
+      numbers_fix_releases(saved.releases, releases, original.releases, held)
+      prove every real: List<Changes<T>> {
+        if stand_for_editions(saved.editions, real, held) and original.history.is_made_by(real) {
+          original.history.is_made_by(editions)
+        }
+      } by {
+        numbers_fix_editions(original.history, saved.editions, real, editions, held)
+      }
+    }
+
     history = try History.replay(editions, saves)
+    prove every original: Catalog<T> {
+      if original.is_written_as(saved) {
+        every _, release in releases { release.is_sound_in(history) }
+      }
+    } by {
+      copies_are_sound(releases, history, original)
+    }
+
     if not could_all_be_frozen(releases, history, editions, saves) { return none }
     Catalog {
       drafts,
@@ -72,18 +128,31 @@ pub Catalog<T: Owned> is StandIn {
   }
 }
 
+spec fn Catalog.has_use_for(self, save: Save<T>) -> Bool {
+  save.is_in(@drafts)
+    or (any _, release in @releases { save.is_in(release.revisions) })
+    or any edition in 0..=@history.latest {
+      identical(@history.at(edition, save.item), some(save.revision.value))
+    }
+}
+
 spec fn Catalog.is_written_as(self, saved: SavedCatalog<T>) -> Bool {
   saved.last_revision == @last_revision
     and saved.last_release == @last_release
     and any held: SpecMap<Int, Save<T>> {
-      is_list_of(saved.revisions, held)
-        and is_part_of(held, @saves)
-        and are_numbers_of(saved.drafts, @drafts)
-        and are_saved(held, @drafts)
-        and stand_for_releases(saved.releases, @releases, held)
-        and any editions: List<Changes<T>> {
-          @history.is_made_by(editions) and stand_for_editions(saved.editions, editions, held)
-        }
+      is_list_of(saved.revisions, held) and @is_numbered_in(saved, held)
+    }
+}
+
+// Whether the file's numbers stand for this catalog's drafts, releases and editions, given the
+// saves that it holds.
+spec fn Catalog.is_numbered_in(self, saved: SavedCatalog<T>, held: SpecMap<Int, Save<T>>) -> Bool {
+  is_part_of(held, @saves)
+    and are_numbers_of(saved.drafts, @drafts)
+    and are_saved(held, @drafts)
+    and stand_for_releases(saved.releases, @releases, held)
+    and any editions: List<Changes<T>> {
+      @history.is_made_by(editions) and stand_for_editions(saved.editions, editions, held)
     }
 }
 
@@ -93,11 +162,19 @@ spec fn stand_for_releases<T: Owned>(
   saves: SpecMap<Int, Save<T>>,
 ) -> Bool {
   saved.size == releases.size
-    and (every at in 0..saved.size {
-      saved.key_at(at) == releases.key_at(at)
-        and releases.value_at(at).is_written_as(saved.value_at(at))
-    })
+    and agree_up_to(saved, releases, saved.size)
     and every _, release in releases { are_saved(saves, release.revisions) }
+}
+
+spec fn agree_up_to<T: Owned>(
+  saved: Map<ReleaseId, SavedRelease>,
+  releases: Map<ReleaseId, Release<T>>,
+  count: Int,
+) -> Bool {
+  count <= saved.size and count <= releases.size and every at in 0..count {
+    saved.key_at(at) == releases.key_at(at)
+      and releases.value_at(at).is_written_as(saved.value_at(at))
+  }
 }
 
 spec fn Release.is_written_as(self, saved: SavedRelease) -> Bool {
@@ -118,16 +195,55 @@ spec fn stand_for_editions<T: Owned>(
 
 // Whether this has the same drafts, pending releases, editions and counters as another catalog.
 pub spec fn Catalog.is_copy_of(self, original: Catalog<T>) -> Bool {
-  identical(@drafts, original.drafts)
+  identical(@drafts.entry_list(), original.drafts.entry_list())
     and @last_revision == original.last_revision
-    and identical(@releases, original.releases)
+    and are_copies(@releases, original.releases)
     and @last_release == original.last_release
     and @history.is_copy_of(original.history)
 }
 
+spec fn are_copies<T: Owned>(
+  releases: Map<ReleaseId, Release<T>>,
+  originals: Map<ReleaseId, Release<T>>,
+) -> Bool {
+  releases.size == originals.size and every at in 0..releases.size {
+    releases.key_at(at) == originals.key_at(at)
+      and releases.value_at(at).is_copy_of(originals.value_at(at))
+  }
+}
+
+spec fn Release.is_copy_of(self, original: Release<T>) -> Bool {
+  identical(@chosen, original.chosen)
+    and identical(@revisions.entry_list(), original.revisions.entry_list())
+    and @based_on == original.based_on
+}
+
 fn store_editions<T: Owned>(edit saves: Saves<T>, editions: [Changes<T>]) -> List<Map<Text, Int?>> {
+  claim result.size == editions.size
+    and every at, changes in editions { are_numbers_of_changes(result[at], changes) }
+  claim every changes in editions {
+    every _, change in changes { change is not some(revision) or saves.has(revision.number) }
+  }
+
+  claim only_gained(old saves, saves, save => any changes in editions {
+    save.is_published_by(changes)
+  })
+
   var saved = List<Map<Text, Int?>>()
-  for changes in editions { saved.push(store_changes(edit saves, changes)) }
+  for done, changes in editions {
+    invariant saved.size == done
+      and every at in 0..done { are_numbers_of_changes(saved[at], editions[at]) }
+    invariant every at in 0..done {
+      every _, change in editions[at] { change is not some(revision) or saves.has(revision.number) }
+    }
+
+    invariant only_gained(old saves, saves, save => any other in editions {
+      save.is_published_by(other)
+    })
+
+    saved.push(store_changes(edit saves, changes))
+  }
+
   saved
 }
 
@@ -135,8 +251,27 @@ fn store_releases<T: Owned>(
   edit saves: Saves<T>,
   releases: Map<ReleaseId, Release<T>>,
 ) -> Map<ReleaseId, SavedRelease> {
+  claim result.size == releases.size and agree_up_to(result, releases, releases.size)
+  claim every _, release in releases {
+    every _, revision in release.revisions { saves.has(revision.number) }
+  }
+
+  claim only_gained(old saves, saves, save => any _, release in releases {
+    save.is_in(release.revisions)
+  })
+
   var saved = Map<ReleaseId, SavedRelease>()
   for id, release in releases {
+    invariant saved.size + _rest.size() == releases.size
+      and agree_up_to(saved, releases, saved.size)
+    invariant every done, stored in releases {
+      _rest.has(done) or every _, revision in stored.revisions { saves.has(revision.number) }
+    }
+
+    invariant only_gained(old saves, saves, save => any _, other in releases {
+      save.is_in(other.revisions)
+    })
+
     revisions = store_revisions(edit saves, release.revisions)
     saved[id] = SavedRelease { chosen: release.chosen, revisions, based_on: release.based_on }
   }
@@ -145,8 +280,19 @@ fn store_releases<T: Owned>(
 }
 
 fn look_up_editions<T: Owned>(saves: Saves<T>, saved: [Map<Text, Int?>]) -> List<Changes<T>>? {
+  proved require is_by_number(saves)
+  claim if result is some(editions) { stand_for_editions(saved, editions, SpecMap.of(saves)) }
+  claim every real: List<Changes<T>> {
+    if stand_for_editions(saved, real, SpecMap.of(saves)) { result is not none }
+  }
+
   var editions = List<Changes<T>>()
-  for numbers in saved { editions.push(try look_up_changes(saves, numbers)) }
+  for done, numbers in saved {
+    invariant stand_for_editions(saved[..done], editions, SpecMap.of(saves))
+
+    editions.push(try look_up_changes(saves, numbers))
+  }
+
   editions
 }
 
@@ -154,8 +300,18 @@ fn look_up_releases<T: Owned>(
   saves: Saves<T>,
   saved: Map<ReleaseId, SavedRelease>,
 ) -> Map<ReleaseId, Release<T>>? {
+  proved require is_by_number(saves)
+  claim if result is some(releases) { stand_for_releases(saved, releases, SpecMap.of(saves)) }
+  claim every real: Map<ReleaseId, Release<T>> {
+    if stand_for_releases(saved, real, SpecMap.of(saves)) { result is not none }
+  }
+
   var releases = Map<ReleaseId, Release<T>>()
   for id, release in saved {
+    invariant releases.size + _rest.size() == saved.size
+      and agree_up_to(saved, releases, releases.size)
+    invariant every _, found in releases { are_saved(SpecMap.of(saves), found.revisions) }
+
     revisions = try look_up_revisions(saves, release.revisions)
     releases[id] = Release { chosen: release.chosen, revisions, based_on: release.based_on }
   }
@@ -191,15 +347,23 @@ fn could_all_be_frozen<T: Owned>(
   claim result == every _, release in releases { release.is_sound_in(history) }
 
   var requirements = Requirements.of(saves), edition: Size = 0
-  for id in releases.keys().sorted_by(id => releases[id].based_on) {
+  ids = releases.keys().sorted_by(id => releases[id].based_on)
+  for done, id in ids {
+    invariant requirements.are_those_of(saves) and requirements.are_at(history, edition)
+    invariant every at in 0..done { releases[ids[at]].is_sound_in(history) }
+    invariant every at in done..ids.size { edition <= releases[ids[at]].based_on }
+
     release = releases[id]
     if release.based_on > editions.size { return false }
     while edition < release.based_on {
+      invariant edition <= release.based_on
+      invariant requirements.are_those_of(saves) and requirements.are_at(history, edition)
+
       requirements.follow(editions[edition])
       edition += 1
     }
 
-    for _, frozen in release.revisions { requirements.check(frozen.number) }
+    requirements.check_all(release.revisions)
     if not release.could_be_frozen_in(history, requirements) { return false }
   }
 
@@ -262,16 +426,4 @@ fn Release.has_no_stray_item(self, requirements: Requirements) -> Bool {
   }
 
   @revisions.all((id, _) => needed.has(id))
-}
-
-proof fn search_misses_nothing<T: Owned>(release: Release<T>, order: [Text], found: [Text]) {
-  require release.is_explained_by(order)
-  require every id in release.chosen { found.has(id) }
-  require every id in found {
-    every target in release.required_by(id) {
-      found.has(target) or not release.revisions.has(target)
-    }
-  }
-
-  claim every at in 0..order.size { found.has(order[at]) }
 }

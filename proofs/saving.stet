@@ -1,0 +1,125 @@
+// The lemmas for saving.stet.
+
+part of editions
+
+proof fn order_of_saves_is_ignored<T: Owned>(
+  original: Catalog<T>,
+  saved: SavedCatalog<T>,
+  a: SpecMap<Int, Save<T>>,
+  b: SpecMap<Int, Save<T>>,
+) {
+  require original.is_numbered_in(saved, a)
+  require every number: Int { identical(a.get(number), b.get(number)) }
+  claim original.is_numbered_in(saved, b)
+
+  prove every editions: List<Changes<T>> {
+    if stand_for_editions(saved.editions, editions, a) {
+      stand_for_editions(saved.editions, editions, b)
+    }
+  }
+}
+
+proof fn numbers_fix_revisions<T: Owned>(
+  numbers: Map<Text, Int>,
+  a: Revisions<T>,
+  b: Revisions<T>,
+  held: SpecMap<Int, Save<T>>,
+) {
+  require are_numbers_of(numbers, a) and are_saved(held, a)
+  require are_numbers_of(numbers, b) and are_saved(held, b)
+  claim identical(a.entry_list(), b.entry_list())
+
+  prove every at in 0..a.size { identical(a.value_at(at), b.value_at(at)) }
+}
+
+proof fn numbers_fix_releases<T: Owned>(
+  saved: Map<ReleaseId, SavedRelease>,
+  a: Map<ReleaseId, Release<T>>,
+  b: Map<ReleaseId, Release<T>>,
+  held: SpecMap<Int, Save<T>>,
+) {
+  require stand_for_releases(saved, a, held) and stand_for_releases(saved, b, held)
+  claim are_copies(a, b)
+
+  prove every at in 0..a.size { a.value_at(at).is_copy_of(b.value_at(at)) } by {
+    numbers_fix_revisions(
+      saved.value_at(at).revisions,
+      a.value_at(at).revisions,
+      b.value_at(at).revisions,
+      held,
+    )
+  }
+}
+
+proof fn numbers_fix_editions<T: Owned>(
+  history: History<T>,
+  saved: [Map<Text, Int?>],
+  a: [Changes<T>],
+  b: [Changes<T>],
+  held: SpecMap<Int, Save<T>>,
+) {
+  require stand_for_editions(saved, a, held) and stand_for_editions(saved, b, held)
+  require history.is_made_by(a)
+  claim history.is_made_by(b)
+
+  prove every i in 0..a.size { identical(a[i].entry_list(), b[i].entry_list()) } by {
+    prove every at in 0..a[i].size { identical(a[i].value_at(at), b[i].value_at(at)) }
+  }
+
+  prove every i in 0..a.size {
+    every id: Text { identical(a[i].get(id), b[i].get(id)) }
+  }
+}
+
+proof fn copies_are_sound<T: Owned>(
+  releases: Map<ReleaseId, Release<T>>,
+  history: History<T>,
+  original: Catalog<T>,
+) {
+  require are_copies(releases, original.releases) and history.is_copy_of(original.history)
+  claim every _, release in releases { release.is_sound_in(history) }
+
+  prove every at in 0..releases.size { releases.value_at(at).is_sound_in(history) } by {
+    copy_is_sound(releases.value_at(at), original.releases.value_at(at), original.history)
+  }
+}
+
+proof fn copy_is_sound<T: Owned>(release: Release<T>, original: Release<T>, history: History<T>) {
+  require release.is_copy_of(original) and original.is_sound_in(history)
+  claim release.is_sound_in(history)
+
+  prove every id: Text { release.required_by(id) == original.required_by(id) }
+  prove every order: List<Text> {
+    if original.is_explained_by(order) { release.is_explained_by(order) }
+  }
+}
+
+proof fn changes_are_saved<T: Owned>(catalog: Catalog<T>, editions: [Changes<T>]) {
+  require catalog.history.is_made_by(editions)
+  claim every changes in editions { are_changes_saved(catalog.saves, changes) }
+
+  prove every at in 0..editions.size {
+    every id: Text {
+      if editions[at].get(id) is some(some(frozen)) {
+        identical(catalog.history.at(at + 1, id), some(frozen.value))
+      }
+    }
+  }
+}
+
+proof fn values_are_a_list<T: Owned>(saves: Saves<T>) {
+  require is_by_number(saves)
+  claim is_list_of(saves.values(), SpecMap.of(saves))
+}
+
+proof fn search_misses_nothing<T: Owned>(release: Release<T>, order: [Text], found: [Text]) {
+  require release.is_explained_by(order)
+  require every id in release.chosen { found.has(id) }
+  require every id in found {
+    every target in release.required_by(id) {
+      found.has(target) or not release.revisions.has(target)
+    }
+  }
+
+  claim every at in 0..order.size { found.has(order[at]) }
+}

@@ -70,11 +70,8 @@ proof fn same_entries_are_identical(a: SavedCatalog<Int>, b: SavedCatalog<Int>) 
     and identical(a.releases, b.releases)
 
   maps_go_by_entries()
-  prove every i in 0..a.editions.size { identical(a.editions[i], b.editions[i]) }
   prove every i in 0..ours.size { identical(ours[i].value.chosen, theirs[i].value.chosen) }
   prove every i in 0..ours.size {
     identical(ours[i].value.revisions, theirs[i].value.revisions)
   }
-
-  prove identical(ours, theirs)
 }

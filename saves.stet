@@ -23,9 +23,6 @@ pub fn store_revisions<T: Owned>(edit saves: Saves<T>, revisions: Revisions<T>) 
         and numbers.value_at(at) == revisions.value_at(at).number
     }
 
-    invariant every done, frozen in revisions { _rest.has(done) or saves.has(frozen.number) }
-    invariant only_gained(old saves, saves, save => save.is_in(revisions))
-
     numbers[item] = store(edit saves, item, revision)
   }
 
@@ -49,8 +46,6 @@ pub fn store_changes<T: Owned>(edit saves: Saves<T>, changes: Changes<T>) -> Map
       _rest.has(done) or stored is not some(frozen) or saves.has(frozen.number)
     }
 
-    invariant only_gained(old saves, saves, save => save.is_published_by(changes))
-
     numbers[item] = if change is some(revision) { store(edit saves, item, revision) } else { none }
   }
 
@@ -73,7 +68,6 @@ pub fn by_number<T: Owned>(list: [Save<T>]) -> Saves<T>? {
 
   var saves = Saves<T>()
   for done, save in list {
-    invariant is_by_number(saves)
     invariant every at in 0..done {
       identical(saves.get(list[at].revision.number), some(list[at]))
     }

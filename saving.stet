@@ -233,13 +233,6 @@ fn store_editions<T: Owned>(edit saves: Saves<T>, editions: [Changes<T>]) -> Lis
   for done, changes in editions {
     invariant saved.size == done
       and every at in 0..done { are_numbers_of_changes(saved[at], editions[at]) }
-    invariant every at in 0..done {
-      every _, change in editions[at] { change is not some(revision) or saves.has(revision.number) }
-    }
-
-    invariant only_gained(old saves, saves, save => any other in editions {
-      save.is_published_by(other)
-    })
 
     saved.push(store_changes(edit saves, changes))
   }
@@ -268,10 +261,6 @@ fn store_releases<T: Owned>(
       _rest.has(done) or every _, revision in stored.revisions { saves.has(revision.number) }
     }
 
-    invariant only_gained(old saves, saves, save => any _, other in releases {
-      save.is_in(other.revisions)
-    })
-
     revisions = store_revisions(edit saves, release.revisions)
     saved[id] = SavedRelease { chosen: release.chosen, revisions, based_on: release.based_on }
   }
@@ -287,11 +276,7 @@ fn look_up_editions<T: Owned>(saves: Saves<T>, saved: [Map<Text, Int?>]) -> List
   }
 
   var editions = List<Changes<T>>()
-  for done, numbers in saved {
-    invariant stand_for_editions(saved[..done], editions, SpecMap.of(saves))
-
-    editions.push(try look_up_changes(saves, numbers))
-  }
+  for numbers in saved { editions.push(try look_up_changes(saves, numbers)) }
 
   editions
 }
@@ -310,7 +295,6 @@ fn look_up_releases<T: Owned>(
   for id, release in saved {
     invariant releases.size + _rest.size() == saved.size
       and agree_up_to(saved, releases, releases.size)
-    invariant every _, found in releases { are_saved(SpecMap.of(saves), found.revisions) }
 
     revisions = try look_up_revisions(saves, release.revisions)
     releases[id] = Release { chosen: release.chosen, revisions, based_on: release.based_on }

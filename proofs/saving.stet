@@ -11,12 +11,6 @@ proof fn order_of_saves_is_ignored<T: Owned>(
   require original.is_numbered_in(saved, a)
   require every number: Int { identical(a.get(number), b.get(number)) }
   claim original.is_numbered_in(saved, b)
-
-  prove every editions: List<Changes<T>> {
-    if stand_for_editions(saved.editions, editions, a) {
-      stand_for_editions(saved.editions, editions, b)
-    }
-  }
 }
 
 proof fn numbers_fix_revisions<T: Owned>(
@@ -28,8 +22,6 @@ proof fn numbers_fix_revisions<T: Owned>(
   require are_numbers_of(numbers, a) and are_saved(held, a)
   require are_numbers_of(numbers, b) and are_saved(held, b)
   claim identical(a.entry_list(), b.entry_list())
-
-  prove every at in 0..a.size { identical(a.value_at(at), b.value_at(at)) }
 }
 
 proof fn numbers_fix_releases<T: Owned>(
@@ -40,15 +32,6 @@ proof fn numbers_fix_releases<T: Owned>(
 ) {
   require stand_for_releases(saved, a, held) and stand_for_releases(saved, b, held)
   claim are_copies(a, b)
-
-  prove every at in 0..a.size { a.value_at(at).is_copy_of(b.value_at(at)) } by {
-    numbers_fix_revisions(
-      saved.value_at(at).revisions,
-      a.value_at(at).revisions,
-      b.value_at(at).revisions,
-      held,
-    )
-  }
 }
 
 proof fn numbers_fix_editions<T: Owned>(
@@ -62,13 +45,7 @@ proof fn numbers_fix_editions<T: Owned>(
   require history.is_made_by(a)
   claim history.is_made_by(b)
 
-  prove every i in 0..a.size { identical(a[i].entry_list(), b[i].entry_list()) } by {
-    prove every at in 0..a[i].size { identical(a[i].value_at(at), b[i].value_at(at)) }
-  }
-
-  prove every i in 0..a.size {
-    every id: Text { identical(a[i].get(id), b[i].get(id)) }
-  }
+  prove every i in 0..a.size { identical(a[i].entry_list(), b[i].entry_list()) }
 }
 
 proof fn copies_are_sound<T: Owned>(
@@ -87,24 +64,11 @@ proof fn copies_are_sound<T: Owned>(
 proof fn copy_is_sound<T: Owned>(release: Release<T>, original: Release<T>, history: History<T>) {
   require release.is_copy_of(original) and original.is_sound_in(history)
   claim release.is_sound_in(history)
-
-  prove every id: Text { release.required_by(id) == original.required_by(id) }
-  prove every order: List<Text> {
-    if original.is_explained_by(order) { release.is_explained_by(order) }
-  }
 }
 
 proof fn changes_are_saved<T: Owned>(catalog: Catalog<T>, editions: [Changes<T>]) {
   require catalog.history.is_made_by(editions)
   claim every changes in editions { are_changes_saved(catalog.saves, changes) }
-
-  prove every at in 0..editions.size {
-    every id: Text {
-      if editions[at].get(id) is some(some(frozen)) {
-        identical(catalog.history.at(at + 1, id), some(frozen.value))
-      }
-    }
-  }
 }
 
 proof fn values_are_a_list<T: Owned>(saves: Saves<T>) {

@@ -26,7 +26,20 @@ pub fn Requirements.of<T: Owned>(saves: Saves<T>) -> Requirements {
   claim every id: Text { not result.is_live(id) }
 
   var open = Map<Int, List<Text>>()
-  for number, save in saves { open[number] = Set.of(save.revision.required).into_list() }
+  for number, save in saves {
+    // Without this, the proof fails for content that has floats or Maps.
+    invariant every done: Int {
+      every target: Text {
+        (open.get(done) is some(targets) and targets.has(target))
+          == (not _rest.has(done)
+            and saves.get(done) is some(held)
+            and held.revision.required.has(target))
+      }
+    }
+
+    open[number] = Set.of(save.revision.required).into_list()
+  }
+
   Requirements { met: Map(), open }
 }
 

@@ -75,3 +75,11 @@ test "both formats hold content once, wherever it's used" (uses: List<Use>) {
   file = if each(true, false) { json.encode(site) } else { bytes.encode(site).utf8_lossy() }
   expect file.count("heron") == 1 and not file.contains("egret")
 }
+
+test "5 MB of published pages make a file of about 5 MB" {
+  var site = Catalog<Text>.new()
+  for n in 0..100 { site.save_draft("page {n}", "x".repeat(50_000)) }
+  release = site.freeze(site.draft_ids())
+  _ = site.publish(release)
+  expect json.encode(site).size < 5_020_000 and bytes.encode(site).size < 5_020_000
+}

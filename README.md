@@ -84,8 +84,14 @@ isn't noticed. Nor is an item that comes back from a withdrawal in an older revi
 
 ## Cost
 A release takes time in proportion to its own items and references, and an edition stores only what
-it changed. Reading a catalog takes time in proportion to its file. An edition's `ids()` looks at every
-item that was ever published. So does a withdrawal, and at every draft and pending release too.
+it changed. An edition's `ids()` looks at every item that was ever published. So does a withdrawal, and
+at every draft and pending release too.
+
+Writing and reading a catalog take time in proportion to its file, with one exception. When a revision
+is used again, the reader looks again at each of its required items that has been unpublished since the
+last use. That only adds up if many revisions each require many of the same items, and are withdrawn or
+frozen along with them over and over. With 200 items that all require each other, published and withdrawn
+200 times, a 1 MB file takes 0.7 s to read.
 
 In test/large.stet, with a chain of 200,000 items and 100,000 editions, a small release takes under a
 microsecond. Releasing, withdrawing, writing or reading the whole catalog each takes about a second or
@@ -119,9 +125,12 @@ catalog that's read from a file too, even a damaged one. The package never looks
   - `drafts`: the other items whose drafts require one that goes, directly or through the drafts of
     unpublished items
   - `releases`: the pending releases that hold or require one that goes.
-- `withdraw` is refused just when the item isn't published, or any of the four lists has other members
-  than it would now. It withdraws the item and its `dependents` and nothing else, and gives no new
-  problem to a release that wasn't listed.
+- `withdraw` is refused just when the item isn't published, any of the four lists has other members than
+  it would now, or the item or a dependent hasn't had one revision from the plan's edition to the latest.
+  It withdraws the item and its `dependents` and nothing else, and gives no new problem to a release that
+  wasn't listed.
+- A catalog carries out a plan once at most, and takes down only revisions that have been live ever since
+  it made that plan.
 
 **Refusals and files**
 - A refused `freeze`, `publish` or `withdraw` changes nothing.
@@ -129,6 +138,8 @@ catalog that's read from a file too, even a damaged one. The package never looks
   has the same drafts, pending releases, editions and counters. The proof, in proved.stet, is for Int
   content. It converts the catalog to a `SavedCatalog`, encodes and decodes that, and converts it back.
   That `encode` and `decode` of a `Catalog` take just those steps is only tested.
+- A `SavedCatalog` that's made from a catalog holds each revision once, and none that no draft, pending
+  release or edition has.
 - The checks on a file that has been decoded never panic. Nor do `needed_for`, `obstacle_to`,
   `plan_withdrawal` or the conversion to a `SavedCatalog`.
 
@@ -145,9 +156,11 @@ reload the catalog through both formats. It also damages files, and expects any 
 agreeing with the model. That and the other tests are all that check:
 - the order of the other lists, such as nearest first
 - the problems' messages
-- the time to read a catalog, which test/reading_time.stet checks on random long and wide histories
-- that a file whose copies of a revision differ is refused. The proof only shows that the catalog that's
-  read has one revision for each number.
+- the time to read a catalog, which test/reading_time.stet checks on random histories that are long, wide,
+  or use large revisions many times
+- that other content than Int reads back, such as raw JSON, a NaN or a type with no `==`
+- that a file is refused if it holds a revision twice, lacks one, or gives one to another item. The claims
+  on the whole reader only say that in the catalog that's read, a number stands for one item's revision.
 
 Nothing proves that the other calls don't panic. A few indexes and counters are checked at run time. A
 counter would overflow after more than 2^55 calls, even in a catalog that was read from a file.

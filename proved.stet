@@ -70,8 +70,14 @@ proof fn same_entries_are_identical(a: SavedCatalog<Int>, b: SavedCatalog<Int>) 
     and identical(a.releases, b.releases)
 
   maps_go_by_entries()
+
+  // Without this step, the proof takes a long search.
+  prove every i in 0..a.editions.size { identical(a.editions[i], b.editions[i]) }
   prove every i in 0..ours.size { identical(ours[i].value.chosen, theirs[i].value.chosen) }
   prove every i in 0..ours.size {
     identical(ours[i].value.revisions, theirs[i].value.revisions)
   }
+
+  // Each field of each release is the same, so the lists of them are.
+  prove identical(ours, theirs)
 }

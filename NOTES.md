@@ -1,12 +1,7 @@
 # Notes
 
 ## Open questions
-- **May a densely linked catalog take longer to read than its file's size suggests?** Reading should take
-  time in proportion to the file, and does, except as README.md says under "Cost". With each revision
-  written once, a small file can describe editions that have far more references in all. Finding a broken
-  one among them is as hard as finding a triangle in a graph, for which no linear way is known. Rule 8
-  comes first, so they're all checked. The alternative is to repeat a revision's references in the file
-  wherever it's used, which would be larger and no faster.
+None.
 
 ## Rules that must always hold
 1. No edition contains a required reference to an unpublished item.
@@ -15,11 +10,16 @@
 4. A past edition always reads as it did on the day it was published.
 5. A withdrawal first lists everything that relies on the item, and takes down nothing that it
    didn't list.
-6. A plan is carried out once at most, and takes down only revisions that have been live ever since it
-   was made.
+6. A plan, for a withdrawal or a restore, is carried out once at most, and takes down or replaces only
+   revisions that have been live ever since it was made.
 7. A call that's refused changes nothing, and what the refusal names is really in the way.
 8. A catalog reads back as it was written, with any content that itself reads back in that format, and
-   any catalog that's read keeps the rules above.
+   any catalog that's read keeps these rules.
+9. Only a restore takes a live item back to an older revision.
+10. After a restore, every chosen item reads exactly as in that edition, and just the listed changes
+    were made. A live item that wasn't chosen never changes.
+11. A restore never breaks a required reference, or changes a draft or a past edition.
+12. A release that was frozen before a restore never publishes an item that the restore changed.
 
 ## Other rules
 - A reference names an item and not a revision, so any published version satisfies it. To send a newer
@@ -29,9 +29,15 @@
 - A plan doesn't list optional references from drafts or pending releases.
 - A plan goes by edition numbers, so it's only for the catalog that made it, or a later state of that one.
   It can't tell if a restored backup has since made other editions with the same numbers.
+- A restore of "everything" means what's live or in that edition when it's carried out. So its plan is
+  out of date while an item that was first published after the planning is live.
+- A file is refused if a restore lists an item that it doesn't change, since no restore writes that.
+- A densely linked catalog may take longer to read than its file's size suggests. A small file can
+  describe editions that have far more references in all, and rule 8 needs every one of them checked.
 - A file in the earlier form, which repeated its revisions, is refused.
 - A catalog whose counter is past 2^53 needn't read back. Its calls go on working.
 - Publishing leaves the drafts as they are, so an item's draft is its last save until it's discarded.
 - Every release that's published makes an edition, even if all its revisions were live already.
 - A withdrawn item keeps its draft, so a release that's frozen later can pull it back in. Discard the
   draft to prevent that.
+- A restore leaves the mistake in the item's draft, so a release that's frozen later can publish it again.

@@ -8,7 +8,7 @@ part problems, proofs/saving, publishing, reading, releasing, saving, withdrawin
 import bytes { Bytes }
 import json { Json }
 import ./history { Changes, History }
-import ./reach { Backlinks, has_no_repeats, reachable }
+import ./reach { Backlinks, has_no_repeats, links_to, reachable }
 import ./requirements { Requirements }
 import ./revision { Revisions }
 import ./saves {

@@ -1,5 +1,7 @@
 // Follows links between items. A release follows them forward, and a withdrawal backward.
 
+import ./revision { Link }
+
 // Returns the starts, and then all that they lead to, nearest first. It only goes to the items for
 // which should_visit is true. Links may form cycles.
 pub fn reachable(
@@ -64,6 +66,46 @@ pub spec fn has_no_repeats<Item: Exact + Equal>(items: [Item]) -> Bool {
   every j in 0..items.size {
     every i in 0..j { items[i] != items[j] }
   }
+}
+
+// Returns each link from one of the sources to one of the targets, in the order of the sources.
+pub fn links_to(
+  targets: Set<Text>,
+  sources: [Text],
+  links_of: pure fn(Str) -> [Text],
+) -> List<Link> {
+  claim has_no_repeats(result)
+  claim every link: Link {
+    result.has(link)
+      == (sources.has(link.source)
+        and links_of(link.source).has(link.target)
+        and targets.has(link.target))
+  }
+
+  var links = Set<Link>()
+  for done, source in sources {
+    invariant every link: Link {
+      links.has(link)
+        == (sources[..done].has(link.source)
+          and links_of(link.source).has(link.target)
+          and targets.has(link.target))
+    }
+
+    spec links_before = links
+    for at, target in links_of(source) {
+      invariant every link: Link {
+        links.has(link)
+          == (links_before.has(link)
+            or (link.source == source
+              and links_of(source)[..at].has(link.target)
+              and targets.has(link.target)))
+      }
+
+      if targets.has(target) { links.put(Link { source, target }) }
+    }
+  }
+
+  links.into_list()
 }
 
 // Links, turned around.

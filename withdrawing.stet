@@ -70,7 +70,9 @@ pub fn Catalog.plan_withdrawal(self, id: Str) -> Withdrawal fails WithdrawProble
   Withdrawal {
     id,
     dependents: going[1..],
-    optional_links: @optional_links_to(gone, live),
+    optional_links: links_to(gone, live, item => {
+      if not gone.has(item) and @published(item) is some(staying) { staying.optional } else { [] }
+    }),
     drafts: @drafts_that_need(gone),
     releases: @releases_that_need(gone),
     based_on: @history.latest,
@@ -202,44 +204,6 @@ fn Withdrawal.lists_same_as(self, other: Withdrawal) -> Bool {
 
 spec fn has_same_members<Item: Exact + Equal>(a: [Item], b: [Item]) -> Bool {
   (every item in a { b.has(item) }) and every item in b { a.has(item) }
-}
-
-fn Catalog.optional_links_to(self, gone: Set<Text>, live: [Text]) -> List<Link> {
-  claim has_no_repeats(result)
-  claim every link: Link {
-    result.has(link) == (live.has(link.source) and @is_optional_link_to(gone, link))
-  }
-
-  var links = Set<Link>()
-  for done, source in live {
-    invariant every link: Link {
-      links.has(link) == (live[..done].has(link.source) and @is_optional_link_to(gone, link))
-    }
-
-    if not gone.has(source) and @published(source) is some(revision) {
-      spec links_before = links
-      for at, target in revision.optional {
-        invariant every link: Link {
-          links.has(link)
-            == (links_before.has(link)
-              or (link.source == source
-                and gone.has(link.target)
-                and revision.optional[..at].has(link.target)))
-        }
-
-        if gone.has(target) { links.put(Link { source, target }) }
-      }
-    }
-  }
-
-  links.into_list()
-}
-
-spec fn Catalog.is_optional_link_to(self, gone: Set<Text>, link: Link) -> Bool {
-  @published(link.source) is some(revision)
-    and revision.optional.has(link.target)
-    and not gone.has(link.source)
-    and gone.has(link.target)
 }
 
 fn Catalog.drafts_that_need(self, gone: Set<Text>) -> List<Text> {

@@ -1,9 +1,9 @@
 // Keeps working and published versions of linked items. It works out what must go live together,
-// and what a withdrawal would break.
+// what a withdrawal would break, and what it takes to restore a past edition.
 
 pub module
 
-part problems, proofs/saving, publishing, reading, releasing, saving, withdrawing
+part problems, proofs/saving, publishing, reading, releasing, restoring, saving, withdrawing
 
 import bytes { Bytes }
 import json { Json }

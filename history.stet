@@ -74,6 +74,30 @@ pub fn History.required_by(self, id: Str) -> [Text] {
   if @live(id) is some(revision) { revision.required } else { [] }
 }
 
+// The same, for the revision that an edition has.
+pub fn History.required_in(self, edition: Size, id: Str) -> [Text] {
+  from self
+  claim every target: Text {
+    result.has(target) == (@at(edition, id) is some(revision) and revision.required.has(target))
+  }
+
+  if @at(edition, id) is some(revision) { revision.required } else { [] }
+}
+
+// Returns whether the latest edition has the item in any other way than this one did.
+pub fn History.differs_from(self, edition: Size, id: Str) -> Bool {
+  @live(id)?.number != @at(edition, id)?.number
+}
+
+// Returns the id of every item that was ever published.
+pub fn History.ids(self) -> List<Text> {
+  claim every edition: Size {
+    every id: Text { @at(edition, id) is none or result.has(id) }
+  }
+
+  @timelines.keys()
+}
+
 // Returns the ids of an edition's items, sorted.
 pub fn History.ids_in(self, edition: Size) -> List<Text> {
   claim result.is_sorted() and has_no_repeats(result)

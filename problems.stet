@@ -57,3 +57,24 @@ WithdrawProblem is Shown {
     }
   }
 }
+
+pub type RestoreProblem =
+  | no_such_edition(Int)
+  // Every chosen item is already as the edition had it.
+  | nothing_to_change
+  // These are all the required references to an item that would be withdrawn, from live items that
+  // weren't chosen. They're sorted.
+  | still_required(List<Link>)
+
+RestoreProblem is Shown {
+  fn text(self) -> Text {
+    match self {
+      :no_such_edition(number) => "there's no edition {number}"
+      :nothing_to_change => "the restore would change nothing"
+      :still_required(links) => {
+        reasons = links.map(link => "{link.source} requires {link.target}")
+        "the restore would withdraw what's still required: {reasons.join(", ")}"
+      }
+    }
+  }
+}

@@ -13,4 +13,4 @@ pub data Revision<T: Owned> {
 pub type Revisions<T: Owned> = Map<Text, Frozen<Revision<T>>>
 
 // A reference that one item makes to another.
-pub data Link { source: Text, target: Text }
+pub data Link is Ordered { source: Text, target: Text }

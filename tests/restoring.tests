@@ -2,7 +2,7 @@
 
 import bytes
 import codec
-import editions { Catalog }
+import editions { Catalog, Change, Link, RestoreProblem }
 import json
 
 fn publish_now(edit site: Catalog<Text>, chosen: [Text]) -> ignorable Size {
@@ -61,4 +61,93 @@ test "case 8: a file from before there were restores opens" {
 
 test "a catalog with no restores is written as the same JSON as before" {
   expect json.encode(after_a_mistake()) == old_json.join("")
+}
+
+fn chosen(id: Str, before: Int?, after: Int?) -> Change {
+  Change { id, before, after, is_chosen: true }
+}
+
+fn brought_back(id: Str, after: Int) -> Change {
+  Change { id, before: none, after, is_chosen: false }
+}
+
+fn link(source: Str, target: Str) -> Link { Link { source, target } }
+
+// What it takes to restore everything to edition 1.
+fn all_undone() -> List<Change> {
+  [chosen("birds", 5, 2), chosen("heron", none, 1), chosen("home", 6, 3), chosen("promo", 4, none)]
+}
+
+test "everything is all that's live or in the edition" {
+  site = after_a_mistake()
+  expect site.plan_restore(1, :everything).changes == all_undone()
+  expect site.plan_restore(0, :everything).changes
+    == [chosen("birds", 5, none), chosen("home", 6, none), chosen("promo", 4, none)]
+}
+
+test "case 2: an unpublished item that's required comes back, and a live one stays as it is" {
+  var site = after_a_mistake()
+  expect site.plan_restore(1, :only(["birds"])).changes
+    == [chosen("birds", 5, 2), brought_back("heron", 1)]
+
+  publish_now(edit site, ["heron"])
+  expect site.plan_restore(1, :only(["birds"])).changes == [chosen("birds", 5, 2)]
+}
+
+test "case 3: an item can't be withdrawn from under a live one that wasn't chosen" {
+  site = after_a_mistake()
+  expect site.plan_restore(1, :only(["promo"])) fails :still_required(links)
+    and links == [link("birds", "promo")]
+
+  plan = site.plan_restore(1, :only(["promo", "birds"]))
+  expect plan.changes == [chosen("birds", 5, 2), brought_back("heron", 1), chosen("promo", 4, none)]
+}
+
+test "case 4: there has to be such an edition, and something to change" {
+  site = after_a_mistake()
+  for edition in [4, -1, Int.max_value(), Int.min_value()] {
+    expect site.plan_restore(edition, :everything) fails :no_such_edition(named)
+      and named == edition
+    expect site.plan_restore(edition, :only([])) fails :no_such_edition(_)
+  }
+
+  expect site.plan_restore(3, :everything) fails :nothing_to_change
+  expect site.plan_restore(1, :only([])) fails :nothing_to_change
+  expect site.plan_restore(1, :only(["nobody"])) fails :nothing_to_change
+  expect Catalog<Text>.new().plan_restore(0, :everything) fails :nothing_to_change
+}
+
+test "required items come back through each other, but not through a live or an optional one" {
+  var site = Catalog<Text>.new()
+  site.save_draft("page", "", required: ["gallery", "menu"], optional: ["blog"])
+  site.save_draft("gallery", "", required: ["picture", "picture"])
+  site.save_draft("picture", "", required: ["gallery"])
+  site.save_draft("menu", "", required: ["icon"])
+  for id in ["icon", "blog"] { site.save_draft(id, "") }
+  publish_now(edit site, ["page", "blog"])
+  site.save_draft("menu", "no icon")
+  publish_now(edit site, ["menu"])
+  for id in ["picture", "icon", "blog"] { _ = site.withdraw(site.plan_withdrawal(id)) }
+  site.save_draft("gallery", "unfinished", required: ["icon"])
+  site.discard_draft("picture")
+
+  expect site.plan_restore(1, :only(["page", "nobody", "page"])).changes
+    == [brought_back("gallery", 2), chosen("page", none, 1), brought_back("picture", 3)]
+}
+
+test "a refusal lists every reference that's in the way, once each and sorted" {
+  var site = Catalog<Text>.new()
+  site.save_draft("z", "", required: ["y", "x", "y"])
+  site.save_draft("a", "", required: ["z", "y"])
+  site.save_draft("y", "", required: ["x"])
+  site.save_draft("x", "")
+  publish_now(edit site, ["z", "a"])
+  expect site.plan_restore(0, :only(["y", "x"])) fails :still_required(links)
+    and links == [link("a", "y"), link("z", "x"), link("z", "y")]
+}
+
+test "a problem's message names what's in the way" {
+  expect "{RestoreProblem.no_such_edition(-1)}" == "there's no edition -1"
+  expect "{RestoreProblem.still_required([link("a", "b"), link("c", "b")])}"
+    == "the restore would withdraw what's still required: a requires b, c requires b"
 }

@@ -23,6 +23,12 @@ pub data Restore {
   edition: Size,
   choice: Choice,
   changes: List<Change>,
+  // Optional references to a withdrawn item, from the revisions that would be live afterward.
+  optional_links: List<Link>,
+  // Other items whose drafts couldn't be released without bringing back a withdrawn item.
+  drafts: List<Text>,
+  // Pending releases that hold a changed item or require a withdrawn one, and so would be refused.
+  releases: List<ReleaseId>,
   // The number of the edition that was the latest when this was planned.
   based_on: Size,
 }
@@ -43,10 +49,18 @@ pub fn Catalog.plan_restore(self, edition: Int, choice: Choice) -> Restore fails
   broken = links_to(gone, known, id => if changed.has(id) { [] } else { @history.required_by(id) })
   if not broken.is_empty() { fail :still_required(broken.sorted()) }
 
+  cut = links_to(gone, known, id => {
+    afterward = @history.at(if changed.has(id) { edition } else { @history.latest }, id)
+    if afterward is some(revision) { revision.optional } else { [] }
+  })
+
   Restore {
     edition,
     choice,
     changes: @changes_to(edition, ids, Set.of(chosen)),
+    optional_links: cut.sorted(),
+    drafts: @drafts_that_need(gone, changed).sorted(),
+    releases: @releases_that_need(gone, changed),
     based_on: @history.latest,
   }
 }

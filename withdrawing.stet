@@ -73,8 +73,8 @@ pub fn Catalog.plan_withdrawal(self, id: Str) -> Withdrawal fails WithdrawProble
     optional_links: links_to(gone, live, item => {
       if not gone.has(item) and @published(item) is some(staying) { staying.optional } else { [] }
     }),
-    drafts: @drafts_that_need(gone),
-    releases: @releases_that_need(gone),
+    drafts: @drafts_that_need(gone, changed: gone),
+    releases: @releases_that_need(gone, changed: gone),
     based_on: @history.latest,
   }
 }
@@ -206,11 +206,13 @@ spec fn has_same_members<Item: Exact + Equal>(a: [Item], b: [Item]) -> Bool {
   (every item in a { b.has(item) }) and every item in b { a.has(item) }
 }
 
-fn Catalog.drafts_that_need(self, gone: Set<Text>) -> List<Text> {
+// Returns the other items whose drafts would need one that's gone. An item that's changed and isn't
+// gone would be published.
+fn Catalog.drafts_that_need(self, gone: Set<Text>, changed: Set<Text>) -> List<Text> {
   claim has_no_repeats(result)
   claim every item: Text {
     every target in @required_by_draft(item) {
-      if gone.has(target) or (@published(target) is none and result.has(target)) {
+      if gone.has(target) or (@stays_unpublished(changed, target) and result.has(target)) {
         gone.has(item) or result.has(item)
       }
     }
@@ -218,23 +220,29 @@ fn Catalog.drafts_that_need(self, gone: Set<Text>) -> List<Text> {
 
   claim every at, item in result {
     not gone.has(item) and any target in @required_by_draft(item) {
-      gone.has(target) or (@published(target) is none and result[..at].has(target))
+      gone.has(target) or (@stays_unpublished(changed, target) and result[..at].has(target))
     }
   }
 
   requirers = Backlinks.of(@draft_ids(), item => @required_by_draft(item))
 
-  // A release never pulls in the draft of an item that stays published, so the search stops there.
+  // A release never pulls in the draft of an item that's published, so the search stops there.
   found = reachable(
     gone.keys(),
-    item => if gone.has(item) or @published(item) is none { requirers.to(item) } else { [] },
+    item => if gone.has(item) or @stays_unpublished(changed, item) {
+      requirers.to(item)
+    } else {
+      []
+    },
     _ => true,
   )
 
   // The search missed nothing. Without this step and the next, the proof only just passes.
   prove every item: Text {
     every target in @required_by_draft(item) {
-      if gone.has(target) or (@published(target) is none and found.has(target)) { found.has(item) }
+      if gone.has(target) or (@stays_unpublished(changed, target) and found.has(target)) {
+        found.has(item)
+      }
     }
   } by {
     prove requirers.to(target).has(item) and found.has(target)
@@ -244,11 +252,15 @@ fn Catalog.drafts_that_need(self, gone: Set<Text>) -> List<Text> {
   prove every at, item in found {
     gone.has(item) or any i in 0..at {
       @required_by_draft(item).has(found[i])
-        and (gone.has(found[i]) or @published(found[i]) is none)
+        and (gone.has(found[i]) or @stays_unpublished(changed, found[i]))
     }
   }
 
   without(found, gone)
+}
+
+fn Catalog.stays_unpublished(self, changed: Set<Text>, item: Str) -> Bool {
+  @published(item) is none and not changed.has(item)
 }
 
 // Leaves out the items that are gone, and keeps the others in order.
@@ -264,21 +276,22 @@ fn without(items: [Text], gone: Set<Text>) -> List<Text> {
   items.filter(item => not gone.has(item))
 }
 
-fn Catalog.releases_that_need(self, gone: Set<Text>) -> List<ReleaseId> {
+// Returns the pending releases that hold an item that's changed, or require one that's gone.
+fn Catalog.releases_that_need(self, gone: Set<Text>, changed: Set<Text>) -> List<ReleaseId> {
   claim has_no_repeats(result)
   claim every id: ReleaseId {
-    result.has(id) == (@release(id) is some(release) and release.relies_on(gone))
+    result.has(id) == (@release(id) is some(release) and release.relies_on(gone, changed))
   }
 
-  @pending_releases().filter(id => @releases[id].relies_on(gone))
+  @pending_releases().filter(id => @releases[id].relies_on(gone, changed))
 }
 
-fn Release.relies_on(self, gone: Set<Text>) -> Bool {
+fn Release.relies_on(self, gone: Set<Text>, changed: Set<Text>) -> Bool {
   claim result == any item, frozen in @revisions {
-    gone.has(item) or any target in frozen.required { gone.has(target) }
+    changed.has(item) or any target in frozen.required { gone.has(target) }
   }
 
-  @revisions.any((item, frozen) => gone.has(item) or frozen.required.any(id => gone.has(id)))
+  @revisions.any((item, frozen) => changed.has(item) or frozen.required.any(id => gone.has(id)))
 }
 
 fn removals<T: Owned>(plan: Withdrawal) -> Changes<T> {

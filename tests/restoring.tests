@@ -101,6 +101,8 @@ test "case 3: an item can't be withdrawn from under a live one that wasn't chose
 
   plan = site.plan_restore(1, :only(["promo", "birds"]))
   expect plan.changes == [chosen("birds", 5, 2), brought_back("heron", 1), chosen("promo", 4, none)]
+  expect plan.optional_links == [link("home", "promo")]
+  expect plan.drafts == ["birds"] and plan.releases == []
 }
 
 test "case 4: there has to be such an edition, and something to change" {
@@ -150,4 +152,40 @@ test "a problem's message names what's in the way" {
   expect "{RestoreProblem.no_such_edition(-1)}" == "there's no edition -1"
   expect "{RestoreProblem.still_required([link("a", "b"), link("c", "b")])}"
     == "the restore would withdraw what's still required: a requires b, c requires b"
+}
+
+test "links are those of the revisions that would be live afterward" {
+  var site = Catalog<Text>.new()
+  site.save_draft("old", "", optional: ["y", "x", "y"])
+  site.save_draft("back", "", optional: ["x"])
+  site.save_draft("new", "")
+  publish_now(edit site, ["old", "back", "new"])
+  _ = site.withdraw(site.plan_withdrawal("back"))
+  site.save_draft("old", "")
+  for id in ["new", "kept", "x", "y"] { site.save_draft(id, "", optional: ["x"]) }
+  publish_now(edit site, ["y", "x", "old", "new", "kept"])
+
+  expect site.plan_restore(1, :only(["old", "back", "new", "x", "y"])).optional_links
+    == [link("back", "x"), link("kept", "x"), link("old", "x"), link("old", "y")]
+}
+
+test "drafts are followed through just the items that would be unpublished afterward" {
+  var site = after_a_mistake()
+  site.save_draft("heron", "", required: ["promo"])
+  site.save_draft("poster", "", required: ["heron"])  // The restored heron will do for this.
+  site.save_draft("shop", "", required: ["promo"])
+  site.save_draft("ad", "", required: ["shop"])
+  site.save_draft("promo", "", required: ["shop"])
+  expect site.plan_restore(1, :everything).drafts == ["ad", "birds", "heron", "shop"]
+}
+
+test "a release is listed if it holds a changed item, but not if it only requires one that stays" {
+  var site = after_a_mistake()
+  site.save_draft("poster", "", required: ["birds"])
+  site.save_draft("about", "", required: ["promo"])
+  site.save_draft("blog", "", required: ["heron"])
+  _ = site.freeze(["poster"])
+  (about, blog, home) = (site.freeze(["about"]), site.freeze(["blog"]), site.freeze(["home"]))
+  expect site.plan_restore(1, :only(["birds"])).releases == [blog]
+  expect site.plan_restore(1, :everything).releases == [about, blog, home]
 }

@@ -12,10 +12,17 @@ import ./saves { Saves, are_changes_saved, is_saved }
 // item.
 pub type Changes<T: Owned> = Map<Text, Frozen<Revision<T>>?>
 
+// Each edition that's a restore, with the one that it was restored from.
+pub type Restores = Map<Size, Size>
+
 type Entry<T: Owned> { edition: Size, revision: Frozen<Revision<T>>? }
 
 // Edition 0 is the empty one that comes before the first release.
-pub type History<T: Owned> { pub readonly latest: Size, timelines: Map<Text, List<Entry<T>>> }
+pub type History<T: Owned> {
+  pub readonly latest: Size,
+  timelines: Map<Text, List<Entry<T>>>,
+  pub readonly restores: Restores,
+}
   claim every _, timeline in @timelines { is_in_order(timeline, @latest) }
   // No edition contains a required reference to an unpublished item.
   claim every edition in 0..=@latest {
@@ -25,11 +32,21 @@ pub type History<T: Owned> { pub readonly latest: Size, timelines: Map<Text, Lis
       }
     }
   }
-  // No edition takes a live item back to an older revision.
+  // Only a restore takes a live item back to an older revision.
   claim every edition in 0..@latest {
     every id: Text {
       if @at(edition, id) is some(was) and @at(edition + 1, id) is some(now) {
-        was.number <= now.number
+        was.number <= now.number or @restores.has(edition + 1)
+      }
+    }
+  }
+  // A restore changes each item that it touches, to what an earlier edition had.
+  claim every edition, source in @restores { source < edition <= @latest }
+  claim every id, timeline in @timelines {
+    every entry in timeline {
+      if @restores.get(entry.edition) is some(source) {
+        entry.revision?.number == @at(source, id)?.number
+          and entry.revision?.number != @at(entry.edition - 1, id)?.number
       }
     }
   }
@@ -47,7 +64,7 @@ pub type History<T: Owned> { pub readonly latest: Size, timelines: Map<Text, Lis
 pub fn History.new() -> History<T> {
   claim result.latest == 0
 
-  History { latest: 0, timelines: Map() }
+  History { latest: 0, timelines: Map(), restores: Map() }
 }
 
 // Returns the revision that an edition has of an item.
@@ -130,12 +147,13 @@ pub fn History.has_kept_since(self, edition: Size, id: Str) -> Bool {
 }
 
 // Adds an edition, which is the latest one with these changes.
-pub fn History.add_edition(edit self, changes: Changes<T>) {
+pub fn History.add_edition(edit self, changes: Changes<T>, restored_from: Size? = none) {
   require @latest < 1 << 56  // The next number has to fit in a Size.
   proved require not changes.is_empty()
-  proved require @stays_whole_after(changes) and @moves_forward_by(changes)
+  proved require @stays_whole_after(changes) and @may_make(changes, restored_from)
   claim never panics
   claim @latest == old @latest + 1 and @continues(old self)
+  claim @restores.get(@latest) == restored_from
   claim every id: Text { identical(@live(id), (old self).live_after(changes, id)) }
 
   edition = @latest + 1
@@ -157,6 +175,7 @@ pub fn History.add_edition(edit self, changes: Changes<T>) {
   }
 
   @latest = edition
+  if restored_from is some(source) { @restores[edition] = source }
   prove @touches(edition, changes.key_at(0))
   prove every earlier in 1..edition {
     every id: Text {
@@ -190,6 +209,22 @@ pub spec fn History.stays_whole_after(self, changes: Changes<T>) -> Bool {
   }
 }
 
+// Whether a restore from that edition may make these changes, or with none, an ordinary edition.
+pub spec fn History.may_make(self, changes: Changes<T>, restored_from: Size?) -> Bool {
+  if restored_from is some(source) {
+    @goes_back_to(source, changes)
+  } else {
+    @moves_forward_by(changes)
+  }
+}
+
+// Whether each of the changes really changes its item, to what an edition had.
+pub spec fn History.goes_back_to(self, source: Size, changes: Changes<T>) -> Bool {
+  source <= @latest and every id, change in changes {
+    change?.number == @at(source, id)?.number and @differs_from(source, id)
+  }
+}
+
 // Whether the changes only withdraw live items, and take none back to an older revision.
 pub spec fn History.moves_forward_by(self, changes: Changes<T>) -> Bool {
   every id, change in changes {
@@ -214,7 +249,8 @@ spec fn History.touches(self, edition: Size, id: Str) -> Bool {
 // Whether this history has all the editions of an earlier one, just as they were.
 pub spec fn History.continues(self, earlier: History<T>) -> Bool {
   @latest >= earlier.latest and every edition in 0..=earlier.latest {
-    every id: Text { identical(@at(edition, id), earlier.at(edition, id)) }
+    @restores.get(edition) == earlier.restores.get(edition)
+      and every id: Text { identical(@at(edition, id), earlier.at(edition, id)) }
   }
 }
 

@@ -20,12 +20,15 @@ fn requiring(target: Str) -> Frozen<Revision<Text>>? {
   Frozen.of(Revision { number: 2, content: "", required: [target], optional: [] })
 }
 
-fn replays(editions: [List<(Text, Frozen<Revision<Text>>?)>]) -> Bool {
+fn replays(
+  editions: [List<(Text, Frozen<Revision<Text>>?)>],
+  restores: List<(Size, Size)> = [],
+) -> Bool {
   changes = editions.map(pairs => Map.of_pairs(pairs))
   var held = Saves<Text>()
   for edition in changes { _ = saves.store_changes(edit held, edition) }
-  history = History<Text>.replay(changes, held) else return false
-  expect history.changes() == changes
+  history = History<Text>.replay(changes, Map.of_pairs(restores), held) else return false
+  expect history.changes() == changes and history.restores == Map.of_pairs(restores)
   true
 }
 
@@ -70,4 +73,29 @@ test "a replay refuses to take a live item back to an older revision" {
 test "a replay refuses an edition that neither publishes nor withdraws anything" {
   expect replays([]) and not replays([[]])
   expect not replays([[("a", numbered(1))], [], [("a", none)]])
+}
+
+test "a restore may only change an item, and only to what an earlier edition had" {
+  first = (Text("a"), numbered(1))
+  second = (Text("a"), numbered(2))
+  expect replays([[first], [second], [first]], restores: [(3, 1)])
+  expect replays([[first], [second], [first], [second]], restores: [(3, 1), (4, 2)])
+  expect replays([[first], [second], [("a", none)]], restores: [(3, 0)])
+  expect not replays([[first], [second], [first]], restores: [(3, each(0, 2, 3, 4))])
+  expect not replays([[first], [second], [("a", none)]], restores: [(3, 1)])
+  expect not replays([[first], [first]], restores: [(2, 1)])
+  expect not replays([[first], [("a", none), ("b", none)]], restores: [(2, 0)])
+}
+
+test "a replay refuses a restore that isn't one of the editions" {
+  expect not replays([[("a", numbered(1))]], restores: [(each(0, 2), 0)])
+}
+
+test "a replay refuses a restore that breaks a reference" {
+  page = (Text("page"), requiring("picture"))
+  picture = (Text("picture"), numbered(1))
+  neither: List<(Text, Frozen<Revision<Text>>?)> = [("page", none), ("picture", none)]
+  expect replays([[page, picture], neither, [page, picture]], restores: [(2, 0), (3, 1)])
+  expect not replays([[page, picture], neither, [page]], restores: [(3, 1)])
+  expect not replays([[page, picture], [("picture", none)]], restores: [(2, 0)])
 }

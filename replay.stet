@@ -40,34 +40,59 @@ pub fn History.changes(self) -> List<Changes<T>> {
   editions
 }
 
-// Rebuilds a history, or returns none if an edition would be empty, have a broken reference, take
-// an item back to an older revision, or withdraw one that isn't live.
-pub fn History.replay(editions: [Changes<T>], saves: Saves<T>) -> History<T>? {
+// Rebuilds a history, or returns none if an edition would be empty, have a broken reference, or
+// make a change that its kind of edition may not.
+pub fn History.replay(editions: [Changes<T>], restores: Restores, saves: Saves<T>) -> History<T>? {
   proved require every changes in editions { are_changes_saved(SpecMap.of(saves), changes) }
   claim if result is some(history) { history.is_made_by(editions) and history.is_saved_in(saves) }
 
   // The changes of any real history are accepted, and make the same editions again.
   claim every original: History<T> {
-    if original.is_made_by(editions) { result is some(history) and history.is_copy_of(original) }
+    if original.is_made_by(editions) and original.has_restores(restores) {
+      result is some(history) and history.is_copy_of(original)
+    }
   }
 
+  if not restores.all((edition, _) => 1 <= edition <= editions.size) { return none }
   var history = History<T>.new(), requirements = Requirements.of(saves)
   for done, changes in editions {
     invariant requirements.are_those_of(saves) and history.meets(requirements)
     invariant history.is_made_by(editions[..done]) and history.is_saved_in(saves)
     invariant every original: History<T> {
-      if original.is_made_by(editions) { original.continues(history) }
+      if original.is_made_by(editions) and original.has_restores(restores) {
+        original.continues(history)
+      }
     }
 
-    if changes.is_empty() or not history.allows(changes, saves, edit requirements) { return none }
-    history.add_edition(changes)
+    restored_from = restores.get(done + 1)
+    if changes.is_empty() or not history.can_make(changes, restored_from) { return none }
+    if not history.stays_whole(changes, saves, edit requirements) { return none }
+    history.add_edition(changes, restored_from)
   }
 
   history
 }
 
-// Returns whether the changes can be the next edition. If so, the requirements have moved on to it.
-fn History.allows(
+// Returns whether an ordinary edition takes no item back and only withdraws live ones, or whether a
+// restore changes each of its items to what the earlier edition had.
+fn History.can_make(self, changes: Changes<T>, restored_from: Size?) -> Bool {
+  claim result == @may_make(changes, restored_from)
+
+  if restored_from is some(source) {
+    return source <= @latest and changes.all((id, change) => {
+      change?.number == @at(source, id)?.number and @differs_from(source, id)
+    })
+  }
+
+  changes.all((id, change) => {
+    was = @live(id) else return change is not none
+    change is not some(revision) or was.number <= revision.number
+  })
+}
+
+// Returns whether the changes break no required reference. If so, the requirements have moved on to
+// their edition.
+fn History.stays_whole(
   self,
   changes: Changes<T>,
   saves: Saves<T>,
@@ -75,11 +100,11 @@ fn History.allows(
 ) -> Bool {
   proved require @is_saved_in(saves) and are_changes_saved(SpecMap.of(saves), changes)
   proved require requirements.are_those_of(saves) and @meets(requirements)
-  claim result == (@stays_whole_after(changes) and @moves_forward_by(changes))
+  claim result == @stays_whole_after(changes)
   claim requirements.are_those_of(saves)
   claim if result { @meets_after(changes, requirements) }
 
-  if not @spares_live_items(changes, saves, requirements) { return false }
+  if not @spares_required_items(changes, saves, requirements) { return false }
   requirements.follow(changes)
   for item, change in changes {
     invariant requirements.are_those_of(saves)
@@ -106,9 +131,9 @@ fn History.allows(
   true
 }
 
-// Returns whether the changes take no item back, and only withdraw live items that no revision
-// which would then be live is known to require.
-fn History.spares_live_items(
+// Returns whether the changes only withdraw items that no revision which would then be live is
+// known to require.
+fn History.spares_required_items(
   self,
   changes: Changes<T>,
   saves: Saves<T>,
@@ -116,9 +141,9 @@ fn History.spares_live_items(
 ) -> Bool {
   proved require @is_saved_in(saves) and are_changes_saved(SpecMap.of(saves), changes)
   proved require requirements.are_those_of(saves)
-  claim if @stays_whole_after(changes) and @moves_forward_by(changes) { result }
+  claim if @stays_whole_after(changes) { result }
   claim if result {
-    @moves_forward_by(changes) and every id: Text {
+    every id: Text {
       if @live_after(changes, id) is some(revision) {
         every target, change in changes {
           change is not none or not requirements.met_by(target).has(revision.number)
@@ -128,13 +153,8 @@ fn History.spares_live_items(
   }
 
   changes.all((id, change) => {
-    if change is some(revision) {
-      @live(id) is not some(was) or was.number <= revision.number
-    } else {
-      requirers = requirements.met_by(id)
-      @live(id) is not none
-        and requirers.all(number => @number_after(changes, saves[number].item) != number)
-    }
+    change is not none
+      or requirements.met_by(id).all(number => @number_after(changes, saves[number].item) != number)
   })
 }
 
@@ -172,6 +192,10 @@ pub spec fn History.is_saved_in(self, saves: Saves<T>) -> Bool {
   }
 }
 
+pub spec fn History.has_restores(self, restores: Restores) -> Bool {
+  every edition: Size { @restores.get(edition) == restores.get(edition) }
+}
+
 // Whether each edition differs from the one before it by just these changes.
 pub spec fn History.is_made_by(self, editions: [Changes<T>]) -> Bool {
   editions.size == @latest and every at in 0..@latest {
@@ -180,10 +204,11 @@ pub spec fn History.is_made_by(self, editions: [Changes<T>]) -> Bool {
 }
 
 // Whether the edition after this one makes that change to the item, or leaves it alone if it's
-// none.
+// none. A restore has no change that leaves its item as it was.
 spec fn History.takes_step(self, edition: Size, id: Str, change: Frozen<Revision<T>>??) -> Bool {
   edition < @latest and match change {
     some(some(frozen)) => identical(@at(edition + 1, id), some(frozen.value))
+      and not (@restores.has(edition + 1) and @at(edition, id)?.number == frozen.number)
     some(none) => @at(edition, id) is not none and @at(edition + 1, id) is none
     none => identical(@at(edition + 1, id), @at(edition, id))
   }

@@ -15,11 +15,13 @@ pub data SavedCatalog<T: Owned> {
   last_release: ReleaseId,
   // What each edition changed. An item with no revision was withdrawn.
   editions: List<Map<Text, Int?>>,
+  // Each edition that's a restore, with the one that it was restored from. Older files lack this.
+  restores: Map<Size, Size> = Map(),
 }
 
 pub data SavedRelease { chosen: Set<Text>, revisions: Map<Text, Int>, based_on: Size }
 
-pub SavedCatalog<T: Json + Owned> is Json
+pub SavedCatalog<T: Json + Owned> is Json { omits_defaults = true }
 pub SavedCatalog<T: Bytes<For> + Owned> is Bytes
 
 pub Catalog<T: Owned> is StandIn {
@@ -44,6 +46,7 @@ pub Catalog<T: Owned> is StandIn {
       releases,
       last_release: @last_release,
       editions,
+      restores: @history.restores,
     }
 
     spec held = SpecMap.of(saves)
@@ -107,7 +110,7 @@ pub Catalog<T: Owned> is StandIn {
       }
     }
 
-    history = try History.replay(editions, saves)
+    history = try History.replay(editions, saved.restores, saves)
     prove every original: Catalog<T> {
       if original.is_written_as(saved) {
         every _, release in releases { release.is_sound_in(history) }
@@ -139,6 +142,7 @@ spec fn Catalog.has_use_for(self, save: Save<T>) -> Bool {
 spec fn Catalog.is_written_as(self, saved: SavedCatalog<T>) -> Bool {
   saved.last_revision == @last_revision
     and saved.last_release == @last_release
+    and @history.has_restores(saved.restores)
     and any held: SpecMap<Int, Save<T>> {
       is_list_of(saved.revisions, held) and @is_numbered_in(saved, held)
     }

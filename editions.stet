@@ -58,7 +58,7 @@ pub type Catalog<T: Owned> {
   // A past edition never changes.
   claim every method { @history.continues(old @history) }
   // Nothing else changes what's published.
-  claim every method except [publish, withdraw] { identical(@history, old @history) }
+  claim every method except [publish, restore, withdraw] { identical(@history, old @history) }
   // Nothing else changes a draft.
   claim every method except [save_draft, discard_draft] { identical(@drafts, old @drafts) }
   // A release stays as it was frozen, for as long as it's pending.

@@ -28,6 +28,12 @@ test "content doesn't have to be something that can be copied" {
   var vault = Catalog<Original>.new()
   vault.save_draft("deed", Original { title: "Deed" })
   expect vault.draft("deed")?.content.title == "Deed"
+
+  release = vault.freeze(["deed"])
+  _ = vault.publish(release)
+  _ = vault.withdraw(vault.plan_withdrawal("deed"))
+  _ = vault.restore(vault.plan_restore(1, :everything))
+  expect vault.published("deed")?.content.title == "Deed"
 }
 
 test "a page needs the drafts that it requires, and theirs, but not the optional ones" {

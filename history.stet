@@ -140,10 +140,36 @@ pub fn History.has_kept_since(self, edition: Size, id: Str) -> Bool {
       and @live(id) is some(live)
       and every later in edition..=@latest { @at(later, id)?.number == live.number })
 
-  timeline = @timelines.get(id) else return false
-  was = revision_in(timeline, edition) else return false
-  since = timeline[entries_up_to(timeline, edition)..]
-  edition <= @latest and since.all(entry => entry.revision?.number == was.number)
+  @live(id) is not none and @has_left_alone_since(edition, id)
+}
+
+// The same, but also true if none of those editions has the item.
+pub fn History.has_left_alone_since(self, edition: Size, id: Str) -> Bool {
+  claim result
+    == (edition <= @latest
+      and every later in edition..=@latest { @at(later, id)?.number == @live(id)?.number })
+
+  if edition > @latest { return false }
+  timeline = @timelines.get(id) else return true
+  was = revision_in(timeline, edition)?.number
+  timeline[entries_up_to(timeline, edition)..].all(entry => entry.revision?.number == was)
+}
+
+// Returns the changes that would put these items back as an edition had them.
+pub fn History.changes_back_to(self, edition: Size, ids: [Text]) -> Changes<T> {
+  claim every id: Text { result.has(id) == ids.has(id) }
+  claim every id in ids { identical(@live_after(result, id), @at(edition, id)) }
+
+  var changes = Changes<T>()
+  for id in ids { changes[id] = @frozen_at(edition, id) }
+  changes
+}
+
+// Like `at`, but shares the revision, where a copy would need a T that can be copied.
+fn History.frozen_at(self, edition: Size, id: Str) -> Frozen<Revision<T>>? {
+  timeline = try @timelines.get(id)
+  entries_so_far = entries_up_to(timeline, edition)
+  if entries_so_far == 0 { none } else { timeline[entries_so_far - 1].revision }
 }
 
 // Adds an edition, which is the latest one with these changes.

@@ -65,6 +65,9 @@ pub type RestoreProblem =
   // These are all the required references to an item that would be withdrawn, from live items that
   // weren't chosen. They're sorted.
   | still_required(List<Link>)
+  // The same request would now be refused or give other lists, or an edition since the planning has
+  // changed an item that the plan changes. It needs a new plan.
+  | plan_is_out_of_date
 
 RestoreProblem is Shown {
   fn text(self) -> Text {
@@ -75,6 +78,7 @@ RestoreProblem is Shown {
         reasons = links.map(link => "{link.source} requires {link.target}")
         "the restore would withdraw what's still required: {reasons.join(", ")}"
       }
+      :plan_is_out_of_date => "what the restore affects has changed since it was planned"
     }
   }
 }

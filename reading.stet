@@ -24,6 +24,9 @@ pub fn Edition.get(self, id: Str) -> read Revision<T>? {
   @history.at(@number, id)
 }
 
+// Returns the number of the edition that this one was restored from, or none if it's no restore.
+pub fn Edition.restored_from(self) -> Size? { @history.restores.get(@number) }
+
 // Returns the id of every item in this edition, sorted.
 pub fn Edition.ids(self) -> List<Text> {
   claim result.is_sorted() and has_no_repeats(result)

@@ -65,6 +65,26 @@ pub fn Catalog.plan_restore(self, edition: Int, choice: Choice) -> Restore fails
   }
 }
 
+// Makes a plan's changes as one edition, and returns that edition's number. It's refused unless
+// plan_restore would give the same lists now, and no edition since the planning has changed an item
+// that the plan changes. So nothing changes or breaks unseen.
+pub fn Catalog.restore(edit self, plan: Restore) -> Size fails RestoreProblem {
+  current = @plan_restore(plan.edition, plan.choice) catch _ { fail :plan_is_out_of_date }
+  ids = plan.changes.map(change => change.id)
+  is_untouched = ids.all(id => @history.has_left_alone_since(plan.based_on, id))
+  if not current.lists_same_as(plan) or not is_untouched { fail :plan_is_out_of_date }
+
+  @history.add_edition(@history.changes_back_to(plan.edition, ids), restored_from: plan.edition)
+  @history.latest
+}
+
+fn Restore.lists_same_as(self, other: Restore) -> Bool {
+  @changes == other.changes
+    and @optional_links == other.optional_links
+    and @drafts == other.drafts
+    and @releases == other.releases
+}
+
 // Returns the chosen items that aren't already as the edition had them.
 fn Catalog.chosen_to_change(self, edition: Size, choice: Choice) -> List<Text> {
   match choice {

@@ -2,7 +2,7 @@
 
 import bytes
 import codec
-import editions { Catalog, Change, Link, RestoreProblem }
+import editions { Catalog, Change, Choice, Link, Restore, RestoreProblem, SavedCatalog }
 import json
 
 fn publish_now(edit site: Catalog<Text>, chosen: [Text]) -> ignorable Size {
@@ -78,20 +78,62 @@ fn all_undone() -> List<Change> {
   [chosen("birds", 5, 2), chosen("heron", none, 1), chosen("home", 6, 3), chosen("promo", 4, none)]
 }
 
-test "everything is all that's live or in the edition" {
-  site = after_a_mistake()
-  expect site.plan_restore(1, :everything).changes == all_undone()
-  expect site.plan_restore(0, :everything).changes
-    == [chosen("birds", 5, none), chosen("home", 6, none), chosen("promo", 4, none)]
+fn restore_now(edit site: Catalog<Text>, edition: Size, choice: Choice) -> ignorable Size {
+  plan = site.plan_restore(edition, choice)
+  site.restore(plan)
+}
+
+// Lists an edition's items, each with its revision number.
+fn items_in(site: Catalog<Text>, number: Size) -> Text {
+  edition = site.edition(number) else panic("there's no such edition")
+  edition.ids().map(id => "{id} {edition.get(id)?.number else panic("it's listed")}").join(", ")
+}
+
+fn sources(site: Catalog<Text>) -> List<Size?> {
+  List.filled_by(site.latest_edition() + 1, number => site.edition(number)?.restored_from())
+}
+
+type Trip = stays_in_memory | through_json | through_bytes
+
+fn after_trip(site: Catalog<Text>, trip: Trip) -> Catalog<Text> {
+  match trip {
+    :stays_in_memory => site
+    :through_json => json.decode<Catalog<Text>>(json.encode(site))
+    :through_bytes => bytes.try_decode<Catalog<Text>>(bytes.encode(site)) else panic("refused")
+  }
+}
+
+test "case 1: everything is restored as one edition, just once, and from an old file too" {
+  var site = if each(true, false) { after_a_mistake() } else { from_old_file() }
+  plan = site.plan_restore(1, :everything)
+  expect plan.changes == all_undone() and plan.drafts == ["birds"]
+  expect plan.optional_links == [] and plan.releases == []
+
+  expect site.restore(plan) == 4
+  expect items_in(site, 4) == "birds 2, heron 1, home 3"
+  ids = ["birds", "heron", "home", "promo"]
+  expect ids.all(id => site.edition(4)?.get(id) == site.edition(1)?.get(id))
+  expect sources(site) == [none, none, none, none, 1]
+  expect ids.map(id => site.draft(id)?.number) == [5, 7, 6, 4]
+  expect site.restore(plan) fails :plan_is_out_of_date
+
+  expect restore_now(edit site, 3, :everything) == 5
+  expect site.plan_restore(1, :everything) == Restore { ..plan, based_on: 5 }
+  expect site.restore(plan) fails :plan_is_out_of_date
 }
 
 test "case 2: an unpublished item that's required comes back, and a live one stays as it is" {
   var site = after_a_mistake()
-  expect site.plan_restore(1, :only(["birds"])).changes
-    == [chosen("birds", 5, 2), brought_back("heron", 1)]
+  var with_heron = copy site
+  plan = site.plan_restore(1, :only(["birds"]))
+  expect plan.changes == [chosen("birds", 5, 2), brought_back("heron", 1)]
+  expect plan.optional_links == [] and plan.drafts == [] and plan.releases == []
+  expect site.restore(plan) == 4 and items_in(site, 4) == "birds 2, heron 1, home 6, promo 4"
 
-  publish_now(edit site, ["heron"])
-  expect site.plan_restore(1, :only(["birds"])).changes == [chosen("birds", 5, 2)]
+  publish_now(edit with_heron, ["heron"])
+  shorter = with_heron.plan_restore(1, :only(["birds"]))
+  expect shorter.changes == [chosen("birds", 5, 2)]
+  expect with_heron.restore(shorter) == 5 and with_heron.published("heron")?.number == 7
 }
 
 test "case 3: an item can't be withdrawn from under a live one that wasn't chosen" {
@@ -117,6 +159,15 @@ test "case 4: there has to be such an edition, and something to change" {
   expect site.plan_restore(1, :only([])) fails :nothing_to_change
   expect site.plan_restore(1, :only(["nobody"])) fails :nothing_to_change
   expect Catalog<Text>.new().plan_restore(0, :everything) fails :nothing_to_change
+}
+
+test "case 4: restoring everything to edition 0 withdraws it all" {
+  var site = after_a_mistake()
+  plan = site.plan_restore(0, :everything)
+  expect plan.changes
+    == [chosen("birds", 5, none), chosen("home", 6, none), chosen("promo", 4, none)]
+  expect plan.optional_links == [] and plan.drafts == [] and plan.releases == []
+  expect site.restore(plan) == 4 and items_in(site, 4) == "" and sources(site)[4] == 0
 }
 
 test "required items come back through each other, but not through a live or an optional one" {
@@ -188,4 +239,89 @@ test "a release is listed if it holds a changed item, but not if it only require
   (about, blog, home) = (site.freeze(["about"]), site.freeze(["blog"]), site.freeze(["home"]))
   expect site.plan_restore(1, :only(["birds"])).releases == [blog]
   expect site.plan_restore(1, :everything).releases == [about, blog, home]
+}
+
+test "case 6: a plan is out of date once its lists would differ, and outlasts other changes" {
+  var site = after_a_mistake()
+  (whole, birds) = (site.plan_restore(1, :everything), site.plan_restore(1, :only(["birds"])))
+  site.save_draft("about", "About")
+  expect publish_now(edit site, ["about"]) == 4
+  site.save_draft("birds", "Rewritten")
+  site = after_trip(site, each(Trip.all))
+  expect site.restore(whole) fails :plan_is_out_of_date
+
+  var with_release = copy site
+  expect site.restore(birds) == 5
+
+  _ = with_release.freeze(["birds"])
+  before = json.encode(with_release)
+  expect with_release.restore(birds) fails :plan_is_out_of_date
+  expect json.encode(with_release) == before
+}
+
+test "a plan outlasts a live revision going out again, and an unrelated item that came and went" {
+  var site = after_a_mistake()
+  plan = site.plan_restore(1, :everything)
+  site.save_draft("about", "About")
+  publish_now(edit site, ["birds", "about"])
+  _ = site.withdraw(site.plan_withdrawal("about"))
+  expect site.restore(plan) == 6
+}
+
+test "a plan is out of date if an item that it brings back has come and gone" {
+  var site = after_a_mistake()
+  plan = site.plan_restore(1, :only(["birds"]))
+  publish_now(edit site, ["heron"])
+  _ = site.withdraw(site.plan_withdrawal("heron"))
+  expect site.plan_restore(1, :only(["birds"])) == Restore { ..plan, based_on: 5 }
+  expect site.restore(plan) fails :plan_is_out_of_date
+}
+
+test "a plan is out of date if a new item links to, requires or has a draft that needs one that goes" {
+  var site = after_a_mistake()
+  plan = site.plan_restore(1, :only(["birds", "promo"]))
+  kind = each("link", "requirement", "draft")
+  site.save_draft("ad", "", required: if kind == "link" { [] } else { ["promo"] }, optional: [
+    "promo",
+  ])
+  if kind != "draft" { publish_now(edit site, ["ad"]) }
+  expect site.restore(plan) fails :plan_is_out_of_date
+}
+
+test "a plan is refused if it was edited" {
+  var site = after_a_mistake()
+  plan = site.plan_restore(1, :everything)
+  edited = each(
+    Restore { ..plan, changes: [] },
+    Restore { ..plan, changes: plan.changes[1..] },
+    Restore { ..plan, edition: 0 },
+    Restore { ..plan, edition: 4 },
+    Restore { ..plan, choice: :only(["birds", "home", "promo"]) },
+    Restore { ..plan, based_on: 4 },
+  )
+
+  expect site.restore(edited) fails :plan_is_out_of_date
+}
+
+test "case 7: a restore puts a withdrawal's plan out of date, even if it's undone" {
+  var site = after_a_mistake()
+  plan = site.plan_withdrawal("home")
+  expect restore_now(edit site, 1, :only(["home"])) == 4
+  expect restore_now(edit site, 3, :only(["home"])) == 5
+  site = after_trip(site, each(Trip.all))
+  expect site.withdraw(plan) fails :plan_is_out_of_date
+}
+
+test "case 8: a file remembers a restore, and is refused if it misreports one" {
+  var site = after_a_mistake()
+  restore_now(edit site, 1, :everything)
+  expect sources(after_trip(site, each(Trip.all))) == [none, none, none, none, 1]
+  text = json.encode(site)
+  expect text.count(`"content":`) == 7 and text.ends_with(`,"restores":[[4,1]]}`)
+
+  damaged =
+    text.replace(`,"restores":[[4,1]]`, each(`,"restores":[[4,2]]`, `,"restores":[[4,4]]`, ""))
+  expect json.try_decode<Catalog<Text>>(damaged) is none
+  saved = json.decode<SavedCatalog<Text>>(damaged)
+  expect bytes.try_decode<Catalog<Text>>(bytes.encode(saved)) is none
 }

@@ -22,6 +22,8 @@ pub type History<T: Owned> {
   pub readonly latest: Size,
   timelines: Map<Text, List<Entry<T>>>,
   pub readonly restores: Restores,
+  // The last restore that changed each item, so that a release needn't search the item's timeline.
+  last_restores: Map<Text, Size>,
 }
   claim every _, timeline in @timelines { is_in_order(timeline, @latest) }
   // No edition contains a required reference to an unpublished item.
@@ -50,6 +52,12 @@ pub type History<T: Owned> {
       }
     }
   }
+  claim every id, last in @last_restores { @is_restored_by(last, id) }
+  claim every edition, _ in @restores {
+    every id: Text {
+      if @is_restored_by(edition, id) { @last_restores.get(id) is some(last) and edition <= last }
+    }
+  }
   // Every edition publishes or withdraws something.
   claim every edition in 1..=@latest {
     any id: Text { @touches(edition, id) }
@@ -64,7 +72,7 @@ pub type History<T: Owned> {
 pub fn History.new() -> History<T> {
   claim result.latest == 0
 
-  History { latest: 0, timelines: Map(), restores: Map() }
+  History { latest: 0, timelines: Map(), restores: Map(), last_restores: Map() }
 }
 
 // Returns the revision that an edition has of an item.
@@ -131,6 +139,13 @@ pub fn History.was_withdrawn_after(self, edition: Size, id: Str) -> Bool {
     and timeline.last() is some(entry)
     and entry.revision is none
     and entry.edition > edition
+}
+
+// Returns whether a restore after this edition changed the item.
+pub fn History.was_restored_after(self, edition: Size, id: Str) -> Bool {
+  claim result == any later in edition + 1..=@latest { @is_restored_by(later, id) }
+
+  @last_restores.get(id) is some(last) and last > edition
 }
 
 // Returns whether this edition and all the later ones have the same revision of the item.
@@ -201,7 +216,11 @@ pub fn History.add_edition(edit self, changes: Changes<T>, restored_from: Size? 
   }
 
   @latest = edition
-  if restored_from is some(source) { @restores[edition] = source }
+  if restored_from is some(source) {
+    @restores[edition] = source
+    for id, _ in changes { @last_restores[id] = edition }
+  }
+
   prove @touches(edition, changes.key_at(0))
   prove every earlier in 1..edition {
     every id: Text {
@@ -265,6 +284,13 @@ pub spec fn History.moves_forward_by(self, changes: Changes<T>) -> Bool {
 // Whether the item was in this edition, or in any later one.
 pub spec fn History.has_had_since(self, edition: Size, id: Str) -> Bool {
   any later in edition..=@latest { @at(later, id) is not none }
+}
+
+// Whether an edition is a restore that changed the item.
+pub spec fn History.is_restored_by(self, edition: Size, id: Str) -> Bool {
+  @restores.has(edition)
+    and edition >= 1
+    and @at(edition, id)?.number != @at(edition - 1, id)?.number
 }
 
 // Whether an edition published or withdrew the item.

@@ -28,6 +28,8 @@ pub type PublishProblem =
   | superseded(Text)
   // This item was only pulled in, and another revision of it now satisfies the reference.
   | already_satisfied(Text)
+  // A restore has changed this item, so the release might undo that. This one lasts for good.
+  | restored(Text)
 
 PublishProblem is Shown {
   fn text(self) -> Text {
@@ -38,6 +40,7 @@ PublishProblem is Shown {
       :withdrawn(id) => "{id} was withdrawn after the release was frozen"
       :superseded(id) => "a newer revision of {id} has been published"
       :already_satisfied(id) => "{id} has been published, so the release no longer needs its draft"
+      :restored(id) => "a restore changed {id} after the release was frozen"
     }
   }
 }

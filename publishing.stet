@@ -115,11 +115,16 @@ spec fn Catalog.is_in_the_way(self, problem: PublishProblem, id: ReleaseId) -> B
       and not release.chosen.has(item)
       and @published(item) is some(live)
       and live.number < frozen.number
+    :restored(item) => release.revisions.has(item)
+      and any later in release.based_on + 1..=@history.latest {
+        @history.is_restored_by(later, item)
+      }
   }
 }
 
-// Says how one frozen revision would undo what has been published or withdrawn since its freeze.
+// Says how one frozen revision would undo what has been done to its item since its freeze.
 fn Catalog.conflict(self, release: Release<T>, item: Str, frozen_number: Int) -> PublishProblem? {
+  if @history.was_restored_after(release.based_on, item) { return :restored(item) }
   if @history.was_withdrawn_after(release.based_on, item) { return :withdrawn(item) }
   live = try @published(item)
   if live.number > frozen_number { return :superseded(item) }

@@ -233,6 +233,7 @@ fn Trial.publish(edit self, id: ReleaseId) {
       :withdrawn(_) => "withdrawn"
       :superseded(_) => "superseded"
       :already_satisfied(_) => "already satisfied"
+      :restored(_) => "restored"
     })
 
     return

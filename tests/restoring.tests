@@ -2,7 +2,9 @@
 
 import bytes
 import codec
-import editions { Catalog, Change, Choice, Link, Restore, RestoreProblem, SavedCatalog }
+import editions {
+  Catalog, Change, Choice, Link, PublishProblem, Restore, RestoreProblem, SavedCatalog,
+}
 import json
 
 fn publish_now(edit site: Catalog<Text>, chosen: [Text]) -> ignorable Size {
@@ -203,6 +205,7 @@ test "a problem's message names what's in the way" {
   expect "{RestoreProblem.no_such_edition(-1)}" == "there's no edition -1"
   expect "{RestoreProblem.still_required([link("a", "b"), link("c", "b")])}"
     == "the restore would withdraw what's still required: a requires b, c requires b"
+  expect "{PublishProblem.restored("a")}" == "a restore changed a after the release was frozen"
 }
 
 test "links are those of the revisions that would be live afterward" {
@@ -239,6 +242,52 @@ test "a release is listed if it holds a changed item, but not if it only require
   (about, blog, home) = (site.freeze(["about"]), site.freeze(["blog"]), site.freeze(["home"]))
   expect site.plan_restore(1, :only(["birds"])).releases == [blog]
   expect site.plan_restore(1, :everything).releases == [about, blog, home]
+}
+
+test "case 5: a release that holds a restored item is refused for good, and later ones work" {
+  var site = after_a_mistake()
+  birds = site.freeze(["birds"])
+  site.save_draft("about", "About", required: ["promo"])
+  about = site.freeze(["about"])
+  site.save_draft("contact", "Contact")
+  contact = site.freeze(["contact"])
+
+  plan = site.plan_restore(1, :everything)
+  expect plan.changes == all_undone() and plan.optional_links == []
+  expect plan.drafts == ["about", "birds"] and plan.releases == [birds, about]
+  expect site.restore(plan) == 4
+  expect site.publish(about) fails :broken_reference(Link { source: "about", target: "promo" })
+  expect site.publish(contact) == 5
+
+  again = site.freeze(["birds"])
+  expect site.release(again)?.revisions.map((id, frozen) => "{id} {frozen.number}")
+    == ["birds 5", "promo 4"]
+  expect site.publish(again) == 6
+
+  site = after_trip(site, each(Trip.all))
+  expect site.publish(birds) fails :restored("birds")
+  expect site.publish(about) == 7  // The restore changed none of its own items.
+}
+
+test "a restore stops a release whichever way it changes the item, even if it's undone" {
+  var site = after_a_mistake()
+  id = each("heron", "home", "promo")
+  release = site.freeze([id])
+  restore_now(edit site, 1, :everything)
+  if each(false, true) { restore_now(edit site, 3, :everything) }
+  expect site.publish(release) fails :restored(named) and named == id
+}
+
+test "a release that's frozen straight after a restore is only stopped by the next one" {
+  var site = after_a_mistake()
+  restore_now(edit site, 1, :only(["home"]))
+  release = site.freeze(["home"])
+  site = after_trip(site, each(Trip.all))
+  restore_now(edit site, 1, :only(["birds", "home"]))  // This leaves the home page alone.
+  expect site.obstacle_to(release) is none
+
+  restore_now(edit site, 2, :only(["home"]))
+  expect site.obstacle_to(release) == :restored("home")
 }
 
 test "case 6: a plan is out of date once its lists would differ, and outlasts other changes" {

@@ -2,7 +2,10 @@
 // a rule until nothing changes. The model calls none of the package's code.
 
 import bytes
-import editions { Catalog, Link, PublishProblem, ReleaseId, Revision, SavedCatalog, Withdrawal }
+import editions {
+  Catalog, Change, Choice, Link, PublishProblem, ReleaseId, Restore, RestoreProblem, Revision,
+  SavedCatalog, Withdrawal,
+}
 import json
 import random
 
@@ -17,6 +20,9 @@ type Step =
   | publish(u8)
   | plan(Item)
   | withdraw(u8)
+  // This goes back that many editions, for those items, or with none, for everything.
+  | plan_restore(u8, List<Item>?)
+  | restore(u8)
   | reload_json
   | reload_bytes
 
@@ -31,6 +37,7 @@ type Model {
   saves: Int = 0,
   pending: Map<ReleaseId, Pending> = Map(),
   editions: List<Items> = [Map()],
+  restored_from: Map<Size, Size> = Map(),
 }
 
 fn Model.live(self) -> read Items { @editions[@editions.size - 1] }
@@ -53,10 +60,18 @@ fn is_whole(items: Items) -> Bool {
   items.all((_, revision) => revision.required.all(target => items.has(target)))
 }
 
+// Whether a restore has changed the item, since there were this many editions.
+fn Model.has_restored(self, id: Str, editions_then: Size) -> Bool {
+  @restored_from.any((number, _) => {
+    number >= editions_then and @editions[number].get(id) != @editions[number - 1].get(id)
+  })
+}
+
 // The edition that a release would make, or none if it has to be refused.
 fn Model.published_with(self, release: Pending) -> Items? {
   var next = copy @live()
   for id, frozen in release.items {
+    if @has_restored(id, release.editions_then) { return none }
     if @live().get(id) is some(live) {
       is_update = release.chosen.has(id) and frozen.number > live.number
       if live != frozen and not is_update { return none }
@@ -75,6 +90,7 @@ fn Model.problems_with(self, id: ReleaseId) -> List<PublishProblem> {
   release = @pending.get(id) else return [:not_pending]
   var problems = List<PublishProblem>()
   for item, frozen in release.items {
+    if @has_restored(item, release.editions_then) { problems.push(:restored(item)) }
     if @live().get(item) is some(live) {
       if live.number > frozen.number {
         problems.push(:superseded(item))
@@ -121,6 +137,83 @@ fn Model.breakage(self, id: Str) -> Breakage {
   Breakage { gone, links, drafts: Set.of(drafts), releases }
 }
 
+fn Model.is_chosen(self, id: Str, past: Items, choice: Choice) -> Bool {
+  match choice {
+    :everything => @live().has(id) or past.has(id)
+    :only(ids) => ids.has(id)
+  }
+}
+
+// Puts the chosen items as they were, and then fills in what the restored revisions lack.
+fn Model.restored(self, past: Items, choice: Choice) -> Items {
+  var next = @live().filter((id, _) => not @is_chosen(id, past, choice))
+  for id, revision in past {
+    if @is_chosen(id, past, choice) { next[id] = revision }
+  }
+
+  for _ in Item.all {
+    for id, revision in copy next {
+      if @live().get(id) == revision { continue }
+      for target in revision.required {
+        if not next.has(target) { next[target] = past[target] }
+      }
+    }
+  }
+
+  next
+}
+
+// Makes the edition, and compares it with the live one. The items are in order, so the lists are.
+fn Model.plan_restore(self, edition: Int, choice: Choice) -> Restore fails RestoreProblem {
+  past = @editions.get(edition) else fail :no_such_edition(edition)
+  next = @restored(past, choice)
+  if next == @live() { fail :nothing_to_change }
+
+  ids = names(Item.all)
+  gone = Set.of(ids.filter(id => @live().has(id) and not next.has(id)))
+  var changes = List<Change>(), broken = List<Link>(), optional_links = List<Link>()
+  for id in ids {
+    (before, after) = (@live().get(id)?.number, next.get(id)?.number)
+    is_chosen = @is_chosen(id, past, choice)
+    if before != after { changes.push(Change { id, before, after, is_chosen }) }
+
+    revision = next.get(id) else continue
+    for target in gone {
+      if revision.required.has(target) { broken.push(Link { source: id, target }) }
+      if revision.optional.has(target) { optional_links.push(Link { source: id, target }) }
+    }
+  }
+
+  if not broken.is_empty() { fail :still_required(broken) }
+  drafts = ids.filter(id => not gone.has(id) and @needed([id], next).has_any(gone))
+  releases = @pending.keys().sorted().filter(id => @pending[id].items.any((item, frozen) => {
+    changes.any(change => change.id == item) or gone.has_any(Set.of(frozen.required))
+  }))
+
+  Restore {
+    edition,
+    choice,
+    changes,
+    optional_links,
+    drafts,
+    releases,
+    based_on: @editions.size - 1,
+  }
+}
+
+// Whether a restore only changes items to what an earlier edition had, or whether an ordinary
+// edition takes none back.
+fn Model.is_lawful(self, number: Size) -> Bool {
+  names(Item.all).all(id => {
+    (was, now) = (@editions[number - 1].get(id), @editions[number].get(id))
+    if @restored_from.get(number) is some(source) {
+      source < number and (now == was or now == @editions[source].get(id))
+    } else {
+      was is not some(older) or now is not some(newer) or older.number <= newer.number
+    }
+  })
+}
+
 // Whether each of the items has stayed just as it was, since there were this many editions.
 fn Model.has_left_alone(self, ids: Set<Text>, editions_then: Size) -> Bool {
   then = @editions[editions_then - 1]
@@ -154,6 +247,8 @@ type Trial {
   releases: List<ReleaseId> = [],
   plans: List<Planned> = [],
   carried_out: List<Planned> = [],
+  restores: List<Restore> = [],
+  restored: List<Restore> = [],
   outcomes: Set<Text> = Set(),
 }
 
@@ -175,6 +270,11 @@ fn Trial.take_step(edit self, step: Step) {
     :publish(pick) => if recent(@releases, pick) is some(id) { @publish(id) }
     :plan(item) => @plan(item.name)
     :withdraw(pick) => if recent(@plans, pick) is some(planned) { @withdraw(planned) }
+    :plan_restore(back, items) => @plan_restore(
+      @model.editions.size - Int(back) % 8,
+      if items is some(chosen) { :only(names(chosen)) } else { :everything },
+    )
+    :restore(pick) => if recent(@restores, pick) is some(plan) { @restore(plan) }
     :reload_json => {
       text = json.encode(@site)
       expect text.count(`"content":`) == @model.revision_count()
@@ -277,6 +377,47 @@ fn Trial.withdraw(edit self, planned: Planned) {
   @outcomes.add(if plan.dependents.is_empty() { "withdrew one" } else { "withdrew several" })
 }
 
+fn Trial.plan_restore(edit self, edition: Int, choice: Choice) {
+  expected = @model.plan_restore(edition, choice) catch problem {
+    expect @site.plan_restore(edition, choice) fails given and given == problem
+    @outcomes.add(match problem {
+      :no_such_edition(_) => "no such edition"
+      :nothing_to_change => "nothing to change"
+      :still_required(_) => "still required"
+      :plan_is_out_of_date => panic("there's no plan yet")
+    })
+
+    return
+  }
+
+  expect @site.plan_restore(edition, choice) == expected
+  @restores.push(expected)
+}
+
+fn Trial.restore(edit self, plan: Restore) {
+  has_right_lists = (Restore {
+    ..@model.plan_restore(plan.edition, plan.choice),
+    based_on: plan.based_on,
+  } == plan) catch _ {
+    false
+  }
+
+  changed = Set.of(plan.changes.map(change => change.id))
+  is_current = has_right_lists and @model.has_left_alone(changed, plan.based_on + 1)
+  number = @site.restore(plan) catch problem {
+    expect not is_current and problem == :plan_is_out_of_date
+    @outcomes.add(if has_right_lists { "restore changed back" } else { "restore has other lists" })
+    return
+  }
+
+  expect is_current and number == @model.editions.size and not @restored.has(plan)
+  @restored.push(plan)
+  @model.editions.push(@model.restored(@model.editions[plan.edition], plan.choice))
+  @model.restored_from[number] = plan.edition
+  are_all_chosen = plan.changes.all(change => change.is_chosen)
+  @outcomes.add(if are_all_chosen { "restored the chosen" } else { "restored more" })
+}
+
 // Expects all that can be read from the catalog to match the model.
 fn Trial.compare(self) {
   expect @site.draft_ids() == @model.drafts.keys().sorted()
@@ -299,6 +440,8 @@ fn Trial.compare(self) {
     edition = @site.edition(number) else panic("the edition is gone")
     expect is_whole(items) and edition.ids() == items.keys().sorted()
     expect items.all((id, revision) => edition.get(id) == revision)
+    expect edition.restored_from() == @model.restored_from.get(number)
+    expect number == 0 or @model.is_lawful(number)
   }
 }
 
@@ -314,7 +457,7 @@ fn random_items(edit rng: random.Rng, count: Size) -> List<Item> {
 fn random_step(edit rng: random.Rng) -> Step {
   item = random_items(edit rng, 1)[0]
   (few, pick) = (rng.below(3), u8(rng.below(4)))
-  match rng.below(22) {
+  match rng.below(28) {
     0..=5 => :save(item, random_items(edit rng, few), random_items(edit rng, 1))
     6 => :discard_draft(item)
     7..=10 => :freeze([item] + random_items(edit rng, few / 2))
@@ -322,7 +465,10 @@ fn random_step(edit rng: random.Rng) -> Step {
     12..=15 => :publish(pick)
     16..=17 => :plan(item)
     18..=19 => :withdraw(pick / 2)
-    20 => :reload_json
+    20 => :plan_restore(u8(rng.below(8)), none)
+    21..=22 => :plan_restore(u8(rng.below(8)), [item] + random_items(edit rng, few))
+    23..=25 => :restore(pick / 2)
+    26 => :reload_json
     else => :reload_bytes
   }
 }
@@ -332,11 +478,11 @@ test "long runs agree with the model, and meet every outcome" {
   var outcomes = Set<Text>()
   for seed in 0..300 {
     var rng = random.new(u64(seed)), trial = Trial {}
-    for _ in 0..120 { trial.take_step(random_step(edit rng)) }
+    for _ in 0..150 { trial.take_step(random_step(edit rng)) }
     outcomes.add_all(trial.outcomes)
   }
 
-  expect outcomes.size == 10
+  expect outcomes.size == 18
 }
 
 // Changes one digit to another, or one item's name to another's.
@@ -359,7 +505,12 @@ fn damaged(text: Str, edit rng: random.Rng) -> List<u8> {
 // Starts a trial from a catalog that was read, with a model of what its file says.
 fn Trial.resume(take site: Catalog<Int>, file: SavedCatalog<Int>) -> Trial {
   held = Map.of(file.revisions, save => (save.revision.number, copy save.revision.value))
-  var model = Model { drafts: as_items(file.drafts, held), saves: file.last_revision }
+  var model = Model {
+    drafts: as_items(file.drafts, held),
+    saves: file.last_revision,
+    restored_from: file.restores,
+  }
+
   for changes in file.editions {
     var next = copy model.live()
     for id, change in changes {
@@ -390,7 +541,7 @@ test "a damaged file is refused, or else reads as it's written and goes on keepi
   var refused = 0, accepted = 0
   for seed in 0..150 {
     var rng = random.new(u64(seed)), before = Trial {}
-    for _ in 0..40 { before.take_step(random_step(edit rng)) }
+    for _ in 0..50 { before.take_step(random_step(edit rng)) }
     text = json.encode(before.site)
 
     for _ in 0..20 {

@@ -187,11 +187,34 @@ fn repeated(once: SavedCatalog<Int>, start: Size, times: Size) -> SavedCatalog<I
   saved
 }
 
+// Goes back and forth between an edition with the large revisions, and one where they're replaced
+// or withdrawn.
+fn with_many_restores(withdraws: Bool) -> SavedCatalog<Int> {
+  var site = with_many_references()
+  large = site.latest_edition()
+  site.save_draft("index", 0)
+  publish_now(edit site, "index")
+  if withdraws { withdraw_now(edit site, "banner") }
+  small = site.latest_edition()
+  for edition in [large, small] { _ = site.restore(site.plan_restore(edition, :everything)) }
+
+  var saved = repeated(site.stand_in(), small, times: 20_000)
+  for number in small + 3..=saved.editions.size {
+    saved.restores[number] = saved.restores[number - 2]
+  }
+
+  saved
+}
+
 fn main() -> u8 {
   var verdicts = List<Bool>()
   verdicts.push(reads_in_time("a new season", after_a_new_season()))
   verdicts.push(reads_in_time("many banners", after_many_banners()))
   verdicts.push(reads_in_time("many pending releases", with_many_pending_releases()))
+  for withdraws in [false, true] {
+    verdicts.push(reads_in_time("many restores", with_many_restores(withdraws)))
+  }
+
   for seed in 0..10 {
     long = random_site(seed, page_count: 0, habits: 3, repeats: 10_000)
     verdicts.push(reads_in_time("a long history, seed {seed}", long))

@@ -3,7 +3,15 @@
 
 pub module
 
-part problems, proofs/saving, publishing, reading, releasing, restoring, saving, withdrawing
+part problems
+part proofs/restoring
+part proofs/saving
+part publishing
+part reading
+part releasing
+part restoring
+part saving
+part withdrawing
 
 import bytes { Bytes }
 import json { Json }

@@ -167,7 +167,16 @@ pub fn History.has_left_alone_since(self, edition: Size, id: Str) -> Bool {
   if edition > @latest { return false }
   timeline = @timelines.get(id) else return true
   was = revision_in(timeline, edition)?.number
-  timeline[entries_up_to(timeline, edition)..].all(entry => entry.revision?.number == was)
+  since = timeline[entries_up_to(timeline, edition)..]
+
+  // An entry that differs shows in its own edition. Without this step, the proof takes a long
+  // search.
+  prove every entry in since {
+    edition < entry.edition <= @latest and @at(entry.edition, id)?.number == entry.revision?.number
+  }
+
+  prove @at(edition, id)?.number == was
+  since.all(entry => entry.revision?.number == was)
 }
 
 // Returns the changes that would put these items back as an edition had them.
@@ -218,7 +227,35 @@ pub fn History.add_edition(edit self, changes: Changes<T>, restored_from: Size? 
   @latest = edition
   if restored_from is some(source) {
     @restores[edition] = source
-    for id, _ in changes { @last_restores[id] = edition }
+    for id, _ in changes {
+      invariant every other: Text {
+        @last_restores.get(other)
+          == if changes.has(other) and not _rest.has(other) {
+            some(edition)
+          } else {
+            (old @last_restores).get(other)
+          }
+      }
+
+      @last_restores[id] = edition
+    }
+  }
+
+  prove @continues(old self)
+  prove every id: Text { identical(@live(id), (old self).live_after(changes, id)) }
+  prove every earlier in 0..edition {
+    every id: Text {
+      @is_restored_by(earlier, id) == (old self).is_restored_by(earlier, id)
+    }
+  }
+
+  prove every id: Text {
+    @is_restored_by(edition, id) == (restored_from is not none and changes.has(id))
+  }
+
+  prove every id: Text {
+    @last_restores.get(id)
+      == if @is_restored_by(edition, id) { some(edition) } else { (old @last_restores).get(id) }
   }
 
   prove @touches(edition, changes.key_at(0))

@@ -2,7 +2,7 @@
 
 import bytes
 import json
-import ./editions { Catalog, SavedCatalog, Withdrawal }
+import ./editions { Catalog, Choice, ReleaseId, Restore, SavedCatalog, Withdrawal }
 
 // A plan takes down only revisions that have been live ever since it was made.
 pub fn withdraw_later(earlier: Catalog<Int>, id: Str, edit site: Catalog<Int>) {
@@ -25,6 +25,51 @@ pub fn withdraw_twice(plan: Withdrawal, edit site: Catalog<Int>, edit later: Cat
 
   _ = site.withdraw(plan)
   _ = later.withdraw(plan)
+}
+
+// The same goes for a restore's plan.
+pub fn restore_twice(plan: Restore, edit site: Catalog<Int>, edit later: Catalog<Int>) {
+  claim if (old later).continues(site) { fails }
+
+  _ = site.restore(plan)
+  _ = later.restore(plan)
+}
+
+// A restore changes only items that have stayed just as they were ever since it was planned.
+pub fn restore_later(earlier: Catalog<Int>, source: Int, choice: Choice, edit site: Catalog<Int>) {
+  claim if (old site).continues(earlier) {
+    every item: Text {
+      if not identical(site.published(item), (old site).published(item)) {
+        every number in earlier.latest_edition()..=(old site).latest_edition() {
+          (old site).edition(number) is some(edition)
+            and identical(edition.get(item), (old site).published(item))
+        }
+      }
+    }
+  }
+
+  _ = site.restore(earlier.plan_restore(source, choice))
+}
+
+// A release that was frozen before a restore never publishes an item that the restore changed,
+// whatever is published in between.
+pub fn publish_after_restore(
+  id: ReleaseId,
+  plan: Restore,
+  edit site: Catalog<Int>,
+  edit later: Catalog<Int>,
+) {
+  claim if (old later).continues(site)
+      and (old site).release(id) is some(release)
+      and identical((old later).release(id), some(release))
+      and any item, _ in release.revisions {
+        not identical(site.published(item), (old site).published(item))
+      } {
+    fails
+  }
+
+  _ = site.restore(plan)
+  _ = later.publish(id)
 }
 
 // A catalog reads back as it was written. This and through_bytes take the steps that a format takes

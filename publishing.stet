@@ -45,6 +45,19 @@ pub fn Catalog.publish(edit self, id: ReleaseId) -> Size fails PublishProblem {
     }
   }
 
+  // Nothing that a restore changed during the review is published.
+  claim if succeeds and (old self).release(id) is some(release) {
+    every item, _ in release.revisions {
+      every edition in release.based_on + 1..=(old @history).latest {
+        not (old @history).is_restored_by(edition, item)
+      }
+    }
+  }
+
+  claim if succeeds {
+    @edition(result) is some(edition) and edition.restored_from() is none
+  }
+
   // It publishes something.
   claim if succeeds {
     (old self).release(id) is some(release) and not release.revisions.is_empty()

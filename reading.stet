@@ -10,6 +10,7 @@ pub fn Catalog.edition(self, number: Int) -> Edition<T>? {
   claim (result is not none) == (0 <= number <= @history.latest)
   claim if result is some(edition) {
     edition.number == number
+      and edition.restored_from() == @history.restores.get(edition.number)
       and every id: Text { identical(edition.get(id), @history.at(edition.number, id)) }
   }
 

@@ -65,6 +65,14 @@ pub fn History.replay(editions: [Changes<T>], restores: Restores, saves: Saves<T
     }
 
     restored_from = restores.get(done + 1)
+    prove every original: History<T> {
+      if original.is_made_by(editions) and original.has_restores(restores) {
+        history.may_make(changes, restored_from) and history.stays_whole_after(changes)
+      }
+    } by {
+      real_edition_is_allowed(original, history, changes)
+    }
+
     if changes.is_empty() or not history.can_make(changes, restored_from) { return none }
     if not history.stays_whole(changes, saves, edit requirements) { return none }
     history.add_edition(changes, restored_from)
@@ -245,4 +253,23 @@ proof fn entries_are_steps<T: Owned>(
   }
 
   claim history.takes_step(at, id, editions[at].get(id))
+}
+
+proof fn real_edition_is_allowed<T: Owned>(
+  original: History<T>,
+  so_far: History<T>,
+  changes: Changes<T>,
+) {
+  require original.continues(so_far) and so_far.latest < original.latest
+  require every id: Text { original.takes_step(so_far.latest, id, changes.get(id)) }
+  claim so_far.may_make(changes, original.restores.get(so_far.latest + 1))
+  claim so_far.stays_whole_after(changes)
+
+  prove every id: Text {
+    identical(so_far.live_after(changes, id), original.at(so_far.latest + 1, id))
+  }
+
+  prove every id, _ in changes {
+    original.touches(so_far.latest + 1, id) or original.restores.get(so_far.latest + 1) is none
+  }
 }

@@ -36,17 +36,73 @@ pub data Restore {
 // Lists what it would take for the chosen items to read as they did in an edition, and changes
 // nothing.
 pub fn Catalog.plan_restore(self, edition: Int, choice: Choice) -> Restore fails RestoreProblem {
+  claim terminates
+  claim never panics
+
+  // It's refused just when one of its problems is true, and the problem names all that's in the
+  // way.
+  claim if fails problem { @refuses_restore_as(problem, edition, choice) }
+  claim if succeeds {
+    0 <= edition <= @history.latest
+      and not result.changes.is_empty()
+      and every link: Link { not @would_break(edition, choice, link) }
+  }
+
+  claim if succeeds {
+    result.edition == edition and result.choice == choice and result.based_on == @history.latest
+  }
+
+  claim if succeeds { @has_right_changes(result) }
+  claim if succeeds { @lists_all_affected(result) }
+
+  // Each item that wasn't chosen comes back for a reason, and each draft is listed for one.
+  claim if succeeds {
+    any order: List<Text> { @explains_changes(result, order) }
+  }
+
+  claim if succeeds {
+    any order: List<Text> { @explains_drafts(result, order) }
+  }
+
+  // Each list is sorted, and has no repeats.
+  claim if succeeds {
+    result.changed_ids().is_sorted()
+      and has_no_repeats(result.changed_ids())
+      and result.optional_links.is_sorted()
+      and has_no_repeats(result.optional_links)
+      and result.drafts.is_sorted()
+      and has_no_repeats(result.drafts)
+      and result.releases.is_sorted()
+      and has_no_repeats(result.releases)
+  }
+
   if not 0 <= edition <= @history.latest { fail :no_such_edition(edition) }
   chosen = @chosen_to_change(edition, choice)
   if chosen.is_empty() { fail :nothing_to_change }
 
-  ids = @needed_to_restore(edition, chosen).sorted()
+  needed = @needed_to_restore(edition, chosen)
+  spec change_order = needed
+  ids = needed.sorted()
   changed = Set.of(ids)
   gone = Set.of(chosen.filter(id => @history.at(edition, id) is none))
   known = @history.ids()
+  prove every id: Text { changed.has(id) == change_order.has(id) }
+  prove every id: Text { @would_withdraw(edition, choice, id) == gone.has(id) }
+  prove every id: Text {
+    if choice.includes(id) and not changed.has(id) {
+      identical(@published(id), @history.at(edition, id))
+    }
+  }
+
+  prove every id in ids {
+    @history.differs_from(edition, id)
+      and chosen.has(id) == choice.includes(id)
+      and (chosen.has(id) or @published(id) is none)
+  }
 
   // An edition has all that its revisions require, so only the other live items can be broken.
   broken = links_to(gone, known, id => if changed.has(id) { [] } else { @history.required_by(id) })
+  prove every link: Link { broken.has(link) == @would_break(edition, choice, link) }
   if not broken.is_empty() { fail :still_required(broken.sorted()) }
 
   cut = links_to(gone, known, id => {
@@ -54,28 +110,122 @@ pub fn Catalog.plan_restore(self, edition: Int, choice: Choice) -> Restore fails
     if afterward is some(revision) { revision.optional } else { [] }
   })
 
-  Restore {
+  drafts = @drafts_that_need(gone, changed)
+  spec draft_order = drafts
+  plan = Restore {
     edition,
     choice,
     changes: @changes_to(edition, ids, Set.of(chosen)),
     optional_links: cut.sorted(),
-    drafts: @drafts_that_need(gone, changed).sorted(),
+    drafts: drafts.sorted(),
     releases: @releases_that_need(gone, changed),
     based_on: @history.latest,
   }
+
+  prove plan.changed_ids() == ids
+  prove every id: Text { plan.changes_item(id) == changed.has(id) }
+  prove @has_right_changes(plan)
+  prove every id: Text {
+    (@would_have(plan, id) is none) == (gone.has(id) or @stays_unpublished(changed, id))
+  }
+
+  prove @lists_all_affected(plan)
+  prove @explains_changes(plan, change_order)
+  prove @explains_drafts(plan, draft_order)
+  plan
 }
 
 // Makes a plan's changes as one edition, and returns that edition's number. It's refused unless
 // plan_restore would give the same lists now, and no edition since the planning has changed an item
 // that the plan changes. So nothing changes or breaks unseen.
 pub fn Catalog.restore(edit self, plan: Restore) -> Size fails RestoreProblem {
-  current = @plan_restore(plan.edition, plan.choice) catch _ { fail :plan_is_out_of_date }
-  ids = plan.changes.map(change => change.id)
-  is_untouched = ids.all(id => @history.has_left_alone_since(plan.based_on, id))
-  if not current.lists_same_as(plan) or not is_untouched { fail :plan_is_out_of_date }
+  claim terminates
+  claim succeeds
+    == ((old self).plan_restore(plan.edition, plan.choice) returns current
+      and current.lists_same_as(plan)
+      and (old self).has_left_items_of(plan))
+  claim if fails problem {
+    problem is :plan_is_out_of_date and identical(self, old self)
+  }
 
-  @history.add_edition(@history.changes_back_to(plan.edition, ids), restored_from: plan.edition)
+  claim if succeeds {
+    result == old @history.latest + 1
+      and result == @history.latest
+      and @edition(result)?.restored_from() == plan.edition
+  }
+
+  // Every chosen item reads exactly as it did in that edition.
+  claim if succeeds {
+    every item: Text {
+      if plan.choice.includes(item) or plan.changes_item(item) {
+        identical(@published(item), (old @history).at(plan.edition, item))
+      }
+    }
+  }
+
+  // The listed changes were made, and no others.
+  claim if succeeds {
+    every change in plan.changes {
+      (old self).published(change.id)?.number == change.before
+        and @published(change.id)?.number == change.after
+        and change.before != change.after
+    }
+  }
+
+  claim if succeeds {
+    every item: Text {
+      plan.changes_item(item) or identical(@published(item), (old self).published(item))
+    }
+  }
+
+  // A live item that wasn't chosen never changes.
+  claim every item: Text {
+    if (old self).published(item) is some(was) and not plan.choice.includes(item) {
+      identical(@published(item), some(was))
+    }
+  }
+
+  // A release that wasn't listed isn't held up.
+  claim if succeeds {
+    every release: ReleaseId {
+      every problem: PublishProblem {
+        if @is_in_the_way(problem, release) and not plan.releases.has(release) {
+          (old self).is_in_the_way(problem, release)
+        }
+      }
+    }
+  }
+
+  current = @plan_restore(plan.edition, plan.choice) catch _ { fail :plan_is_out_of_date }
+  if not current.lists_same_as(plan) or not @has_left_items_of(plan) { fail :plan_is_out_of_date }
+  changes = @history.changes_back_to(plan.edition, plan.changed_ids())
+  prove every id: Text { changes.has(id) == current.changes_item(id) }
+  prove every id: Text {
+    identical(@history.live_after(changes, id), @would_have(current, id))
+  }
+
+  proof restore_stays_whole(self, current)
+  @history.add_edition(changes, restored_from: plan.edition)
+  proof only_changes_hold_up(old self, self)
   @history.latest
+}
+
+// Returns whether no edition since the planning has changed an item that the plan changes.
+fn Catalog.has_left_items_of(self, plan: Restore) -> Bool {
+  claim result == every change in plan.changes {
+    plan.based_on <= @history.latest and every edition in plan.based_on..=@history.latest {
+      identical(@history.at(edition, change.id), @published(change.id))
+    }
+  }
+
+  plan.changes.all(change => @history.has_left_alone_since(plan.based_on, change.id))
+}
+
+fn Restore.changed_ids(self) -> List<Text> {
+  claim result.size == @changes.size and every at, change in @changes { result[at] == change.id }
+  claim every id: Text { result.has(id) == @changes_item(id) }
+
+  @changes.map(change => change.id)
 }
 
 fn Restore.lists_same_as(self, other: Restore) -> Bool {
@@ -87,6 +237,10 @@ fn Restore.lists_same_as(self, other: Restore) -> Bool {
 
 // Returns the chosen items that aren't already as the edition had them.
 fn Catalog.chosen_to_change(self, edition: Size, choice: Choice) -> List<Text> {
+  claim every id: Text {
+    result.has(id) == (choice.includes(id) and @history.differs_from(edition, id))
+  }
+
   match choice {
     :everything => @history.ids().filter(id => @history.differs_from(edition, id))
     :only(ids) => ids.filter(id => @history.differs_from(edition, id))
@@ -96,14 +250,153 @@ fn Catalog.chosen_to_change(self, edition: Size, choice: Choice) -> List<Text> {
 // Returns the chosen items, and then the unpublished ones that their revisions in the edition
 // require, directly or through each other.
 fn Catalog.needed_to_restore(self, edition: Size, chosen: [Text]) -> List<Text> {
+  proved require edition <= @history.latest
+  claim has_no_repeats(result)
+  claim every id in chosen { result.has(id) }
+  claim every id in result {
+    every target in @history.required_in(edition, id) {
+      result.has(target) or @published(target) is not none
+    }
+  }
+
+  claim every at, id in result {
+    chosen.has(id)
+      or (@published(id) is none
+        and any i in 0..at { @history.required_in(edition, result[i]).has(id) })
+  }
+
+  claim every id in result {
+    chosen.has(id) or (@published(id) is none and @history.at(edition, id) is not none)
+  }
+
   reachable(chosen, id => @history.required_in(edition, id), id => @published(id) is none)
 }
 
 fn Catalog.changes_to(self, edition: Size, ids: [Text], chosen: Set<Text>) -> List<Change> {
+  claim result.size == ids.size and every at, change in result {
+    change.id == ids[at]
+      and change.before == @published(change.id)?.number
+      and change.after == @history.at(edition, change.id)?.number
+      and change.is_chosen == chosen.has(change.id)
+  }
+
   ids.map(id => Change {
     id,
     before: @published(id)?.number,
     after: @history.at(edition, id)?.number,
     is_chosen: chosen.has(id),
   })
+}
+
+// An item that's neither live nor in the edition is left alone, so everything can include it too.
+pub spec fn Choice.includes(self, id: Text) -> Bool { self is not :only(ids) or ids.has(id) }
+
+pub spec fn Restore.changes_item(self, id: Text) -> Bool {
+  any change in @changes { change.id == id }
+}
+
+// Whether a problem is true of a request, and of just what it names.
+spec fn Catalog.refuses_restore_as(
+  self,
+  problem: RestoreProblem,
+  edition: Int,
+  choice: Choice,
+) -> Bool {
+  if not 0 <= edition <= @history.latest {
+    return problem is :no_such_edition(named) and named == edition
+  }
+
+  match problem {
+    :nothing_to_change => every id: Text {
+      if choice.includes(id) { identical(@published(id), @history.at(edition, id)) }
+    }
+    :still_required(links) => not links.is_empty()
+      and links.is_sorted()
+      and has_no_repeats(links)
+      and every link: Link { links.has(link) == @would_break(edition, choice, link) }
+    :no_such_edition(_) | :plan_is_out_of_date => false
+  }
+}
+
+spec fn Catalog.would_withdraw(self, edition: Size, choice: Choice, id: Text) -> Bool {
+  choice.includes(id) and @published(id) is not none and @history.at(edition, id) is none
+}
+
+// Whether this is a required reference from a live item that wasn't chosen to one that would go.
+spec fn Catalog.would_break(self, edition: Size, choice: Choice, link: Link) -> Bool {
+  @published(link.source) is some(revision)
+    and revision.required.has(link.target)
+    and not choice.includes(link.source)
+    and @would_withdraw(edition, choice, link.target)
+}
+
+// The revision that would be live once the plan was carried out.
+spec fn Catalog.would_have(self, plan: Restore, id: Text) -> Revision<T>? {
+  if plan.changes_item(id) { @history.at(plan.edition, id) } else { @published(id) }
+}
+
+// Whether each change is described truly, and they leave out no chosen item, and no unpublished one
+// that a restored revision requires.
+spec fn Catalog.has_right_changes(self, plan: Restore) -> Bool {
+  (every change in plan.changes {
+    change.before == @published(change.id)?.number
+      and change.after == @history.at(plan.edition, change.id)?.number
+      and change.before != change.after
+      and change.is_chosen == plan.choice.includes(change.id)
+      and (change.is_chosen or change.before is none)
+  })
+    and (every id: Text {
+      if plan.choice.includes(id) and not plan.changes_item(id) {
+        identical(@published(id), @history.at(plan.edition, id))
+      }
+    })
+    and every id: Text {
+      every target in @history.required_in(plan.edition, id) {
+        if plan.changes_item(id) { plan.changes_item(target) or @published(target) is not none }
+      }
+    }
+}
+
+// Whether a plan lists just the links and releases that it affects, and leaves out no draft.
+spec fn Catalog.lists_all_affected(self, plan: Restore) -> Bool {
+  (every link: Link {
+    plan.optional_links.has(link)
+      == (@would_have(plan, link.source) is some(revision)
+        and revision.optional.has(link.target)
+        and @would_withdraw(plan.edition, plan.choice, link.target))
+  })
+    and (every item: Text {
+      every target in @required_by_draft(item) {
+        if @would_withdraw(plan.edition, plan.choice, target)
+            or (@would_have(plan, target) is none and plan.drafts.has(target)) {
+          @would_withdraw(plan.edition, plan.choice, item) or plan.drafts.has(item)
+        }
+      }
+    })
+    and every id: ReleaseId {
+      plan.releases.has(id)
+        == (@release(id) is some(release) and any item, frozen in release.revisions {
+          plan.changes_item(item)
+            or any target in frozen.required { @would_withdraw(plan.edition, plan.choice, target) }
+        })
+    }
+}
+
+// Whether this lists the changed items so that each is chosen, or required by an earlier one.
+spec fn Catalog.explains_changes(self, plan: Restore, order: [Text]) -> Bool {
+  (every id: Text { order.has(id) == plan.changes_item(id) }) and every at, id in order {
+    plan.choice.includes(id)
+      or any i in 0..at { @history.required_in(plan.edition, order[i]).has(id) }
+  }
+}
+
+// Whether this lists the plan's drafts so that each requires an item that would go, or an earlier
+// one that would be unpublished.
+spec fn Catalog.explains_drafts(self, plan: Restore, order: [Text]) -> Bool {
+  (every id: Text { order.has(id) == plan.drafts.has(id) }) and every at, id in order {
+    not @would_withdraw(plan.edition, plan.choice, id) and any target in @required_by_draft(id) {
+      @would_withdraw(plan.edition, plan.choice, target)
+        or (@would_have(plan, target) is none and order[..at].has(target))
+    }
+  }
 }

@@ -98,6 +98,10 @@ pub fn Catalog.withdraw(edit self, plan: Withdrawal) -> Size fails WithdrawProbl
     result == old @history.latest + 1 and result == @history.latest
   }
 
+  claim if succeeds {
+    @edition(result) is some(edition) and edition.restored_from() is none
+  }
+
   // Nothing is withdrawn until all that relies on it has been listed.
   claim if succeeds { (old self).is_all_listed_in(plan) }
 
@@ -126,6 +130,7 @@ pub fn Catalog.withdraw(edit self, plan: Withdrawal) -> Size fails WithdrawProbl
   current = @plan_withdrawal(plan.id)
   if not current.lists_same_as(plan) or not @has_kept_items_of(plan) { fail :plan_is_out_of_date }
   @history.add_edition(removals<T>(plan))
+  proof only_changes_hold_up(old self, self)
   @history.latest
 }
 
@@ -278,7 +283,7 @@ fn without(items: [Text], gone: Set<Text>) -> List<Text> {
 
 // Returns the pending releases that hold an item that's changed, or require one that's gone.
 fn Catalog.releases_that_need(self, gone: Set<Text>, changed: Set<Text>) -> List<ReleaseId> {
-  claim has_no_repeats(result)
+  claim result.is_sorted() and has_no_repeats(result)
   claim every id: ReleaseId {
     result.has(id) == (@release(id) is some(release) and release.relies_on(gone, changed))
   }

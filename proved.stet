@@ -31,7 +31,12 @@ pub fn withdraw_twice(plan: Withdrawal, edit site: Catalog<Int>, edit later: Cat
 pub fn restore_twice(plan: Restore, edit site: Catalog<Int>, edit later: Catalog<Int>) {
   claim if (old later).continues(site) { fails }
 
+  spec was = site
   _ = site.restore(plan)
+
+  // The first change is one that the second call will find has been made since the planning.
+  spec id = plan.changes[0].id
+  prove not identical(site.published(id), was.published(id))
   _ = later.restore(plan)
 }
 

@@ -1,4 +1,4 @@
-// A small site goes live, is edited, and has its picture withdrawn.
+// A small site goes live, is edited, has its picture withdrawn, and gets it back.
 
 import editions { Catalog }
 
@@ -40,6 +40,12 @@ fn main() {
 
   // The withdrawal left the past as it was.
   print_edition(site, first)
+
+  // Restoring the page brings back the picture that it had, and not the blurry draft.
+  undo = site.plan_restore(first, :only(["birds"]))
+  Console.print("Restoring birds changes {undo.changes.map(change => change.id).join(", ")}")
+  third = site.restore(undo)
+  print_edition(site, third)
 }
 
 fn print_edition(site: Catalog<Content>, number: Size) {

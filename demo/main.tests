@@ -22,6 +22,11 @@ test "the demo tells its story" {
       birds: page("Birds of the marsh")
       heron: picture("heron.jpg")
       home: page("Welcome")
+    Restoring birds changes birds, heron
+    Edition 3
+      birds: page("Birds of the marsh")
+      heron: picture("heron.jpg")
+      home: page("Welcome")
 
     """
 }

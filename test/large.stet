@@ -38,6 +38,8 @@ fn main() {
   plan = timed("plan a withdrawal of them all", () => site.plan_withdrawal("item 0"))
   _ = timed("withdraw them all", () => site.withdraw(plan))
   again = site.freeze(["item {item_count - 1}"])  // A pending release is checked as it's read.
+  undo = timed("plan a restore of them all", () => site.plan_restore(1, :everything))
+  restored = timed("restore them all", () => site.restore(undo))
   saved = timed("write", () => json.encode(site))
   loaded = timed("read", () => json.decode<Catalog<Int>>(saved))
 
@@ -46,5 +48,8 @@ fn main() {
     and loaded.release(again)?.revisions.size == item_count
     and loaded.edition(501)?.get("item 0")?.content == 500
     and loaded.edition(small_releases + 2)?.ids() == []
+    and loaded.edition(restored)?.restored_from() == 1
+    and loaded.published("item 0")?.content == 0
+    and loaded.obstacle_to(again) is some(:restored(_))
   if not is_right { panic("the large catalog gave a wrong answer") }
 }

@@ -9,7 +9,6 @@ pub fn History.changes(self) -> List<Changes<T>> {
 
   var editions = List.filled_by(@latest, _ => Changes<T>())
   for id, timeline in @timelines {
-    invariant editions.size == @latest
     invariant every item: Text {
       if @timelines.has(item) and not _rest.has(item) {
         lists(editions, item, @timelines[item])

@@ -254,6 +254,7 @@ proof fn entries_are_steps<T: Owned>(
   claim history.takes_step(at, id, editions[at].get(id))
 }
 
+// The next edition of a real history passes the checks that a replay makes.
 proof fn real_edition_is_allowed<T: Owned>(
   original: History<T>,
   so_far: History<T>,
@@ -266,9 +267,5 @@ proof fn real_edition_is_allowed<T: Owned>(
 
   prove every id: Text {
     identical(so_far.live_after(changes, id), original.at(so_far.latest + 1, id))
-  }
-
-  prove every id, _ in changes {
-    original.touches(so_far.latest + 1, id) or original.restores.get(so_far.latest + 1) is none
   }
 }

@@ -1,7 +1,7 @@
 # editions
-Keeps working and published versions of linked items. It works out what must go live together, and
-what a withdrawal would break. It's a Stet package that works in memory, and uses no files, clock or
-network.
+Keeps working and published versions of linked items. It works out what must go live together, what
+a withdrawal would break, and what it takes to restore a past edition. It's a Stet package that works in
+memory, and uses no files, clock or network.
 
 Add it to your project with `stet add PATH/TO/THIS/FOLDER local/editions`.
 
@@ -22,6 +22,9 @@ fn main() {
   Console.print("edition {site.withdraw(plan)}")                 // edition 2
 
   Console.print(site.edition(1)?.get("heron")?.content else "nothing")  // heron.jpg
+
+  undo = site.plan_restore(1, :only(["birds"]))  // This brings back heron.jpg too, and not the draft.
+  Console.print("edition {site.restore(undo)}")  // edition 3
 }
 ```
 
@@ -42,9 +45,11 @@ An item has an id, which is any text. Each save of it is a `Revision`, with a `n
 | `publish(release)` | Publishes a release as the next edition, and returns its number. |
 | `obstacle_to(release)` | Says why `publish` would refuse it, if it would. |
 | `published(id)`, `latest_edition()` | Read what's live. |
-| `edition(number)` | Returns any edition, which has `get(id)` and `ids()`. Edition 0 is empty. |
+| `edition(number)` | Returns any edition, which has `get(id)`, `ids()` and `restored_from()`. Edition 0 is empty. |
 | `plan_withdrawal(id)` | Lists the published items, optional links, drafts and pending releases that rely on an item. |
 | `withdraw(plan)` | Withdraws the item and its `dependents` as the next edition. It fails if the plan is out of date. |
+| `plan_restore(edition, choice)` | Lists what it takes to put `:only(ids)`, or `:everything`, back as that edition had it. |
+| `restore(plan)` | Makes the plan's `changes` as the next edition, and returns its number. It fails if the plan is out of date. |
 
 Several releases can be in review at once. If other editions come out first, `publish` refuses a
 release in these cases. Discard it, and freeze a new one.
@@ -55,24 +60,48 @@ release in these cases. Discard it, and freeze a new one.
 | `:withdrawn(id)` | One of its own items was withdrawn, and is still unpublished. |
 | `:superseded(id)` | A newer revision of one of its items was published. |
 | `:already_satisfied(id)` | An item that it only pulled in was published, in an older revision. |
+| `:restored(id)` | A restore changed one of its items. The release is refused for good, even if that's undone. |
 
 `withdraw` refuses a plan as `:plan_is_out_of_date` if its lists are no longer right, or if the item or
 a dependent has been withdrawn, or published in another revision, since the edition that the plan is
 `based_on`. That holds even if the same revision is live again. A plan outlasts any other change, and
 saving and reading the catalog. If the item isn't published, the problem is `:not_published(id)`.
 
+A restore gives each chosen item the revision that the edition had, under its old number, or withdraws it
+if the edition had none. One that's already so is left alone. Unpublished items that the restored revisions
+require come back as that edition had them. Other live items, and all drafts, stay as they are. The plan
+has four sorted lists:
+
+| List | What's in it |
+|-|-|
+| `changes` | Each item that would change, with its revision numbers `before` and `after`, and whether it `is_chosen`. |
+| `optional_links` | The optional references from revisions that would be live afterward to items that it withdraws. |
+| `drafts` | The other items whose drafts require one that it withdraws, directly or through the drafts of items that would be unpublished. |
+| `releases` | The pending releases that hold an item that it changes, or require one that it withdraws. |
+
+`plan_restore` fails with `:no_such_edition(number)`, with `:nothing_to_change`, or with
+`:still_required(links)` if live items that weren't chosen require one that would be withdrawn. `restore`
+refuses a plan as `:plan_is_out_of_date` if the same request would now fail or give other lists, or if an
+edition since the one that it's `based_on` has changed an item among its `changes`, even if it was changed
+back. A plan outlasts any other change, and saving and reading the catalog.
+
 To keep a catalog, write it with `json.encode(site)` and read it with
-`json.decode<Catalog<Text>>(text)`, or use `bytes`. That includes past editions and pending releases,
-and works if your content has that format. A file holds each revision once, and its drafts, releases
-and editions name theirs by number. A revision that none of them has isn't written, and is dropped if
-it's read. You may indent the JSON. A `json.RawJson` then reads back with the new whitespace.
+`json.decode<Catalog<Text>>(text)`, or use `bytes`. That includes past editions, restores and pending
+releases, and works if your content has that format. A file holds each revision once, and its drafts,
+releases and editions name theirs by number. A revision that none of them has isn't written, and is
+dropped if it's read. You may indent the JSON. A `json.RawJson` then reads back with the new whitespace.
+
+Files from before the package had restores still open. Don't give a newer file to that older package,
+which refuses the bytes, and either refuses the JSON or forgets its restores.
 
 A catalog only reads back while its counters of revisions and of releases are at most 2^53.
 
 A file is refused as it's read if it has:
 - a number for which it holds no revision, or one item's revision used for another item
-- an edition that's empty, has a broken reference, takes a live item back to an older revision, or
-  withdraws an item that isn't live
+- an edition that's empty, has a broken reference, or withdraws an item that isn't live
+- an edition that takes a live item back to an older revision, and isn't a restore
+- a restore that isn't one of the editions, names an edition that isn't earlier, changes an item to
+  anything but what that edition had, or lists an item that it doesn't change
 - a pending release that has nothing chosen, lacks an item, has one that it didn't need, or has an
   older revision than was live when it was frozen
 - two revisions with one number, even if they're alike
@@ -80,22 +109,23 @@ A file is refused as it's read if it has:
 - a number or a release id that's under 1 or past its counter, or a counter that's negative or over 2^53.
 
 That isn't a checksum. Damage that leaves the file consistent, such as a change to a revision's content,
-isn't noticed. Nor is an item that comes back from a withdrawal in an older revision.
+isn't noticed. Nor is an item that comes back from a withdrawal in an older revision, or the lost record
+of a restore that took no live item back.
 
 ## Cost
 A release takes time in proportion to its own items and references, and an edition stores only what
-it changed. An edition's `ids()` looks at every item that was ever published. So does a withdrawal, and
-at every draft and pending release too.
+it changed. An edition's `ids()` looks at every item that was ever published. So does a withdrawal or
+a restore, and at every draft and pending release too.
 
 Writing and reading a catalog take time in proportion to its file, with one exception. When a revision
 is used again, the reader looks again at each of its required items that has been unpublished since the
-last use. That only adds up if many revisions each require many of the same items, and are withdrawn or
-frozen along with them over and over. With 200 items that all require each other, published and withdrawn
-200 times, a 1 MB file takes 0.7 s to read.
+last use. That only adds up if many revisions each require many of the same items, and are withdrawn,
+restored or frozen along with them over and over. With 200 items that all require each other, published and
+withdrawn 200 times, a 1 MB file takes 0.7 s to read.
 
 In test/large.stet, with a chain of 200,000 items and 100,000 editions, a small release takes under a
-microsecond. Releasing, withdrawing, writing or reading the whole catalog each takes about a second or
-less.
+microsecond. Releasing, withdrawing, restoring, writing or reading the whole catalog each takes about a
+second or less.
 
 ## What's proved
 These are proved for calls that return, with the demo's type of content or with Int. They hold for any
@@ -103,7 +133,9 @@ catalog that's read from a file too, even a damaged one. The package never looks
 
 **Editions**
 - No edition contains a required reference to an unpublished item, and none is empty.
-- No call changes a past edition.
+- No call changes a past edition, or which one it was restored from.
+- Only a restore takes a live item back to an older revision, and it only changes items to what an earlier
+  edition had.
 
 **Releases**
 - A release freezes the current drafts of the chosen items, and of just those unpublished items that
@@ -132,21 +164,36 @@ catalog that's read from a file too, even a damaged one. The package never looks
 - A catalog carries out a plan once at most, and takes down only revisions that have been live ever since
   it made that plan.
 
+**Restores**
+- `plan_restore` is refused just when there's no such edition, every chosen item is already so, or a live
+  item that wasn't chosen requires one that would go. The last problem lists just those references, sorted.
+- A plan's `changes` are just the chosen items that differ, and the unpublished ones that their restored
+  revisions require, directly or through each other. Its other three lists have just what the table above
+  says. All four are sorted, with no repeats.
+- `restore` is refused just when the same request would now be refused or give other lists, or an item
+  among its changes hasn't stayed the same from the plan's edition to the latest.
+- Otherwise it makes the next edition, which says where it was restored from. Every chosen item then reads
+  exactly as in that edition, and just the listed changes were made. It changes no draft, and no live item
+  that wasn't chosen, and gives no new problem to a release that wasn't listed.
+- A catalog carries out a plan once at most, and changes only items that have stayed the same ever since it
+  made that plan.
+- A release that was frozen before a restore, and holds an item that it changed, is never published.
+
 **Refusals and files**
-- A refused `freeze`, `publish` or `withdraw` changes nothing.
+- A refused `freeze`, `publish`, `withdraw` or `restore` changes nothing.
 - A catalog whose counters are at most 2^53 is never refused when it's read back from JSON or bytes, and
-  has the same drafts, pending releases, editions and counters. The proof, in proved.stet, is for Int
-  content. It converts the catalog to a `SavedCatalog`, encodes and decodes that, and converts it back.
-  That `encode` and `decode` of a `Catalog` take just those steps is only tested.
+  has the same drafts, pending releases, editions, restores and counters. The proof, in proved.stet, is
+  for Int content. It converts the catalog to a `SavedCatalog`, encodes and decodes that, and converts it
+  back. That `encode` and `decode` of a `Catalog` take just those steps is only tested.
 - A `SavedCatalog` that's made from a catalog holds each revision once, and none that no draft, pending
   release or edition has.
 - The checks on a file that has been decoded never panic. Nor do `needed_for`, `obstacle_to`,
-  `plan_withdrawal` or the conversion to a `SavedCatalog`.
+  `plan_withdrawal`, `plan_restore` or the conversion to a `SavedCatalog`.
 
 **Searches and lists**
 - The calls that follow references always end, whatever cycles there are: `needed_for`, `freeze`,
-  `obstacle_to`, `publish`, `plan_withdrawal`, `withdraw`, and converting to or from a `SavedCatalog`.
-  That says nothing of how long they take.
+  `obstacle_to`, `publish`, `plan_withdrawal`, `withdraw`, `plan_restore`, `restore`, and converting to or
+  from a `SavedCatalog`. That says nothing of how long they take.
 - `draft_ids`, `pending_releases` and an edition's `ids` are complete and sorted, with nothing extra and
   no repeats.
 
@@ -158,6 +205,9 @@ agreeing with the model. That and the other tests are all that check:
 - the problems' messages
 - the time to read a catalog, which test/reading_time.stet checks on random histories that are long, wide,
   or use large revisions many times
+- that restoring 200,000 items takes about as long as withdrawing them, which test/restoring_time.stet checks
+- that files from before there were restores open
+- that a file is refused, and not read some other way, if it misreports a restore
 - that other content than Int reads back, such as raw JSON, a NaN or a type with no `==`
 - that a file is refused if it holds a revision twice, lacks one, or gives one to another item. The claims
   on the whole reader only say that in the catalog that's read, a number stands for one item's revision.

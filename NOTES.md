@@ -1,7 +1,10 @@
 # Notes
 
 ## Open questions
-None.
+- Should an item be held back if it's unpublished, and one that stays requires it? The ticket's three
+  refusals don't cover that, so it's allowed. The new release is then refused as a broken reference
+  until the item is published, which keeps rule 1 and lets the rest go out as it was reviewed. The other
+  choice is a fourth refusal, which would leave the old release pending.
 
 ## Rules that must always hold
 1. No edition contains a required reference to an unpublished item.
@@ -20,11 +23,16 @@ None.
     were made. A live item that wasn't chosen never changes.
 11. A restore never breaks a required reference, or changes a draft or a past edition.
 12. A release that was frozen before a restore never publishes an item that the restore changed.
+13. Holding an item back gives a release that has only revisions that the old one had, and never that
+    item. If it's refused, it uses up no release id.
 
 ## Other rules
 - A reference names an item and not a revision, so any published version satisfies it. To send a newer
   draft of the target out too, choose it for the release.
-- A release that has gone stale is refused, and never adjusted.
+- A release that has gone stale is refused, and never adjusts itself. The editor can hold back the item
+  that's in the way.
+- A release that's made by holding an item back counts as frozen when the old one was. So a withdrawal
+  or a restore since then still stands in the way of the items that stay, as rule 12 needs.
 - An item's published dependents are withdrawn with it, in one edition.
 - A plan doesn't list optional references from drafts or pending releases.
 - A plan goes by edition numbers, so it's only for the catalog that made it, or a later state of that one.

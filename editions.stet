@@ -54,7 +54,8 @@ pub type Catalog<T: Owned> {
         and (@drafts.get(save.item) is not some(draft) or number <= draft.number)
     }
   }
-  // Every pending release is one that freeze could have made, under an id that's been given out.
+  // Every pending release is one that freeze could have made, less any items that were held back.
+  // Its id has been given out.
   claim @last_release >= 0
   claim every id, release in @releases {
     1 <= id <= @last_release and release.is_sound_in(@history)

@@ -112,6 +112,7 @@ proof fn same_entries_are_identical(a: SavedCatalog<Int>, b: SavedCatalog<Int>) 
     ours[i].key == theirs[i].key
       and ours[i].value.based_on == theirs[i].value.based_on
       and identical(ours[i].value.chosen.keys(), theirs[i].value.chosen.keys())
+      and identical(ours[i].value.held_back.keys(), theirs[i].value.held_back.keys())
       and identical(ours[i].value.revisions.entry_list(), theirs[i].value.revisions.entry_list())
   }
 
@@ -124,6 +125,10 @@ proof fn same_entries_are_identical(a: SavedCatalog<Int>, b: SavedCatalog<Int>) 
   // Without this step, the proof takes a long search.
   prove every i in 0..a.editions.size { identical(a.editions[i], b.editions[i]) }
   prove every i in 0..ours.size { identical(ours[i].value.chosen, theirs[i].value.chosen) }
+  prove every i in 0..ours.size {
+    identical(ours[i].value.held_back, theirs[i].value.held_back)
+  }
+
   prove every i in 0..ours.size {
     identical(ours[i].value.revisions, theirs[i].value.revisions)
   }

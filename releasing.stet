@@ -13,6 +13,9 @@ pub data Release<T: Owned> {
   revisions: Map<Text, Frozen<Revision<T>>>,
   // The number of the edition that was the latest when this was frozen.
   based_on: Size,
+  // The items that were frozen with these, and then held back. A revision here may still require
+  // one.
+  held_back: Set<Text> = Set(),
 }
 
 // Returns the items that would be in a release of the chosen ones. Those come first, and then the
@@ -150,16 +153,20 @@ fn Release.required_by(self, id: Str) -> [Text] {
   if @revisions.get(id) is some(frozen) { frozen.required } else { [] }
 }
 
-// Whether the release has all that its chosen items needed when it was frozen, and nothing else.
+// Whether the release has all that its chosen items needed when it was frozen, apart from what was
+// held back, and nothing else.
 spec fn Release.is_sound_in(self, history: History<T>) -> Bool {
   @based_on <= history.latest
     and not @chosen.is_empty()
     and (every id in @chosen { @revisions.has(id) })
+    and (every id in @held_back { not @revisions.has(id) })
     and (every id, frozen in @revisions {
       (history.at(@based_on, id) is not some(live)
           or (@chosen.has(id) and live.number <= frozen.number))
         and every target in frozen.required {
-          @revisions.has(target) or history.at(@based_on, target) is not none
+          @revisions.has(target)
+            or @held_back.has(target)
+            or history.at(@based_on, target) is not none
         }
     })
     and @needs_all_its_items()

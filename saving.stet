@@ -19,8 +19,15 @@ pub data SavedCatalog<T: Owned> {
   restores: Map<Size, Size> = Map(),
 }
 
-pub data SavedRelease { chosen: Set<Text>, revisions: Map<Text, Int>, based_on: Size }
+pub data SavedRelease {
+  chosen: Set<Text>,
+  revisions: Map<Text, Int>,
+  based_on: Size,
+  // Older files lack this.
+  held_back: Set<Text> = Set(),
+}
 
+SavedRelease is Json { omits_defaults = true }
 pub SavedCatalog<T: Json + Owned> is Json { omits_defaults = true }
 pub SavedCatalog<T: Bytes<For> + Owned> is Bytes
 
@@ -185,6 +192,7 @@ spec fn Release.is_written_as(self, saved: SavedRelease) -> Bool {
   identical(saved.chosen, @chosen)
     and are_numbers_of(saved.revisions, @revisions)
     and saved.based_on == @based_on
+    and identical(saved.held_back, @held_back)
 }
 
 spec fn stand_for_editions<T: Owned>(
@@ -220,6 +228,7 @@ spec fn Release.is_copy_of(self, original: Release<T>) -> Bool {
   identical(@chosen, original.chosen)
     and identical(@revisions.entry_list(), original.revisions.entry_list())
     and @based_on == original.based_on
+    and identical(@held_back, original.held_back)
 }
 
 fn store_editions<T: Owned>(edit saves: Saves<T>, editions: [Changes<T>]) -> List<Map<Text, Int?>> {
@@ -266,7 +275,12 @@ fn store_releases<T: Owned>(
     }
 
     revisions = store_revisions(edit saves, release.revisions)
-    saved[id] = SavedRelease { chosen: release.chosen, revisions, based_on: release.based_on }
+    saved[id] = SavedRelease {
+      chosen: release.chosen,
+      revisions,
+      based_on: release.based_on,
+      held_back: release.held_back,
+    }
   }
 
   saved
@@ -301,7 +315,12 @@ fn look_up_releases<T: Owned>(
       and agree_up_to(saved, releases, releases.size)
 
     revisions = try look_up_revisions(saves, release.revisions)
-    releases[id] = Release { chosen: release.chosen, revisions, based_on: release.based_on }
+    releases[id] = Release {
+      chosen: release.chosen,
+      revisions,
+      based_on: release.based_on,
+      held_back: release.held_back,
+    }
   }
 
   releases
@@ -364,10 +383,12 @@ fn Release.could_be_frozen_in(self, history: History<T>, requirements: Requireme
 
   not @chosen.is_empty()
     and @chosen.all(id => @revisions.has(id))
+    and @held_back.all(id => not @revisions.has(id))
     and @revisions.all((id, frozen) => {
       (history.at(@based_on, id) is not some(live)
           or (@chosen.has(id) and live.number <= frozen.number))
-        and @pulled_in_by(id, requirements).all(target => @revisions.has(target))
+        and @pulled_in_by(id, requirements)
+          .all(target => @revisions.has(target) or @held_back.has(target))
     })
     and @has_no_stray_item(requirements)
 }

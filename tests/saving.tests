@@ -202,6 +202,8 @@ type ReleaseDamage =
   | nothing_chosen
   | lacks_a_chosen_item
   | lacks_a_required_item
+  | lacks_more_than_was_held_back
+  | has_what_was_held_back
   | frozen_before_what_it_requires
   | pulled_in_a_live_item
   | older_than_what_was_live
@@ -219,6 +221,11 @@ test "a catalog is refused if it has a release that freeze couldn't have made" {
     :nothing_chosen => release.chosen.clear()
     :lacks_a_chosen_item => release.chosen.add("menu")
     :lacks_a_required_item => release.revisions.swap_remove("picture")
+    :lacks_more_than_was_held_back => {
+      release.revisions.swap_remove("picture")
+      release.held_back.add("left")
+    }
+    :has_what_was_held_back => release.held_back.add(each("page", "picture"))
     :frozen_before_what_it_requires => release.based_on = 0
     :pulled_in_a_live_item => release.revisions["menu"] = saved.drafts["menu"]
     :older_than_what_was_live => {
@@ -229,6 +236,19 @@ test "a catalog is refused if it has a release that freeze couldn't have made" {
   }
 
   expect not loads(saved)
+}
+
+test "a release may lack a required item that was held back, and can't be published without it" {
+  var saved = with_pending_page()
+  edit release = saved.releases[saved.last_release]
+  release.revisions.swap_remove("picture")
+  release.held_back.add("picture")
+  expect loads(saved)
+
+  site = json.decode<Catalog<Text>>(json.encode(saved))
+  expect site.stand_in().releases == saved.releases
+  expect site.obstacle_to(saved.last_release) is some(:broken_reference(link))
+    and link.target == "picture"
 }
 
 test "a release reads back with its revisions in any order" {

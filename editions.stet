@@ -3,6 +3,7 @@
 
 pub module
 
+part holding_back
 part problems
 part proofs/restoring
 part proofs/saving
@@ -71,11 +72,11 @@ pub type Catalog<T: Owned> {
   // Nothing else changes a draft.
   claim every method except [save_draft, discard_draft] { identical(@drafts, old @drafts) }
   // A release stays as it was frozen, for as long as it's pending.
-  claim every method except [discard_release, publish] {
+  claim every method except [discard_release, hold_back, publish] {
     every id, release in old @releases { identical(@releases.get(id), some(release)) }
   }
-  // Only freeze makes a release, and one that was published or discarded never comes back.
-  claim every method except [freeze] { @last_release == old @last_release }
+  // Nothing else makes a release, and one that's no longer pending never comes back.
+  claim every method except [freeze, hold_back] { @last_release == old @last_release }
   claim every method {
     every id, _ in @releases {
       (old @releases).has(id) or (id == @last_release and id > old @last_release)

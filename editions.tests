@@ -29,7 +29,9 @@ test "content doesn't have to be something that can be copied" {
   vault.save_draft("deed", Original { title: "Deed" })
   expect vault.draft("deed")?.content.title == "Deed"
 
-  release = vault.freeze(["deed"])
+  vault.save_draft("will", Original { title: "Will" })
+  both = vault.freeze(["deed", "will"])
+  release = vault.hold_back(both, "will")
   _ = vault.publish(release)
   _ = vault.withdraw(vault.plan_withdrawal("deed"))
   _ = vault.restore(vault.plan_restore(1, :everything))

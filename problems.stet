@@ -16,11 +16,28 @@ FreezeProblem is Shown {
   }
 }
 
-// All but the first mean that editions have come out since the release was frozen, and that it
-// would now do harm. It stays pending.
+// These are checked in this order.
+pub type HoldBackProblem =
+  | not_pending
+  | not_in_release(Text)
+  // This is the release's only chosen item.
+  | no_chosen_item_left(Text)
+
+HoldBackProblem is Shown {
+  fn text(self) -> Text {
+    match self {
+      :not_pending => "there's no such pending release"
+      :not_in_release(id) => "{id} isn't in the release"
+      :no_chosen_item_left(id) => "the release would have no chosen item without {id}"
+    }
+  }
+}
+
+// All but the first mean that the release would now do harm, because of what has been published or
+// held back since it was frozen. It stays pending.
 pub type PublishProblem =
   | not_pending
-  // A frozen revision requires an item that has been withdrawn.
+  // A frozen revision requires an item that has been withdrawn, or is held back and unpublished.
   | broken_reference(Link)
   // The release would bring back this item, which has been withdrawn.
   | withdrawn(Text)

@@ -90,7 +90,7 @@ pub fn Catalog.freeze(edit self, chosen: [Text]) -> ReleaseId fails FreezeProble
 
   release = Release {
     chosen: Set.of(chosen),
-    revisions: @drafts_of(ids),
+    revisions: revisions_of(ids, @drafts),
     based_on: @history.latest,
   }
 
@@ -111,7 +111,7 @@ pub fn Catalog.freeze(edit self, chosen: [Text]) -> ReleaseId fails FreezeProble
 // Returns a pending release, for review.
 pub fn Catalog.release(self, id: ReleaseId) -> read Release<T>? { @releases.get(id) }
 
-// Returns the releases that are frozen and not yet published or discarded, oldest first.
+// Returns the releases that are frozen and not yet published, discarded or replaced, by id.
 pub fn Catalog.pending_releases(self) -> List<ReleaseId> {
   claim result.is_sorted() and has_no_repeats(result)
   claim every id: ReleaseId { result.has(id) == (@release(id) is not none) }
@@ -129,12 +129,12 @@ pub fn Catalog.discard_release(edit self, id: ReleaseId) -> ignorable Bool {
   @releases.swap_remove(id) is not none
 }
 
-fn Catalog.drafts_of(self, ids: [Text]) -> Revisions<T> {
+fn revisions_of<T: Owned>(ids: [Text], source: Revisions<T>) -> Revisions<T> {
   claim every id: Text { result.has(id) == ids.has(id) }
-  claim every id in ids { identical(result.get(id), @drafts.get(id)) }
+  claim every id in ids { identical(result.get(id), source.get(id)) }
 
   var revisions = Revisions<T>()
-  for id in ids { revisions[id] = @drafts[id] }
+  for id in ids { revisions[id] = source[id] }
   revisions
 }
 

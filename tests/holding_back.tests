@@ -2,7 +2,7 @@
 
 import bytes
 import codec
-import editions { Catalog }
+import editions { Catalog, HoldBackProblem, ReleaseId }
 import json
 
 fn publish_now(edit site: Catalog<Text>, chosen: [Text]) -> ignorable Size {
@@ -10,8 +10,8 @@ fn publish_now(edit site: Catalog<Text>, chosen: [Text]) -> ignorable Size {
   site.publish(release)
 }
 
-// Edition 1 has birds 1. Release 2 has birds 4, walks 5 and news 6, and pulled in heron 2 and
-// map 3.
+// Edition 1 has birds 1. Release 2 has birds 4, walks 5 and news 6, which were chosen, and heron 2
+// and map 3, which were pulled in.
 fn in_review() -> Catalog<Text> {
   var site = Catalog<Text>.new()
   site.save_draft("birds", "Birds")
@@ -58,4 +58,114 @@ test "an older file with a pending release opens" {
 
 test "a release with nothing held back is written as the same JSON as before" {
   expect json.encode(in_review()) == old_json.join("")
+}
+
+const reviewed = ReleaseId(2)
+
+// Lists a release's items in order, each with its revision number. Those that were pulled in are in
+// parentheses.
+fn items_of(site: Catalog<Text>, id: ReleaseId) -> Text {
+  release = site.release(id) else panic("it isn't pending")
+  items = release.revisions.map((item, frozen) => {
+    if release.chosen.has(item) { "{item} {frozen.number}" } else { "({item} {frozen.number})" }
+  })
+
+  items.join(", ")
+}
+
+fn items_in(site: Catalog<Text>, number: Size) -> Text {
+  edition = site.edition(number) else panic("there's no such edition")
+  edition.ids().map(id => "{id} {edition.get(id)?.number else panic("it's listed")}").join(", ")
+}
+
+// Tries the catalog as it is, and as it's read back from each format.
+fn after_any_trip(site: Catalog<Text>) -> Catalog<Text> {
+  match each("none", "json", "bytes") {
+    "json" => json.decode<Catalog<Text>>(json.encode(site))
+    "bytes" => bytes.try_decode<Catalog<Text>>(bytes.encode(site)) else panic("it was refused")
+    else => site
+  }
+}
+
+test "case 1: a new release replaces the old one, and from an older file too" {
+  var site = if each(true, false) { in_review() } else { from_old_file() }
+  rest = site.hold_back(reviewed, "news")
+  expect Int(rest) == 3 and items_of(site, rest) == "birds 4, walks 5, (heron 2), (map 3)"
+  expect site.pending_releases() == [rest]
+  expect site.publish(reviewed) fails :not_pending
+  expect site.publish(rest) == 2
+  expect items_in(site, 2) == "birds 4, heron 2, map 3, walks 5"
+  expect site.draft("news")?.number == 6
+  expect publish_now(edit site, ["news"]) == 3
+}
+
+test "case 2: the rest stays as it was frozen, whatever has become of the drafts" {
+  var site = in_review()
+  expect site.save_draft("walks", "Unfinished") == 7
+  site.discard_draft("map")
+  site = after_any_trip(site)
+  rest = site.hold_back(reviewed, "birds")
+  site = after_any_trip(site)
+  expect Int(rest) == 3 and items_of(site, rest) == "walks 5, news 6, (map 3)"
+  expect site.publish(rest) == 2
+  expect items_in(site, 2) == "birds 1, map 3, news 6, walks 5"
+  expect site.draft("walks")?.number == 7
+}
+
+test "case 3: one item after another can be held back, but not the last that was chosen" {
+  var site = in_review()
+  third = site.hold_back(reviewed, "walks")
+  expect Int(third) == 3 and items_of(site, third) == "birds 4, news 6, (heron 2)"
+  fourth = site.hold_back(third, "birds")
+  expect Int(fourth) == 4 and items_of(site, fourth) == "news 6"
+  expect site.release(fourth)?.held_back.keys() == ["walks", "birds"]
+  expect site.hold_back(fourth, "news") fails :no_chosen_item_left("news")
+  expect site.pending_releases() == [fourth]
+}
+
+test "case 4: a refused call changes nothing, and uses up no id" {
+  var site = in_review()
+  expect site.hold_back(ReleaseId(1), "nobody") fails :not_pending
+  expect site.hold_back(reviewed, "nobody") fails :not_in_release("nobody")
+  expect json.encode(site) == json.encode(in_review())
+  expect site.freeze(["news"]) == ReleaseId(3)
+}
+
+test "case 5: the rest can go out after an urgent fix to the item" {
+  var site = in_review()
+  expect site.save_draft("birds", "Fixed") == 7
+  expect publish_now(edit site, ["birds"]) == 2
+  expect site.publish(reviewed) fails :superseded("birds")
+  rest = site.hold_back(reviewed, "birds")
+  expect Int(rest) == 4 and site.publish(rest) == 3
+  expect items_in(site, 3) == "birds 7, map 3, news 6, walks 5"
+}
+
+test "case 6: a plan that listed the old release is out of date" {
+  var site = in_review()
+  plan = site.plan_withdrawal("birds")
+  expect plan.releases == [reviewed]
+  _ = site.hold_back(reviewed, "news")
+  expect site.withdraw(plan) fails :plan_is_out_of_date
+  expect site.plan_withdrawal("birds").releases == [ReleaseId(3)]
+}
+
+test "case 7: items that only require each other don't stay" {
+  var site = Catalog<Text>.new()
+  site.save_draft("logo", "")
+  site.save_draft("prices", "", required: ["terms"])
+  site.save_draft("terms", "", required: ["prices"])
+  site.save_draft("shop", "", required: ["prices", "logo"])
+  site.save_draft("about", "", required: ["logo"])
+  all = site.freeze(["shop", "about"])
+  expect site.release(all)?.revisions.size == 5
+  rest = site.hold_back(all, "shop")
+  expect Int(rest) == 2 and items_of(site, rest) == "about 5, (logo 1)"
+}
+
+test "a problem's message names the item" {
+  expect "{HoldBackProblem.not_pending}" == "there's no such pending release"
+  expect "{HoldBackProblem.not_in_release("a")}" == "a isn't in the release"
+  expect "{HoldBackProblem.no_chosen_item_left("a")}"
+    == "the release would have no chosen item without a"
 }

@@ -2,7 +2,7 @@
 
 import bytes
 import codec
-import editions { Catalog, HoldBackProblem, ReleaseId }
+import editions { Catalog, HoldBackProblem, Link, ReleaseId }
 import json
 
 fn publish_now(edit site: Catalog<Text>, chosen: [Text]) -> ignorable Size {
@@ -161,6 +161,121 @@ test "case 7: items that only require each other don't stay" {
   expect site.release(all)?.revisions.size == 5
   rest = site.hold_back(all, "shop")
   expect Int(rest) == 2 and items_of(site, rest) == "about 5, (logo 1)"
+}
+
+test "what stays is listed nearest first, by the routes that are left" {
+  var site = Catalog<Text>.new()
+  for id in ["far", "near"] { site.save_draft(id, "") }
+  site.save_draft("middle", "", required: ["far"])
+  site.save_draft("short", "", required: ["far"])
+  site.save_draft("long", "", required: ["middle", "near"])
+  site.save_draft("also", "", optional: ["far"])
+  all = site.freeze(["short", "long", "also"])
+  site = after_any_trip(site)
+  rest = site.hold_back(all, "short")
+  expect items_of(site, rest) == "long 5, also 6, (middle 3), (near 2), (far 1)"
+}
+
+test "a file whose revisions were sorted gives the same order" {
+  var site = json.decode<Catalog<Text>>(
+    old_json.join("").replace(
+      `{"birds":4,"walks":5,"news":6,"heron":2,"map":3}`,
+      `{"birds":4,"heron":2,"map":3,"news":6,"walks":5}`,
+    )
+  )
+
+  expect items_of(site, reviewed) == "birds 4, (heron 2), (map 3), news 6, walks 5"
+  rest = site.hold_back(reviewed, "birds")
+  expect items_of(site, rest) == "walks 5, news 6, (map 3)"
+}
+
+test "the last chosen item can't be held back, even if pulled-in items would be left" {
+  var site = in_review()
+  birds = site.freeze(["birds"])
+  before = json.encode(site)
+  expect site.hold_back(birds, "birds") fails :no_chosen_item_left("birds")
+  expect json.encode(site) == before
+}
+
+test "a release waits for an unpublished item that it requires, chosen or not" {
+  var site = in_review()
+  site.save_draft("license", "")
+  site.save_draft("map", "map.png", required: ["license"])
+  all = site.freeze(each(["walks", "news"], ["walks", "news", "map"]))
+  without_map = site.hold_back(all, "map")
+  expect items_of(site, without_map) == "walks 5, news 6"
+  rest = site.hold_back(without_map, "news")
+  site = after_any_trip(site)
+  expect site.publish(rest) fails :broken_reference(link)
+    and link == Link { source: "walks", target: "map" }
+  expect items_of(site, reviewed) == items_of(in_review(), reviewed)
+
+  expect site.save_draft("map", "better.png") == 9
+  publish_now(edit site, ["map"])
+  site = after_any_trip(site)
+  expect site.publish(rest) == 3 and items_in(site, 3) == "birds 1, map 9, walks 5"
+}
+
+test "the rest can go out after an urgent fix to an item that was pulled in" {
+  var site = in_review()
+  expect site.save_draft("heron", "fixed.jpg") == 7
+  publish_now(edit site, ["heron"])
+  expect site.publish(reviewed) fails :superseded("heron")
+  rest = site.hold_back(reviewed, "heron")
+  site = after_any_trip(site)
+  expect site.publish(rest) == 3
+  expect items_in(site, 3) == "birds 4, heron 7, map 3, news 6, walks 5"
+}
+
+test "a pulled-in item stays even if it has been published since" {
+  var site = in_review()
+  site.save_draft("heron", "fixed.jpg")
+  publish_now(edit site, ["heron"])
+  rest = site.hold_back(reviewed, "news")
+  site = after_any_trip(site)
+  expect items_of(site, rest) == "birds 4, walks 5, (heron 2), (map 3)"
+  expect site.publish(rest) fails :superseded("heron")
+}
+
+test "nothing is pulled in for a required item that has been withdrawn since" {
+  var site = in_review()
+  walks = site.freeze(["walks", "news"])
+  _ = site.withdraw(site.plan_withdrawal("birds"))
+  rest = site.hold_back(walks, "news")
+  site = after_any_trip(site)
+  expect items_of(site, rest) == "walks 5, (map 3)"
+  expect site.publish(rest) fails :broken_reference(link) and link.target == "birds"
+}
+
+test "holding another item back doesn't bring back one that was withdrawn during the review" {
+  var site = in_review()
+  _ = site.withdraw(site.plan_withdrawal("birds"))
+  rest = site.hold_back(reviewed, "news")
+  site = after_any_trip(site)
+  expect site.publish(rest) fails :withdrawn("birds")
+}
+
+test "a restored item stops the release until that very item is held back" {
+  var site = in_review()
+  publish_now(edit site, ["news"])
+  _ = site.restore(site.plan_restore(1, :only(["news"])))
+  third = site.hold_back(reviewed, "birds")
+  site = after_any_trip(site)
+  expect site.publish(third) fails :restored("news")
+  fourth = site.hold_back(third, "news")
+  expect site.publish(fourth) == 4 and items_in(site, 4) == "birds 1, map 3, walks 5"
+}
+
+test "a restore's plan lists the new release, and not for an item that was held back" {
+  var site = in_review()
+  publish_now(edit site, ["news"])
+  plan = site.plan_restore(1, :only(["news"]))
+  third = site.hold_back(reviewed, "birds")
+  expect site.restore(plan) fails :plan_is_out_of_date
+  expect site.plan_restore(1, :only(["news"])).releases == [third]
+  fourth = site.hold_back(third, "news")
+  expect site.plan_restore(1, :only(["news"])).releases == []
+  expect site.discard_release(fourth) and site.pending_releases() == []
 }
 
 test "a problem's message names the item" {

@@ -3,8 +3,8 @@
 
 import bytes
 import editions {
-  Catalog, Change, Choice, Link, PublishProblem, ReleaseId, Restore, RestoreProblem, Revision,
-  SavedCatalog, Withdrawal,
+  Catalog, Change, Choice, HoldBackProblem, Link, PublishProblem, ReleaseId, Restore,
+  RestoreProblem, Revision, SavedCatalog, Withdrawal,
 }
 import json
 import random
@@ -17,6 +17,7 @@ type Step =
   | discard_draft(Item)
   | freeze(List<Item>)
   | discard_release(u8)
+  | hold_back(u8, Item)
   | publish(u8)
   | plan(Item)
   | withdraw(u8)
@@ -28,7 +29,13 @@ type Step =
 
 type Items = Map<Text, Revision<Int>>
 
-data Pending { chosen: List<Text>, items: Items, order: List<Text>, editions_then: Size }
+data Pending {
+  chosen: List<Text>,
+  items: Items,
+  order: List<Text>,
+  editions_then: Size,
+  held_back: Set<Text> = Set(),
+}
 
 data Breakage { gone: Set<Text>, links: Set<Link>, drafts: Set<Text>, releases: Set<ReleaseId> }
 
@@ -54,6 +61,32 @@ fn Model.needed(self, chosen: [Text], published: Items) -> Set<Text> {
   }
 
   needed
+}
+
+// What's left of a release without the item.
+fn Model.held_back(self, id: ReleaseId, item: Str) -> Pending fails HoldBackProblem {
+  release = @pending.get(id) else fail :not_pending
+  if not release.items.has(item) { fail :not_in_release(item) }
+  chosen = release.chosen.filter(other => other != item)
+  if chosen.is_empty() { fail :no_chosen_item_left(item) }
+
+  // Each pass adds the items that are one reference further from the chosen ones.
+  var staying = Set.of(chosen)
+  for _ in Item.all {
+    for source in staying.keys() {
+      for target in release.items[source].required {
+        if target != item and release.items.has(target) { staying.add(target) }
+      }
+    }
+  }
+
+  Pending {
+    chosen,
+    items: release.items.filter((other, _) => staying.has(other)),
+    order: staying.keys(),
+    editions_then: release.editions_then,
+    held_back: release.held_back.union(Set.of([Text(item)])),
+  }
 }
 
 fn is_whole(items: Items) -> Bool {
@@ -267,6 +300,7 @@ fn Trial.take_step(edit self, step: Step) {
     :discard_release(pick) => if recent(@releases, pick) is some(id) {
       expect @site.discard_release(id) == (@model.pending.swap_remove(id) is not none)
     }
+    :hold_back(pick, item) => if recent(@releases, pick) is some(id) { @hold_back(id, item.name) }
     :publish(pick) => if recent(@releases, pick) is some(id) { @publish(id) }
     :plan(item) => @plan(item.name)
     :withdraw(pick) => if recent(@plans, pick) is some(planned) { @withdraw(planned) }
@@ -315,6 +349,30 @@ fn Trial.freeze(edit self, chosen: List<Text>) {
   order = @site.needed_for(chosen)
   @model.pending[id] = Pending { chosen, items, order, editions_then: @model.editions.size }
   @releases.push(id)
+}
+
+fn Trial.hold_back(edit self, id: ReleaseId, item: Str) {
+  before = json.encode(@site)
+  expected = @model.held_back(id, item) catch problem {
+    expect @site.hold_back(id, item) fails given and given == problem
+    expect json.encode(@site) == before
+    @outcomes.add(match problem {
+      :not_pending => "nothing to hold back from"
+      :not_in_release(_) => "not in release"
+      :no_chosen_item_left(_) => "no chosen item left"
+    })
+
+    return
+  }
+
+  next = ReleaseId(Int(@site.stand_in().last_release) + 1)
+  expect @site.hold_back(id, item) == next and not @releases.has(next)
+  is_required = expected.items.any((_, frozen) => frozen.required.has(item))
+  @outcomes.add(if is_required { "held back a required item" } else { "held back a spare item" })
+  if expected.items.size + 1 < @model.pending[id].items.size { @outcomes.add("more went too") }
+  @model.pending.swap_remove(id)
+  @model.pending[next] = expected
+  @releases.push(next)
 }
 
 fn Trial.publish(edit self, id: ReleaseId) {
@@ -430,6 +488,7 @@ fn Trial.compare(self) {
   for id, frozen in @model.pending {
     release = @site.release(id) else panic("the release is gone")
     expect release.chosen == Set.of(frozen.chosen) and release.based_on == frozen.editions_then - 1
+    expect release.held_back == frozen.held_back
     expect release.revisions.size == frozen.items.size and release.revisions.keys() == frozen.order
     expect (@site.obstacle_to(id) is none) == @model.problems_with(id).is_empty()
     expect release.revisions.all((item, revision) => frozen.items.get(item) == revision.value)
@@ -457,7 +516,7 @@ fn random_items(edit rng: random.Rng, count: Size) -> List<Item> {
 fn random_step(edit rng: random.Rng) -> Step {
   item = random_items(edit rng, 1)[0]
   (few, pick) = (rng.below(3), u8(rng.below(4)))
-  match rng.below(28) {
+  match rng.below(32) {
     0..=5 => :save(item, random_items(edit rng, few), random_items(edit rng, 1))
     6 => :discard_draft(item)
     7..=10 => :freeze([item] + random_items(edit rng, few / 2))
@@ -468,7 +527,8 @@ fn random_step(edit rng: random.Rng) -> Step {
     20 => :plan_restore(u8(rng.below(8)), none)
     21..=22 => :plan_restore(u8(rng.below(8)), [item] + random_items(edit rng, few))
     23..=25 => :restore(pick / 2)
-    26 => :reload_json
+    26..=29 => :hold_back(pick / 2, item)
+    30 => :reload_json
     else => :reload_bytes
   }
 }
@@ -478,11 +538,11 @@ test "long runs agree with the model, and meet every outcome" {
   var outcomes = Set<Text>()
   for seed in 0..300 {
     var rng = random.new(u64(seed)), trial = Trial {}
-    for _ in 0..150 { trial.take_step(random_step(edit rng)) }
+    for _ in 0..175 { trial.take_step(random_step(edit rng)) }
     outcomes.add_all(trial.outcomes)
   }
 
-  expect outcomes.size == 18
+  expect outcomes.size == 24
 }
 
 // Changes one digit to another, or one item's name to another's.
@@ -526,6 +586,7 @@ fn Trial.resume(take site: Catalog<Int>, file: SavedCatalog<Int>) -> Trial {
       items: as_items(release.revisions, held),
       order: release.revisions.keys(),
       editions_then: release.based_on + 1,
+      held_back: release.held_back,
     }
   }
 

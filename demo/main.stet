@@ -9,10 +9,11 @@ fn main() {
   site.save_draft("heron", :picture("heron.jpg"))
   site.save_draft("birds", :page("Birds of the marsh"), required: ["heron"])
   site.save_draft("home", :page("Welcome"), optional: ["birds"])
+  site.save_draft("shop", :page("Coming soon"))
 
   // The page can't go live without its picture, so the release takes that too.
-  launch = site.freeze(["home", "birds"])
-  if site.release(launch) is some(review) {
+  proposed = site.freeze(["home", "birds", "shop"])
+  if site.release(proposed) is some(review) {
     for id, revision in review.revisions {
       reason = if review.chosen.has(id) { "chosen" } else { "pulled in" }
       Console.print("Review {id} ({reason}): {revision.content}")
@@ -21,6 +22,9 @@ fn main() {
 
   // This edit comes after the freeze, so it stays a draft.
   site.save_draft("heron", :picture("blurry.jpg"))
+
+  // The shop fails its review, and the rest goes out as it was frozen.
+  launch = site.hold_back(proposed, "shop")
   first = site.publish(launch)
   print_edition(site, first)
 

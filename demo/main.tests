@@ -7,6 +7,7 @@ test "the demo tells its story" {
   expect stdout.out.utf8_lossy() == """
     Review home (chosen): page("Welcome")
     Review birds (chosen): page("Birds of the marsh")
+    Review shop (chosen): page("Coming soon")
     Review heron (pulled in): picture("heron.jpg")
     Edition 1
       birds: page("Birds of the marsh")

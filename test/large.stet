@@ -38,6 +38,10 @@ fn main() {
   plan = timed("plan a withdrawal of them all", () => site.plan_withdrawal("item 0"))
   _ = timed("withdraw them all", () => site.withdraw(plan))
   again = site.freeze(["item {item_count - 1}"])  // A pending release is checked as it's read.
+  site.save_draft("extra", 0)
+  with_extra = site.freeze(["extra", "item {item_count - 1}"])
+  whole = timed("hold back one, and keep the chain", () => site.hold_back(with_extra, "extra"))
+  half = timed("hold back the chain's middle", () => site.hold_back(whole, "item {item_count / 2}"))
   undo = timed("plan a restore of them all", () => site.plan_restore(1, :everything))
   restored = timed("restore them all", () => site.restore(undo))
   saved = timed("write", () => json.encode(site))
@@ -46,6 +50,7 @@ fn main() {
   is_right = plan.dependents.size == item_count - 1
     and loaded.edition(1)?.ids().size == item_count
     and loaded.release(again)?.revisions.size == item_count
+    and loaded.release(half)?.revisions.size == item_count / 2  // Those above it, and item 0.
     and loaded.edition(501)?.get("item 0")?.content == 500
     and loaded.edition(small_releases + 2)?.ids() == []
     and loaded.edition(restored)?.restored_from() == 1

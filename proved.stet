@@ -77,6 +77,22 @@ pub fn publish_after_restore(
   _ = later.publish(id)
 }
 
+// Holding an item back is no way around that. What's left of the release never undoes the restore.
+pub fn publish_rest_after_restore(
+  id: ReleaseId,
+  held: Str,
+  plan: Restore,
+  edit site: Catalog<Int>,
+) {
+  claim if succeeds {
+    every change in plan.changes { site.published(change.id)?.number == change.after }
+  }
+
+  _ = site.restore(plan)
+  rest = site.hold_back(id, held)
+  _ = site.publish(rest)
+}
+
 // A catalog reads back as it was written. This and through_bytes take the steps that a format takes
 // for a type that has a stand-in, since a proof can't follow json.encode through one.
 pub fn through_json(catalog: Catalog<Int>) -> Catalog<Int>? {

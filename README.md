@@ -28,7 +28,7 @@ fn main() {
 }
 ```
 
-demo/main.stet is a longer example, which also reviews a release.
+demo/main.stet is a longer example, which also reviews a release and holds an item back from it.
 
 ## Calls
 An item has an id, which is any text. Each save of it is a `Revision`, with a `number`, its
@@ -42,6 +42,7 @@ An item has an id, which is any text. Each save of it is a `Revision`, with a `n
 | `needed_for(ids)` | Lists those items, and the unpublished ones that must accompany them. |
 | `freeze(ids)` | Freezes those drafts as a pending release, and returns its id. It fails if any has no draft. |
 | `release(id)`, `pending_releases()`, `discard_release(id)` | Review, list and drop pending releases. |
+| `hold_back(release, id)` | Replaces a pending release with one that lacks the item, and returns the new one's id. |
 | `publish(release)` | Publishes a release as the next edition, and returns its number. |
 | `obstacle_to(release)` | Says why `publish` would refuse it, if it would. |
 | `published(id)`, `latest_edition()` | Read what's live. |
@@ -52,15 +53,21 @@ An item has an id, which is any text. Each save of it is a `Revision`, with a `n
 | `restore(plan)` | Makes the plan's `changes` as the next edition, and returns its number. It fails if the plan is out of date. |
 
 Several releases can be in review at once. If other editions come out first, `publish` refuses a
-release in these cases. Discard it, and freeze a new one.
+release in these cases. Hold back the item that's in the way, or discard the release and freeze a new one.
 
 | Problem | What happened since the freeze |
 |-|-|
-| `:broken_reference(link)` | Something that it requires was withdrawn, and is still unpublished. |
+| `:broken_reference(link)` | Something that it requires was withdrawn or held back, and is still unpublished. |
 | `:withdrawn(id)` | One of its own items was withdrawn, and is still unpublished. |
 | `:superseded(id)` | A newer revision of one of its items was published. |
 | `:already_satisfied(id)` | An item that it only pulled in was published, in an older revision. |
 | `:restored(id)` | A restore changed one of its items. The release is refused for good, even if that's undone. |
+
+`hold_back` keeps the other chosen items, and the pulled-in ones that they require, directly or through
+others that stay. They keep their frozen revisions, and come in the order that a freeze would give. The new
+release counts as frozen when the old one was, and its `held_back` names each item that has been held back
+since. If what stays requires one of those, the release can't go out while that item is unpublished. The
+call fails with the first of `:not_pending`, `:not_in_release(id)` and `:no_chosen_item_left(id)` that's true.
 
 `withdraw` refuses a plan as `:plan_is_out_of_date` if its lists are no longer right, or if the item or
 a dependent has been withdrawn, or published in another revision, since the edition that the plan is
@@ -91,8 +98,8 @@ releases, and works if your content has that format. A file holds each revision 
 releases and editions name theirs by number. A revision that none of them has isn't written, and is
 dropped if it's read. You may indent the JSON. A `json.RawJson` then reads back with the new whitespace.
 
-Files from before the package had restores still open. Don't give a newer file to that older package,
-which refuses the bytes, and either refuses the JSON or forgets its restores.
+Files from before the package had restores, or `hold_back`, still open. Don't give a newer file to an older
+package, which refuses the bytes, and either refuses the JSON or forgets its restores and what was held back.
 
 A catalog only reads back while its counters of revisions and of releases are at most 2^53.
 
@@ -102,8 +109,8 @@ A file is refused as it's read if it has:
 - an edition that takes a live item back to an older revision, and isn't a restore
 - a restore that isn't one of the editions, names an edition that isn't earlier, changes an item to
   anything but what that edition had, or lists an item that it doesn't change
-- a pending release that has nothing chosen, lacks an item, has one that it didn't need, or has an
-  older revision than was live when it was frozen
+- a pending release that has nothing chosen, lacks an item that wasn't held back, has one that was or that
+  it didn't need, or has an older revision than was live when it was frozen
 - two revisions with one number, even if they're alike
 - a draft that's older than another revision of its item
 - a number or a release id that's under 1 or past its counter, or a counter that's negative or over 2^53.
@@ -113,9 +120,9 @@ isn't noticed. Nor is an item that comes back from a withdrawal in an older revi
 of a restore that took no live item back.
 
 ## Cost
-A release takes time in proportion to its own items and references, and an edition stores only what
-it changed. An edition's `ids()` looks at every item that was ever published. So does a withdrawal or
-a restore, and at every draft and pending release too.
+A release takes time in proportion to its own items and references, as does holding one of them back. An
+edition stores only what it changed. An edition's `ids()` looks at every item that was ever
+published. So does a withdrawal or a restore, and at every draft and pending release too.
 
 Writing and reading a catalog take time in proportion to its file, with one exception. When a revision
 is used again, the reader looks again at each of its required items that has been unpublished since the
@@ -125,7 +132,7 @@ withdrawn 200 times, a 1 MB file takes 0.7 s to read.
 
 In test/large.stet, with a chain of 200,000 items and 100,000 editions, a small release takes under a
 microsecond. Releasing, withdrawing, restoring, writing or reading the whole catalog each takes about a
-second or less.
+second or less, and holding an item back from a release of all of it takes about a tenth of that.
 
 ## What's proved
 These are proved for calls that return, with the demo's type of content or with Int. They hold for any
@@ -143,12 +150,22 @@ catalog that's read from a file too, even a damaged one. The package never looks
 - `freeze` is refused just when nothing is chosen or a draft is missing, and lists the missing ones.
 - A pending release never changes. Publishing it makes the next edition, with exactly its revisions
   and every other item as it was.
-- Only `freeze` makes a release, and one that was published or discarded is never pending again.
+- Only `freeze` and `hold_back` make a release, and one that was published, discarded or replaced is never
+  pending again.
 - Publishing never takes a live item back to an older revision, changes anything about a live item that
   wasn't chosen, or brings back one that was withdrawn during the review.
 - `publish` is refused just when the release isn't pending or has a problem in the table above, and the
   problem is true of the items that it names. A release that was just frozen is never refused.
 - Each save gets a higher revision number than any before it, and each release a higher id.
+
+**Holding back**
+- The new release has only revisions that the old one had, and never the item that was held back. It has
+  the other chosen items, still chosen, and just the pulled-in ones that they require, directly or through
+  others that stay.
+- It gets the next id, and the old one is no longer pending. No draft, edition or other release changes.
+- `hold_back` is refused just when one of its three problems is true, and with the first of them.
+- Whatever stood in the way of publishing an item that stays still does. The only new problem can be a
+  broken reference to the item that was held back.
 
 **Withdrawals**
 - A plan lists all of these, each once, and nothing else:
@@ -180,7 +197,7 @@ catalog that's read from a file too, even a damaged one. The package never looks
 - A release that was frozen before a restore, and holds an item that it changed, is never published.
 
 **Refusals and files**
-- A refused `freeze`, `publish`, `withdraw` or `restore` changes nothing.
+- A refused `freeze`, `hold_back`, `publish`, `withdraw` or `restore` changes nothing, and uses up no id.
 - A catalog whose counters are at most 2^53 is never refused when it's read back from JSON or bytes, and
   has the same drafts, pending releases, editions, restores and counters. The proof, in proved.stet, is
   for Int content. It converts the catalog to a `SavedCatalog`, encodes and decodes that, and converts it
@@ -191,7 +208,7 @@ catalog that's read from a file too, even a damaged one. The package never looks
   `plan_withdrawal`, `plan_restore` or the conversion to a `SavedCatalog`.
 
 **Searches and lists**
-- The calls that follow references always end, whatever cycles there are: `needed_for`, `freeze`,
+- The calls that follow references always end, whatever cycles there are: `needed_for`, `freeze`, `hold_back`,
   `obstacle_to`, `publish`, `plan_withdrawal`, `withdraw`, `plan_restore`, `restore`, and converting to or
   from a `SavedCatalog`. That says nothing of how long they take.
 - `draft_ids`, `pending_releases` and an edition's `ids` are complete and sorted, with nothing extra and
@@ -201,12 +218,12 @@ catalog that's read from a file too, even a damaged one. The package never looks
 tests/model.tests compares the package with a slow model, over generated steps and long random runs that
 reload the catalog through both formats. It also damages files, and expects any that's accepted to go on
 agreeing with the model. That and the other tests are all that check:
-- the order of the other lists, such as nearest first
+- the order of the other lists, such as nearest first, and of a release's items after one is held back
 - the problems' messages
 - the time to read a catalog, which test/reading_time.stet checks on random histories that are long, wide,
   or use large revisions many times
 - that restoring 200,000 items takes about as long as withdrawing them, which test/restoring_time.stet checks
-- that files from before there were restores open
+- that files from before restores, or from before `hold_back`, open
 - that a file is refused, and not read some other way, if it misreports a restore
 - that other content than Int reads back, such as raw JSON, a NaN or a type with no `==`
 - that a file is refused if it holds a revision twice, lacks one, or gives one to another item. The claims

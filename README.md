@@ -105,7 +105,7 @@ A catalog only reads back while its counters of revisions and of releases are at
 
 A file is refused as it's read if it has:
 - a number for which it holds no revision, or one item's revision used for another item
-- an edition that's empty, has a broken reference, or withdraws an item that isn't live
+- an edition that names no item, has a broken reference, or withdraws an item that isn't live
 - an edition that takes a live item back to an older revision, and isn't a restore
 - a restore that isn't one of the editions, names an edition that isn't earlier, changes an item to
   anything but what that edition had, or lists an item that it doesn't change
@@ -135,11 +135,16 @@ microsecond. Releasing, withdrawing, restoring, writing or reading the whole cat
 second or less, and holding an item back from a release of all of it takes about a tenth of that.
 
 ## What's proved
-These are proved for calls that return, with the demo's type of content or with Int. They hold for any
-catalog that's read from a file too, even a damaged one. The package never looks at content.
+These rules are proved for calls that return. The proofs use Int or the demo's type as the content, which
+the package never looks at.
+
+A catalog that's read from a file keeps the rules too, but it only knows the past that the file tells. After
+you go back to a backup, numbers and ids are given out again, so a plan or a release id from before may act
+on other work. And if a damaged file has lost the record of a restore, that restore stops no release.
 
 **Editions**
-- No edition contains a required reference to an unpublished item, and none is empty.
+- No edition contains a required reference to an unpublished item.
+- Every edition after 0 publishes or withdraws something, though it may leave nothing live.
 - No call changes a past edition, or which one it was restored from.
 - Only a restore takes a live item back to an older revision, and it only changes items to what an earlier
   edition had.
@@ -162,7 +167,8 @@ catalog that's read from a file too, even a damaged one. The package never looks
 - The new release has only revisions that the old one had, and never the item that was held back. It has
   the other chosen items, still chosen, and just the pulled-in ones that they require, directly or through
   others that stay.
-- It gets the next id, and the old one is no longer pending. No draft, edition or other release changes.
+- The new release gets the next id, and the old one is no longer pending. No draft, edition or other release
+  changes.
 - `hold_back` is refused just when one of its three problems is true, and with the first of them.
 - Whatever stood in the way of publishing an item that stays still does. The only new problem can be a
   broken reference to the item that was held back.
@@ -174,21 +180,23 @@ catalog that's read from a file too, even a damaged one. The package never looks
   - `drafts`: the other items whose drafts require one that goes, directly or through the drafts of
     unpublished items
   - `releases`: the pending releases that hold or require one that goes.
-- `withdraw` is refused just when the item isn't published, any of the four lists has other members than
-  it would now, or the item or a dependent hasn't had one revision from the plan's edition to the latest.
-  It withdraws the item and its `dependents` and nothing else, and gives no new problem to a release that
-  wasn't listed.
+- `withdraw` is refused just when the item isn't published, a new plan would list other things, or the item
+  or a dependent has been withdrawn or published in another revision since the planning.
+- Otherwise it withdraws the item and its `dependents` and nothing else, and gives no new problem to a
+  release that wasn't listed.
 - A catalog carries out a plan once at most, and takes down only revisions that have been live ever since
   it made that plan.
 
 **Restores**
-- `plan_restore` is refused just when there's no such edition, every chosen item is already so, or a live
-  item that wasn't chosen requires one that would go. The last problem lists just those references, sorted.
+- `plan_restore` is refused just when there's no such edition, every chosen item is already as that edition
+  had it, or a live item that wasn't chosen requires one that would go. The last problem lists just those
+  references, sorted.
 - A plan's `changes` are just the chosen items that differ, and the unpublished ones that their restored
   revisions require, directly or through each other. Its other three lists have just what the table above
   says. All four are sorted, with no repeats.
-- `restore` is refused just when the same request would now be refused or give other lists, or an item
-  among its changes hasn't stayed the same from the plan's edition to the latest.
+- `restore` is refused just when the same request would now be refused or give other lists, or an edition
+  since the planning has changed an item among its `changes`. That it notices a difference in
+  `optional_links` or `drafts` is only tested.
 - Otherwise it makes the next edition, which says where it was restored from. Every chosen item then reads
   exactly as in that edition, and just the listed changes were made. It changes no draft, and no live item
   that wasn't chosen, and gives no new problem to a release that wasn't listed.
@@ -198,14 +206,15 @@ catalog that's read from a file too, even a damaged one. The package never looks
 
 **Refusals and files**
 - A refused `freeze`, `hold_back`, `publish`, `withdraw` or `restore` changes nothing, and uses up no id.
-- A catalog whose counters are at most 2^53 is never refused when it's read back from JSON or bytes, and
-  has the same drafts, pending releases, editions, restores and counters. The proof, in proved.stet, is
-  for Int content. It converts the catalog to a `SavedCatalog`, encodes and decodes that, and converts it
-  back. That `encode` and `decode` of a `Catalog` take just those steps is only tested.
-- A `SavedCatalog` that's made from a catalog holds each revision once, and none that no draft, pending
-  release or edition has.
+- A catalog with Int content reads back from JSON or bytes with the same drafts, pending releases, editions,
+  restores and counters, while its counters are at most 2^53. Other content is only tested, and has to read
+  back by itself. If one revision's doesn't, even in a past edition, the whole file is refused.
+- A file holds each revision once, and only those that a draft, a pending release or an edition has.
 - The checks on a file that has been decoded never panic. Nor do `needed_for`, `obstacle_to`,
   `plan_withdrawal`, `plan_restore` or the conversion to a `SavedCatalog`.
+
+A `SavedCatalog` is the form in which a catalog is written, and these proofs about files are of that form.
+That `encode` and `decode` of a `Catalog` just convert to and from it is only tested.
 
 **Searches and lists**
 - The calls that follow references always end, whatever cycles there are: `needed_for`, `freeze`, `hold_back`,
@@ -217,7 +226,7 @@ catalog that's read from a file too, even a damaged one. The package never looks
 ## What's only tested
 tests/model.tests compares the package with a slow model, over generated steps and long random runs that
 reload the catalog through both formats. It also damages files, and expects any that's accepted to go on
-agreeing with the model. That and the other tests are all that check:
+agreeing with the model. Besides the gaps above, only tests check:
 - the order of the other lists, such as nearest first, and of a release's items after one is held back
 - the problems' messages
 - the time to read a catalog, which test/reading_time.stet checks on random histories that are long, wide,
@@ -226,8 +235,8 @@ agreeing with the model. That and the other tests are all that check:
 - that files from before restores, or from before `hold_back`, open
 - that a file is refused, and not read some other way, if it misreports a restore
 - that other content than Int reads back, such as raw JSON, a NaN or a type with no `==`
-- that a file is refused if it holds a revision twice, lacks one, or gives one to another item. The claims
-  on the whole reader only say that in the catalog that's read, a number stands for one item's revision.
+- that a file is refused if it holds a revision twice, lacks one, or gives one to another item. It's only
+  proved that each number in a catalog that's read stands for one revision of one item.
 
 Nothing proves that the other calls don't panic. A few indexes and counters are checked at run time. A
 counter would overflow after more than 2^55 calls, even in a catalog that was read from a file.

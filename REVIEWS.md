@@ -58,3 +58,53 @@ These follow from what README.md or NOTES.md says, so I don't count them as bugs
 7. **A withdrawal's plan is silent about an optional link in a pending release.** Freeze a page with an
    optional reference to a live "pic", and withdraw "pic". The plan lists nothing, and the reviewed page then
    goes out with a dead link. An earlier ticket settled this as a rule.
+
+## 2027-01-07, a second look at the same code
+I found two bugs, both in what's stored. I found no panic, and no wrong plan or release. I didn't try the
+review above again, and the code hasn't changed since, so its bug and its seven cases still stand.
+
+### What I tried
+- Changing a program that already keeps a catalog: a new field in its content, a new version of that
+  content, and a newer package.
+- 500 random catalogs from each of three commits (before restores, before `hold_back`, and today's), read by
+  all three, in both formats. Newer packages read older files with the same editions and obstacles. Older
+  ones refused or forgot, as README.md says.
+- 500 random catalogs with holding back, and a cycle of 100,000 items, in a caller that was built natively,
+  for JavaScript and for Wasm. The three gave the same output.
+- Large content: 1.1 GB files of pictures, `json.Tree` and `json.RawJson`, and a 4.4 GB one of text. Also
+  recursive content, and records with Decimals, Sets and defaults. All read back.
+- Plans and release ids kept in the caller's own JSON, a copied catalog, and four tasks planning at once.
+- Times for an editor's habits: publishing everything after each edit, copying old revisions into drafts, and
+  2,000,000 freezes that were discarded. For the slow reading that README.md names, I withdrew and restored
+  20,000 pages 20 times, each requiring the same 30. That 17 MB file reads in 2 s.
+
+### Bugs
+1. **A catalog's JSON ignores its content's version, so old content silently reads with the wrong meaning.**
+   Declare `pub data Item { name: Text, price: u32 }`, in dollars, with `Item is Json { is_saved = true }`.
+   Publish "tea" at 3, write it with `json.encode(site)` as README.md says, and run `stet accept`. Then change
+   the price to cents just as `stet doc HOW.migrate` does, with `version = 2` and an `upgrade` that multiplies
+   by 100. Read the file with `json.decode<Catalog<Item>>`.
+   - Right: tea costs 300 in edition 1, or else the file or the build is refused. An Item that was written by
+     itself reads as 300 in the same program. Rule 4 says that a past edition always reads as it did, and
+     README.md that saving "works if your content has that format".
+   - Seen: tea costs 3 cents. `stet check`, `stet accept` and `stet release` all pass.
+   - Saving again mixes the two for good. Add "jam" at 500 cents, and the file marks neither with a version.
+     It reads as 3 and 500, or as 300 and 50,000 from inside a record of the caller's that says `is_saved`.
+
+   A catalog that's only ever written inside such a record upgrades rightly, but README.md doesn't mention
+   that. A program that also uses `bytes` is stopped by `stet check`.
+2. **An edition stores every item of its release, even those that it didn't change.** Publish 10,000 short
+   pages, with ids such as "articles/2026/page-17". Then 1,000 times, edit one page and publish
+   `freeze(site.draft_ids())`. That's the obvious "publish all" button, since publishing leaves the drafts.
+   - Right: about 2 MB of JSON, since README.md says "An edition stores only what it changed", and each one
+     changed one page. Freezing just the edited page makes editions with the same content in 1.9 MB, which
+     are written and read back in 0.02 s, with a peak of 14 MB of memory.
+   - Seen: 311 MB, written in 3.4 s and read in 7.7 s, with a peak of 2.7 GB. Each edition lists all 10,000
+     pages, and no call shrinks the history. With 1,000 pages it's 30 MB against 0.3 MB.
+
+### For the owner to decide
+1. **A safe change stops the build of a program that keeps a catalog as bytes.** Run `stet accept`, and then
+   add `tags: List<Text> = []` to the content, or go from the package before `hold_back` to today's. After 25
+   to 100 s, `stet run` fails with `old-bytes`, saying that some saved catalogs may not be readable. It offers
+   `Catalog:same` and `Catalog:lost`. With `:same` the old file opened in both cases. Should README.md say
+   which to choose, and when? A user who learns to answer `:same` will also vouch for a change that isn't safe.

@@ -1,0 +1,126 @@
+// A stored catalog keeps its meaning when its content gets a new version. The numbered cases are
+// those of the ticket.
+
+import bytes { Bytes }
+import codec
+import editions { Catalog }
+import json { Json }
+
+// Three versions of one type. The field keeps its name, so only the version tells them apart.
+data Dollars is Json, Bytes { price: u16 }
+
+data Cents { price: u32 }
+
+Cents is Json, Bytes {
+  version = 2
+  fn upgrade(take old: Dollars) -> Cents { Cents { price: u32(old.price) * 100 } }
+}
+
+data Mills { price: Int }
+
+Mills is Json, Bytes {
+  version = 3
+  fn upgrade(take old: Cents) -> Mills { Mills { price: Int(old.price) * 10 } }
+}
+
+// A saved record of the caller's.
+data Shop<T: Owned> { catalog: Catalog<T> }
+Shop<T: Json + Owned> is Json { is_saved = true }
+Shop<T: Bytes<For> + Owned> is Bytes { is_saved = true }
+
+type Format = as_json | as_bytes
+type Place = by_itself | in_a_shop
+
+fn written<T: Json + Bytes<bytes.Anywhere>>(value: T, format: Format) -> List<u8> {
+  match format {
+    :as_json => json.encode(value).into_bytes()
+    :as_bytes => bytes.encode(value)
+  }
+}
+
+fn read_as<T: Json + Bytes<bytes.Anywhere> + Owned>(file: [u8], format: Format) -> T {
+  match format {
+    :as_json => json.decode<T>(file)
+    :as_bytes => bytes.try_decode<T>(file) else panic("it was refused")
+  }
+}
+
+// Writes a catalog, and reads it as a program would whose content is now a New.
+fn reopened<New: Json + Bytes<bytes.Anywhere> + Owned, Old: Json + Bytes<bytes.Anywhere> + Owned>(
+  take catalog: Catalog<Old>,
+  format: Format,
+  place: Place,
+) -> Catalog<New> {
+  match place {
+    :by_itself => read_as<Catalog<New>>(written(catalog, format), format)
+    :in_a_shop => read_as<Shop<New>>(written(Shop { catalog }, format), format).catalog
+  }
+}
+
+fn publish_now<T: Owned>(edit site: Catalog<T>, id: Str) -> ignorable Size {
+  release = site.freeze([id])
+  site.publish(release)
+}
+
+// Tea is 3 dollars in edition 1, 4 in a pending release, and 5 in its draft.
+fn in_dollars() -> Catalog<Dollars> {
+  var site = Catalog<Dollars>.new()
+  site.save_draft("tea", Dollars { price: 3 })
+  publish_now(edit site, "tea")
+  site.save_draft("tea", Dollars { price: 4 })
+  _ = site.freeze(["tea"])
+  site.save_draft("tea", Dollars { price: 5 })
+  site
+}
+
+fn tea_prices(site: Catalog<Cents>) -> List<u32?> {
+  [
+    site.edition(1)?.get("tea")?.content.price,
+    site.release(site.pending_releases()[0])?.revisions["tea"].content.price,
+    site.draft("tea")?.content.price,
+  ]
+}
+
+test "case 1: an edition, a pending release and a draft are all upgraded" {
+  site = reopened<Cents, Dollars>(in_dollars(), each(Format.all), each(Place.all))
+  expect tea_prices(site) == [300, 400, 500]
+}
+
+// That catalog, as the package wrote it before its files had versions.
+const old_dollars_json: List<Text> = [
+  `{"revisions":[{"item":"tea","revision":{"number":1,"content":{"price":3},"required":[],"opti`,
+  `onal":[]}},{"item":"tea","revision":{"number":2,"content":{"price":4},"required":[],"optiona`,
+  `l":[]}},{"item":"tea","revision":{"number":3,"content":{"price":5},"required":[],"optional":`,
+  `[]}}],"drafts":{"tea":3},"last_revision":3,"releases":[[2,{"chosen":["tea"],"revisions":{"te`,
+  `a":2},"based_on":1}]],"last_release":2,"editions":[{"tea":1}]}`,
+]
+
+const old_dollars_bytes: List<Text> = [
+  "hxkqqjb5WGRtNqcEtkneYWJDdGVhAQJiQ3RlYQNiAoSdFyxLSd7J6mBhQ3RlYWJDdGVhAgFgA6MC3qyOuUN0ZWGErAJ8",
+  "U3ZrPJFggW5OAwFgQ3RlYYSsAnxTdms8kWCBbk4EAmBDdGVhhKwCfFN2azyRYIFuTgUDYA==",
+]
+
+fn old_file(format: Format, json_lines: [Text], base64_lines: [Text]) -> List<u8> {
+  match format {
+    :as_json => json_lines.join("").into_bytes()
+    :as_bytes => codec.from_base64(base64_lines.join("")) else panic("it's base64")
+  }
+}
+
+test "case 1: a file that has no versions is taken as version 1" {
+  format = each(Format.all)
+  file = old_file(format, old_dollars_json, old_dollars_bytes)
+  expect tea_prices(read_as<Catalog<Cents>>(file, format)) == [300, 400, 500]
+}
+
+test "case 2: old and new content keep their meaning, however often they're written and read" {
+  (format, place) = (each(Format.all), each(Place.all))
+  var site = reopened<Cents, Dollars>(in_dollars(), format, place)
+  expect site.save_draft("jam", Cents { price: 250 }) == 4
+  expect publish_now(edit site, "jam") == 2
+  for _ in 0..2 { site = reopened<Cents, Cents>(site, format, place) }
+
+  edition = try site.edition(2)
+  expect edition.get("jam")?.content.price == 250 and edition.get("tea")?.content.price == 300
+  expect tea_prices(site) == [300, 400, 500]
+}

@@ -124,3 +124,121 @@ test "case 2: old and new content keep their meaning, however often they're writ
   expect edition.get("jam")?.content.price == 250 and edition.get("tea")?.content.price == 300
   expect tea_prices(site) == [300, 400, 500]
 }
+
+// The rest compares a catalog that's stored and upgraded with a twin that never leaves memory.
+
+trait Priced: Json + Bytes<bytes.Anywhere> + Owned {
+  of(price: u8) -> Self
+  in_mills(self) -> Int
+}
+
+Dollars is Priced {
+  fn of(price: u8) -> Dollars { Dollars { price } }
+  fn in_mills(self) -> Int { Int(@price) * 1000 }
+}
+
+Cents is Priced {
+  fn of(price: u8) -> Cents { Cents { price } }
+  fn in_mills(self) -> Int { Int(@price) * 10 }
+}
+
+Mills is Priced {
+  fn of(price: u8) -> Mills { Mills { price } }
+  fn in_mills(self) -> Int { @price }
+}
+
+type Item = tea | jam
+
+// What becomes of a new revision.
+type Fate = stays_a_draft | frozen | published | withdrawn | undone
+
+type Step = save(Item, u8, Fate) | reopen(Format)
+
+fn save<T: Owned>(edit site: Catalog<T>, id: Str, take content: T, fate: Fate) {
+  site.save_draft(id, content)
+  match fate {
+    :stays_a_draft => {}
+    :frozen => _ = site.freeze([id])
+    :published => publish_now(edit site, id)
+    :withdrawn => {
+      publish_now(edit site, id)
+      _ = site.withdraw(site.plan_withdrawal(id))
+    }
+    :undone => {
+      edition = publish_now(edit site, id)
+      _ = site.restore(site.plan_restore(edition - 1, :everything))
+    }
+  }
+}
+
+// Lists the price of every draft, frozen revision and edition's item.
+fn all_prices<T: Priced>(site: Catalog<T>) -> List<Int?> {
+  var prices = List<Int?>()
+  for item in Item.all {
+    prices.push(site.draft(item.name)?.content.in_mills())
+    for id in site.pending_releases() {
+      prices.push(site.release(id)?.revisions.get(item.name)?.content.in_mills())
+    }
+
+    for number in 0..=site.latest_edition() {
+      prices.push(site.edition(number)?.get(item.name)?.content.in_mills())
+    }
+  }
+
+  prices
+}
+
+fn take_steps<T: Priced>(
+  edit site: Catalog<T>,
+  edit twin: Catalog<Mills>,
+  steps: [Step],
+  place: Place,
+) {
+  for step in steps {
+    match step {
+      :save(item, price, fate) => {
+        save(edit site, item.name, T.of(price), fate)
+        save(edit twin, item.name, Mills { price: T.of(price).in_mills() }, fate)
+      }
+      :reopen(format) => site = reopened<T, T>(site, format, place)
+    }
+  }
+
+  expect all_prices(site) == all_prices(twin)
+}
+
+test "every revision keeps its meaning, through any versions and any trips to a file" (
+  under_dollars: List<Step>,
+  under_cents: List<Step>?,  // With none, the program goes straight from version 1 to 3.
+  under_mills: List<Step>,
+  format: Format,
+  place: Place,
+) {
+  var twin = Catalog<Mills>.new(), first = Catalog<Dollars>.new()
+  take_steps(edit first, edit twin, under_dollars, place)
+
+  var third = if under_cents is some(steps) {
+    var second = reopened<Cents, Dollars>(first, format, place)
+    take_steps(edit second, edit twin, steps, place)
+    reopened<Mills, Cents>(second, format, place)
+  } else {
+    reopened<Mills, Dollars>(first, format, place)
+  }
+
+  take_steps(edit third, edit twin, under_mills, place)
+}
+
+data Menu<T: Owned> { prices: List<T> }
+Menu<T: Json + Owned> is Json
+Menu<T: Bytes<For> + Owned> is Bytes
+
+test "a record that's deep inside the content is upgraded once, even in a catalog of its own" {
+  var inner = Catalog<Menu<Dollars>>.new(), outer = Catalog<Catalog<Menu<Dollars>>>.new()
+  inner.save_draft("menu", Menu { prices: [Dollars { price: 3 }] })
+  outer.save_draft("archive", inner)
+
+  (format, place) = (each(Format.all), each(Place.all))
+  var site = reopened<Catalog<Menu<Cents>>, Catalog<Menu<Dollars>>>(outer, format, place)
+  site = reopened<Catalog<Menu<Cents>>, Catalog<Menu<Cents>>>(site, format, place)
+  expect site.draft("archive")?.content.draft("menu")?.content.prices[0].price == 300
+}

@@ -5,12 +5,17 @@
   refusals don't cover that, so it's allowed. The new release is then refused as a broken reference
   until the item is published, which keeps rule 1 and lets the rest go out as it was reviewed. The other
   choice is a fourth refusal, which would leave the old release pending.
+- Should older bytes be taken as version 1 too? The ticket only says so of JSON, but a catalog's bytes had
+  no versions either, and nothing in them shows which one the content had. So they're treated alike, and a
+  program whose content was past version 1 has to convert them. Taking them as the current version would
+  misread every such file that's opened after the content's next version.
 
 ## Rules that must always hold
 1. No edition contains a required reference to an unpublished item.
 2. A release publishes exactly the revisions that were frozen, however the drafts changed afterward.
 3. An item's draft is never pulled in when its published version already satisfies the reference.
-4. A past edition always reads as it did on the day it was published.
+4. A past edition always means what it did on the day it was published. Its content is upgraded once
+   for each later version, however often the catalog is written and read.
 5. A withdrawal first lists everything that relies on the item, and takes down nothing that it
    didn't list.
 6. A plan, for a withdrawal or a restore, is carried out once at most, and takes down or replaces only

@@ -92,6 +92,7 @@ refuses a plan as `:plan_is_out_of_date` if the same request would now fail or g
 edition since the one that it's `based_on` has changed an item among its `changes`, even if it was changed
 back. A plan outlasts any other change, and saving and reading the catalog.
 
+## Keeping a catalog
 To keep a catalog, write it with `json.encode(site)` and read it with
 `json.decode<Catalog<Text>>(text)`, or use `bytes`. That includes past editions, restores and pending
 releases, and works if your content has that format. A file holds each revision once, and its drafts,
@@ -118,6 +119,31 @@ A file is refused as it's read if it has:
 That isn't a checksum. Damage that leaves the file consistent, such as a change to a revision's content,
 isn't noticed. Nor is an item that comes back from a withdrawal in an older revision, or the lost record
 of a restore that took no live item back.
+
+### A new version of your content
+To change what a field means, give its record a `version` and an `upgrade`, as in `stet doc HOW.migrate`.
+A file says which version each revision has, in either format. So every draft, frozen revision and past
+edition is upgraded as it's read, once for each later version, however often it's written and read.
+
+If you keep the catalog inside a record of your own, **the outermost record's line needs `is_saved = true`**,
+as in `Shop is Json { is_saved = true }`. Without that, its file has no versions, and nothing is upgraded.
+
+**A file from before the package wrote versions is taken as version 1,** in either format. If your content,
+or a record in it, was already past version 1 when such a file was written, it would be upgraded again, and
+300 cents would read as 30,000. So convert that file once, before your program opens it, and while your
+content is still at the version that wrote it:
+
+```stet
+// This isn't a saved type, so it reads each Item as the current version.
+type Unversioned = distinct Catalog<Item>
+Unversioned is Json
+
+fn convert(old_file: Str) -> Text { json.encode(json.decode<Unversioned>(old_file).value) }
+```
+
+For bytes, say `Unversioned is Bytes`, and use `bytes.try_decode` and `bytes.encode`. Convert your backups
+too, and then delete this code. Don't convert a file whose content was at version 1, or one that had the
+catalog inside a saved record, which has always had versions.
 
 ## Cost
 A release takes time in proportion to its own items and references, as does holding one of them back. An
@@ -233,6 +259,8 @@ agreeing with the model. Besides the gaps above, only tests check:
   or use large revisions many times
 - that restoring 200,000 items takes about as long as withdrawing them, which test/restoring_time.stet checks
 - that files from before restores, or from before `hold_back`, open
+- that content is upgraded once for each later version, which tests/versions.tests checks on generated
+  steps, and the conversion of a file that has no versions
 - that a file is refused, and not read some other way, if it misreports a restore
 - that other content than Int reads back, such as raw JSON, a NaN or a type with no `==`
 - that a file is refused if it holds a revision twice, lacks one, or gives one to another item. It's only

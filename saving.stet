@@ -28,8 +28,15 @@ pub data SavedRelease {
 }
 
 SavedRelease is Json { omits_defaults = true }
-pub SavedCatalog<T: Json + Owned> is Json { omits_defaults = true }
-pub SavedCatalog<T: Bytes<For> + Owned> is Bytes
+
+// `is_saved` has the file say which version each revision's content has, so it's upgraded just
+// once.
+pub SavedCatalog<T: Json + Owned> is Json {
+  is_saved = true
+  omits_defaults = true
+}
+
+pub SavedCatalog<T: Bytes<For> + Owned> is Bytes { is_saved = true }
 
 pub Catalog<T: Owned> is StandIn {
   fn stand_in(self) -> SavedCatalog<T> {

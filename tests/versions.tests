@@ -125,6 +125,69 @@ test "case 2: old and new content keep their meaning, however often they're writ
   expect tea_prices(site) == [300, 400, 500]
 }
 
+// Edition 1 has tea at 300 cents. The content was at version 2, and these files don't say so.
+const old_cents_json: List<Text> = [
+  `{"revisions":[{"item":"tea","revision":{"number":1,"content":{"price":300},"required":[],"op`,
+  `tional":[]}}],"drafts":{"tea":1},"last_revision":1,"releases":[],"last_release":1,"editions"`,
+  `:[{"tea":1}]}`,
+]
+
+const old_cents_bytes: List<Text> = [
+  "hxkqqjb5WGRtNqcEtkneYWJDdGVhAQFiQ3RlYQFgYAGhAt6sjrlDdGVhhKwCfFN2azyRYIFuThksAQFg",
+]
+
+// This is the conversion that README.md shows.
+type Unversioned = distinct Catalog<Cents>
+Unversioned is Json, Bytes
+
+test "case 3: a file whose content was already past version 1 is converted once" {
+  format = each(Format.all)
+  file = old_file(format, old_cents_json, old_cents_bytes)
+  expect read_as<Catalog<Cents>>(file, format).published("tea")?.content.price == 30_000
+
+  converted = written(read_as<Unversioned>(file, format).value, format)
+  expect read_as<Catalog<Cents>>(converted, format).published("tea")?.content.price == 300
+  expect read_as<Catalog<Mills>>(converted, format).published("tea")?.content.price == 3000
+}
+
+test "a file that has versions is refused if it's converted again" {
+  site = reopened<Cents, Dollars>(in_dollars(), :as_json, :by_itself)
+  expect json.decode<Unversioned>(json.encode(site)) fails json.Error { .. }
+  expect bytes.try_decode<Unversioned>(bytes.encode(site)) is none
+}
+
+// The same catalog inside a saved record, which has always given it versions.
+const old_shop_json: List<Text> = [
+  `{"catalog":{"revisions":[{"item":"tea","revision":{"number":1,"content":{"stet_version":2,"p`,
+  `rice":300},"required":[],"optional":[]}}],"drafts":{"tea":1},"last_revision":1,"releases":[]`,
+  `,"last_release":1,"editions":[{"tea":1}]}}`,
+]
+
+const old_shop_bytes: List<Text> = [
+  "ge74hxkqqjb5WGRtNqcEtkneYWJDdGVhAQFiQ3RlYQFgYAGhAt6sjrlDdGVhhKwCfFN2azyRYIIAAG5OAhksAQFg",
+]
+
+test "an old file needs no conversion if the catalog was inside a saved record" {
+  format = each(Format.all)
+  shop = read_as<Shop<Cents>>(old_file(format, old_shop_json, old_shop_bytes), format)
+  expect shop.catalog.published("tea")?.content.price == 300
+}
+
+test "a file is refused by a program whose content has an earlier version" {
+  site = reopened<Cents, Dollars>(in_dollars(), :as_json, :by_itself)
+  expect json.decode<Catalog<Dollars>>(json.encode(site)) fails json.Error { .. }
+  expect bytes.try_decode<Catalog<Dollars>>(bytes.encode(site)) is none
+}
+
+test "an item's id isn't taken for a version" {
+  var site = Catalog<Dollars>.new()
+  site.save_draft("stet_version", Dollars { price: 3 })
+  publish_now(edit site, "stet_version")
+  _ = site.freeze(["stet_version"])
+  loaded = reopened<Cents, Dollars>(site, each(Format.all), :by_itself)
+  expect loaded.published("stet_version")?.content.price == 300
+}
+
 // The rest compares a catalog that's stored and upgraded with a twin that never leaves memory.
 
 trait Priced: Json + Bytes<bytes.Anywhere> + Owned {

@@ -1,0 +1,76 @@
+// An edition stores only what it changed. The numbered cases are those of the ticket, and
+// test/publishing_all.stet has case 4 at its full size.
+
+import bytes
+import codec
+import editions { Catalog }
+import json
+
+fn publish_now(edit site: Catalog<Text>, chosen: [Text]) -> ignorable Size {
+  release = site.freeze(chosen)
+  site.publish(release)
+}
+
+fn with_a_and_b() -> Catalog<Text> {
+  var site = Catalog<Text>.new()
+  site.save_draft("a", "A")
+  site.save_draft("b", "B")
+  publish_now(edit site, ["a", "b"])
+  site
+}
+
+fn stored_editions(site: Catalog<Text>) -> Text { json.encode(site.stand_in().editions) }
+
+// Editions 2 and 3 each release both items, and only the last has a new revision.
+fn released_three_times() -> Catalog<Text> {
+  var site = with_a_and_b()
+  publish_now(edit site, ["a", "b"])
+  site.save_draft("b", "New")
+  publish_now(edit site, ["a", "b"])
+  site
+}
+
+test "releasing a revision that's already live stores nothing for its item" {
+  expect stored_editions(released_three_times()) == `[{"a":1,"b":2},{},{"b":3}]`
+}
+
+// That catalog, as the package wrote it when an edition stored all of its release.
+const old_json: List<Text> = [
+  `{"revisions":[{"item":"a","revision":{"number":1,"content":"A","required":[],"optional":[]}}`,
+  `,{"item":"b","revision":{"number":2,"content":"B","required":[],"optional":[]}},{"item":"b",`,
+  `"revision":{"number":3,"content":"New","required":[],"optional":[]}}],"drafts":{"a":1,"b":3}`,
+  `,"last_revision":3,"releases":[],"last_release":3,"editions":[{"a":1,"b":2},{"a":1,"b":2},{"`,
+  `a":1,"b":3}]}`,
+]
+
+const old_bytes: List<Text> = [
+  "hxkqqjb5WGRtNqcEtkneY2RBYQFBYgJkQWEBQWICZEFhAUFiAwNkQWEBQWIDYGADowLerI65QWGErAJ8U3ZrPJFgQUEB",
+  "YEFihKwCfFN2azyRYEFCAmBBYoSsAnxTdms8kWBDTmV3A2A=",
+]
+
+test "a file whose editions repeat live revisions opens, and is written without them" {
+  site = if each(true, false) {
+    json.decode<Catalog<Text>>(old_json.join(""))
+  } else {
+    try bytes.try_decode<Catalog<Text>>(try codec.from_base64(old_bytes.join("")))
+  }
+
+  expect stored_editions(site) == `[{"a":1,"b":2},{},{"b":3}]`
+  expect json.encode(site) == json.encode(released_three_times())
+}
+
+test "case 5: a release that changes nothing makes an edition, which reads back" {
+  var site = with_a_and_b()
+  plan = site.plan_withdrawal("a")
+  expect publish_now(edit site, ["a", "b"]) == 2
+  site = if each(true, false) {
+    json.decode<Catalog<Text>>(json.encode(site))
+  } else {
+    try bytes.try_decode<Catalog<Text>>(bytes.encode(site))
+  }
+
+  expect site.latest_edition() == 2 and site.edition(2)?.ids() == ["a", "b"]
+  expect site.published("a")?.number == 1 and site.published("b")?.number == 2
+  expect site.plan_restore(1, :everything) fails :nothing_to_change
+  expect site.withdraw(plan) == 3 and site.edition(3)?.ids() == ["b"]
+}

@@ -62,11 +62,9 @@ pub type History<T: Owned> {
   claim every edition in 1..=@latest {
     any id: Text { @touches(edition, id) }
   }
-  // Only a live item is ever withdrawn.
+  // An edition stores only what it changed. So only a live item is ever withdrawn.
   claim every id, timeline in @timelines {
-    every entry in timeline {
-      entry.revision is not none or @at(entry.edition - 1, id) is not none
-    }
+    every entry in timeline { entry.revision?.number != @at(entry.edition - 1, id)?.number }
   }
 
 pub fn History.new() -> History<T> {

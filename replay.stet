@@ -6,6 +6,9 @@ part of history
 // Returns what each edition changed, starting with edition 1.
 pub fn History.changes(self) -> List<Changes<T>> {
   claim @is_made_by(result)
+  claim every at, changes in result {
+    every id, change in changes { change?.number != @at(at, id)?.number }
+  }
 
   var editions = List.filled_by(@latest, _ => Changes<T>())
   for id, timeline in @timelines {

@@ -48,6 +48,11 @@ pub Catalog<T: Owned> is StandIn {
     claim result.revisions.all_distinct(save => save.revision.number)
     claim every save in result.revisions { @has_use_for(save) }
 
+    // An edition lists an item only if it changed it.
+    claim every at, numbers in result.editions {
+      every id, number in numbers { number != @history.at(at, id)?.number }
+    }
+
     var saves = Saves<T>()
     changes = @history.changes()
     editions = store_editions(edit saves, changes)

@@ -259,6 +259,15 @@ fn Model.revision_count(self) -> Int {
   Set.of(holders.flat_map(items => items.map((_, revision) => revision.number))).size
 }
 
+// What each edition changed, which is all that a file should have of it.
+fn Model.differences(self) -> List<Map<Text, Int?>> {
+  List.filled_by(@editions.size - 1, at => {
+    (was, now) = (@editions[at], @editions[at + 1])
+    changed = names(Item.all).filter(id => was.get(id) != now.get(id))
+    Map.of(changed, id => (Text(id), now.get(id)?.number))
+  })
+}
+
 fn as_breakage(plan: Withdrawal) -> Breakage {
   Breakage {
     gone: Set.of([plan.id] + plan.dependents),
@@ -312,6 +321,7 @@ fn Trial.take_step(edit self, step: Step) {
     :reload_json => {
       text = json.encode(@site)
       expect text.count(`"content":`) == @model.revision_count()
+      expect json.decode<SavedCatalog<Int>>(text).editions == @model.differences()
       @site = json.decode<Catalog<Int>>(text)
     }
     :reload_bytes => {

@@ -30,6 +30,7 @@
 12. A release that was frozen before a restore never publishes an item that the restore changed.
 13. Holding an item back gives a release that has only revisions that the old one had, and never that
     item. If it's refused, it uses up no release id.
+14. Releasing an item in the revision that's already live adds nothing for that item to the catalog.
 
 ## Other rules
 - A reference names an item and not a revision, so any published version satisfies it. To send a newer
@@ -44,13 +45,12 @@
   It can't tell if a restored backup has since made other editions with the same numbers.
 - A restore of "everything" means what's live or in that edition when it's carried out. So its plan is
   out of date while an item that was first published after the planning is live.
-- A file is refused if a restore lists an item that it doesn't change, since no restore writes that.
+- A file is refused if a restore lists no item, or one that it doesn't change, since no restore writes that.
 - A densely linked catalog may take longer to read than its file's size suggests. A small file can
   describe editions that have far more references in all, and rule 8 needs every one of them checked.
 - A file in the earlier form, which repeated its revisions, is refused.
 - A catalog whose counter is past 2^53 needn't read back. Its calls go on working.
 - Publishing leaves the drafts as they are, so an item's draft is its last save until it's discarded.
-- Every release that's published makes an edition, even if all its revisions were live already.
 - A withdrawn item keeps its draft, so a release that's frozen later can pull it back in. Discard the
   draft to prevent that.
 - A restore leaves the mistake in the item's draft, so a release that's frozen later can publish it again.

@@ -97,19 +97,22 @@ To keep a catalog, write it with `json.encode(site)` and read it with
 `json.decode<Catalog<Text>>(text)`, or use `bytes`. That includes past editions, restores and pending
 releases, and works if your content has that format. A file holds each revision once, and its drafts,
 releases and editions name theirs by number. A revision that none of them has isn't written, and is
-dropped if it's read. You may indent the JSON. A `json.RawJson` then reads back with the new whitespace.
+dropped if it's read. An edition lists only the items that it changed, so a release whose revisions were all
+live already makes one that lists none. You may indent the JSON. A `json.RawJson` then reads back with the
+new whitespace.
 
-Files from before the package had restores, or `hold_back`, still open. Don't give a newer file to an older
-package, which refuses the bytes, and either refuses the JSON or forgets its restores and what was held back.
+Files from before the package had restores, or `hold_back`, still open. So do those whose editions list every
+item of their releases, and they shrink when they're next written. Don't give a newer file to an older
+package, which may refuse it, or forget its restores and what was held back.
 
 A catalog only reads back while its counters of revisions and of releases are at most 2^53.
 
 A file is refused as it's read if it has:
 - a number for which it holds no revision, or one item's revision used for another item
-- an edition that names no item, has a broken reference, or withdraws an item that isn't live
+- an edition that has a broken reference, or withdraws an item that isn't live
 - an edition that takes a live item back to an older revision, and isn't a restore
 - a restore that isn't one of the editions, names an edition that isn't earlier, changes an item to
-  anything but what that edition had, or lists an item that it doesn't change
+  anything but what that edition had, lists an item that it doesn't change, or lists none
 - a pending release that has nothing chosen, lacks an item that wasn't held back, has one that was or that
   it didn't need, or has an older revision than was live when it was frozen
 - two revisions with one number, even if they're alike
@@ -147,8 +150,9 @@ catalog inside a saved record, which has always had versions.
 
 ## Cost
 A release takes time in proportion to its own items and references, as does holding one of them back. An
-edition stores only what it changed. An edition's `ids()` looks at every item that was ever
-published. So does a withdrawal or a restore, and at every draft and pending release too.
+edition stores only what it changed, in memory and in a file, even if you release all the drafts each time.
+An edition's `ids()` looks at every item that was ever published. So does a withdrawal or a restore, and at
+every draft and pending release too.
 
 Writing and reading a catalog take time in proportion to its file, with one exception. When a revision
 is used again, the reader looks again at each of its required items that has been unpublished since the
@@ -170,7 +174,7 @@ on other work. And if a damaged file has lost the record of a restore, that rest
 
 **Editions**
 - No edition contains a required reference to an unpublished item.
-- Every edition after 0 publishes or withdraws something, though it may leave nothing live.
+- An edition stores an item only if it changed it, in memory and in a file. Every restore changes something.
 - No call changes a past edition, or which one it was restored from.
 - Only a restore takes a live item back to an older revision, and it only changes items to what an earlier
   edition had.

@@ -42,13 +42,15 @@ pub type History<T: Owned> {
       }
     }
   }
-  // A restore changes each item that it touches, to what an earlier edition had.
+  // A restore changes something, and only to what an earlier edition had.
   claim every edition, source in @restores { source < edition <= @latest }
+  claim every edition, _ in @restores {
+    any id: Text { @is_restored_by(edition, id) }
+  }
   claim every id, timeline in @timelines {
     every entry in timeline {
       if @restores.get(entry.edition) is some(source) {
         entry.revision?.number == @at(source, id)?.number
-          and entry.revision?.number != @at(entry.edition - 1, id)?.number
       }
     }
   }
@@ -57,10 +59,6 @@ pub type History<T: Owned> {
     every id: Text {
       if @is_restored_by(edition, id) { @last_restores.get(id) is some(last) and edition <= last }
     }
-  }
-  // Every edition publishes or withdraws something.
-  claim every edition in 1..=@latest {
-    any id: Text { @touches(edition, id) }
   }
   // An edition stores only what it changed. So only a live item is ever withdrawn.
   claim every id, timeline in @timelines {
@@ -194,10 +192,11 @@ fn History.frozen_at(self, edition: Size, id: Str) -> Frozen<Revision<T>>? {
   if entries_so_far == 0 { none } else { timeline[entries_so_far - 1].revision }
 }
 
-// Adds an edition, which is the latest one with these changes.
+// Adds an edition, which is the latest one with these changes. Nothing is stored for a revision
+// that's live already.
 pub fn History.add_edition(edit self, changes: Changes<T>, restored_from: Size? = none) {
   require @latest < 1 << 56  // The next number has to fit in a Size.
-  proved require not changes.is_empty()
+  proved require @agrees_with(changes)
   proved require @stays_whole_after(changes) and @may_make(changes, restored_from)
   claim never panics
   claim @latest == old @latest + 1 and @continues(old self)
@@ -208,7 +207,7 @@ pub fn History.add_edition(edit self, changes: Changes<T>, restored_from: Size? 
   for id, revision in changes {
     invariant every _, timeline in @timelines { is_in_order(timeline, edition) }
     invariant every other: Text {
-      if changes.has(other) and not _rest.has(other) {
+      if (old self).is_changed_by(changes, other) and not _rest.has(other) {
         @timelines.get(other) is some(timeline)
           and identical(
             timeline,
@@ -219,7 +218,9 @@ pub fn History.add_edition(edit self, changes: Changes<T>, restored_from: Size? 
       }
     }
 
-    @timelines.get_or_insert(id, []).push(Entry { edition, revision })
+    edit timeline = @timelines.get_or_insert(id, [])
+    live = timeline.last()?.revision?.number
+    if revision?.number != live { timeline.push(Entry { edition, revision }) }
   }
 
   @latest = edition
@@ -256,12 +257,7 @@ pub fn History.add_edition(edit self, changes: Changes<T>, restored_from: Size? 
       == if @is_restored_by(edition, id) { some(edition) } else { (old @last_restores).get(id) }
   }
 
-  prove @touches(edition, changes.key_at(0))
-  prove every earlier in 1..edition {
-    every id: Text {
-      if (old self).touches(earlier, id) { @touches(earlier, id) }
-    }
-  }
+  prove if restored_from is not none { @is_restored_by(edition, changes.key_at(0)) }
 }
 
 fn revision_in<T: Owned>(timeline: [Entry<T>], edition: Size) -> read Revision<T>? {
@@ -278,6 +274,19 @@ fn entries_up_to<T: Owned>(timeline: [Entry<T>], edition: Size) -> Int {
 pub spec fn History.live_after(self, changes: Changes<T>, id: Str) -> Revision<T>? {
   change = changes.get(id) else return @live(id)
   (try change).value
+}
+
+spec fn History.is_changed_by(self, changes: Changes<T>, id: Str) -> Bool {
+  changes.get(id) is some(change) and change?.number != @live(id)?.number
+}
+
+// Whether each change that has its item's live number is that very revision.
+pub spec fn History.agrees_with(self, changes: Changes<T>) -> Bool {
+  every id, change in changes {
+    if change is some(frozen) and @live(id) is some(live) and frozen.number == live.number {
+      identical(frozen.value, live)
+    }
+  }
 }
 
 // Whether every required reference would be to a live item, once the changes were made.
@@ -298,9 +307,9 @@ pub spec fn History.may_make(self, changes: Changes<T>, restored_from: Size?) ->
   }
 }
 
-// Whether each of the changes really changes its item, to what an edition had.
+// Whether there are changes, and each really changes its item, to what an edition had.
 pub spec fn History.goes_back_to(self, source: Size, changes: Changes<T>) -> Bool {
-  source <= @latest and every id, change in changes {
+  source <= @latest and not changes.is_empty() and every id, change in changes {
     change?.number == @at(source, id)?.number and @differs_from(source, id)
   }
 }
@@ -326,11 +335,6 @@ pub spec fn History.is_restored_by(self, edition: Size, id: Str) -> Bool {
   @restores.has(edition)
     and edition >= 1
     and @at(edition, id)?.number != @at(edition - 1, id)?.number
-}
-
-// Whether an edition published or withdrew the item.
-spec fn History.touches(self, edition: Size, id: Str) -> Bool {
-  @timelines.get(id) is some(timeline) and any entry in timeline { entry.edition == edition }
 }
 
 // Whether this history has all the editions of an earlier one, just as they were.

@@ -28,8 +28,19 @@ fn replays(
   var held = Saves<Text>()
   for edition in changes { _ = saves.store_changes(edit held, edition) }
   history = History<Text>.replay(changes, Map.of_pairs(restores), held) else return false
-  expect history.changes() == changes and history.restores == Map.of_pairs(restores)
+  expect history.changes() == without_repeats(changes)
+  expect history.restores == Map.of_pairs(restores)
   true
+}
+
+// Leaves out each change that does just what its item's last one did.
+fn without_repeats(editions: [Changes<Text>]) -> List<Changes<Text>> {
+  var last = Map<Text, Int?>()
+  editions.map(changes => {
+    kept = changes.filter((id, change) => last.get(id) != some(change?.number))
+    for id, change in changes { last[id] = change?.number }
+    kept
+  })
 }
 
 test "a replay refuses a reference to an item that isn't published yet" {
@@ -70,9 +81,11 @@ test "a replay refuses to take a live item back to an older revision" {
   expect not replays([[("a", numbered(2))], [("a", numbered(1))]])
 }
 
-test "a replay refuses an edition that neither publishes nor withdraws anything" {
-  expect replays([]) and not replays([[]])
-  expect not replays([[("a", numbered(1))], [], [("a", none)]])
+test "an edition may change nothing, unless it's a restore" {
+  expect replays([]) and replays([[]])
+  expect replays([[("a", numbered(1))], [], [("a", none)]])
+  expect not replays([[]], restores: [(1, 0)])
+  expect not replays([[("a", numbered(1))], [], [("a", none)]], restores: [(2, each(0, 1))])
 }
 
 test "a restore may only change an item, and only to what an earlier edition had" {

@@ -42,8 +42,8 @@ pub fn History.changes(self) -> List<Changes<T>> {
   editions
 }
 
-// Rebuilds a history, or returns none if an edition would be empty, have a broken reference, or
-// make a change that its kind of edition may not.
+// Rebuilds a history, or returns none if an edition would have a broken reference, or make changes
+// that its kind of edition may not.
 pub fn History.replay(editions: [Changes<T>], restores: Restores, saves: Saves<T>) -> History<T>? {
   proved require every changes in editions { are_changes_saved(SpecMap.of(saves), changes) }
   claim if result is some(history) { history.is_made_by(editions) and history.is_saved_in(saves) }
@@ -75,7 +75,7 @@ pub fn History.replay(editions: [Changes<T>], restores: Restores, saves: Saves<T
       real_edition_is_allowed(original, history, changes)
     }
 
-    if changes.is_empty() or not history.can_make(changes, restored_from) { return none }
+    if not history.can_make(changes, restored_from) { return none }
     if not history.stays_whole(changes, saves, edit requirements) { return none }
     history.add_edition(changes, restored_from)
   }
@@ -84,12 +84,12 @@ pub fn History.replay(editions: [Changes<T>], restores: Restores, saves: Saves<T
 }
 
 // Returns whether an ordinary edition takes no item back and only withdraws live ones, or whether a
-// restore changes each of its items to what the earlier edition had.
+// restore has items, and changes each to what the earlier edition had.
 fn History.can_make(self, changes: Changes<T>, restored_from: Size?) -> Bool {
   claim result == @may_make(changes, restored_from)
 
   if restored_from is some(source) {
-    return source <= @latest and changes.all((id, change) => {
+    return source <= @latest and not changes.is_empty() and changes.all((id, change) => {
       change?.number == @at(source, id)?.number and @differs_from(source, id)
     })
   }
@@ -209,7 +209,7 @@ pub spec fn History.has_restores(self, restores: Restores) -> Bool {
 // Whether each edition differs from the one before it by just these changes.
 pub spec fn History.is_made_by(self, editions: [Changes<T>]) -> Bool {
   editions.size == @latest and every at in 0..@latest {
-    not editions[at].is_empty() and every id: Text { @takes_step(at, id, editions[at].get(id)) }
+    every id: Text { @takes_step(at, id, editions[at].get(id)) }
   }
 }
 

@@ -31,6 +31,8 @@
 13. Holding an item back gives a release that has only revisions that the old one had, and never that
     item. If it's refused, it uses up no release id.
 14. Releasing an item in the revision that's already live adds nothing for that item to the catalog.
+15. JSON that's read as README.md says is refused if it has a name that the package doesn't write, outside
+    the content. Only `"stet_version":1` gets by, since Stet takes that on any record, and it changes nothing.
 
 ## Other rules
 - A reference names an item and not a revision, so any published version satisfies it. To send a newer

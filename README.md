@@ -94,12 +94,16 @@ back. A plan outlasts any other change, and saving and reading the catalog.
 
 ## Keeping a catalog
 To keep a catalog, write it with `json.encode(site)` and read it with
-`json.decode<Catalog<Text>>(text)`, or use `bytes`. That includes past editions, restores and pending
+`json.decode_saved<Catalog<Text>>(text)`, or use `bytes`. That includes past editions, restores and pending
 releases, and works if your content has that format. A file holds each revision once, and its drafts,
 releases and editions name theirs by number. A revision that none of them has isn't written, and is
 dropped if it's read. An edition lists only the items that it changed, so a release whose revisions were all
 live already makes one that lists none. You may indent the JSON. A `json.RawJson` then reads back with the
 new whitespace.
+
+**Don't read a catalog with `json.decode` or `json.try_decode`,** even inside a record of your own. They skip
+a name that they don't know, so one damaged letter could forget a restore. `decode_saved` refuses such a name
+in your content too, so if you drop a field, list it in its line's `removed`.
 
 Files from before the package had restores, or `hold_back`, still open. So do those whose editions list every
 item of their releases, and they shrink when they're next written. Don't give a newer file to an older
@@ -108,6 +112,7 @@ package, which may refuse it, or forget its restores and what was held back.
 A catalog only reads back while its counters of revisions and of releases are at most 2^53.
 
 A file is refused as it's read if it has:
+- a name that the package doesn't write, apart from `"stet_version":1`, which is true of all its records
 - a number for which it holds no revision, or one item's revision used for another item
 - an edition that has a broken reference, or withdraws an item that isn't live
 - an edition that takes a live item back to an older revision, and isn't a restore
@@ -121,7 +126,7 @@ A file is refused as it's read if it has:
 
 That isn't a checksum. Damage that leaves the file consistent, such as a change to a revision's content,
 isn't noticed. Nor is an item that comes back from a withdrawal in an older revision, or the lost record
-of a restore that took no live item back.
+of a restore that took no live item back, since a file with no record of restores looks like an older one.
 
 ### A new version of your content
 To change what a field means, give its record a `version` and an `upgrade`, as in `stet doc HOW.migrate`.
@@ -141,7 +146,7 @@ content is still at the version that wrote it:
 type Unversioned = distinct Catalog<Item>
 Unversioned is Json
 
-fn convert(old_file: Str) -> Text { json.encode(json.decode<Unversioned>(old_file).value) }
+fn convert(old_file: Str) -> Text { json.encode(json.decode_saved<Unversioned>(old_file).value) }
 ```
 
 For bytes, say `Unversioned is Bytes`, and use `bytes.try_decode` and `bytes.encode`. Convert your backups
@@ -265,7 +270,7 @@ agreeing with the model. Besides the gaps above, only tests check:
 - that files from before restores, or from before `hold_back`, open
 - that content is upgraded once for each later version, which tests/versions.tests checks on generated
   steps, and the conversion of a file that has no versions
-- that a file is refused, and not read some other way, if it misreports a restore
+- that a file is refused, and not read some other way, if it misreports a restore or has an unknown name
 - that other content than Int reads back, such as raw JSON, a NaN or a type with no `==`
 - that a file is refused if it holds a revision twice, lacks one, or gives one to another item. It's only
   proved that each number in a catalog that's read stands for one revision of one item.

@@ -100,7 +100,7 @@ pub fn through_json(catalog: Catalog<Int>) -> Catalog<Int>? {
 
   proof maps_go_by_entries()
   saved = catalog.stand_in()
-  decoded = try json.try_decode<SavedCatalog<Int>>(json.encode(saved))
+  decoded = json.decode_saved<SavedCatalog<Int>>(json.encode(saved)) catch _ { return none }
   proof same_entries_are_identical(decoded, saved)
   Catalog<Int>.from_stand_in(decoded)
 }

@@ -45,7 +45,7 @@ fn main() {
   undo = timed("plan a restore of them all", () => site.plan_restore(1, :everything))
   restored = timed("restore them all", () => site.restore(undo))
   saved = timed("write", () => json.encode(site))
-  loaded = timed("read", () => json.decode<Catalog<Int>>(saved))
+  loaded = timed("read", () => json.decode_saved<Catalog<Int>>(saved))
 
   is_right = plan.dependents.size == item_count - 1
     and loaded.edition(1)?.ids().size == item_count

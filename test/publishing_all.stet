@@ -58,7 +58,7 @@ fn is_like(lean: Catalog<Int>, what: Str, site: Catalog<Int>) -> Bool {
     and has_same_editions(site, lean)
 }
 
-fn from_json(file: Str) -> Catalog<Int> { json.decode<Catalog<Int>>(file) }
+fn from_json(file: Str) -> Catalog<Int> { json.decode_saved<Catalog<Int>>(file) }
 
 fn from_bytes(file: [u8]) -> Catalog<Int> {
   bytes.try_decode<Catalog<Int>>(file) else panic("it was refused")

@@ -19,8 +19,8 @@ fn reads_in_time<Site: json.Json>(what: Str, site: Site) -> Bool {
   file = json.encode(site)
   var parse = 24h, whole = 24h
   for _ in 0..3 {
-    parse = min(parse, time_of(() => { _ = json.decode<SavedCatalog<Int>>(file) }))
-    whole = min(whole, time_of(() => { _ = json.decode<Catalog<Int>>(file) }))
+    parse = min(parse, time_of(() => { _ = json.decode_saved<SavedCatalog<Int>>(file) }))
+    whole = min(whole, time_of(() => { _ = json.decode_saved<Catalog<Int>>(file) }))
     if whole <= parse * max_slowdown + 50ms { return true }
   }
 

@@ -47,7 +47,7 @@ const old_bytes: List<Text> = [
 ]
 
 fn from_old_file() -> Catalog<Text> {
-  if each(true, false) { return json.decode<Catalog<Text>>(old_json.join("")) }
+  if each(true, false) { return json.decode_saved<Catalog<Text>>(old_json.join("")) }
   file = codec.from_base64(old_bytes.join("")) else panic("it's base64")
   bytes.try_decode<Catalog<Text>>(file) else panic("it was refused")
 }
@@ -81,7 +81,7 @@ fn items_in(site: Catalog<Text>, number: Size) -> Text {
 // Tries the catalog as it is, and as it's read back from each format.
 fn after_any_trip(site: Catalog<Text>) -> Catalog<Text> {
   match each("none", "json", "bytes") {
-    "json" => json.decode<Catalog<Text>>(json.encode(site))
+    "json" => json.decode_saved<Catalog<Text>>(json.encode(site))
     "bytes" => bytes.try_decode<Catalog<Text>>(bytes.encode(site)) else panic("it was refused")
     else => site
   }

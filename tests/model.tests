@@ -322,7 +322,7 @@ fn Trial.take_step(edit self, step: Step) {
       text = json.encode(@site)
       expect text.count(`"content":`) == @model.revision_count()
       expect json.decode<SavedCatalog<Int>>(text).editions == @model.differences()
-      @site = json.decode<Catalog<Int>>(text)
+      @site = json.decode_saved<Catalog<Int>>(text)
     }
     :reload_bytes => {
       @site = bytes.try_decode<Catalog<Int>>(bytes.encode(@site)) else panic("it was refused")

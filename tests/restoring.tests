@@ -52,7 +52,7 @@ const old_bytes: List<Text> = [
 ]
 
 fn from_old_file() -> Catalog<Text> {
-  if each(true, false) { return json.decode<Catalog<Text>>(old_json.join("")) }
+  if each(true, false) { return json.decode_saved<Catalog<Text>>(old_json.join("")) }
   file = codec.from_base64(old_bytes.join("")) else panic("it's base64")
   bytes.try_decode<Catalog<Text>>(file) else panic("it was refused")
 }
@@ -100,7 +100,7 @@ type Trip = stays_in_memory | through_json | through_bytes
 fn after_trip(site: Catalog<Text>, trip: Trip) -> Catalog<Text> {
   match trip {
     :stays_in_memory => site
-    :through_json => json.decode<Catalog<Text>>(json.encode(site))
+    :through_json => json.decode_saved<Catalog<Text>>(json.encode(site))
     :through_bytes => bytes.try_decode<Catalog<Text>>(bytes.encode(site)) else panic("refused")
   }
 }

@@ -23,7 +23,7 @@ type Trip = stays_in_memory | through_json | through_bytes
 fn after_trip(site: Catalog<Text>, trip: Trip) -> Catalog<Text> {
   match trip {
     :stays_in_memory => site
-    :through_json => json.decode<Catalog<Text>>(json.encode(site))
+    :through_json => json.decode_saved<Catalog<Text>>(json.encode(site))
     :through_bytes => bytes.try_decode<Catalog<Text>>(bytes.encode(site)) else panic("refused")
   }
 }

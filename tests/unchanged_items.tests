@@ -50,7 +50,7 @@ const old_bytes: List<Text> = [
 
 test "a file whose editions repeat live revisions opens, and is written without them" {
   site = if each(true, false) {
-    json.decode<Catalog<Text>>(old_json.join(""))
+    json.decode_saved<Catalog<Text>>(old_json.join(""))
   } else {
     try bytes.try_decode<Catalog<Text>>(try codec.from_base64(old_bytes.join("")))
   }
@@ -64,7 +64,7 @@ test "case 5: a release that changes nothing makes an edition, which reads back"
   plan = site.plan_withdrawal("a")
   expect publish_now(edit site, ["a", "b"]) == 2
   site = if each(true, false) {
-    json.decode<Catalog<Text>>(json.encode(site))
+    json.decode_saved<Catalog<Text>>(json.encode(site))
   } else {
     try bytes.try_decode<Catalog<Text>>(bytes.encode(site))
   }

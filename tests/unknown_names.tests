@@ -2,10 +2,10 @@
 // that of the ticket.
 
 import editions { Catalog, ReleaseId }
-import json
+import json { Json }
 
 // This is how README.md says to read it.
-fn read_json(file: Str) -> Catalog<Text> { json.decode<Catalog<Text>>(file) }
+fn read_json(file: Str) -> Catalog<Text> { json.decode_saved<Catalog<Text>>(file) }
 
 const mistake = ReleaseId(2)
 
@@ -68,4 +68,26 @@ test "a file is refused if any one of its objects gains a name" {
       expect read_json("{file[..at]}{member}{file[at..]}") fails json.Error { .. }
     }
   }
+}
+
+data Site { catalog: Catalog<Text> }
+Site is Json { is_saved = true }
+
+test "a catalog inside a saved record is refused for an unknown name too" {
+  file = json.encode(Site { catalog: after_a_restore() })
+  expect json.decode_saved<Site>(file) succeeds
+  expect json.decode_saved<Site>(file.replace("restores", "restorez")) fails json.Error { .. }
+}
+
+data Page is Json { title: Text }
+data PageWithoutNote { title: Text }
+PageWithoutNote is Json { removed = ["note"] }
+
+test "content may have any name that its type keeps, or lists as removed" {
+  var site = Catalog<json.RawJson>.new()
+  site.save_draft("page", json.decode<json.RawJson>(`{"title":"Birds","note":1}`))
+  file = json.encode(site)
+  expect json.decode_saved<Catalog<json.RawJson>>(file).draft("page") == site.draft("page")
+  expect json.decode_saved<Catalog<PageWithoutNote>>(file).draft("page")?.content.title == "Birds"
+  expect json.decode_saved<Catalog<Page>>(file) fails json.Error { .. }
 }

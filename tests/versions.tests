@@ -40,7 +40,7 @@ fn written<T: Json + Bytes<bytes.Anywhere>>(value: T, format: Format) -> List<u8
 
 fn read_as<T: Json + Bytes<bytes.Anywhere> + Owned>(file: [u8], format: Format) -> T {
   match format {
-    :as_json => json.decode<T>(file)
+    :as_json => json.decode_saved<T>(file)
     :as_bytes => bytes.try_decode<T>(file) else panic("it was refused")
   }
 }
@@ -152,7 +152,7 @@ test "case 3: a file whose content was already past version 1 is converted once"
 
 test "a file that has versions is refused if it's converted again" {
   site = reopened<Cents, Dollars>(in_dollars(), :as_json, :by_itself)
-  expect json.decode<Unversioned>(json.encode(site)) fails json.Error { .. }
+  expect json.decode_saved<Unversioned>(json.encode(site)) fails json.Error { .. }
   expect bytes.try_decode<Unversioned>(bytes.encode(site)) is none
 }
 
@@ -175,8 +175,14 @@ test "an old file needs no conversion if the catalog was inside a saved record" 
 
 test "a file is refused by a program whose content has an earlier version" {
   site = reopened<Cents, Dollars>(in_dollars(), :as_json, :by_itself)
-  expect json.decode<Catalog<Dollars>>(json.encode(site)) fails json.Error { .. }
+  expect json.decode_saved<Catalog<Dollars>>(json.encode(site)) fails json.Error { .. }
   expect bytes.try_decode<Catalog<Dollars>>(bytes.encode(site)) is none
+}
+
+test "content isn't upgraded again because the name of its version is damaged" {
+  file = json.encode(reopened<Cents, Dollars>(in_dollars(), :as_json, :by_itself))
+  damaged = file.replace("stet_version", "stet_versiom")
+  expect json.decode_saved<Catalog<Cents>>(damaged) fails json.Error { .. }
 }
 
 test "an item's id isn't taken for a version" {

@@ -144,6 +144,15 @@ fn Model.problems_with(self, id: ReleaseId) -> List<PublishProblem> {
   problems
 }
 
+// Whether the last item that a message names is in some edition, if it's spoken of as published.
+fn Model.bears_out(self, message: Str) -> Bool {
+  words = message.replace(",", "").words().map(word => Text(word))
+  last_named = words.last_where(word => Item.from_name(word) is not none) else return true
+  ["no longer published", "has been published", "withdrawn", "restore changed"].all(phrase => {
+    not message.contains(phrase) or @editions.any(edition => edition.has(last_named))
+  })
+}
+
 // Takes the item out, then whatever that leaves broken, and looks at what else has been hurt.
 fn Model.breakage(self, id: Str) -> Breakage {
   var left = @live().filter((other, _) => other != id)
@@ -395,6 +404,7 @@ fn Trial.publish(edit self, id: ReleaseId) {
   number = @site.publish(id) catch problem {
     expect expected is none and @model.problems_with(id).has(problem)
     expect @site.obstacle_to(id) == problem
+    expect @model.bears_out("{problem}")
     @outcomes.add(match problem {
       :not_pending => "not pending"
       :broken_reference(_) => "broken reference"

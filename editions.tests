@@ -386,7 +386,7 @@ test "a plan is refused if a dependent's new revision relies on the item by anot
 test "a problem's message names the items" {
   expect "{FreezeProblem.no_draft(["a", "b"])}" == "the release needs a draft of a, b"
   expect "{PublishProblem.broken_reference(Link { source: "a", target: "b" })}"
-    == "a requires b, which is no longer published"
+    == "a requires b, which isn't published"
   expect "{WithdrawProblem.not_published("a")}" == "a isn't published"
 }
 

@@ -52,8 +52,7 @@ PublishProblem is Shown {
   fn text(self) -> Text {
     match self {
       :not_pending => "there's no such pending release"
-      :broken_reference(link) =>
-        "{link.source} requires {link.target}, which is no longer published"
+      :broken_reference(link) => "{link.source} requires {link.target}, which isn't published"
       :withdrawn(id) => "{id} was withdrawn after the release was frozen"
       :superseded(id) => "a newer revision of {id} has been published"
       :already_satisfied(id) => "{id} has been published, so the release no longer needs its draft"

@@ -1,10 +1,6 @@
 # Notes
 
 ## Open questions
-- Should an item be held back if it's unpublished, and one that stays requires it? The ticket's three
-  refusals don't cover that, so it's allowed. The new release is then refused as a broken reference
-  until the item is published, which keeps rule 1 and lets the rest go out as it was reviewed. The other
-  choice is a fourth refusal, which would leave the old release pending.
 - Should older bytes be taken as version 1 too? The ticket only says so of JSON, but a catalog's bytes had
   no versions either, and nothing in them shows which one the content had. So they're treated alike, and a
   program whose content was past version 1 has to convert them. Taking them as the current version would
@@ -41,6 +37,7 @@
   that's in the way.
 - A release that's made by holding an item back counts as frozen when the old one was. So a withdrawal
   or a restore since then still stands in the way of the items that stay, as rule 12 needs.
+- An unpublished item may be held back even if the rest requires it. The release then waits for it.
 - An item's published dependents are withdrawn with it, in one edition.
 - A plan doesn't list optional references from drafts or pending releases.
 - A plan goes by edition numbers, so it's only for the catalog that made it, or a later state of that one.

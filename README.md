@@ -69,6 +69,16 @@ release counts as frozen when the old one was, and its `held_back` names each it
 since. If what stays requires one of those, the release can't go out while that item is unpublished. The
 call fails with the first of `:not_pending`, `:not_in_release(id)` and `:no_chosen_item_left(id)` that's true.
 
+That waiting has a limit. Say that you hold back "terms" from a release with "prices", both are new, and each
+requires the other. A release of the mended "terms" pulls in the current draft of "prices". If that has changed,
+the waiting release can't send out the revision that was reviewed. The way out is to send the same content
+under a new number:
+1. Keep a copy of the draft of "prices", and save the waiting release's revision of it as the draft again,
+   with its references.
+2. Freeze "terms", which pulls that in, and then save your copy back as the draft.
+3. Publish that release. Hold "prices" back from the waiting one, and publish the rest. If no other chosen
+   item is left in it, discard it.
+
 `withdraw` refuses a plan as `:plan_is_out_of_date` if its lists are no longer right, or if the item or
 a dependent has been withdrawn, or published in another revision, since the edition that the plan is
 `based_on`. That holds even if the same revision is live again. A plan outlasts any other change, and

@@ -160,8 +160,47 @@ fn convert(old_file: Str) -> Text { json.encode(json.decode_saved<Unversioned>(o
 ```
 
 For bytes, say `Unversioned is Bytes`, and use `bytes.try_decode` and `bytes.encode`. Convert your backups
-too, and then delete this code. Don't convert a file whose content was at version 1, or one that had the
-catalog inside a saved record, which has always had versions.
+too, and then delete this code. If you ran `stet accept` while it was there, run `stet accept Unversioned:lost`.
+Don't convert a file whose content was at version 1, or one that had the catalog inside a saved record, which
+has always had versions.
+
+### When the build asks about old catalogs
+A catalog is a saved type, as JSON and as bytes. Once `stet accept` has recorded it, **expect the build to stop
+with `old-bytes` whenever you change your content's type, or take a package whose reader has changed.** That
+can take three minutes, and happens for a safe change too. Stet tries to prove that the checks on a file still
+pass every old one, and can't. The package can't avoid that without giving up the checks.
+
+The error offers two answers. `Catalog:same` vouches that old catalogs read as they did. `Catalog:lost` gives
+them up, so it's only right if you'll never open one again. Neither converts a file.
+
+| The change | Is it safe to vouch for? |
+|-|-|
+| A new field that's optional or has a default, such as `tags: List<Text> = []` | Yes |
+| A new case, a wider integer or a looser `where` | Yes |
+| A field that's renamed with `as`, so that it keeps its stored name | Yes |
+| A field that's dropped, and listed in `removed` | Yes, but past editions lose its values too |
+| A new `version`, with an `upgrade` | Yes, if the upgrade keeps the meaning of every old value |
+| A newer package | Yes, once you've converted any file that needs it, as above |
+| A new required field, a tighter `where`, another default, or any other rename or removal | No. Give it a new version |
+| A field's unit or meaning | No, and Stet won't notice. Give it a new version |
+
+A program that only kept a catalog as JSON by itself isn't asked when it takes the package that writes versions,
+since the catalog wasn't a saved type before. Convert its files if they need it, and run `stet accept`.
+
+**Try an old file before you vouch.** No test runs until the question is answered, so:
+1. Make a scratch copy of your project, with the change, and put a copy of a real file beside your tests.
+2. Run `stet accept Catalog:same` there. If that still names a field or a case of yours, mend it.
+3. Run a test like this one, on values that you know. That the file opens doesn't show that it means the same.
+4. If it passes, run the same `stet accept` in your real project, and commit saved/.
+
+```stet
+const old_file: [u8] = embed "old_catalog.json"
+
+test "an old catalog means what it did" {
+  site = json.decode_saved<Catalog<Item>>(old_file)  // Or `try bytes.try_decode<Catalog<Item>>(old_file)`.
+  expect site.edition(1)?.get("tea")?.content.price == 300
+}
+```
 
 ## Cost
 A release takes time in proportion to its own items and references, as does holding one of them back. An
@@ -279,7 +318,7 @@ agreeing with the model. Besides the gaps above, only tests check:
 - that restoring 200,000 items takes about as long as withdrawing them, which test/restoring_time.stet checks
 - that files from before restores, or from before `hold_back`, open
 - that content is upgraded once for each later version, which tests/versions.tests checks on generated
-  steps, and the conversion of a file that has no versions
+  steps, the conversion of a file that has no versions, and that old files open after a safe change
 - that a file is refused, and not read some other way, if it misreports a restore or has an unknown name
 - that other content than Int reads back, such as raw JSON, a NaN or a type with no `==`
 - that a file is refused if it holds a revision twice, lacks one, or gives one to another item. It's only

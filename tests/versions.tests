@@ -194,6 +194,34 @@ test "an item's id isn't taken for a version" {
   expect loaded.published("stet_version")?.content.price == 300
 }
 
+type Portion = small | large
+data Dish is Json, Bytes { name: Text, price: u16, size: Portion, note: Text } where price > 0
+
+// This has each kind of change that README.md calls safe without a new version.
+type ChangedPortion = small | medium | large
+
+data ChangedDish {
+  title: Text,
+  price: Int,
+  size: ChangedPortion,
+  tags: List<Text> = [],
+  photo: Text?,
+}
+
+ChangedDish is Json, Bytes {
+  title as "name"
+  removed = ["note"]
+}
+
+test "a catalog reads the same after a change that's safe to vouch for" {
+  var site = Catalog<Dish>.new()
+  site.save_draft("soup", Dish { name: "Soup", price: 6, size: :large, note: "Hot" })
+  publish_now(edit site, "soup")
+  loaded = reopened<ChangedDish, Dish>(site, each(Format.all), each(Place.all))
+  expect loaded.published("soup")?.content
+    == ChangedDish { title: "Soup", price: 6, size: :large, tags: [], photo: none }
+}
+
 // The rest compares a catalog that's stored and upgraded with a twin that never leaves memory.
 
 trait Priced: Json + Bytes<bytes.Anywhere> + Owned {

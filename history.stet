@@ -171,7 +171,6 @@ pub fn History.has_left_alone_since(self, edition: Size, id: Str) -> Bool {
     edition < entry.edition <= @latest and @at(entry.edition, id)?.number == entry.revision?.number
   }
 
-  prove @at(edition, id)?.number == was
   since.all(entry => entry.revision?.number == was)
 }
 

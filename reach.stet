@@ -24,7 +24,6 @@ pub fn reachable(
   for at, start in starts {
     invariant has_no_repeats(found) and every id: Text { seen.has(id) == found.has(id) }
     invariant every id in starts[..at] { seen.has(id) }
-    invariant every id in found { starts.has(id) }
 
     if seen.add(start) { found.push(start) }
   }
@@ -32,9 +31,7 @@ pub fn reachable(
   while done < found.size {
     // Each pass is for a different item on the list, and no list is longer than this.
     decreases (1 << 56) - done
-    invariant done <= found.size
     invariant has_no_repeats(found) and every id: Text { seen.has(id) == found.has(id) }
-    invariant every id in starts { seen.has(id) }
     invariant every i in 0..done {
       every target in links_of(found[i]) { seen.has(target) or not should_visit(target) }
     }

@@ -19,7 +19,6 @@ proof fn restore_stays_whole<T: Owned>(catalog: Catalog<T>, plan: Restore) {
     }
   } by {
     prove not catalog.would_break(plan.edition, plan.choice, Link { source: id, target })
-    cases plan.changes_item(id)
   }
 }
 

@@ -11,7 +11,8 @@
 2. A release publishes exactly the revisions that were frozen, however the drafts changed afterward.
 3. An item's draft is never pulled in when its published version already satisfies the reference.
 4. A past edition always means what it did on the day it was published. Its content is upgraded once
-   for each later version, however often the catalog is written and read.
+   for each later version, however often the catalog is written and read. That's for a catalog that's
+   written by itself or inside a saved record, since Stet writes no versions in any other.
 5. A withdrawal first lists everything that relies on the item, and takes down nothing that it
    didn't list.
 6. A plan, for a withdrawal or a restore, is carried out once at most, and takes down or replaces only

@@ -122,7 +122,7 @@ package, which may refuse it, or forget its restores and what was held back.
 A catalog only reads back while its counters of revisions and of releases are at most 2^53.
 
 A file is refused as it's read if it has:
-- a name that the package doesn't write, apart from `"stet_version":1`, which is true of all its records
+- a name that the package doesn't write, apart from `"stet_version":1`, which Stet accepts on any record
 - a number for which it holds no revision, or one item's revision used for another item
 - an edition that has a broken reference, or withdraws an item that isn't live
 - an edition that takes a live item back to an older revision, and isn't a restore
@@ -145,6 +145,7 @@ edition is upgraded as it's read, once for each later version, however often it'
 
 If you keep the catalog inside a record of your own, **the outermost record's line needs `is_saved = true`**,
 as in `Shop is Json { is_saved = true }`. Without that, its file has no versions, and nothing is upgraded.
+If you add it late, treat the record's earlier files as below, with `distinct Shop`.
 
 **A file from before the package wrote versions is taken as version 1,** in either format. If your content,
 or a record in it, was already past version 1 when such a file was written, it would be upgraded again, and

@@ -1,3 +1,5 @@
+import ./tests/shortcuts { publish_now, restore_now, withdraw_now }
+
 test "a draft keeps its content and its references" {
   var site = Catalog<Text>.new()
   site.save_draft("page", "Hello", required: ["picture"], optional: ["blog"])
@@ -33,8 +35,8 @@ test "content doesn't have to be something that can be copied" {
   both = vault.freeze(["deed", "will"])
   release = vault.hold_back(both, "will")
   _ = vault.publish(release)
-  _ = vault.withdraw(vault.plan_withdrawal("deed"))
-  _ = vault.restore(vault.plan_restore(1, :everything))
+  withdraw_now(edit vault, "deed")
+  restore_now(edit vault, 1, :everything)
   expect vault.published("deed")?.content.title == "Deed"
 }
 
@@ -99,11 +101,6 @@ test "a discarded release's id isn't used again" {
   expect site.discard_release(first) and not site.discard_release(first)
   expect site.release(first) is none and site.pending_releases() == [second, third]
   expect site.discard_release(third) and site.freeze(["page"]) > third
-}
-
-fn publish_now(edit site: Catalog<Text>, chosen: [Text]) -> ignorable Size {
-  release = site.freeze(chosen)
-  site.publish(release)
 }
 
 test "a release publishes what was frozen, and leaves the later drafts as drafts" {
@@ -238,11 +235,6 @@ test "a withdrawal lists the drafts and the releases that rely on the item" {
 test "only a published item can be withdrawn" {
   site = page_and_picture()
   expect site.plan_withdrawal("page") fails :not_published("page")
-}
-
-fn withdraw_now(edit site: Catalog<Text>, id: Str) -> ignorable Size {
-  plan = site.plan_withdrawal(id)
-  site.withdraw(plan)
 }
 
 test "a withdrawal is one edition, and leaves the drafts and the past alone" {

@@ -3,6 +3,7 @@
 
 import editions { Catalog }
 import json
+import /tests/shortcuts { publish_now }
 
 const item_count = 200_000
 const small_releases = 100_000
@@ -30,8 +31,7 @@ fn main() {
   timed("publish one at a time", () => {
     for n in 1..=small_releases {
       site.save_draft("item 0", n)
-      release = site.freeze(["item 0"])
-      _ = site.publish(release)
+      publish_now(edit site, ["item 0"])
     }
   })
 

@@ -4,16 +4,12 @@
 import bytes
 import editions { Catalog, SavedCatalog }
 import json
+import /tests/shortcuts { publish_now }
 
 const page_count = 1_000
 const edit_count = 1_000
 
 fn page(n: Int) -> Text { "articles/2026/page-{n}" }
-
-fn publish_now(edit site: Catalog<Int>, chosen: [Text]) {
-  release = site.freeze(chosen)
-  _ = site.publish(release)
-}
 
 fn after_edits(releases_all: Bool) -> Catalog<Int> {
   var site = Catalog<Int>.new()

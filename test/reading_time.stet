@@ -4,6 +4,7 @@
 import editions { Catalog, SavedCatalog, SavedRelease }
 import json
 import random
+import /tests/shortcuts { publish_now, restore_now, withdraw_now }
 
 // A read takes two to four times as long as the parse. One that's quadratic takes dozens of times.
 const max_slowdown = 12
@@ -28,16 +29,6 @@ fn reads_in_time<Site: json.Json>(what: Str, site: Site) -> Bool {
   false
 }
 
-fn publish_now(edit site: Catalog<Int>, id: Str) {
-  release = site.freeze([id])
-  _ = site.publish(release)
-}
-
-fn withdraw_now(edit site: Catalog<Int>, id: Str) {
-  plan = site.plan_withdrawal(id)
-  _ = site.withdraw(plan)
-}
-
 // An index moves on to this season's products, and last season's are withdrawn.
 fn after_a_new_season() -> Catalog<Int> {
   var site = Catalog<Int>.new()
@@ -46,7 +37,7 @@ fn after_a_new_season() -> Catalog<Int> {
     products = List.filled_by(40_000, n => "{season} {n}")
     for product in products { site.save_draft(product, 0, required: [season]) }
     site.save_draft("index", 0, required: products)
-    publish_now(edit site, "index")
+    publish_now(edit site, ["index"])
   }
 
   withdraw_now(edit site, "summer")
@@ -59,14 +50,14 @@ fn after_many_banners() -> Catalog<Int> {
   site.save_draft("banner", 0)
   for n in 0..5_000 {
     site.save_draft("page", n, required: ["banner"])
-    publish_now(edit site, "page")
+    publish_now(edit site, ["page"])
   }
 
   site.save_draft("page", 0)
-  publish_now(edit site, "page")
+  publish_now(edit site, ["page"])
   for _ in 0..5_000 {
     withdraw_now(edit site, "banner")
-    publish_now(edit site, "banner")
+    publish_now(edit site, ["banner"])
   }
 
   site
@@ -125,7 +116,7 @@ fn take_step(edit site: Catalog<Int>, step: Step, page_count: Size) {
     :revise(section, others) => {
       pages = others.flat_map(other => pages_of(other, page_count))
       site.save_draft(section, 0, required: others + pages)
-      publish_now(edit site, section)
+      publish_now(edit site, [section])
     }
     :withdraw(section) => if site.published(section) is not none {
       withdraw_now(edit site, section)
@@ -144,7 +135,7 @@ fn with_many_references() -> Catalog<Int> {
   site.save_draft("map", 0, required: pages + ["index"])
   site.save_draft("mosaic", 0, required: pages.map(_ => Text("banner")))
   site.save_draft("proposal", 0, required: pages + ["index", "sketch"])
-  for id in ["map", "mosaic"] { publish_now(edit site, id) }
+  for id in ["map", "mosaic"] { publish_now(edit site, [id]) }
   site
 }
 
@@ -157,7 +148,7 @@ fn with_reused_revisions(seed: Int) -> SavedCatalog<Int> {
   for _ in 0..4 {
     id = ids[rng.below(ids.size)]
     match rng.below(4) {
-      0 => publish_now(edit site, id)
+      0 => publish_now(edit site, [id])
       1 => if site.published(id) is not none { withdraw_now(edit site, id) }
       2 => _ = site.freeze([id])
       else => _ = site.freeze(["proposal"])
@@ -165,7 +156,7 @@ fn with_reused_revisions(seed: Int) -> SavedCatalog<Int> {
   }
 
   for id in ids {
-    if site.published(id) is none { publish_now(edit site, id) }
+    if site.published(id) is none { publish_now(edit site, [id]) }
   }
 
   repeated(site.stand_in(), start, times: 3_000)
@@ -193,10 +184,10 @@ fn with_many_restores(withdraws: Bool) -> SavedCatalog<Int> {
   var site = with_many_references()
   large = site.latest_edition()
   site.save_draft("index", 0)
-  publish_now(edit site, "index")
+  publish_now(edit site, ["index"])
   if withdraws { withdraw_now(edit site, "banner") }
   small = site.latest_edition()
-  for edition in [large, small] { _ = site.restore(site.plan_restore(edition, :everything)) }
+  for edition in [large, small] { restore_now(edit site, edition, :everything) }
 
   var saved = repeated(site.stand_in(), small, times: 20_000)
   for number in small + 3..=saved.editions.size {

@@ -2,6 +2,7 @@
 // the one before it, so both have to follow the whole chain.
 
 import editions { Catalog, Choice }
+import /tests/shortcuts { publish_now, withdraw_now }
 
 const item_count = 200_000
 
@@ -14,8 +15,7 @@ fn publish_chain(edit site: Catalog<Int>) {
     site.save_draft("item {n}", n, required: ["item {n - 1}"], optional: ["item {n / 2}"])
   }
 
-  release = site.freeze(site.draft_ids())
-  _ = site.publish(release)
+  publish_now(edit site, site.draft_ids())
 }
 
 // Plans a restore that should change every item, carries it out, and returns how long that took.
@@ -37,7 +37,7 @@ fn restores_in_time() -> Bool {
   var site = Catalog<Int>.new()
   for _ in 0..2 { publish_chain(edit site) }
   start = Clock.monotonic()
-  _ = site.withdraw(site.plan_withdrawal("item 0"))
+  withdraw_now(edit site, "item 0")
   withdrawal = Clock.monotonic() - start
 
   times = [

@@ -3,6 +3,7 @@
 import bytes
 import editions { Catalog, ReleaseId }
 import json { Json }
+import ./shortcuts { publish_now, withdraw_now }
 
 // Leaves the item's draft in edition 1 and in a pending release, and returns that release.
 fn publish_and_freeze<T: Owned>(edit site: Catalog<T>, id: Str) -> ReleaseId {
@@ -62,13 +63,8 @@ test "both formats hold content once, wherever it's used" (uses: List<Use>) {
   for use in uses {
     match use {
       :freeze => _ = site.freeze(["pic"])
-      :publish => {
-        release = site.freeze(["pic"])
-        _ = site.publish(release)
-      }
-      :withdraw => if site.published("pic") is not none {
-        _ = site.withdraw(site.plan_withdrawal("pic"))
-      }
+      :publish => publish_now(edit site, ["pic"])
+      :withdraw => if site.published("pic") is not none { withdraw_now(edit site, "pic") }
     }
   }
 
@@ -79,7 +75,6 @@ test "both formats hold content once, wherever it's used" (uses: List<Use>) {
 test "5 MB of published pages make a file of about 5 MB" {
   var site = Catalog<Text>.new()
   for n in 0..100 { site.save_draft("page {n}", "x".repeat(50_000)) }
-  release = site.freeze(site.draft_ids())
-  _ = site.publish(release)
+  publish_now(edit site, site.draft_ids())
   expect json.encode(site).size < 5_020_000 and bytes.encode(site).size < 5_020_000
 }

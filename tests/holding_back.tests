@@ -4,11 +4,8 @@ import bytes
 import codec
 import editions { Catalog, HoldBackProblem, Link, ReleaseId }
 import json
-
-fn publish_now(edit site: Catalog<Text>, chosen: [Text]) -> ignorable Size {
-  release = site.freeze(chosen)
-  site.publish(release)
-}
+import ./helpers { items_in }
+import ./shortcuts { publish_now, restore_now, withdraw_now }
 
 // Edition 1 has birds 1. Release 2 has birds 4, walks 5 and news 6, which were chosen, and heron 2
 // and map 3, which were pulled in.
@@ -71,11 +68,6 @@ fn items_of(site: Catalog<Text>, id: ReleaseId) -> Text {
   })
 
   items.join(", ")
-}
-
-fn items_in(site: Catalog<Text>, number: Size) -> Text {
-  edition = site.edition(number) else panic("there's no such edition")
-  edition.ids().map(id => "{id} {edition.get(id)?.number else panic("it's listed")}").join(", ")
 }
 
 // Tries the catalog as it is, and as it's read back from each format.
@@ -240,7 +232,7 @@ test "a pulled-in item stays even if it has been published since" {
 test "nothing is pulled in for a required item that has been withdrawn since" {
   var site = in_review()
   walks = site.freeze(["walks", "news"])
-  _ = site.withdraw(site.plan_withdrawal("birds"))
+  withdraw_now(edit site, "birds")
   rest = site.hold_back(walks, "news")
   site = after_any_trip(site)
   expect items_of(site, rest) == "walks 5, (map 3)"
@@ -249,7 +241,7 @@ test "nothing is pulled in for a required item that has been withdrawn since" {
 
 test "holding another item back doesn't bring back one that was withdrawn during the review" {
   var site = in_review()
-  _ = site.withdraw(site.plan_withdrawal("birds"))
+  withdraw_now(edit site, "birds")
   rest = site.hold_back(reviewed, "news")
   site = after_any_trip(site)
   expect site.publish(rest) fails :withdrawn("birds")
@@ -258,7 +250,7 @@ test "holding another item back doesn't bring back one that was withdrawn during
 test "a restored item stops the release until that very item is held back" {
   var site = in_review()
   publish_now(edit site, ["news"])
-  _ = site.restore(site.plan_restore(1, :only(["news"])))
+  restore_now(edit site, 1, :only(["news"]))
   third = site.hold_back(reviewed, "birds")
   site = after_any_trip(site)
   expect site.publish(third) fails :restored("news")

@@ -6,11 +6,8 @@ import editions {
   Catalog, Change, Choice, Link, PublishProblem, Restore, RestoreProblem, SavedCatalog,
 }
 import json
-
-fn publish_now(edit site: Catalog<Text>, chosen: [Text]) -> ignorable Size {
-  release = site.freeze(chosen)
-  site.publish(release)
-}
+import ./helpers { items_in }
+import ./shortcuts { publish_now, restore_now, withdraw_now }
 
 // Edition 1 has heron 1, birds 2 and home 3. Edition 2 has the mistake, which is promo 4, birds 5
 // and home 6. Edition 3 withdrew the heron, whose draft is now 7.
@@ -24,7 +21,7 @@ fn after_a_mistake() -> Catalog<Text> {
   site.save_draft("birds", "Buy birds", required: ["promo"])
   site.save_draft("home", "Shop", optional: ["birds", "promo"])
   publish_now(edit site, ["promo", "birds", "home"])
-  _ = site.withdraw(site.plan_withdrawal("heron"))
+  withdraw_now(edit site, "heron")
   site.save_draft("heron", "unfinished")
   site
 }
@@ -78,17 +75,6 @@ fn link(source: Str, target: Str) -> Link { Link { source, target } }
 // What it takes to restore everything to edition 1.
 fn all_undone() -> List<Change> {
   [chosen("birds", 5, 2), chosen("heron", none, 1), chosen("home", 6, 3), chosen("promo", 4, none)]
-}
-
-fn restore_now(edit site: Catalog<Text>, edition: Size, choice: Choice) -> ignorable Size {
-  plan = site.plan_restore(edition, choice)
-  site.restore(plan)
-}
-
-// Lists an edition's items, each with its revision number.
-fn items_in(site: Catalog<Text>, number: Size) -> Text {
-  edition = site.edition(number) else panic("there's no such edition")
-  edition.ids().map(id => "{id} {edition.get(id)?.number else panic("it's listed")}").join(", ")
 }
 
 fn sources(site: Catalog<Text>) -> List<Size?> {
@@ -182,7 +168,7 @@ test "required items come back through each other, but not through a live or an 
   publish_now(edit site, ["page", "blog"])
   site.save_draft("menu", "no icon")
   publish_now(edit site, ["menu"])
-  for id in ["picture", "icon", "blog"] { _ = site.withdraw(site.plan_withdrawal(id)) }
+  for id in ["picture", "icon", "blog"] { withdraw_now(edit site, id) }
   site.save_draft("gallery", "unfinished", required: ["icon"])
   site.discard_draft("picture")
 
@@ -214,7 +200,7 @@ test "links are those of the revisions that would be live afterward" {
   site.save_draft("back", "", optional: ["x"])
   site.save_draft("new", "")
   publish_now(edit site, ["old", "back", "new"])
-  _ = site.withdraw(site.plan_withdrawal("back"))
+  withdraw_now(edit site, "back")
   site.save_draft("old", "")
   for id in ["new", "kept", "x", "y"] { site.save_draft(id, "", optional: ["x"]) }
   publish_now(edit site, ["y", "x", "old", "new", "kept"])
@@ -313,7 +299,7 @@ test "a plan outlasts a live revision going out again, and an unrelated item tha
   plan = site.plan_restore(1, :everything)
   site.save_draft("about", "About")
   publish_now(edit site, ["birds", "about"])
-  _ = site.withdraw(site.plan_withdrawal("about"))
+  withdraw_now(edit site, "about")
   expect site.restore(plan) == 6
 }
 
@@ -321,7 +307,7 @@ test "a plan is out of date if an item that it brings back has come and gone" {
   var site = after_a_mistake()
   plan = site.plan_restore(1, :only(["birds"]))
   publish_now(edit site, ["heron"])
-  _ = site.withdraw(site.plan_withdrawal("heron"))
+  withdraw_now(edit site, "heron")
   expect site.plan_restore(1, :only(["birds"])) == Restore { ..plan, based_on: 5 }
   expect site.restore(plan) fails :plan_is_out_of_date
 }

@@ -2,6 +2,7 @@ import bytes { Bytes }
 import codec
 import editions { Catalog, Revision, SavedCatalog, SavedRevision }
 import json { Json }
+import ./shortcuts { publish_now, withdraw_now }
 
 data Page is Json, Bytes { title: Text }
 data Site is Json, Bytes { pages: Catalog<Page> }
@@ -11,10 +12,8 @@ fn sample() -> Site {
   var pages = Catalog<Page>.new()
   pages.save_draft("home", Page { title: "Home" }, required: ["logo"], optional: ["news"])
   pages.save_draft("logo", Page { title: "Logo" })
-  first = pages.freeze(["home"])
-  _ = pages.publish(first)
-  plan = pages.plan_withdrawal("home")
-  _ = pages.withdraw(plan)
+  publish_now(edit pages, ["home"])
+  withdraw_now(edit pages, "home")
   _ = pages.freeze(["home"])
   pages.discard_draft("logo")
   Site { pages }
@@ -67,8 +66,7 @@ fn with_shared_picture() -> Catalog<Text> {
   site.save_draft("picture", "heron")
   site.save_draft("page", "Birds", required: ["picture"])
   _ = site.freeze(["page"])
-  picture = site.freeze(["picture"])
-  _ = site.publish(picture)
+  publish_now(edit site, ["picture"])
   site
 }
 
@@ -108,8 +106,7 @@ test "a catalog is refused if an edition's revision is taken out, or given to an
   var site = Catalog<Text>.new()
   heron_number = site.save_draft("heron", "")
   site.save_draft("birds", "", required: ["heron"])
-  release = site.freeze(["birds"])
-  _ = site.publish(release)
+  publish_now(edit site, ["birds"])
   for id in ["birds", "heron"] { site.discard_draft(id) }
 
   var saved = site.stand_in()
@@ -138,7 +135,7 @@ test "a catalog is refused if a draft is older than a revision that's live, with
   release = site.freeze(["picture"])
   stage = each("frozen", "live", "withdrawn")
   if stage != "frozen" { _ = site.publish(release) }
-  if stage == "withdrawn" { _ = site.withdraw(site.plan_withdrawal("picture")) }
+  if stage == "withdrawn" { withdraw_now(edit site, "picture") }
   site.save_draft("picture", "egret")
 
   text = json.encode(site)
@@ -151,8 +148,7 @@ test "a catalog is refused if a draft is older than a revision that's live, with
 test "content that isn't equal to itself reads back" {
   var site = Catalog<F64>.new()
   site.save_draft("reading", 0.0 / 0.0)
-  release = site.freeze(["reading"])
-  _ = site.publish(release)
+  publish_now(edit site, ["reading"])
 
   text = json.encode(site)
   expect json.decode<Catalog<F64>>(text).published("reading")?.content.is_nan() == true
@@ -172,8 +168,7 @@ fn with_pending_page() -> SavedCatalog<Text> {
   var site = Catalog<Text>.new()
   site.save_draft("menu", "first")
   site.save_draft("menu", "second")
-  menu = site.freeze(["menu"])
-  _ = site.publish(menu)
+  publish_now(edit site, ["menu"])
   site.save_draft("menu", "third")
   site.save_draft("picture", "heron")
   site.save_draft("page", "Birds", required: ["menu", "picture"])
@@ -291,7 +286,7 @@ test "any ids and optional content read back" (page: Text, picture: Text, conten
   site.save_draft(page, content, required: [picture], optional: [page])
   (first, second) = (site.freeze([page]), site.freeze([page]))
   _ = site.publish(first)
-  _ = site.withdraw(site.plan_withdrawal(picture))
+  withdraw_now(edit site, picture)
 
   from_json = json.try_decode<Catalog<Text?>>(json.pretty(json.encode(site)))
   from_bytes = bytes.try_decode<Catalog<Text?>>(bytes.encode(site))

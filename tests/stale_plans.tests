@@ -3,18 +3,14 @@
 import bytes
 import editions { Catalog }
 import json
-
-fn publish_now(edit site: Catalog<Text>, id: Str) -> ignorable Size {
-  release = site.freeze([id])
-  site.publish(release)
-}
+import ./shortcuts { publish_now }
 
 // Edition 1 has "birds", and the "heron" that it requires.
 fn birds_and_heron() -> Catalog<Text> {
   var site = Catalog<Text>.new()
   site.save_draft("heron", "unlicensed")
   site.save_draft("birds", "Birds", required: ["heron"])
-  publish_now(edit site, "birds")
+  publish_now(edit site, ["birds"])
   site
 }
 
@@ -35,7 +31,7 @@ test "a plan that was carried out doesn't work again when its items come back" {
   expect site.withdraw(plan) fails :not_published("heron")
 
   if each(false, true) { site.save_draft("heron", "licensed") }
-  expect publish_now(edit site, "birds") == 3
+  expect publish_now(edit site, ["birds"]) == 3
   site = after_trip(site, each(Trip.all))
   expect site.withdraw(plan) fails :plan_is_out_of_date
   expect site.latest_edition() == 3 and site.edition(3)?.ids() == ["birds", "heron"]
@@ -47,7 +43,7 @@ test "a plan is refused once the item or a dependent is published in another rev
   plan = site.plan_withdrawal("heron")
   id = each("birds", "heron")
   site.save_draft(id, "corrected", required: if id == "birds" { ["heron"] } else { [] })
-  expect publish_now(edit site, id) == 2
+  expect publish_now(edit site, [id]) == 2
 
   fresh = site.plan_withdrawal("heron")
   expect fresh.dependents == plan.dependents and fresh.optional_links == plan.optional_links
@@ -59,7 +55,7 @@ test "a plan outlasts other editions, a live revision going out again, new draft
   var site = birds_and_heron()
   plan = site.plan_withdrawal("heron")
   site.save_draft("about", "About")
-  expect publish_now(edit site, "about") == 2 and publish_now(edit site, "heron") == 3
+  expect publish_now(edit site, ["about"]) == 2 and publish_now(edit site, ["heron"]) == 3
   site.save_draft("heron", "licensed")
 
   site = after_trip(site, each(Trip.all))
@@ -70,9 +66,9 @@ test "a plan is refused if a dependent dropped its reference and then took it up
   var site = birds_and_heron()
   plan = site.plan_withdrawal("heron")
   site.save_draft("birds", "Birds")
-  expect publish_now(edit site, "birds") == 2
+  expect publish_now(edit site, ["birds"]) == 2
   site.save_draft("birds", "Birds", required: ["heron"])
-  expect publish_now(edit site, "birds") == 3
+  expect publish_now(edit site, ["birds"]) == 3
 
   site = after_trip(site, each(Trip.all))
   expect site.withdraw(plan) fails :plan_is_out_of_date

@@ -5,11 +5,7 @@ import bytes
 import codec
 import editions { Catalog }
 import json
-
-fn publish_now(edit site: Catalog<Text>, chosen: [Text]) -> ignorable Size {
-  release = site.freeze(chosen)
-  site.publish(release)
-}
+import ./shortcuts { publish_now }
 
 fn with_a_and_b() -> Catalog<Text> {
   var site = Catalog<Text>.new()

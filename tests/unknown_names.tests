@@ -3,6 +3,7 @@
 
 import editions { Catalog, ReleaseId }
 import json { Json }
+import ./shortcuts { publish_now, restore_now, withdraw_now }
 
 // This is how README.md says to read it.
 fn read_json(file: Str) -> Catalog<Text> { json.decode_saved<Catalog<Text>>(file) }
@@ -13,12 +14,11 @@ const mistake = ReleaseId(2)
 fn after_a_restore() -> Catalog<Text> {
   var site = Catalog<Text>.new()
   site.save_draft("page", "Good")
-  first = site.freeze(["page"])
-  _ = site.publish(first)
-  _ = site.withdraw(site.plan_withdrawal("page"))
+  publish_now(edit site, ["page"])
+  withdraw_now(edit site, "page")
   site.save_draft("page", "Mistake")
   _ = site.freeze(["page"])
-  _ = site.restore(site.plan_restore(1, :only(["page"])))
+  restore_now(edit site, 1, :only(["page"]))
   site
 }
 

@@ -5,6 +5,7 @@ import bytes { Bytes }
 import codec
 import editions { Catalog }
 import json { Json }
+import ./shortcuts { publish_now, restore_now, withdraw_now }
 
 // Three versions of one type. The field keeps its name, so only the version tells them apart.
 data Dollars is Json, Bytes { price: u16 }
@@ -57,16 +58,11 @@ fn reopened<New: Json + Bytes<bytes.Anywhere> + Owned, Old: Json + Bytes<bytes.A
   }
 }
 
-fn publish_now<T: Owned>(edit site: Catalog<T>, id: Str) -> ignorable Size {
-  release = site.freeze([id])
-  site.publish(release)
-}
-
 // Tea is 3 dollars in edition 1, 4 in a pending release, and 5 in its draft.
 fn in_dollars() -> Catalog<Dollars> {
   var site = Catalog<Dollars>.new()
   site.save_draft("tea", Dollars { price: 3 })
-  publish_now(edit site, "tea")
+  publish_now(edit site, ["tea"])
   site.save_draft("tea", Dollars { price: 4 })
   _ = site.freeze(["tea"])
   site.save_draft("tea", Dollars { price: 5 })
@@ -117,7 +113,7 @@ test "case 2: old and new content keep their meaning, however often they're writ
   (format, place) = (each(Format.all), each(Place.all))
   var site = reopened<Cents, Dollars>(in_dollars(), format, place)
   expect site.save_draft("jam", Cents { price: 250 }) == 4
-  expect publish_now(edit site, "jam") == 2
+  expect publish_now(edit site, ["jam"]) == 2
   for _ in 0..2 { site = reopened<Cents, Cents>(site, format, place) }
 
   edition = try site.edition(2)
@@ -188,7 +184,7 @@ test "content isn't upgraded again because the name of its version is damaged" {
 test "an item's id isn't taken for a version" {
   var site = Catalog<Dollars>.new()
   site.save_draft("stet_version", Dollars { price: 3 })
-  publish_now(edit site, "stet_version")
+  publish_now(edit site, ["stet_version"])
   _ = site.freeze(["stet_version"])
   loaded = reopened<Cents, Dollars>(site, each(Format.all), :by_itself)
   expect loaded.published("stet_version")?.content.price == 300
@@ -216,7 +212,7 @@ ChangedDish is Json, Bytes {
 test "a catalog reads the same after a change that's safe to vouch for" {
   var site = Catalog<Dish>.new()
   site.save_draft("soup", Dish { name: "Soup", price: 6, size: :large, note: "Hot" })
-  publish_now(edit site, "soup")
+  publish_now(edit site, ["soup"])
   loaded = reopened<ChangedDish, Dish>(site, each(Format.all), each(Place.all))
   expect loaded.published("soup")?.content
     == ChangedDish { title: "Soup", price: 6, size: :large, tags: [], photo: none }
@@ -256,14 +252,14 @@ fn save<T: Owned>(edit site: Catalog<T>, id: Str, take content: T, fate: Fate) {
   match fate {
     :stays_a_draft => {}
     :frozen => _ = site.freeze([id])
-    :published => publish_now(edit site, id)
+    :published => publish_now(edit site, [id])
     :withdrawn => {
-      publish_now(edit site, id)
-      _ = site.withdraw(site.plan_withdrawal(id))
+      publish_now(edit site, [id])
+      withdraw_now(edit site, id)
     }
     :undone => {
-      edition = publish_now(edit site, id)
-      _ = site.restore(site.plan_restore(edition - 1, :everything))
+      edition = publish_now(edit site, [id])
+      restore_now(edit site, edition - 1, :everything)
     }
   }
 }

@@ -2,6 +2,8 @@
 // the ticket.
 
 import editions { Catalog, ReleaseId, Revision }
+import ./helpers { items_in }
+import ./shortcuts { publish_now, withdraw_now }
 
 fn refusal(edit site: Catalog<Text>, release: ReleaseId) -> Text {
   _ = site.publish(release) catch problem { return "{problem}" }
@@ -24,21 +26,15 @@ test "case 7: a refusal says that a new item which was held back isn't published
 
 test "case 7: it says the same of an item that was withdrawn" {
   var site = with_walks_and_map()
-  map = site.freeze(["map"])
-  _ = site.publish(map)
+  publish_now(edit site, ["map"])
   walks = site.freeze(["walks"])
-  _ = site.withdraw(site.plan_withdrawal("map"))
+  withdraw_now(edit site, "map")
   expect refusal(edit site, walks) == "walks requires map, which isn't published"
 }
 
 // This is the way out that README.md gives.
 fn save_again(edit site: Catalog<Text>, id: Str, revision: Revision<Text>) -> Int {
   site.save_draft(id, revision.content, revision.required, revision.optional)
-}
-
-fn items_in(site: Catalog<Text>, number: Size) -> List<Text> {
-  edition = site.edition(number) else panic("there's no such edition")
-  edition.ids().map(id => "{id} {edition.get(id)?.number else 0}")
 }
 
 test "case 8: a reviewed page that a mended item requires goes out as a new revision" {
@@ -56,12 +52,12 @@ test "case 8: a reviewed page that a mended item requires goes out as a new revi
   expect save_again(edit site, "prices", reviewed) == 6
   mended = site.freeze(["terms"])
   expect save_again(edit site, "prices", unfinished) == 7
-  expect site.publish(mended) == 1 and items_in(site, 1) == ["prices 6", "terms 5"]
+  expect site.publish(mended) == 1 and items_in(site, 1) == "prices 6, terms 5"
   expect site.published("prices")?.content == "Reviewed"
 
   expect site.publish(waiting) fails :superseded("prices")
   rest = site.hold_back(waiting, "prices")
   expect [Int(waiting), Int(mended), Int(rest)] == [2, 3, 4]
-  expect site.publish(rest) == 2 and items_in(site, 2) == ["about 3", "prices 6", "terms 5"]
+  expect site.publish(rest) == 2 and items_in(site, 2) == "about 3, prices 6, terms 5"
   expect site.draft("prices") == Revision { ..unfinished, number: 7 }
 }

@@ -3,6 +3,7 @@
 import bytes
 import editions { Catalog, ReleaseId }
 import json { Json }
+import ./helpers { Format, written }
 import ./shortcuts { publish_now, withdraw_now }
 
 // Leaves the item's draft in edition 1 and in a pending release, and returns that release.
@@ -68,7 +69,7 @@ test "both formats hold content once, wherever it's used" (uses: List<Use>) {
     }
   }
 
-  file = if each(true, false) { json.encode(site) } else { bytes.encode(site).utf8_lossy() }
+  file = written(site, each(Format.all)).utf8_lossy()
   expect file.count("heron") == 1 and not file.contains("egret")
 }
 

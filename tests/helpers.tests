@@ -1,9 +1,38 @@
 // What the tests of several subjects share.
 
+import bytes { Bytes }
 import editions { Catalog }
+import json { Json }
 
 // Lists an edition's items, each with its revision number.
 pub fn items_in(site: Catalog<Text>, number: Size) -> Text {
   edition = site.edition(number) else panic("there's no such edition")
   edition.ids().map(id => "{id} {edition.get(id)?.number else panic("it's listed")}").join(", ")
+}
+
+pub type Format = as_json | as_bytes
+
+pub fn written<T: Json + Bytes<bytes.Anywhere>>(value: T, format: Format) -> List<u8> {
+  match format {
+    :as_json => json.encode(value).into_bytes()
+    :as_bytes => bytes.encode(value)
+  }
+}
+
+// Reads a file as README.md says to, and fails the test if it's refused.
+pub fn read_as<T: Json + Bytes<bytes.Anywhere> + Owned>(file: [u8], format: Format) -> T {
+  match format {
+    :as_json => json.decode_saved<T>(file)
+    :as_bytes => bytes.try_decode<T>(file) else panic("it was refused")
+  }
+}
+
+// Writes a value to a file, and reads it back.
+pub fn after_trip<T: Json + Bytes<bytes.Anywhere> + Owned>(value: T, format: Format) -> T {
+  read_as<T>(written(value, format), format)
+}
+
+// Runs the rest of the test on the catalog as it is, and as it's read back from each format.
+pub fn after_any_trip(site: Catalog<Text>) -> Catalog<Text> {
+  if each(true, false) { site } else { after_trip(site, each(Format.all)) }
 }

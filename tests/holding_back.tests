@@ -4,7 +4,7 @@ import bytes
 import codec
 import editions { Catalog, HoldBackProblem, Link, ReleaseId }
 import json
-import ./helpers { items_in }
+import ./helpers { after_any_trip, items_in }
 import ./shortcuts { publish_now, restore_now, withdraw_now }
 
 // Edition 1 has birds 1. Release 2 has birds 4, walks 5 and news 6, which were chosen, and heron 2
@@ -68,15 +68,6 @@ fn items_of(site: Catalog<Text>, id: ReleaseId) -> Text {
   })
 
   items.join(", ")
-}
-
-// Tries the catalog as it is, and as it's read back from each format.
-fn after_any_trip(site: Catalog<Text>) -> Catalog<Text> {
-  match each("none", "json", "bytes") {
-    "json" => json.decode_saved<Catalog<Text>>(json.encode(site))
-    "bytes" => bytes.try_decode<Catalog<Text>>(bytes.encode(site)) else panic("it was refused")
-    else => site
-  }
 }
 
 test "case 1: a new release replaces the old one, and from an older file too" {

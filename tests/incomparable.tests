@@ -3,6 +3,7 @@
 import bytes { Bytes }
 import editions { Catalog }
 import json { Json }
+import ./helpers { Format, after_trip }
 
 // This has no `==`, since a Catalog has none.
 data Archive is Json, Bytes { title: Text, clippings: Catalog<Text> }
@@ -15,12 +16,7 @@ test "content that can't be compared reads back in both formats" {
   release = site.freeze(["archive"])
   expect site.publish(release) == 1
 
-  loaded = if each(true, false) {
-    json.decode<Catalog<Archive>>(json.encode(site))
-  } else {
-    try bytes.try_decode<Catalog<Archive>>(bytes.encode(site))
-  }
-
+  loaded = after_trip(site, each(Format.all))
   live = try loaded.published("archive")
   expect live.content.title == "Marsh"
   expect live.content.clippings.draft("note")?.content == "A heron was seen"

@@ -1,13 +1,13 @@
 // Compares a catalog with a slow model, which keeps every edition whole and finds sets by repeating
 // a rule until nothing changes. The model calls none of the package's code.
 
-import bytes
 import editions {
   Catalog, Change, Choice, HoldBackProblem, Link, PublishProblem, ReleaseId, Restore,
   RestoreProblem, Revision, SavedCatalog, Withdrawal,
 }
 import json
 import random
+import ./helpers { after_trip }
 
 // With so few items, random references often form chains and cycles.
 type Item = a | b | c | d | e
@@ -331,11 +331,9 @@ fn Trial.take_step(edit self, step: Step) {
       text = json.encode(@site)
       expect text.count(`"content":`) == @model.revision_count()
       expect json.decode<SavedCatalog<Int>>(text).editions == @model.differences()
-      @site = json.decode_saved<Catalog<Int>>(text)
+      @site = after_trip(@site, :as_json)
     }
-    :reload_bytes => {
-      @site = bytes.try_decode<Catalog<Int>>(bytes.encode(@site)) else panic("it was refused")
-    }
+    :reload_bytes => @site = after_trip(@site, :as_bytes)
   }
 
   @compare()

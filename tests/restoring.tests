@@ -2,11 +2,9 @@
 
 import bytes
 import codec
-import editions {
-  Catalog, Change, Choice, Link, PublishProblem, Restore, RestoreProblem, SavedCatalog,
-}
+import editions { Catalog, Change, Link, PublishProblem, Restore, RestoreProblem, SavedCatalog }
 import json
-import ./helpers { items_in }
+import ./helpers { after_any_trip, items_in }
 import ./shortcuts { publish_now, restore_now, withdraw_now }
 
 // Edition 1 has heron 1, birds 2 and home 3. Edition 2 has the mistake, which is promo 4, birds 5
@@ -79,16 +77,6 @@ fn all_undone() -> List<Change> {
 
 fn sources(site: Catalog<Text>) -> List<Size?> {
   List.filled_by(site.latest_edition() + 1, number => site.edition(number)?.restored_from())
-}
-
-type Trip = stays_in_memory | through_json | through_bytes
-
-fn after_trip(site: Catalog<Text>, trip: Trip) -> Catalog<Text> {
-  match trip {
-    :stays_in_memory => site
-    :through_json => json.decode_saved<Catalog<Text>>(json.encode(site))
-    :through_bytes => bytes.try_decode<Catalog<Text>>(bytes.encode(site)) else panic("refused")
-  }
 }
 
 test "case 1: everything is restored as one edition, just once, and from an old file too" {
@@ -250,7 +238,7 @@ test "case 5: a release that holds a restored item is refused for good, and late
     == ["birds 5", "promo 4"]
   expect site.publish(again) == 6
 
-  site = after_trip(site, each(Trip.all))
+  site = after_any_trip(site)
   expect site.publish(birds) fails :restored("birds")
   expect site.publish(about) == 7  // The restore changed none of its own items.
 }
@@ -268,7 +256,7 @@ test "a release that's frozen straight after a restore is only stopped by the ne
   var site = after_a_mistake()
   restore_now(edit site, 1, :only(["home"]))
   release = site.freeze(["home"])
-  site = after_trip(site, each(Trip.all))
+  site = after_any_trip(site)
   restore_now(edit site, 1, :only(["birds", "home"]))  // This leaves the home page alone.
   expect site.obstacle_to(release) is none
 
@@ -282,7 +270,7 @@ test "case 6: a plan is out of date once its lists would differ, and outlasts ot
   site.save_draft("about", "About")
   expect publish_now(edit site, ["about"]) == 4
   site.save_draft("birds", "Rewritten")
-  site = after_trip(site, each(Trip.all))
+  site = after_any_trip(site)
   expect site.restore(whole) fails :plan_is_out_of_date
 
   var with_release = copy site
@@ -343,14 +331,14 @@ test "case 7: a restore puts a withdrawal's plan out of date, even if it's undon
   plan = site.plan_withdrawal("home")
   expect restore_now(edit site, 1, :only(["home"])) == 4
   expect restore_now(edit site, 3, :only(["home"])) == 5
-  site = after_trip(site, each(Trip.all))
+  site = after_any_trip(site)
   expect site.withdraw(plan) fails :plan_is_out_of_date
 }
 
 test "case 8: a file remembers a restore, and is refused if it misreports one" {
   var site = after_a_mistake()
   restore_now(edit site, 1, :everything)
-  expect sources(after_trip(site, each(Trip.all))) == [none, none, none, none, 1]
+  expect sources(after_any_trip(site)) == [none, none, none, none, 1]
   text = json.encode(site)
   expect text.count(`"content":`) == 7 and text.ends_with(`,"restores":[[4,1]]}`)
 

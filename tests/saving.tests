@@ -2,6 +2,7 @@ import bytes { Bytes }
 import codec
 import editions { Catalog, Revision, SavedCatalog, SavedRevision }
 import json { Json }
+import ./helpers { Format, after_trip }
 import ./shortcuts { publish_now, withdraw_now }
 
 data Page is Json, Bytes { title: Text }
@@ -24,16 +25,11 @@ test "a catalog can be written by itself" {
     `{"revisions":[],"drafts":{},"last_revision":0,"releases":[],"last_release":0,"editions":[]}`
   expect json.encode(Catalog<Page>.new()) == text
   expect json.decode<Catalog<Page>>(text).latest_edition() == 0
-  expect bytes.try_decode<Catalog<Page>>(bytes.encode(sample().pages))?.latest_edition() == 2
+  expect after_trip(sample().pages, each(Format.all)).latest_edition() == 2
 }
 
 test "a release that was frozen before a save can be published after a load" {
-  var site = if each(true, false) {
-    json.decode<Site>(json.encode(sample()))
-  } else {
-    try bytes.try_decode<Site>(bytes.encode(sample()))
-  }
-
+  var site = after_trip(sample(), each(Format.all))
   release = site.pages.pending_releases()[0]
   expect site.pages.publish(release) == 3
   expect site.pages.edition(1)?.get("home")?.content.title == "Home"
@@ -150,10 +146,8 @@ test "content that isn't equal to itself reads back" {
   site.save_draft("reading", 0.0 / 0.0)
   publish_now(edit site, ["reading"])
 
-  text = json.encode(site)
-  expect json.decode<Catalog<F64>>(text).published("reading")?.content.is_nan() == true
-  expect bytes.try_decode<Catalog<F64>>(bytes.encode(site)) is not none
-  expect text.count(`"NaN"`) == 1
+  expect after_trip(site, each(Format.all)).published("reading")?.content.is_nan() == true
+  expect json.encode(site).count(`"NaN"`) == 1
 }
 
 fn loads(saved: SavedCatalog<Text>) -> Bool {
@@ -288,10 +282,8 @@ test "any ids and optional content read back" (page: Text, picture: Text, conten
   _ = site.publish(first)
   withdraw_now(edit site, picture)
 
-  from_json = json.try_decode<Catalog<Text?>>(json.pretty(json.encode(site)))
-  from_bytes = bytes.try_decode<Catalog<Text?>>(bytes.encode(site))
-  for attempt in [from_json, from_bytes] {
-    loaded = attempt else panic("it was refused")
+  from_indented_json = json.decode_saved<Catalog<Text?>>(json.pretty(json.encode(site)))
+  for loaded in [from_indented_json, after_trip(site, :as_bytes)] {
     expect loaded.draft(page) == site.draft(page) and loaded.release(second) == site.release(second)
     expect loaded.edition(1)?.get(page) == site.draft(page) and loaded.edition(2)?.ids() == []
   }

@@ -1,8 +1,7 @@
 // Which changes a withdrawal's plan outlasts, and which put it out of date.
 
-import bytes
 import editions { Catalog }
-import json
+import ./helpers { after_any_trip }
 import ./shortcuts { publish_now }
 
 // Edition 1 has "birds", and the "heron" that it requires.
@@ -14,16 +13,6 @@ fn birds_and_heron() -> Catalog<Text> {
   site
 }
 
-type Trip = stays_in_memory | through_json | through_bytes
-
-fn after_trip(site: Catalog<Text>, trip: Trip) -> Catalog<Text> {
-  match trip {
-    :stays_in_memory => site
-    :through_json => json.decode_saved<Catalog<Text>>(json.encode(site))
-    :through_bytes => bytes.try_decode<Catalog<Text>>(bytes.encode(site)) else panic("refused")
-  }
-}
-
 test "a plan that was carried out doesn't work again when its items come back" {
   var site = birds_and_heron()
   plan = site.plan_withdrawal("heron")
@@ -32,7 +21,7 @@ test "a plan that was carried out doesn't work again when its items come back" {
 
   if each(false, true) { site.save_draft("heron", "licensed") }
   expect publish_now(edit site, ["birds"]) == 3
-  site = after_trip(site, each(Trip.all))
+  site = after_any_trip(site)
   expect site.withdraw(plan) fails :plan_is_out_of_date
   expect site.latest_edition() == 3 and site.edition(3)?.ids() == ["birds", "heron"]
   expect site.withdraw(site.plan_withdrawal("heron")) == 4
@@ -58,7 +47,7 @@ test "a plan outlasts other editions, a live revision going out again, new draft
   expect publish_now(edit site, ["about"]) == 2 and publish_now(edit site, ["heron"]) == 3
   site.save_draft("heron", "licensed")
 
-  site = after_trip(site, each(Trip.all))
+  site = after_any_trip(site)
   expect site.withdraw(plan) == 4 and site.edition(4)?.ids() == ["about"]
 }
 
@@ -70,6 +59,6 @@ test "a plan is refused if a dependent dropped its reference and then took it up
   site.save_draft("birds", "Birds", required: ["heron"])
   expect publish_now(edit site, ["birds"]) == 3
 
-  site = after_trip(site, each(Trip.all))
+  site = after_any_trip(site)
   expect site.withdraw(plan) fails :plan_is_out_of_date
 }

@@ -5,6 +5,7 @@ import bytes
 import codec
 import editions { Catalog }
 import json
+import ./helpers { Format, after_trip }
 import ./shortcuts { publish_now }
 
 fn with_a_and_b() -> Catalog<Text> {
@@ -59,12 +60,7 @@ test "case 5: a release that changes nothing makes an edition, which reads back"
   var site = with_a_and_b()
   plan = site.plan_withdrawal("a")
   expect publish_now(edit site, ["a", "b"]) == 2
-  site = if each(true, false) {
-    json.decode_saved<Catalog<Text>>(json.encode(site))
-  } else {
-    try bytes.try_decode<Catalog<Text>>(bytes.encode(site))
-  }
-
+  site = after_trip(site, each(Format.all))
   expect site.latest_edition() == 2 and site.edition(2)?.ids() == ["a", "b"]
   expect site.published("a")?.number == 1 and site.published("b")?.number == 2
   expect site.plan_restore(1, :everything) fails :nothing_to_change

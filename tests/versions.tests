@@ -5,6 +5,7 @@ import bytes { Bytes }
 import codec
 import editions { Catalog }
 import json { Json }
+import ./helpers { Format, read_as, written }
 import ./shortcuts { publish_now, restore_now, withdraw_now }
 
 // Three versions of one type. The field keeps its name, so only the version tells them apart.
@@ -29,25 +30,10 @@ data Shop<T: Owned> { catalog: Catalog<T> }
 Shop<T: Json + Owned> is Json { is_saved = true }
 Shop<T: Bytes<For> + Owned> is Bytes { is_saved = true }
 
-type Format = as_json | as_bytes
 type Place = by_itself | in_a_shop
 
-fn written<T: Json + Bytes<bytes.Anywhere>>(value: T, format: Format) -> List<u8> {
-  match format {
-    :as_json => json.encode(value).into_bytes()
-    :as_bytes => bytes.encode(value)
-  }
-}
-
-fn read_as<T: Json + Bytes<bytes.Anywhere> + Owned>(file: [u8], format: Format) -> T {
-  match format {
-    :as_json => json.decode_saved<T>(file)
-    :as_bytes => bytes.try_decode<T>(file) else panic("it was refused")
-  }
-}
-
-// Writes a catalog, and reads it as a program would whose content is now a New.
-fn reopened<New: Json + Bytes<bytes.Anywhere> + Owned, Old: Json + Bytes<bytes.Anywhere> + Owned>(
+// Like after_trip, but the file is read by a program whose content is now a New.
+fn reopened_as<New: Json + Bytes<bytes.Anywhere> + Owned, Old: Json + Bytes<bytes.Anywhere> + Owned>(
   take catalog: Catalog<Old>,
   format: Format,
   place: Place,
@@ -78,7 +64,7 @@ fn tea_prices(site: Catalog<Cents>) -> List<u32?> {
 }
 
 test "case 1: an edition, a pending release and a draft are all upgraded" {
-  site = reopened<Cents, Dollars>(in_dollars(), each(Format.all), each(Place.all))
+  site = reopened_as<Cents, Dollars>(in_dollars(), each(Format.all), each(Place.all))
   expect tea_prices(site) == [300, 400, 500]
 }
 
@@ -111,10 +97,10 @@ test "case 1: a file that has no versions is taken as version 1" {
 
 test "case 2: old and new content keep their meaning, however often they're written and read" {
   (format, place) = (each(Format.all), each(Place.all))
-  var site = reopened<Cents, Dollars>(in_dollars(), format, place)
+  var site = reopened_as<Cents, Dollars>(in_dollars(), format, place)
   expect site.save_draft("jam", Cents { price: 250 }) == 4
   expect publish_now(edit site, ["jam"]) == 2
-  for _ in 0..2 { site = reopened<Cents, Cents>(site, format, place) }
+  for _ in 0..2 { site = reopened_as<Cents, Cents>(site, format, place) }
 
   edition = try site.edition(2)
   expect edition.get("jam")?.content.price == 250 and edition.get("tea")?.content.price == 300
@@ -147,7 +133,7 @@ test "case 3: a file whose content was already past version 1 is converted once"
 }
 
 test "a file that has versions is refused if it's converted again" {
-  site = reopened<Cents, Dollars>(in_dollars(), :as_json, :by_itself)
+  site = reopened_as<Cents, Dollars>(in_dollars(), :as_json, :by_itself)
   expect json.decode_saved<Unversioned>(json.encode(site)) fails json.Error { .. }
   expect bytes.try_decode<Unversioned>(bytes.encode(site)) is none
 }
@@ -170,13 +156,13 @@ test "an old file needs no conversion if the catalog was inside a saved record" 
 }
 
 test "a file is refused by a program whose content has an earlier version" {
-  site = reopened<Cents, Dollars>(in_dollars(), :as_json, :by_itself)
+  site = reopened_as<Cents, Dollars>(in_dollars(), :as_json, :by_itself)
   expect json.decode_saved<Catalog<Dollars>>(json.encode(site)) fails json.Error { .. }
   expect bytes.try_decode<Catalog<Dollars>>(bytes.encode(site)) is none
 }
 
 test "content isn't upgraded again because the name of its version is damaged" {
-  file = json.encode(reopened<Cents, Dollars>(in_dollars(), :as_json, :by_itself))
+  file = json.encode(reopened_as<Cents, Dollars>(in_dollars(), :as_json, :by_itself))
   damaged = file.replace("stet_version", "stet_versiom")
   expect json.decode_saved<Catalog<Cents>>(damaged) fails json.Error { .. }
 }
@@ -186,7 +172,7 @@ test "an item's id isn't taken for a version" {
   site.save_draft("stet_version", Dollars { price: 3 })
   publish_now(edit site, ["stet_version"])
   _ = site.freeze(["stet_version"])
-  loaded = reopened<Cents, Dollars>(site, each(Format.all), :by_itself)
+  loaded = reopened_as<Cents, Dollars>(site, each(Format.all), :by_itself)
   expect loaded.published("stet_version")?.content.price == 300
 }
 
@@ -213,7 +199,7 @@ test "a catalog reads the same after a change that's safe to vouch for" {
   var site = Catalog<Dish>.new()
   site.save_draft("soup", Dish { name: "Soup", price: 6, size: :large, note: "Hot" })
   publish_now(edit site, ["soup"])
-  loaded = reopened<ChangedDish, Dish>(site, each(Format.all), each(Place.all))
+  loaded = reopened_as<ChangedDish, Dish>(site, each(Format.all), each(Place.all))
   expect loaded.published("soup")?.content
     == ChangedDish { title: "Soup", price: 6, size: :large, tags: [], photo: none }
 }
@@ -293,7 +279,7 @@ fn take_steps<T: Priced>(
         save(edit site, item.name, T.of(price), fate)
         save(edit twin, item.name, Mills { price: T.of(price).in_mills() }, fate)
       }
-      :reopen(format) => site = reopened<T, T>(site, format, place)
+      :reopen(format) => site = reopened_as<T, T>(site, format, place)
     }
   }
 
@@ -311,11 +297,11 @@ test "every revision keeps its meaning, through any versions and any trips to a 
   take_steps(edit first, edit twin, under_dollars, place)
 
   var third = if under_cents is some(steps) {
-    var second = reopened<Cents, Dollars>(first, format, place)
+    var second = reopened_as<Cents, Dollars>(first, format, place)
     take_steps(edit second, edit twin, steps, place)
-    reopened<Mills, Cents>(second, format, place)
+    reopened_as<Mills, Cents>(second, format, place)
   } else {
-    reopened<Mills, Dollars>(first, format, place)
+    reopened_as<Mills, Dollars>(first, format, place)
   }
 
   take_steps(edit third, edit twin, under_mills, place)
@@ -331,7 +317,7 @@ test "a record that's deep inside the content is upgraded once, even in a catalo
   outer.save_draft("archive", inner)
 
   (format, place) = (each(Format.all), each(Place.all))
-  var site = reopened<Catalog<Menu<Cents>>, Catalog<Menu<Dollars>>>(outer, format, place)
-  site = reopened<Catalog<Menu<Cents>>, Catalog<Menu<Cents>>>(site, format, place)
+  var site = reopened_as<Catalog<Menu<Cents>>, Catalog<Menu<Dollars>>>(outer, format, place)
+  site = reopened_as<Catalog<Menu<Cents>>, Catalog<Menu<Cents>>>(site, format, place)
   expect site.draft("archive")?.content.draft("menu")?.content.prices[0].price == 300
 }

@@ -36,3 +36,17 @@ pub fn after_trip<T: Json + Bytes<bytes.Anywhere> + Owned>(value: T, format: For
 pub fn after_any_trip(site: Catalog<Text>) -> Catalog<Text> {
   if each(true, false) { site } else { after_trip(site, each(Format.all)) }
 }
+
+// Earlier versions of the package wrote these, so they must never be edited or written again.
+const old_files = embed "old_files/"
+
+// Returns one of those files, each of which is there in both formats.
+pub fn old_file(name: Str, format: Format) -> List<u8> {
+  wanted = if format is :as_json { "{name}.json" } else { "{name}.bytes" }
+  (_, contents) = old_files.first_where(file => file.0 == wanted) else panic("there's no such file")
+  copy contents
+}
+
+pub fn from_old_file<T: Json + Bytes<bytes.Anywhere> + Owned>(name: Str, format: Format) -> T {
+  read_as<T>(old_file(name, format), format)
+}

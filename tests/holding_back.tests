@@ -1,10 +1,8 @@
 // Holds an item back from a release. The numbered cases are those of the ticket.
 
-import bytes
-import codec
 import editions { Catalog, HoldBackProblem, Link, ReleaseId }
 import json
-import ./helpers { after_any_trip, items_in }
+import ./helpers { Format, after_any_trip, from_old_file, items_in, old_file, written }
 import ./shortcuts { publish_now, restore_now, withdraw_now }
 
 // Edition 1 has birds 1. Release 2 has birds 4, walks 5 and news 6, which were chosen, and heron 2
@@ -23,38 +21,16 @@ fn in_review() -> Catalog<Text> {
 }
 
 // That catalog, as the package wrote it before an item could be held back.
-const old_json: List<Text> = [
-  `{"revisions":[{"item":"birds","revision":{"number":1,"content":"Birds","required":[],"option`,
-  `al":[]}},{"item":"birds","revision":{"number":4,"content":"Herons","required":["heron"],"opt`,
-  `ional":[]}},{"item":"walks","revision":{"number":5,"content":"Walks","required":["birds","ma`,
-  `p"],"optional":[]}},{"item":"news","revision":{"number":6,"content":"News","required":[],"op`,
-  `tional":["walks"]}},{"item":"heron","revision":{"number":2,"content":"heron.jpg","required":`,
-  `[],"optional":[]}},{"item":"map","revision":{"number":3,"content":"map.png","required":[],"o`,
-  `ptional":[]}}],"drafts":{"birds":4,"heron":2,"map":3,"walks":5,"news":6},"last_revision":6,"`,
-  `releases":[[2,{"chosen":["birds","walks","news"],"revisions":{"birds":4,"walks":5,"news":6,"`,
-  `heron":2,"map":3},"based_on":1}]],"last_release":2,"editions":[{"birds":1}]}`,
-]
-
-const old_bytes: List<Text> = [
-  "hxkqqjb5WGRtNqcEtkneYWJFYmlyZHMBAmpFYmlyZHMERWhlcm9uAkNtYXADRXdhbGtzBURuZXdzBmICgyxLSd7J6mNF",
-  "YmlyZHNFd2Fsa3NEbmV3c2pFYmlyZHMERXdhbGtzBURuZXdzBkVoZXJvbgJDbWFwAwFgBqYC3qyOuUViaXJkc4SsAnxT",
-  "dms8kWBFQmlyZHMBYEViaXJkc4SsAnxTdms8kWFFaGVyb25GSGVyb25zBGBFd2Fsa3OErAJ8U3ZrPJFiRWJpcmRzQ21h",
-  "cEVXYWxrcwVgRG5ld3OErAJ8U3ZrPJFgRE5ld3MGYUV3YWxrc0VoZXJvboSsAnxTdms8kWBJaGVyb24uanBnAmBDbWFw",
-  "hKwCfFN2azyRYEdtYXAucG5nA2A=",
-]
-
-fn from_old_file() -> Catalog<Text> {
-  if each(true, false) { return json.decode_saved<Catalog<Text>>(old_json.join("")) }
-  file = codec.from_base64(old_bytes.join("")) else panic("it's base64")
-  bytes.try_decode<Catalog<Text>>(file) else panic("it was refused")
+fn from_older_package() -> Catalog<Text> {
+  from_old_file<Catalog<Text>>("before_holding_back", each(Format.all))
 }
 
 test "an older file with a pending release opens" {
-  expect json.encode(from_old_file()) == json.encode(in_review())
+  expect json.encode(from_older_package()) == json.encode(in_review())
 }
 
 test "a release with nothing held back is written as the same JSON as before" {
-  expect json.encode(in_review()) == old_json.join("")
+  expect written(in_review(), :as_json) == old_file("before_holding_back", :as_json)
 }
 
 const reviewed = ReleaseId(2)
@@ -71,7 +47,7 @@ fn items_of(site: Catalog<Text>, id: ReleaseId) -> Text {
 }
 
 test "case 1: a new release replaces the old one, and from an older file too" {
-  var site = if each(true, false) { in_review() } else { from_old_file() }
+  var site = if each(true, false) { in_review() } else { from_older_package() }
   rest = site.hold_back(reviewed, "news")
   expect Int(rest) == 3 and items_of(site, rest) == "birds 4, walks 5, (heron 2), (map 3)"
   expect site.pending_releases() == [rest]
@@ -161,7 +137,7 @@ test "what stays is listed nearest first, by the routes that are left" {
 
 test "a file whose revisions were sorted gives the same order" {
   var site = json.decode<Catalog<Text>>(
-    old_json.join("").replace(
+    old_file("before_holding_back", :as_json).replace(
       `{"birds":4,"walks":5,"news":6,"heron":2,"map":3}`,
       `{"birds":4,"heron":2,"map":3,"news":6,"walks":5}`,
     )

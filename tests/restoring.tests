@@ -1,10 +1,9 @@
 // Restores items as a past edition had them. The numbered cases are those of the ticket.
 
 import bytes
-import codec
 import editions { Catalog, Change, Link, PublishProblem, Restore, RestoreProblem, SavedCatalog }
 import json
-import ./helpers { after_any_trip, items_in }
+import ./helpers { Format, after_any_trip, from_old_file, items_in, old_file, written }
 import ./shortcuts { publish_now, restore_now, withdraw_now }
 
 // Edition 1 has heron 1, birds 2 and home 3. Edition 2 has the mistake, which is promo 4, birds 5
@@ -25,39 +24,16 @@ fn after_a_mistake() -> Catalog<Text> {
 }
 
 // That catalog, as the package wrote it before it had restores.
-const old_json: List<Text> = [
-  `{"revisions":[{"item":"heron","revision":{"number":1,"content":"heron.jpg","required":[],"op`,
-  `tional":[]}},{"item":"birds","revision":{"number":2,"content":"Birds","required":["heron"],"`,
-  `optional":[]}},{"item":"home","revision":{"number":3,"content":"Home","required":[],"optiona`,
-  `l":["birds"]}},{"item":"birds","revision":{"number":5,"content":"Buy birds","required":["pro`,
-  `mo"],"optional":[]}},{"item":"home","revision":{"number":6,"content":"Shop","required":[],"o`,
-  `ptional":["birds","promo"]}},{"item":"promo","revision":{"number":4,"content":"Sale","requir`,
-  `ed":[],"optional":[]}},{"item":"heron","revision":{"number":7,"content":"unfinished","requir`,
-  `ed":[],"optional":[]}}],"drafts":{"heron":7,"birds":5,"home":6,"promo":4},"last_revision":7,`,
-  `"releases":[],"last_release":2,"editions":[{"heron":1,"birds":2,"home":3},{"birds":5,"home":`,
-  `6,"promo":4},{"heron":null}]}`,
-]
-
-const old_bytes: List<Text> = [
-  "hhkqqjb5WGRtBLZJ3mNmRWhlcm9uAUViaXJkcwJEaG9tZQNmRWJpcmRzBURob21lBkVwcm9tbwRiRWhlcm9u4AJoRWhl",
-  "cm9uB0ViaXJkcwVEaG9tZQZFcHJvbW8EYAenAt6sjrlFaGVyb26ErAJ8U3ZrPJFgSWhlcm9uLmpwZwFgRWJpcmRzhKwC",
-  "fFN2azyRYUVoZXJvbkVCaXJkcwJgRGhvbWWErAJ8U3ZrPJFgREhvbWUDYUViaXJkc0ViaXJkc4SsAnxTdms8kWFFcHJv",
-  "bW9JQnV5IGJpcmRzBWBEaG9tZYSsAnxTdms8kWBEU2hvcAZiRWJpcmRzRXByb21vRXByb21vhKwCfFN2azyRYERTYWxl",
-  "BGBFaGVyb26ErAJ8U3ZrPJFgSnVuZmluaXNoZWQHYA==",
-]
-
-fn from_old_file() -> Catalog<Text> {
-  if each(true, false) { return json.decode_saved<Catalog<Text>>(old_json.join("")) }
-  file = codec.from_base64(old_bytes.join("")) else panic("it's base64")
-  bytes.try_decode<Catalog<Text>>(file) else panic("it was refused")
+fn from_older_package() -> Catalog<Text> {
+  from_old_file<Catalog<Text>>("before_restores", each(Format.all))
 }
 
 test "case 8: a file from before there were restores opens" {
-  expect json.encode(from_old_file()) == json.encode(after_a_mistake())
+  expect json.encode(from_older_package()) == json.encode(after_a_mistake())
 }
 
 test "a catalog with no restores is written as the same JSON as before" {
-  expect json.encode(after_a_mistake()) == old_json.join("")
+  expect written(after_a_mistake(), :as_json) == old_file("before_restores", :as_json)
 }
 
 fn chosen(id: Str, before: Int?, after: Int?) -> Change {
@@ -80,7 +56,7 @@ fn sources(site: Catalog<Text>) -> List<Size?> {
 }
 
 test "case 1: everything is restored as one edition, just once, and from an old file too" {
-  var site = if each(true, false) { after_a_mistake() } else { from_old_file() }
+  var site = if each(true, false) { after_a_mistake() } else { from_older_package() }
   plan = site.plan_restore(1, :everything)
   expect plan.changes == all_undone() and plan.drafts == ["birds"]
   expect plan.optional_links == [] and plan.releases == []

@@ -1,8 +1,7 @@
 import bytes { Bytes }
-import codec
 import editions { Catalog, Revision, SavedCatalog, SavedRevision }
 import json { Json }
-import ./helpers { Format, after_trip }
+import ./helpers { Format, after_trip, old_file }
 import ./shortcuts { publish_now, withdraw_now }
 
 data Page is Json, Bytes { title: Text }
@@ -290,16 +289,7 @@ test "any ids and optional content read back" (page: Text, picture: Text, conten
 }
 
 test "a file in the form that repeated its revisions is refused" {
-  revision = `{"a":{"number":1,"content":1,"required":[],"optional":[]}}`
-  text = each(
-    `{"drafts":{},"last_revision":0,"releases":[],"last_release":0,"editions":[]}`,
-    `{"drafts":A,"last_revision":1,"releases":[],"last_release":1,"editions":[A]}`,
-  )
-
-  expect json.try_decode<Catalog<Int>>(text.replace("A", revision)) is none
-  encoded = each(
-    "hRkqqjb5WGRtBLZgAGBgAA==",
-    "hRkqqjb5WGRtBLZhYkFhhKwCfFN2azyRYAEBYAFiQWGErAJ8U3ZrPJFgAQFgYAE=",
-  )
-  expect bytes.try_decode<Catalog<Int>>(try codec.from_base64(encoded)) is none
+  name = each("first_form_empty", "first_form_one_item")
+  expect json.try_decode<Catalog<Int>>(old_file(name, :as_json).utf8_lossy()) is none
+  expect bytes.try_decode<Catalog<Int>>(old_file(name, :as_bytes)) is none
 }

@@ -1,11 +1,9 @@
 // An edition stores only what it changed. The numbered cases are those of the ticket, and
 // test/publishing_all.stet has case 4 at its full size.
 
-import bytes
-import codec
 import editions { Catalog }
 import json
-import ./helpers { Format, after_trip }
+import ./helpers { Format, after_trip, from_old_file }
 import ./shortcuts { publish_now }
 
 fn with_a_and_b() -> Catalog<Text> {
@@ -31,27 +29,9 @@ test "releasing a revision that's already live stores nothing for its item" {
   expect stored_editions(released_three_times()) == `[{"a":1,"b":2},{},{"b":3}]`
 }
 
-// That catalog, as the package wrote it when an edition stored all of its release.
-const old_json: List<Text> = [
-  `{"revisions":[{"item":"a","revision":{"number":1,"content":"A","required":[],"optional":[]}}`,
-  `,{"item":"b","revision":{"number":2,"content":"B","required":[],"optional":[]}},{"item":"b",`,
-  `"revision":{"number":3,"content":"New","required":[],"optional":[]}}],"drafts":{"a":1,"b":3}`,
-  `,"last_revision":3,"releases":[],"last_release":3,"editions":[{"a":1,"b":2},{"a":1,"b":2},{"`,
-  `a":1,"b":3}]}`,
-]
-
-const old_bytes: List<Text> = [
-  "hxkqqjb5WGRtNqcEtkneY2RBYQFBYgJkQWEBQWICZEFhAUFiAwNkQWEBQWIDYGADowLerI65QWGErAJ8U3ZrPJFgQUEB",
-  "YEFihKwCfFN2azyRYEFCAmBBYoSsAnxTdms8kWBDTmV3A2A=",
-]
-
+// The package wrote that catalog when an edition stored all of its release.
 test "a file whose editions repeat live revisions opens, and is written without them" {
-  site = if each(true, false) {
-    json.decode_saved<Catalog<Text>>(old_json.join(""))
-  } else {
-    try bytes.try_decode<Catalog<Text>>(try codec.from_base64(old_bytes.join("")))
-  }
-
+  site = from_old_file<Catalog<Text>>("oversized_editions", each(Format.all))
   expect stored_editions(site) == `[{"a":1,"b":2},{},{"b":3}]`
   expect json.encode(site) == json.encode(released_three_times())
 }

@@ -2,10 +2,9 @@
 // those of the ticket.
 
 import bytes { Bytes }
-import codec
 import editions { Catalog }
 import json { Json }
-import ./helpers { Format, read_as, written }
+import ./helpers { Format, from_old_file, old_file, read_as, written }
 import ./shortcuts { publish_now, restore_now, withdraw_now }
 
 // Three versions of one type. The field keeps its name, so only the version tells them apart.
@@ -68,31 +67,10 @@ test "case 1: an edition, a pending release and a draft are all upgraded" {
   expect tea_prices(site) == [300, 400, 500]
 }
 
-// That catalog, as the package wrote it before its files had versions.
-const old_dollars_json: List<Text> = [
-  `{"revisions":[{"item":"tea","revision":{"number":1,"content":{"price":3},"required":[],"opti`,
-  `onal":[]}},{"item":"tea","revision":{"number":2,"content":{"price":4},"required":[],"optiona`,
-  `l":[]}},{"item":"tea","revision":{"number":3,"content":{"price":5},"required":[],"optional":`,
-  `[]}}],"drafts":{"tea":3},"last_revision":3,"releases":[[2,{"chosen":["tea"],"revisions":{"te`,
-  `a":2},"based_on":1}]],"last_release":2,"editions":[{"tea":1}]}`,
-]
-
-const old_dollars_bytes: List<Text> = [
-  "hxkqqjb5WGRtNqcEtkneYWJDdGVhAQJiQ3RlYQNiAoSdFyxLSd7J6mBhQ3RlYWJDdGVhAgFgA6MC3qyOuUN0ZWGErAJ8",
-  "U3ZrPJFggW5OAwFgQ3RlYYSsAnxTdms8kWCBbk4EAmBDdGVhhKwCfFN2azyRYIFuTgUDYA==",
-]
-
-fn old_file(format: Format, json_lines: [Text], base64_lines: [Text]) -> List<u8> {
-  match format {
-    :as_json => json_lines.join("").into_bytes()
-    :as_bytes => codec.from_base64(base64_lines.join("")) else panic("it's base64")
-  }
-}
-
+// The package wrote that catalog before its files had versions.
 test "case 1: a file that has no versions is taken as version 1" {
-  format = each(Format.all)
-  file = old_file(format, old_dollars_json, old_dollars_bytes)
-  expect tea_prices(read_as<Catalog<Cents>>(file, format)) == [300, 400, 500]
+  site = from_old_file<Catalog<Cents>>("unversioned_dollars", each(Format.all))
+  expect tea_prices(site) == [300, 400, 500]
 }
 
 test "case 2: old and new content keep their meaning, however often they're written and read" {
@@ -107,24 +85,14 @@ test "case 2: old and new content keep their meaning, however often they're writ
   expect tea_prices(site) == [300, 400, 500]
 }
 
-// Edition 1 has tea at 300 cents. The content was at version 2, and these files don't say so.
-const old_cents_json: List<Text> = [
-  `{"revisions":[{"item":"tea","revision":{"number":1,"content":{"price":300},"required":[],"op`,
-  `tional":[]}}],"drafts":{"tea":1},"last_revision":1,"releases":[],"last_release":1,"editions"`,
-  `:[{"tea":1}]}`,
-]
-
-const old_cents_bytes: List<Text> = [
-  "hxkqqjb5WGRtNqcEtkneYWJDdGVhAQFiQ3RlYQFgYAGhAt6sjrlDdGVhhKwCfFN2azyRYIFuThksAQFg",
-]
-
 // This is the conversion that README.md shows.
 type Unversioned = distinct Catalog<Cents>
 Unversioned is Json, Bytes
 
+// Edition 1 has tea at 300 cents. The content was at version 2, and the file doesn't say so.
 test "case 3: a file whose content was already past version 1 is converted once" {
   format = each(Format.all)
-  file = old_file(format, old_cents_json, old_cents_bytes)
+  file = old_file("unversioned_cents", format)
   expect read_as<Catalog<Cents>>(file, format).published("tea")?.content.price == 30_000
 
   converted = written(read_as<Unversioned>(file, format).value, format)
@@ -138,20 +106,9 @@ test "a file that has versions is refused if it's converted again" {
   expect bytes.try_decode<Unversioned>(bytes.encode(site)) is none
 }
 
-// The same catalog inside a saved record, which has always given it versions.
-const old_shop_json: List<Text> = [
-  `{"catalog":{"revisions":[{"item":"tea","revision":{"number":1,"content":{"stet_version":2,"p`,
-  `rice":300},"required":[],"optional":[]}}],"drafts":{"tea":1},"last_revision":1,"releases":[]`,
-  `,"last_release":1,"editions":[{"tea":1}]}}`,
-]
-
-const old_shop_bytes: List<Text> = [
-  "ge74hxkqqjb5WGRtNqcEtkneYWJDdGVhAQFiQ3RlYQFgYAGhAt6sjrlDdGVhhKwCfFN2azyRYIIAAG5OAhksAQFg",
-]
-
+// This is the same catalog inside a saved record, which has always given it versions.
 test "an old file needs no conversion if the catalog was inside a saved record" {
-  format = each(Format.all)
-  shop = read_as<Shop<Cents>>(old_file(format, old_shop_json, old_shop_bytes), format)
+  shop = from_old_file<Shop<Cents>>("cents_in_saved_record", each(Format.all))
   expect shop.catalog.published("tea")?.content.price == 300
 }
 

@@ -1,0 +1,1 @@
+…*ª6ùXdm¶abAa„¬|Svk<‘``bAa„¬|Svk<‘```

@@ -21,10 +21,10 @@ test "an indented file with raw JSON content loads" {
   pending = publish_and_freeze(edit site, "page")
 
   text = json.encode(site)
-  expect json.decode<Catalog<json.RawJson>>(text).draft("page") == site.draft("page")
-  expect json.decode<Catalog<json.Tree>>(json.pretty(text)) succeeds
+  expect json.decode_saved<Catalog<json.RawJson>>(text).draft("page") == site.draft("page")
+  expect json.decode_saved<Catalog<json.Tree>>(json.pretty(text)) succeeds
 
-  var loaded = json.decode<Catalog<json.RawJson>>(json.pretty(text))
+  var loaded = json.decode_saved<Catalog<json.RawJson>>(json.pretty(text))
   draft = try loaded.draft("page")
   expect draft.number == 1 and draft.content.decode<Tagged>().tags == [1, 2]
   expect (try loaded.release(pending)).revisions["page"].value == draft
@@ -48,7 +48,7 @@ test "content with a NaN is written once, so it has no copies that could disagre
   text = json.encode(with_nan_picture())
   expect text.count("heron") == 1 and not text.contains("egret")
 
-  loaded = json.decode<Catalog<Picture>>(text)
+  loaded = json.decode_saved<Catalog<Picture>>(text)
   for revision in [try loaded.draft("pic"), try loaded.published("pic")] {
     expect revision.content.name == "heron" and revision.content.exposure.is_nan()
   }

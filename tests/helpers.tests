@@ -1,7 +1,7 @@
 // What the tests of several subjects share.
 
 import bytes { Bytes }
-import editions { Catalog }
+import editions { Catalog, SavedCatalog }
 import json { Json }
 
 // Lists an edition's items, each with its revision number.
@@ -35,6 +35,20 @@ pub fn after_trip<T: Json + Bytes<bytes.Anywhere> + Owned>(value: T, format: For
 // Runs the rest of the test on the catalog as it is, and as it's read back from each format.
 pub fn after_any_trip(site: Catalog<Text>) -> Catalog<Text> {
   if each(true, false) { site } else { after_trip(site, each(Format.all)) }
+}
+
+// Returns whether a catalog's JSON passes the package's checks, and expects the same of it as
+// bytes. It fails the test if the JSON doesn't even have a catalog's form, so that a slip such as
+// an unknown name isn't taken for the refusal that the test is after.
+pub fn passes_checks(file: Str) -> Bool {
+  saved = json.decode_saved<SavedCatalog<Text>>(file)
+  is_accepted = bytes.try_decode<Catalog<Text>>(bytes.encode(saved)) is not none
+  expect is_accepted == (try_read_json<Catalog<Text>>(file) is not none)
+  is_accepted
+}
+
+pub fn try_read_json<T: Json + Owned>(file: Str) -> T? {
+  json.decode_saved<T>(file) catch _ { none }
 }
 
 // Earlier versions of the package wrote these, so they must never be edited or written again.

@@ -136,7 +136,7 @@ test "what stays is listed nearest first, by the routes that are left" {
 }
 
 test "a file whose revisions were sorted gives the same order" {
-  var site = json.decode<Catalog<Text>>(
+  var site = json.decode_saved<Catalog<Text>>(
     old_file("before_holding_back", :as_json).replace(
       `{"birds":4,"walks":5,"news":6,"heron":2,"map":3}`,
       `{"birds":4,"heron":2,"map":3,"news":6,"walks":5}`,

@@ -7,7 +7,7 @@ import editions {
 }
 import json
 import random
-import ./helpers { after_trip }
+import ./helpers { after_trip, try_read_json }
 
 // With so few items, random references often form chains and cycles.
 type Item = a | b | c | d | e
@@ -330,7 +330,7 @@ fn Trial.take_step(edit self, step: Step) {
     :reload_json => {
       text = json.encode(@site)
       expect text.count(`"content":`) == @model.revision_count()
-      expect json.decode<SavedCatalog<Int>>(text).editions == @model.differences()
+      expect json.decode_saved<SavedCatalog<Int>>(text).editions == @model.differences()
       @site = after_trip(@site, :as_json)
     }
     :reload_bytes => @site = after_trip(@site, :as_bytes)
@@ -626,13 +626,13 @@ test "a damaged file is refused, or else reads as it's written and goes on keepi
     for _ in 0..20 {
       file = try damaged(text, edit rng).into_text()
       if file == text { continue }
-      site = json.try_decode<Catalog<Int>>(file) else {
+      site = try_read_json<Catalog<Int>>(file) else {
         refused += 1
         continue
       }
 
       accepted += 1
-      var trial = Trial.resume(site, json.decode<SavedCatalog<Int>>(file))
+      var trial = Trial.resume(site, json.decode_saved<SavedCatalog<Int>>(file))
       trial.compare()
       for id in copy trial.releases { trial.publish(id) }
       for _ in 0..10 { trial.take_step(random_step(edit rng)) }

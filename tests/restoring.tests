@@ -1,9 +1,10 @@
 // Restores items as a past edition had them. The numbered cases are those of the ticket.
 
-import bytes
-import editions { Catalog, Change, Link, PublishProblem, Restore, RestoreProblem, SavedCatalog }
+import editions { Catalog, Change, Link, PublishProblem, Restore, RestoreProblem }
 import json
-import ./helpers { Format, after_any_trip, from_old_file, items_in, old_file, written }
+import ./helpers {
+  Format, after_any_trip, from_old_file, items_in, old_file, passes_checks, written,
+}
 import ./shortcuts { publish_now, restore_now, withdraw_now }
 
 // Edition 1 has heron 1, birds 2 and home 3. Edition 2 has the mistake, which is promo 4, birds 5
@@ -320,7 +321,5 @@ test "case 8: a file remembers a restore, and is refused if it misreports one" {
 
   damaged =
     text.replace(`,"restores":[[4,1]]`, each(`,"restores":[[4,2]]`, `,"restores":[[4,4]]`, ""))
-  expect json.try_decode<Catalog<Text>>(damaged) is none
-  saved = json.decode<SavedCatalog<Text>>(damaged)
-  expect bytes.try_decode<Catalog<Text>>(bytes.encode(saved)) is none
+  expect not passes_checks(damaged)
 }

@@ -1,7 +1,7 @@
 import bytes { Bytes }
 import editions { Catalog, Revision, SavedCatalog, SavedRevision }
 import json { Json }
-import ./helpers { Format, after_trip, old_file }
+import ./helpers { Format, after_trip, old_file, passes_checks, try_read_json }
 import ./shortcuts { publish_now, withdraw_now }
 
 data Page is Json, Bytes { title: Text }
@@ -23,7 +23,7 @@ test "a catalog can be written by itself" {
   text =
     `{"revisions":[],"drafts":{},"last_revision":0,"releases":[],"last_release":0,"editions":[]}`
   expect json.encode(Catalog<Page>.new()) == text
-  expect json.decode<Catalog<Page>>(text).latest_edition() == 0
+  expect json.decode_saved<Catalog<Page>>(text).latest_edition() == 0
   expect after_trip(sample().pages, each(Format.all)).latest_edition() == 2
 }
 
@@ -51,7 +51,10 @@ test "a damaged catalog is refused" {
 
   text = json.encode(sample())
   expect text.contains(sound)
-  expect json.decode<Site>(text.replace(sound, damaged)) fails json.Error { path: "pages", .. }
+  expect json.decode_saved<Site>(text.replace(sound, damaged)) fails json.Error {
+    path: "pages",
+    ..,
+  }
 }
 
 // The picture is live, and a pending release has pulled in the same revision of it. So the text
@@ -76,7 +79,7 @@ fn replace_at(text: Str, part: Str, place: Size, by: Str) -> Text {
 
 test "a catalog is refused if it holds a revision twice, whether or not the copies differ" {
   text = json.encode(with_shared_picture())
-  expect text.count(heron) == 1 and json.decode<Catalog<Text>>(text) succeeds
+  expect text.count(heron) == 1 and passes_checks(text)
 
   other = each(
     heron,
@@ -86,15 +89,14 @@ test "a catalog is refused if it holds a revision twice, whether or not the copi
   )
 
   both = each("{heron},{other}", "{other},{heron}")
-  expect json.try_decode<SavedCatalog<Text>>(text.replace(heron, both)) is not none
-  expect json.try_decode<Catalog<Text>>(text.replace(heron, both)) is none
+  expect not passes_checks(text.replace(heron, both))
 }
 
 test "a catalog is refused wherever it names a revision that it doesn't hold, or another item's" {
   text = json.encode(with_shared_picture())
   expect text.count(`"picture":1`) == 3
   damaged = replace_at(text, `"picture":1`, each(0..3), "\"picture\":{each(0, 2, 3)}")
-  expect json.try_decode<Catalog<Text>>(damaged) is none
+  expect not passes_checks(damaged)
 }
 
 test "a catalog is refused if an edition's revision is taken out, or given to another item" {
@@ -105,22 +107,22 @@ test "a catalog is refused if an edition's revision is taken out, or given to an
   for id in ["birds", "heron"] { site.discard_draft(id) }
 
   var saved = site.stand_in()
-  expect loads(saved)
+  expect passes_checks(json.encode(saved))
   if each(true, false) {
     saved.revisions.retain(save => save.item != "heron")
   } else {
     saved.editions[0]["birds"] = heron_number
   }
 
-  expect not loads(saved)
+  expect not passes_checks(json.encode(saved))
 }
 
 test "a catalog is refused if two items have one number, or a number is under 1" {
   var site = Catalog<Text>.new()
   for id in ["a", "b"] { site.save_draft(id, "alike") }
   text = json.encode(site).replace(`"number":2`, `"number":{N}`).replace(`"b":2`, `"b":{N}`)
-  expect json.try_decode<Catalog<Text>>(text.replace(`{N}`, "2")) is not none
-  expect json.try_decode<Catalog<Text>>(text.replace(`{N}`, each("1", "0", "-1"))) is none
+  expect passes_checks(text.replace(`{N}`, "2"))
+  expect not passes_checks(text.replace(`{N}`, each("1", "0", "-1")))
 }
 
 test "a catalog is refused if a draft is older than a revision that's live, withdrawn or frozen" {
@@ -134,10 +136,10 @@ test "a catalog is refused if a draft is older than a revision that's live, with
   site.save_draft("picture", "egret")
 
   text = json.encode(site)
-  expect json.try_decode<Catalog<Text>>(text) is not none
+  expect passes_checks(text)
   renumbered = text.replace(`"number":3`, `"number":1`).replace(`"picture":3`, `"picture":1`)
-  expect json.try_decode<Catalog<Text>>(renumbered) is none
-  expect json.try_decode<Catalog<Text>>(text.replace(`"picture":3`, `"picture":2`)) is none
+  expect not passes_checks(renumbered)
+  expect not passes_checks(text.replace(`"picture":3`, `"picture":2`))
 }
 
 test "content that isn't equal to itself reads back" {
@@ -147,12 +149,6 @@ test "content that isn't equal to itself reads back" {
 
   expect after_trip(site, each(Format.all)).published("reading")?.content.is_nan() == true
   expect json.encode(site).count(`"NaN"`) == 1
-}
-
-fn loads(saved: SavedCatalog<Text>) -> Bool {
-  is_accepted = json.try_decode<Catalog<Text>>(json.encode(saved)) is not none
-  expect is_accepted == (bytes.try_decode<Catalog<Text>>(bytes.encode(saved)) is not none)
-  is_accepted
 }
 
 // The menu is live, and has a newer draft. The last release has the page and, pulled in, the
@@ -168,7 +164,7 @@ fn with_pending_page() -> SavedCatalog<Text> {
   site.save_draft("left", "", required: ["right"])
   site.save_draft("right", "", required: ["left"])
   _ = site.freeze(["page"])
-  json.decode<SavedCatalog<Text>>(json.encode(site))
+  json.decode_saved<SavedCatalog<Text>>(json.encode(site))
 }
 
 // Nothing in with_pending_page has this revision any more.
@@ -181,7 +177,7 @@ test "a revision that nothing names is dropped as it's read" {
   var saved = with_pending_page()
   text = json.encode(saved)
   saved.revisions.push(first_menu())
-  expect json.encode(json.decode<Catalog<Text>>(json.encode(saved))) == text
+  expect json.encode(json.decode_saved<Catalog<Text>>(json.encode(saved))) == text
 }
 
 type ReleaseDamage =
@@ -200,7 +196,7 @@ type ReleaseDamage =
 test "a catalog is refused if it has a release that freeze couldn't have made" {
   var saved = with_pending_page()
   saved.revisions.push(first_menu())
-  expect loads(saved)
+  expect passes_checks(json.encode(saved))
 
   edit release = saved.releases[saved.last_release]
   match each(ReleaseDamage.all) {
@@ -223,7 +219,7 @@ test "a catalog is refused if it has a release that freeze couldn't have made" {
     :stray_cycle => for id in ["left", "right"] { release.revisions[id] = saved.drafts[id] }
   }
 
-  expect not loads(saved)
+  expect not passes_checks(json.encode(saved))
 }
 
 test "a release may lack a required item that was held back, and can't be published without it" {
@@ -231,9 +227,9 @@ test "a release may lack a required item that was held back, and can't be publis
   edit release = saved.releases[saved.last_release]
   release.revisions.swap_remove("picture")
   release.held_back.add("picture")
-  expect loads(saved)
+  expect passes_checks(json.encode(saved))
 
-  site = json.decode<Catalog<Text>>(json.encode(saved))
+  site = json.decode_saved<Catalog<Text>>(json.encode(saved))
   expect site.stand_in().releases == saved.releases
   expect site.obstacle_to(saved.last_release) is some(:broken_reference(link))
     and link.target == "picture"
@@ -244,17 +240,18 @@ test "a release reads back with its revisions in any order" {
   edit release = saved.releases[saved.last_release]
   release.revisions = Map.of(["picture", "page"], id => (Text(id), saved.drafts[id]))
   saved.revisions.reverse()
-  expect loads(saved)
+  expect passes_checks(json.encode(saved))
 }
 
 test "a catalog is refused if a release's id is under 1" {
   text = json.encode(sample())
   expect text.contains(`"releases":[[2,`)
-  expect json.try_decode<Site>(text.replace(`[[2,`, each(`[[0,`, `[[-1,`))) is none
+  damaged = text.replace(`[[2,`, each(`[[0,`, `[[-1,`))
+  expect json.decode_saved<Site>(damaged) fails json.Error { path: "pages", .. }
 }
 
 fn with_counters(last_revision: Int, last_release: Int) -> Catalog<Text>? {
-  json.try_decode<Catalog<Text>>(
+  try_read_json<Catalog<Text>>(
     json.encode(Catalog<Text>.new())
       .replace(`"last_revision":0`, "\"last_revision\":{last_revision}")
       .replace(`"last_release":0`, "\"last_release\":{last_release}")
@@ -289,7 +286,8 @@ test "any ids and optional content read back" (page: Text, picture: Text, conten
 }
 
 test "a file in the form that repeated its revisions is refused" {
-  name = each("first_form_empty", "first_form_one_item")
-  expect json.try_decode<Catalog<Int>>(old_file(name, :as_json).utf8_lossy()) is none
+  (name, fault) = each(("first_form_empty", "revisions"), ("first_form_one_item", "drafts.a"))
+  expect json.decode_saved<Catalog<Int>>(old_file(name, :as_json)) fails json.Error { path, .. }
+    and path == fault
   expect bytes.try_decode<Catalog<Int>>(old_file(name, :as_bytes)) is none
 }

@@ -4,7 +4,7 @@ import bytes
 import editions { Catalog, ReleaseId }
 import json { Json }
 import ./helpers { Format, written }
-import ./shortcuts { publish_now, withdraw_now }
+import ./shortcuts { publish_now, restore_now, withdraw_now }
 
 // Leaves the item's draft in edition 1 and in a pending release, and returns that release.
 fn publish_and_freeze<T: Owned>(edit site: Catalog<T>, id: Str) -> ReleaseId {
@@ -78,4 +78,20 @@ test "5 MB of published pages make a file of about 5 MB" {
   for n in 0..100 { site.save_draft("page {n}", "x".repeat(50_000)) }
   publish_now(edit site, site.draft_ids())
   expect json.encode(site).size < 5_020_000 and bytes.encode(site).size < 5_020_000
+}
+
+unique type Original { title: Text }
+
+test "content doesn't have to be something that can be copied" {
+  var vault = Catalog<Original>.new()
+  vault.save_draft("deed", Original { title: "Deed" })
+  expect vault.draft("deed")?.content.title == "Deed"
+
+  vault.save_draft("will", Original { title: "Will" })
+  both = vault.freeze(["deed", "will"])
+  release = vault.hold_back(both, "will")
+  _ = vault.publish(release)
+  withdraw_now(edit vault, "deed")
+  restore_now(edit vault, 1, :everything)
+  expect vault.published("deed")?.content.title == "Deed"
 }

@@ -1,6 +1,6 @@
 // Holds an item back from a release. The numbered cases are those of the ticket.
 
-import editions { Catalog, HoldBackProblem, Link, ReleaseId }
+import editions { Catalog, Link, ReleaseId }
 import json
 import ./helpers { Format, after_any_trip, from_old_file, items_in, old_file, written }
 import ./shortcuts { publish_now, restore_now, withdraw_now }
@@ -235,11 +235,4 @@ test "a restore's plan lists the new release, and not for an item that was held 
   fourth = site.hold_back(third, "news")
   expect site.plan_restore(1, :only(["news"])).releases == []
   expect site.discard_release(fourth) and site.pending_releases() == []
-}
-
-test "a problem's message names the item" {
-  expect "{HoldBackProblem.not_pending}" == "there's no such pending release"
-  expect "{HoldBackProblem.not_in_release("a")}" == "a isn't in the release"
-  expect "{HoldBackProblem.no_chosen_item_left("a")}"
-    == "the release would have no chosen item without a"
 }

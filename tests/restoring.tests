@@ -1,6 +1,6 @@
 // Restores items as a past edition had them. The numbered cases are those of the ticket.
 
-import editions { Catalog, Change, Link, PublishProblem, Restore, RestoreProblem }
+import editions { Catalog, Change, Link, Restore }
 import json
 import ./helpers {
   Format, after_any_trip, from_old_file, items_in, old_file, passes_checks, written,
@@ -150,13 +150,6 @@ test "a refusal lists every reference that's in the way, once each and sorted" {
   publish_now(edit site, ["z", "a"])
   expect site.plan_restore(0, :only(["y", "x"])) fails :still_required(links)
     and links == [link("a", "y"), link("z", "x"), link("z", "y")]
-}
-
-test "a problem's message names what's in the way" {
-  expect "{RestoreProblem.no_such_edition(-1)}" == "there's no edition -1"
-  expect "{RestoreProblem.still_required([link("a", "b"), link("c", "b")])}"
-    == "the restore would withdraw what's still required: a requires b, c requires b"
-  expect "{PublishProblem.restored("a")}" == "a restore changed a after the release was frozen"
 }
 
 test "links are those of the revisions that would be live afterward" {

@@ -1,0 +1,27 @@
+// The words of each refusal.
+
+import editions {
+  FreezeProblem, HoldBackProblem, Link, PublishProblem, RestoreProblem, WithdrawProblem,
+}
+
+test "a refusal to freeze, publish or withdraw names the items" {
+  expect "{FreezeProblem.no_draft(["a", "b"])}" == "the release needs a draft of a, b"
+  expect "{PublishProblem.broken_reference(Link { source: "a", target: "b" })}"
+    == "a requires b, which isn't published"
+  expect "{WithdrawProblem.not_published("a")}" == "a isn't published"
+}
+
+test "a refusal to hold back names the item" {
+  expect "{HoldBackProblem.not_pending}" == "there's no such pending release"
+  expect "{HoldBackProblem.not_in_release("a")}" == "a isn't in the release"
+  expect "{HoldBackProblem.no_chosen_item_left("a")}"
+    == "the release would have no chosen item without a"
+}
+
+test "a refusal to restore, or because of a restore, names what's in the way" {
+  expect "{RestoreProblem.no_such_edition(-1)}" == "there's no edition -1"
+  links = [Link { source: "a", target: "b" }, Link { source: "c", target: "b" }]
+  expect "{RestoreProblem.still_required(links)}"
+    == "the restore would withdraw what's still required: a requires b, c requires b"
+  expect "{PublishProblem.restored("a")}" == "a restore changed a after the release was frozen"
+}

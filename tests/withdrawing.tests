@@ -1,6 +1,7 @@
 // Planning a withdrawal, and carrying it out.
 
 import editions { Catalog, Link, Withdrawal }
+import ./helpers { after_any_trip }
 import ./samples { page_and_picture, published_site }
 import ./shortcuts { publish_now, withdraw_now }
 
@@ -67,6 +68,65 @@ test "items that require each other are withdrawn together" {
   expect site.edition(2)?.ids() == []
 }
 
+test "what relies on an item in several ways is listed once" {
+  var site = Catalog<Text>.new()
+  site.save_draft("picture", "", required: ["page"])
+  site.save_draft("page", "", required: ["picture", "picture"])
+  site.save_draft("home", "", required: ["page", "picture"])
+  site.save_draft("blog", "", optional: ["page", "page"])
+  publish_now(edit site, ["home", "blog"])
+  site.save_draft("poster", "", required: ["page", "picture", "page", "poster"])
+  release = site.freeze(["poster", "page"])
+
+  expect site.plan_withdrawal("picture") == Withdrawal {
+    id: "picture",
+    dependents: ["home", "page"],
+    optional_links: [Link { source: "blog", target: "page" }],
+    drafts: ["poster"],
+    releases: [release],
+    based_on: 1,
+  }
+}
+
+// The rest is about which changes a plan outlasts, and which put it out of date.
+
+// Edition 1 has "birds", and the "heron" that it requires.
+fn birds_and_heron() -> Catalog<Text> {
+  var site = Catalog<Text>.new()
+  site.save_draft("heron", "unlicensed")
+  site.save_draft("birds", "Birds", required: ["heron"])
+  publish_now(edit site, ["birds"])
+  site
+}
+
+// Saves a new draft of one of those, with the same references.
+fn correct(edit site: Catalog<Text>, id: Str) {
+  site.save_draft(id, "corrected", required: if id == "birds" { ["heron"] } else { [] })
+}
+
+test "a plan outlasts other editions, a live revision going out again, new drafts and a save" {
+  var site = birds_and_heron()
+  plan = site.plan_withdrawal("heron")
+  site.save_draft("about", "About")
+  expect publish_now(edit site, ["about"]) == 2 and publish_now(edit site, ["heron"]) == 3
+  site.save_draft("heron", "licensed")
+
+  site = after_any_trip(site)
+  expect site.withdraw(plan) == 4 and site.edition(4)?.ids() == ["about"]
+  expect site.withdraw(plan) fails :not_published("heron")
+}
+
+test "a plan holds if the same drafts rely on the item, even by other routes" {
+  var site = published_site()
+  site.save_draft("poster", "", required: ["home"])
+  site.save_draft("flyer", "", required: ["poster"])
+  plan = site.plan_withdrawal("home")
+  site.save_draft("flyer", "", required: ["home"])
+  expect plan.drafts == ["poster", "flyer"]
+  expect site.plan_withdrawal("home").drafts == ["flyer", "poster"]
+  expect site.withdraw(plan) == 2
+}
+
 test "a plan is refused once something else relies on the item, or if it was edited" {
   var site = published_site()
   plan = site.plan_withdrawal("page")
@@ -103,44 +163,17 @@ test "a plan is refused when just its links, its drafts or its releases are out 
   expect site.withdraw(after) succeeds
 }
 
-test "what relies on an item in several ways is listed once" {
-  var site = Catalog<Text>.new()
-  site.save_draft("picture", "", required: ["page"])
-  site.save_draft("page", "", required: ["picture", "picture"])
-  site.save_draft("home", "", required: ["page", "picture"])
-  site.save_draft("blog", "", optional: ["page", "page"])
-  publish_now(edit site, ["home", "blog"])
-  site.save_draft("poster", "", required: ["page", "picture", "page", "poster"])
-  release = site.freeze(["poster", "page"])
+test "a plan is refused once the item or a dependent is published in another revision" {
+  var site = birds_and_heron()
+  plan = site.plan_withdrawal("heron")
+  id = each("birds", "heron")
+  correct(edit site, id)
+  expect publish_now(edit site, [id]) == 2
 
-  expect site.plan_withdrawal("picture") == Withdrawal {
-    id: "picture",
-    dependents: ["home", "page"],
-    optional_links: [Link { source: "blog", target: "page" }],
-    drafts: ["poster"],
-    releases: [release],
-    based_on: 1,
-  }
-}
-
-test "a plan outlasts changes that don't touch it, and is refused once the item is gone" {
-  var site = published_site()
-  plan = site.plan_withdrawal("page")
-  site.save_draft("about", "")
-  publish_now(edit site, ["about"])
-  expect site.withdraw(plan) == 3
-  expect site.withdraw(plan) fails :not_published("page")
-}
-
-test "a plan holds if the same drafts rely on the item, even by other routes" {
-  var site = published_site()
-  site.save_draft("poster", "", required: ["home"])
-  site.save_draft("flyer", "", required: ["poster"])
-  plan = site.plan_withdrawal("home")
-  site.save_draft("flyer", "", required: ["home"])
-  expect plan.drafts == ["poster", "flyer"]
-  expect site.plan_withdrawal("home").drafts == ["flyer", "poster"]
-  expect site.withdraw(plan) == 2
+  fresh = site.plan_withdrawal("heron")
+  expect fresh.dependents == plan.dependents and fresh.optional_links == plan.optional_links
+  expect fresh.drafts == plan.drafts and fresh.releases == plan.releases
+  expect site.withdraw(plan) fails :plan_is_out_of_date
 }
 
 test "a plan is refused if a dependent's new revision relies on the item by another route" {
@@ -153,15 +186,32 @@ test "a plan is refused if a dependent's new revision relies on the item by anot
   expect site.withdraw(plan) fails :plan_is_out_of_date
 }
 
-test "a plan doesn't take down a revision that came out after it was used" {
-  var site = published_site()
-  plan = site.plan_withdrawal("home")
-  expect site.withdraw(plan) == 2
+test "a plan is refused if a dependent dropped its reference and then took it up again" {
+  var site = birds_and_heron()
+  plan = site.plan_withdrawal("heron")
+  site.save_draft("birds", "Birds")
+  expect publish_now(edit site, ["birds"]) == 2
+  site.save_draft("birds", "Birds", required: ["heron"])
+  expect publish_now(edit site, ["birds"]) == 3
 
-  site.save_draft("home", "rewritten")
-  publish_now(edit site, ["home"])
+  site = after_any_trip(site)
   expect site.withdraw(plan) fails :plan_is_out_of_date
-  expect site.published("home")?.content == "rewritten"
+}
+
+test "a plan that was carried out doesn't work again when its items come back" {
+  var site = birds_and_heron()
+  id = each("birds", "heron")  // Only the heron has a dependent.
+  plan = site.plan_withdrawal(id)
+  expect site.withdraw(plan) == 2
+  expect site.withdraw(plan) fails :not_published(named) and named == id
+
+  if each(false, true) { correct(edit site, id) }
+  expect publish_now(edit site, ["birds"]) == 3
+  site = after_any_trip(site)
+  expect site.withdraw(plan) fails :plan_is_out_of_date
+  expect site.latest_edition() == 3 and site.edition(3)?.ids() == ["birds", "heron"]
+  expect site.published(id) == site.draft(id)
+  expect withdraw_now(edit site, id) == 4
 }
 
 test "a plan is refused if its edition didn't have the item, or hasn't come out" {

@@ -1,9 +1,9 @@
-// A catalog can be saved with any content that can be saved by itself.
+// A catalog holds any content, and reads back with any that reads back by itself.
 
-import bytes
+import bytes { Bytes }
 import editions { Catalog, ReleaseId }
 import json { Json }
-import ./helpers { Format, written }
+import ./helpers { Format, after_trip }
 import ./shortcuts { publish_now, restore_now, withdraw_now }
 
 // Leaves the item's draft in edition 1 and in a pending release, and returns that release.
@@ -56,30 +56,6 @@ test "content with a NaN is written once, so it has no copies that could disagre
   expect json.encode(loaded) == text
 }
 
-type Use = freeze | publish | withdraw
-
-test "both formats hold content once, wherever it's used" (uses: List<Use>) {
-  var site = Catalog<Text>.new()
-  for name in ["egret", "heron"] { site.save_draft("pic", name) }
-  for use in uses {
-    match use {
-      :freeze => _ = site.freeze(["pic"])
-      :publish => publish_now(edit site, ["pic"])
-      :withdraw => if site.published("pic") is not none { withdraw_now(edit site, "pic") }
-    }
-  }
-
-  file = written(site, each(Format.all)).utf8_lossy()
-  expect file.count("heron") == 1 and not file.contains("egret")
-}
-
-test "5 MB of published pages make a file of about 5 MB" {
-  var site = Catalog<Text>.new()
-  for n in 0..100 { site.save_draft("page {n}", "x".repeat(50_000)) }
-  publish_now(edit site, site.draft_ids())
-  expect json.encode(site).size < 5_020_000 and bytes.encode(site).size < 5_020_000
-}
-
 unique type Original { title: Text }
 
 test "content doesn't have to be something that can be copied" {
@@ -94,4 +70,45 @@ test "content doesn't have to be something that can be copied" {
   withdraw_now(edit vault, "deed")
   restore_now(edit vault, 1, :everything)
   expect vault.published("deed")?.content.title == "Deed"
+}
+
+test "content that isn't equal to itself reads back" {
+  var site = Catalog<F64>.new()
+  site.save_draft("reading", 0.0 / 0.0)
+  publish_now(edit site, ["reading"])
+
+  expect after_trip(site, each(Format.all)).published("reading")?.content.is_nan() == true
+  expect json.encode(site).count(`"NaN"`) == 1
+}
+
+test "any ids and optional content read back" (page: Text, picture: Text, content: Text?) {
+  var site = Catalog<Text?>.new()
+  site.save_draft(picture, none)
+  site.save_draft(page, content, required: [picture], optional: [page])
+  (first, second) = (site.freeze([page]), site.freeze([page]))
+  _ = site.publish(first)
+  withdraw_now(edit site, picture)
+
+  from_indented_json = json.decode_saved<Catalog<Text?>>(json.pretty(json.encode(site)))
+  for loaded in [from_indented_json, after_trip(site, :as_bytes)] {
+    expect loaded.draft(page) == site.draft(page) and loaded.release(second) == site.release(second)
+    expect loaded.edition(1)?.get(page) == site.draft(page) and loaded.edition(2)?.ids() == []
+  }
+}
+
+// This has no `==`, since a Catalog has none.
+data Archive is Json, Bytes { title: Text, clippings: Catalog<Text> }
+
+test "content that can't be compared reads back in both formats" {
+  var archive = Archive { title: "Marsh", clippings: Catalog.new() }
+  archive.clippings.save_draft("note", "A heron was seen")
+  var site = Catalog<Archive>.new()
+  site.save_draft("archive", archive)
+  release = site.freeze(["archive"])
+  expect site.publish(release) == 1
+
+  loaded = after_trip(site, each(Format.all))
+  live = try loaded.published("archive")
+  expect live.content.title == "Marsh"
+  expect live.content.clippings.draft("note")?.content == "A heron was seen"
 }

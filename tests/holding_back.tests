@@ -1,6 +1,6 @@
 // Holds an item back from a release. The numbered cases are those of the ticket.
 
-import editions { Catalog, Link, ReleaseId }
+import editions { Catalog, Link, ReleaseId, Revision }
 import json
 import ./helpers { Format, after_any_trip, from_old_file, items_in, old_file, written }
 import ./shortcuts { publish_now, restore_now, withdraw_now }
@@ -235,4 +235,34 @@ test "a restore's plan lists the new release, and not for an item that was held 
   fourth = site.hold_back(third, "news")
   expect site.plan_restore(1, :only(["news"])).releases == []
   expect site.discard_release(fourth) and site.pending_releases() == []
+}
+
+fn save_again(edit site: Catalog<Text>, id: Str, revision: Revision<Text>) -> Int {
+  site.save_draft(id, revision.content, revision.required, revision.optional)
+}
+
+// This is the way out that README.md gives.
+test "a reviewed page that a mended item requires goes out as a new revision" {
+  var site = Catalog<Text>.new()
+  site.save_draft("prices", "Reviewed", required: ["terms"])
+  site.save_draft("terms", "Faulty", required: ["prices"])
+  site.save_draft("about", "About")
+  first = site.freeze(["prices", "terms", "about"])
+  site.save_draft("prices", "Unfinished", required: ["terms"])
+  waiting = site.hold_back(first, "terms")
+  expect site.save_draft("terms", "Mended", required: ["prices"]) == 5
+
+  unfinished = copy try site.draft("prices")
+  approved = copy (try site.release(waiting)).revisions["prices"].value
+  expect save_again(edit site, "prices", approved) == 6
+  mended = site.freeze(["terms"])
+  expect save_again(edit site, "prices", unfinished) == 7
+  expect site.publish(mended) == 1 and items_in(site, 1) == "prices 6, terms 5"
+  expect site.published("prices")?.content == "Reviewed"
+
+  expect site.publish(waiting) fails :superseded("prices")
+  rest = site.hold_back(waiting, "prices")
+  expect [Int(waiting), Int(mended), Int(rest)] == [2, 3, 4]
+  expect site.publish(rest) == 2 and items_in(site, 2) == "about 3, prices 6, terms 5"
+  expect site.draft("prices") == Revision { ..unfinished, number: 7 }
 }

@@ -1,8 +1,10 @@
 // The words of each refusal.
 
 import editions {
-  FreezeProblem, HoldBackProblem, Link, PublishProblem, RestoreProblem, WithdrawProblem,
+  Catalog, FreezeProblem, HoldBackProblem, Link, PublishProblem, ReleaseId, RestoreProblem,
+  WithdrawProblem,
 }
+import ./shortcuts { publish_now, withdraw_now }
 
 test "a refusal to freeze, publish or withdraw names the items" {
   expect "{FreezeProblem.no_draft(["a", "b"])}" == "the release needs a draft of a, b"
@@ -24,4 +26,31 @@ test "a refusal to restore, or because of a restore, names what's in the way" {
   expect "{RestoreProblem.still_required(links)}"
     == "the restore would withdraw what's still required: a requires b, c requires b"
   expect "{PublishProblem.restored("a")}" == "a restore changed a after the release was frozen"
+}
+
+fn refusal(edit site: Catalog<Text>, release: ReleaseId) -> Text {
+  _ = site.publish(release) catch problem { return "{problem}" }
+  panic("it was published")
+}
+
+fn with_walks_and_map() -> Catalog<Text> {
+  var site = Catalog<Text>.new()
+  site.save_draft("map", "")
+  site.save_draft("walks", "", required: ["map"])
+  site
+}
+
+test "a refusal says that a new item which was held back isn't published" {
+  var site = with_walks_and_map()
+  walks = site.freeze(["walks"])
+  rest = site.hold_back(walks, "map")
+  expect refusal(edit site, rest) == "walks requires map, which isn't published"
+}
+
+test "a refusal says that a required item which was withdrawn isn't published" {
+  var site = with_walks_and_map()
+  publish_now(edit site, ["map"])
+  walks = site.freeze(["walks"])
+  withdraw_now(edit site, "map")
+  expect refusal(edit site, walks) == "walks requires map, which isn't published"
 }

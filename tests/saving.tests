@@ -1,7 +1,7 @@
 import bytes { Bytes }
 import editions { Catalog, Revision, SavedCatalog, SavedRevision }
 import json { Json }
-import ./helpers { Format, after_trip, old_file, passes_checks, try_read_json }
+import ./helpers { Format, after_trip, old_file, passes_checks, try_read_json, written }
 import ./shortcuts { publish_now, withdraw_now }
 
 data Page is Json, Bytes { title: Text }
@@ -142,15 +142,6 @@ test "a catalog is refused if a draft is older than a revision that's live, with
   expect not passes_checks(text.replace(`"picture":3`, `"picture":2`))
 }
 
-test "content that isn't equal to itself reads back" {
-  var site = Catalog<F64>.new()
-  site.save_draft("reading", 0.0 / 0.0)
-  publish_now(edit site, ["reading"])
-
-  expect after_trip(site, each(Format.all)).published("reading")?.content.is_nan() == true
-  expect json.encode(site).count(`"NaN"`) == 1
-}
-
 // The menu is live, and has a newer draft. The last release has the page and, pulled in, the
 // picture. Two other drafts require each other.
 fn with_pending_page() -> SavedCatalog<Text> {
@@ -270,24 +261,33 @@ test "a catalog with the highest counters that are read can go on counting" {
   expect Int(release) == (1 << 53) + 1 and site.publish(release) == 1
 }
 
-test "any ids and optional content read back" (page: Text, picture: Text, content: Text?) {
-  var site = Catalog<Text?>.new()
-  site.save_draft(picture, none)
-  site.save_draft(page, content, required: [picture], optional: [page])
-  (first, second) = (site.freeze([page]), site.freeze([page]))
-  _ = site.publish(first)
-  withdraw_now(edit site, picture)
-
-  from_indented_json = json.decode_saved<Catalog<Text?>>(json.pretty(json.encode(site)))
-  for loaded in [from_indented_json, after_trip(site, :as_bytes)] {
-    expect loaded.draft(page) == site.draft(page) and loaded.release(second) == site.release(second)
-    expect loaded.edition(1)?.get(page) == site.draft(page) and loaded.edition(2)?.ids() == []
-  }
-}
-
 test "a file in the form that repeated its revisions is refused" {
   (name, fault) = each(("first_form_empty", "revisions"), ("first_form_one_item", "drafts.a"))
   expect json.decode_saved<Catalog<Int>>(old_file(name, :as_json)) fails json.Error { path, .. }
     and path == fault
   expect bytes.try_decode<Catalog<Int>>(old_file(name, :as_bytes)) is none
+}
+
+type Use = freeze | publish | withdraw
+
+test "both formats hold content once, wherever it's used" (uses: List<Use>) {
+  var site = Catalog<Text>.new()
+  for name in ["egret", "heron"] { site.save_draft("pic", name) }
+  for use in uses {
+    match use {
+      :freeze => _ = site.freeze(["pic"])
+      :publish => publish_now(edit site, ["pic"])
+      :withdraw => if site.published("pic") is not none { withdraw_now(edit site, "pic") }
+    }
+  }
+
+  file = written(site, each(Format.all)).utf8_lossy()
+  expect file.count("heron") == 1 and not file.contains("egret")
+}
+
+test "5 MB of published pages make a file of about 5 MB" {
+  var site = Catalog<Text>.new()
+  for n in 0..100 { site.save_draft("page {n}", "x".repeat(50_000)) }
+  publish_now(edit site, site.draft_ids())
+  expect json.encode(site).size < 5_020_000 and bytes.encode(site).size < 5_020_000
 }

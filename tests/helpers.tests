@@ -61,6 +61,8 @@ pub fn old_file(name: Str, format: Format) -> List<u8> {
   copy contents
 }
 
-pub fn from_old_file<T: Json + Bytes<bytes.Anywhere> + Owned>(name: Str, format: Format) -> T {
+// Runs the rest of the test on what's read from each format of an old file.
+pub fn from_old_file<T: Json + Bytes<bytes.Anywhere> + Owned>(name: Str) -> T {
+  format = each(Format.all)
   read_as<T>(old_file(name, format), format)
 }

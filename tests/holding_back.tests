@@ -2,36 +2,9 @@
 
 import editions { Catalog, Link, ReleaseId, Revision }
 import json
-import ./helpers { Format, after_any_trip, from_old_file, items_in, old_file, written }
+import ./helpers { after_any_trip, from_old_file, items_in, old_file }
+import ./samples { in_review }
 import ./shortcuts { publish_now, restore_now, withdraw_now }
-
-// Edition 1 has birds 1. Release 2 has birds 4, walks 5 and news 6, which were chosen, and heron 2
-// and map 3, which were pulled in.
-fn in_review() -> Catalog<Text> {
-  var site = Catalog<Text>.new()
-  site.save_draft("birds", "Birds")
-  publish_now(edit site, ["birds"])
-  site.save_draft("heron", "heron.jpg")
-  site.save_draft("map", "map.png")
-  site.save_draft("birds", "Herons", required: ["heron"])
-  site.save_draft("walks", "Walks", required: ["birds", "map"])
-  site.save_draft("news", "News", optional: ["walks"])
-  _ = site.freeze(["birds", "walks", "news"])
-  site
-}
-
-// That catalog, as the package wrote it before an item could be held back.
-fn from_older_package() -> Catalog<Text> {
-  from_old_file<Catalog<Text>>("before_holding_back", each(Format.all))
-}
-
-test "an older file with a pending release opens" {
-  expect json.encode(from_older_package()) == json.encode(in_review())
-}
-
-test "a release with nothing held back is written as the same JSON as before" {
-  expect written(in_review(), :as_json) == old_file("before_holding_back", :as_json)
-}
 
 const reviewed = ReleaseId(2)
 
@@ -47,7 +20,8 @@ fn items_of(site: Catalog<Text>, id: ReleaseId) -> Text {
 }
 
 test "case 1: a new release replaces the old one, and from an older file too" {
-  var site = if each(true, false) { in_review() } else { from_older_package() }
+  var site = in_review()
+  if each(false, true) { site = from_old_file<Catalog<Text>>("before_holding_back") }
   rest = site.hold_back(reviewed, "news")
   expect Int(rest) == 3 and items_of(site, rest) == "birds 4, walks 5, (heron 2), (map 3)"
   expect site.pending_releases() == [rest]

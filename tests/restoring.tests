@@ -2,40 +2,9 @@
 
 import editions { Catalog, Change, Link, Restore }
 import json
-import ./helpers {
-  Format, after_any_trip, from_old_file, items_in, old_file, passes_checks, written,
-}
+import ./helpers { after_any_trip, from_old_file, items_in, passes_checks }
+import ./samples { after_a_mistake }
 import ./shortcuts { publish_now, restore_now, withdraw_now }
-
-// Edition 1 has heron 1, birds 2 and home 3. Edition 2 has the mistake, which is promo 4, birds 5
-// and home 6. Edition 3 withdrew the heron, whose draft is now 7.
-fn after_a_mistake() -> Catalog<Text> {
-  var site = Catalog<Text>.new()
-  site.save_draft("heron", "heron.jpg")
-  site.save_draft("birds", "Birds", required: ["heron"])
-  site.save_draft("home", "Home", optional: ["birds"])
-  publish_now(edit site, ["heron", "birds", "home"])
-  site.save_draft("promo", "Sale")
-  site.save_draft("birds", "Buy birds", required: ["promo"])
-  site.save_draft("home", "Shop", optional: ["birds", "promo"])
-  publish_now(edit site, ["promo", "birds", "home"])
-  withdraw_now(edit site, "heron")
-  site.save_draft("heron", "unfinished")
-  site
-}
-
-// That catalog, as the package wrote it before it had restores.
-fn from_older_package() -> Catalog<Text> {
-  from_old_file<Catalog<Text>>("before_restores", each(Format.all))
-}
-
-test "case 8: a file from before there were restores opens" {
-  expect json.encode(from_older_package()) == json.encode(after_a_mistake())
-}
-
-test "a catalog with no restores is written as the same JSON as before" {
-  expect written(after_a_mistake(), :as_json) == old_file("before_restores", :as_json)
-}
 
 fn chosen(id: Str, before: Int?, after: Int?) -> Change {
   Change { id, before, after, is_chosen: true }
@@ -57,7 +26,8 @@ fn sources(site: Catalog<Text>) -> List<Size?> {
 }
 
 test "case 1: everything is restored as one edition, just once, and from an old file too" {
-  var site = if each(true, false) { after_a_mistake() } else { from_older_package() }
+  var site = after_a_mistake()
+  if each(false, true) { site = from_old_file<Catalog<Text>>("before_restores") }
   plan = site.plan_restore(1, :everything)
   expect plan.changes == all_undone() and plan.drafts == ["birds"]
   expect plan.optional_links == [] and plan.releases == []

@@ -1,7 +1,7 @@
 import bytes { Bytes }
 import editions { Catalog, Revision, SavedCatalog, SavedRevision }
 import json { Json }
-import ./helpers { Format, after_trip, old_file, passes_checks, try_read_json, written }
+import ./helpers { Format, after_trip, passes_checks, try_read_json, written }
 import ./shortcuts { publish_now, withdraw_now }
 
 data Page is Json, Bytes { title: Text }
@@ -259,13 +259,6 @@ test "a catalog with the highest counters that are read can go on counting" {
   expect site.save_draft("page", "") == (1 << 53) + 1
   release = site.freeze(["page"])
   expect Int(release) == (1 << 53) + 1 and site.publish(release) == 1
-}
-
-test "a file in the form that repeated its revisions is refused" {
-  (name, fault) = each(("first_form_empty", "revisions"), ("first_form_one_item", "drafts.a"))
-  expect json.decode_saved<Catalog<Int>>(old_file(name, :as_json)) fails json.Error { path, .. }
-    and path == fault
-  expect bytes.try_decode<Catalog<Int>>(old_file(name, :as_bytes)) is none
 }
 
 type Use = freeze | publish | withdraw

@@ -31,7 +31,7 @@ test "releasing a revision that's already live stores nothing for its item" {
 
 // The package wrote that catalog when an edition stored all of its release.
 test "a file whose editions repeat live revisions opens, and is written without them" {
-  site = from_old_file<Catalog<Text>>("oversized_editions", each(Format.all))
+  site = from_old_file<Catalog<Text>>("oversized_editions")
   expect stored_editions(site) == `[{"a":1,"b":2},{},{"b":3}]`
   expect json.encode(site) == json.encode(released_three_times())
 }

@@ -69,7 +69,7 @@ test "case 1: an edition, a pending release and a draft are all upgraded" {
 
 // The package wrote that catalog before its files had versions.
 test "case 1: a file that has no versions is taken as version 1" {
-  site = from_old_file<Catalog<Cents>>("unversioned_dollars", each(Format.all))
+  site = from_old_file<Catalog<Cents>>("unversioned_dollars")
   expect tea_prices(site) == [300, 400, 500]
 }
 
@@ -108,7 +108,7 @@ test "a file that has versions is refused if it's converted again" {
 
 // This is the same catalog inside a saved record, which has always given it versions.
 test "an old file needs no conversion if the catalog was inside a saved record" {
-  shop = from_old_file<Shop<Cents>>("cents_in_saved_record", each(Format.all))
+  shop = from_old_file<Shop<Cents>>("cents_in_saved_record")
   expect shop.catalog.published("tea")?.content.price == 300
 }
 

@@ -1,6 +1,8 @@
 // The catalogs that the tests of several subjects start from.
 
+import bytes { Bytes }
 import editions { Catalog }
+import json { Json }
 import ./shortcuts { publish_now, withdraw_now }
 
 // A page that requires a picture. Both are only drafts.
@@ -50,4 +52,20 @@ pub fn after_a_mistake() -> Catalog<Text> {
   withdraw_now(edit site, "heron")
   site.save_draft("heron", "unfinished")
   site
+}
+
+pub data Page is Json, Bytes { title: Text }
+pub data Site is Json, Bytes { pages: Catalog<Page> }
+
+// A record of the caller's, whose catalog has a published item, a withdrawn one and a pending
+// release.
+pub fn site_with_pages() -> Site {
+  var pages = Catalog<Page>.new()
+  pages.save_draft("home", Page { title: "Home" }, required: ["logo"], optional: ["news"])
+  pages.save_draft("logo", Page { title: "Logo" })
+  publish_now(edit pages, ["home"])
+  withdraw_now(edit pages, "home")
+  _ = pages.freeze(["home"])
+  pages.discard_draft("logo")
+  Site { pages }
 }

@@ -1,4 +1,4 @@
-// Holds an item back from a release. The numbered cases are those of the ticket.
+// Holds an item back from a release.
 
 import editions { Catalog, Link, ReleaseId, Revision }
 import json
@@ -19,7 +19,7 @@ fn items_of(site: Catalog<Text>, id: ReleaseId) -> Text {
   items.join(", ")
 }
 
-test "case 1: a new release replaces the old one, and from an older file too" {
+test "a new release replaces the old one, and from an older file too" {
   var site = in_review()
   if each(false, true) { site = from_old_file<Catalog<Text>>("before_holding_back") }
   rest = site.hold_back(reviewed, "news")
@@ -32,7 +32,7 @@ test "case 1: a new release replaces the old one, and from an older file too" {
   expect publish_now(edit site, ["news"]) == 3
 }
 
-test "case 2: the rest stays as it was frozen, whatever has become of the drafts" {
+test "the rest stays as it was frozen, whatever has become of the drafts" {
   var site = in_review()
   expect site.save_draft("walks", "Unfinished") == 7
   site.discard_draft("map")
@@ -45,7 +45,7 @@ test "case 2: the rest stays as it was frozen, whatever has become of the drafts
   expect site.draft("walks")?.number == 7
 }
 
-test "case 3: one item after another can be held back, but not the last that was chosen" {
+test "one item after another can be held back, but not the last that was chosen" {
   var site = in_review()
   third = site.hold_back(reviewed, "walks")
   expect Int(third) == 3 and items_of(site, third) == "birds 4, news 6, (heron 2)"
@@ -56,7 +56,7 @@ test "case 3: one item after another can be held back, but not the last that was
   expect site.pending_releases() == [fourth]
 }
 
-test "case 4: a refused call changes nothing, and uses up no id" {
+test "a refused call changes nothing, and uses up no id" {
   var site = in_review()
   expect site.hold_back(ReleaseId(1), "nobody") fails :not_pending
   expect site.hold_back(reviewed, "nobody") fails :not_in_release("nobody")
@@ -64,7 +64,7 @@ test "case 4: a refused call changes nothing, and uses up no id" {
   expect site.freeze(["news"]) == ReleaseId(3)
 }
 
-test "case 5: the rest can go out after an urgent fix to the item" {
+test "the rest can go out after an urgent fix to the item" {
   var site = in_review()
   expect site.save_draft("birds", "Fixed") == 7
   expect publish_now(edit site, ["birds"]) == 2
@@ -74,7 +74,7 @@ test "case 5: the rest can go out after an urgent fix to the item" {
   expect items_in(site, 3) == "birds 7, map 3, news 6, walks 5"
 }
 
-test "case 6: a plan that listed the old release is out of date" {
+test "a plan that listed the old release is out of date" {
   var site = in_review()
   plan = site.plan_withdrawal("birds")
   expect plan.releases == [reviewed]
@@ -83,7 +83,7 @@ test "case 6: a plan that listed the old release is out of date" {
   expect site.plan_withdrawal("birds").releases == [ReleaseId(3)]
 }
 
-test "case 7: items that only require each other don't stay" {
+test "items that only require each other don't stay" {
   var site = Catalog<Text>.new()
   site.save_draft("logo", "")
   site.save_draft("prices", "", required: ["terms"])

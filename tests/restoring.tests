@@ -1,4 +1,4 @@
-// Restores items as a past edition had them. The numbered cases are those of the ticket.
+// Restores items as a past edition had them.
 
 import editions { Catalog, Change, Link, Restore }
 import json
@@ -25,7 +25,7 @@ fn sources(site: Catalog<Text>) -> List<Size?> {
   List.filled_by(site.latest_edition() + 1, number => site.edition(number)?.restored_from())
 }
 
-test "case 1: everything is restored as one edition, just once, and from an old file too" {
+test "everything is restored as one edition, just once, and from an old file too" {
   var site = after_a_mistake()
   if each(false, true) { site = from_old_file<Catalog<Text>>("before_restores") }
   plan = site.plan_restore(1, :everything)
@@ -45,7 +45,7 @@ test "case 1: everything is restored as one edition, just once, and from an old 
   expect site.restore(plan) fails :plan_is_out_of_date
 }
 
-test "case 2: an unpublished item that's required comes back, and a live one stays as it is" {
+test "an unpublished item that's required comes back, and a live one stays as it is" {
   var site = after_a_mistake()
   var with_heron = copy site
   plan = site.plan_restore(1, :only(["birds"]))
@@ -59,7 +59,7 @@ test "case 2: an unpublished item that's required comes back, and a live one sta
   expect with_heron.restore(shorter) == 5 and with_heron.published("heron")?.number == 7
 }
 
-test "case 3: an item can't be withdrawn from under a live one that wasn't chosen" {
+test "an item can't be withdrawn from under a live one that wasn't chosen" {
   site = after_a_mistake()
   expect site.plan_restore(1, :only(["promo"])) fails :still_required(links)
     and links == [link("birds", "promo")]
@@ -70,7 +70,7 @@ test "case 3: an item can't be withdrawn from under a live one that wasn't chose
   expect plan.drafts == ["birds"] and plan.releases == []
 }
 
-test "case 4: there has to be such an edition, and something to change" {
+test "a restore needs an edition that exists, and something to change" {
   site = after_a_mistake()
   for edition in [4, -1, Int.max_value(), Int.min_value()] {
     expect site.plan_restore(edition, :everything) fails :no_such_edition(named)
@@ -84,7 +84,7 @@ test "case 4: there has to be such an edition, and something to change" {
   expect Catalog<Text>.new().plan_restore(0, :everything) fails :nothing_to_change
 }
 
-test "case 4: restoring everything to edition 0 withdraws it all" {
+test "restoring everything to edition 0 withdraws it all" {
   var site = after_a_mistake()
   plan = site.plan_restore(0, :everything)
   expect plan.changes
@@ -158,7 +158,7 @@ test "a release is listed if it holds a changed item, but not if it only require
   expect site.plan_restore(1, :everything).releases == [about, blog, home]
 }
 
-test "case 5: a release that holds a restored item is refused for good, and later ones work" {
+test "a release that holds a restored item is refused for good, and later ones work" {
   var site = after_a_mistake()
   birds = site.freeze(["birds"])
   site.save_draft("about", "About", required: ["promo"])
@@ -204,7 +204,7 @@ test "a release that's frozen straight after a restore is only stopped by the ne
   expect site.obstacle_to(release) == :restored("home")
 }
 
-test "case 6: a plan is out of date once its lists would differ, and outlasts other changes" {
+test "a plan is out of date once its lists would differ, and outlasts other changes" {
   var site = after_a_mistake()
   (whole, birds) = (site.plan_restore(1, :everything), site.plan_restore(1, :only(["birds"])))
   site.save_draft("about", "About")
@@ -266,7 +266,7 @@ test "a plan is refused if it was edited" {
   expect site.restore(edited) fails :plan_is_out_of_date
 }
 
-test "case 7: a restore puts a withdrawal's plan out of date, even if it's undone" {
+test "a restore puts a withdrawal's plan out of date, even if it's undone" {
   var site = after_a_mistake()
   plan = site.plan_withdrawal("home")
   expect restore_now(edit site, 1, :only(["home"])) == 4
@@ -275,7 +275,7 @@ test "case 7: a restore puts a withdrawal's plan out of date, even if it's undon
   expect site.withdraw(plan) fails :plan_is_out_of_date
 }
 
-test "case 8: a file remembers a restore, and is refused if it misreports one" {
+test "a file remembers a restore, and is refused if it misreports one" {
   var site = after_a_mistake()
   restore_now(edit site, 1, :everything)
   expect sources(after_any_trip(site)) == [none, none, none, none, 1]

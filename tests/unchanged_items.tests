@@ -1,5 +1,4 @@
-// An edition stores only what it changed. The numbered cases are those of the ticket, and
-// test/publishing_all.stet has case 4 at its full size.
+// An edition stores only what it changed. test/publishing_all.stet tries that at full size.
 
 import editions { Catalog }
 import json
@@ -36,7 +35,7 @@ test "a file whose editions repeat live revisions opens, and is written without 
   expect json.encode(site) == json.encode(released_three_times())
 }
 
-test "case 5: a release that changes nothing makes an edition, which reads back" {
+test "a release that changes nothing makes an edition, which reads back" {
   var site = with_a_and_b()
   plan = site.plan_withdrawal("a")
   expect publish_now(edit site, ["a", "b"]) == 2

@@ -1,5 +1,4 @@
-// A catalog's JSON is refused if it has a name that the package doesn't write. The numbered case is
-// that of the ticket.
+// A catalog's JSON is refused if it has a name that the package doesn't write.
 
 import editions { Catalog, ReleaseId }
 import json { Json }
@@ -22,7 +21,7 @@ fn after_a_restore() -> Catalog<Text> {
   site
 }
 
-test "case 6: a restore isn't forgotten because its name is damaged" {
+test "a restore isn't forgotten because its name is damaged" {
   file = json.encode(after_a_restore())
   var site = read_json(file)
   expect site.publish(mistake) fails :restored("page")

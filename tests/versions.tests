@@ -1,5 +1,4 @@
-// A stored catalog keeps its meaning when its content gets a new version. The numbered cases are
-// those of the ticket.
+// A stored catalog keeps its meaning when its content gets a new version.
 
 import bytes { Bytes }
 import editions { Catalog }
@@ -62,18 +61,18 @@ fn tea_prices(site: Catalog<Cents>) -> List<u32?> {
   ]
 }
 
-test "case 1: an edition, a pending release and a draft are all upgraded" {
+test "an edition, a pending release and a draft are all upgraded" {
   site = reopened_as<Cents, Dollars>(in_dollars(), each(Format.all), each(Place.all))
   expect tea_prices(site) == [300, 400, 500]
 }
 
 // The package wrote that catalog before its files had versions.
-test "case 1: a file that has no versions is taken as version 1" {
+test "a file that has no versions is taken as version 1" {
   site = from_old_file<Catalog<Cents>>("unversioned_dollars")
   expect tea_prices(site) == [300, 400, 500]
 }
 
-test "case 2: old and new content keep their meaning, however often they're written and read" {
+test "old and new content keep their meaning, however often they're written and read" {
   (format, place) = (each(Format.all), each(Place.all))
   var site = reopened_as<Cents, Dollars>(in_dollars(), format, place)
   expect site.save_draft("jam", Cents { price: 250 }) == 4
@@ -90,7 +89,7 @@ type Unversioned = distinct Catalog<Cents>
 Unversioned is Json, Bytes
 
 // Edition 1 has tea at 300 cents. The content was at version 2, and the file doesn't say so.
-test "case 3: a file whose content was already past version 1 is converted once" {
+test "a file whose content was already past version 1 is converted once" {
   format = each(Format.all)
   file = old_file("unversioned_cents", format)
   expect read_as<Catalog<Cents>>(file, format).published("tea")?.content.price == 30_000

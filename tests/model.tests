@@ -290,6 +290,37 @@ fn is_each_once<T: Key + Copy>(values: [T]) -> Bool { Set.of(values).size == val
 
 data Planned { plan: Withdrawal, editions_then: Size }
 
+// The ways that a call can end, all of which the long runs have to meet.
+type Outcome =
+  // Holding back.
+  | held_back_a_spare_item
+  | held_back_a_required_item
+  | held_back_more_too
+  | nothing_to_hold_back_from
+  | not_in_release
+  | no_chosen_item_left
+  // Publishing.
+  | published
+  | not_pending
+  | broken_reference
+  | withdrawn
+  | superseded
+  | already_satisfied
+  | restored
+  // Withdrawing.
+  | withdrew_one
+  | withdrew_several
+  | withdrawal_has_other_lists
+  | withdrawal_has_touched_items
+  // Restoring.
+  | restored_the_chosen
+  | restored_more
+  | no_such_edition
+  | nothing_to_change
+  | still_required
+  | restore_has_other_lists
+  | restore_has_touched_items
+
 // A catalog and a model that take the same steps.
 type Trial {
   site: Catalog<Int> = Catalog.new(),
@@ -300,7 +331,7 @@ type Trial {
   carried_out: List<Planned> = [],
   restores: List<Restore> = [],
   restored: List<Restore> = [],
-  outcomes: Set<Text> = Set(),
+  outcomes: Set<Outcome> = Set(),
 }
 
 fn names(items: [Item]) -> List<Text> { items.map(item => Text(item.name)) }
@@ -374,9 +405,9 @@ fn Trial.hold_back(edit self, id: ReleaseId, item: Str) {
     expect @site.hold_back(id, item) fails given and given == problem
     expect json.encode(@site) == before
     @outcomes.add(match problem {
-      :not_pending => "nothing to hold back from"
-      :not_in_release(_) => "not in release"
-      :no_chosen_item_left(_) => "no chosen item left"
+      :not_pending => :nothing_to_hold_back_from
+      :not_in_release(_) => :not_in_release
+      :no_chosen_item_left(_) => :no_chosen_item_left
     })
 
     return
@@ -385,8 +416,8 @@ fn Trial.hold_back(edit self, id: ReleaseId, item: Str) {
   next = ReleaseId(Int(@site.stand_in().last_release) + 1)
   expect @site.hold_back(id, item) == next and not @releases.has(next)
   is_required = expected.items.any((_, frozen) => frozen.required.has(item))
-  @outcomes.add(if is_required { "held back a required item" } else { "held back a spare item" })
-  if expected.items.size + 1 < @model.pending[id].items.size { @outcomes.add("more went too") }
+  @outcomes.add(if is_required { :held_back_a_required_item } else { :held_back_a_spare_item })
+  if expected.items.size + 1 < @model.pending[id].items.size { @outcomes.add(:held_back_more_too) }
   @model.pending.swap_remove(id)
   @model.pending[next] = expected
   @releases.push(next)
@@ -404,12 +435,12 @@ fn Trial.publish(edit self, id: ReleaseId) {
     expect @site.obstacle_to(id) == problem
     expect @model.bears_out("{problem}")
     @outcomes.add(match problem {
-      :not_pending => "not pending"
-      :broken_reference(_) => "broken reference"
-      :withdrawn(_) => "withdrawn"
-      :superseded(_) => "superseded"
-      :already_satisfied(_) => "already satisfied"
-      :restored(_) => "restored"
+      :not_pending => :not_pending
+      :broken_reference(_) => :broken_reference
+      :withdrawn(_) => :withdrawn
+      :superseded(_) => :superseded
+      :already_satisfied(_) => :already_satisfied
+      :restored(_) => :restored
     })
 
     return
@@ -418,7 +449,7 @@ fn Trial.publish(edit self, id: ReleaseId) {
   expect number == @model.editions.size
   @model.editions.push(expected else panic("the model refuses this release"))
   @model.pending.swap_remove(id)
-  @outcomes.add("published")
+  @outcomes.add(:published)
 }
 
 fn Trial.plan(edit self, id: Str) {
@@ -443,23 +474,25 @@ fn Trial.withdraw(edit self, planned: Planned) {
     expect not is_current
     expect problem
       == if @model.live().has(plan.id) { :plan_is_out_of_date } else { :not_published(plan.id) }
-    @outcomes.add(if has_right_lists { "stale revisions" } else { "stale lists" })
+    @outcomes.add(
+      if has_right_lists { :withdrawal_has_touched_items } else { :withdrawal_has_other_lists }
+    )
     return
   }
 
   expect is_current and number == @model.editions.size and not @carried_out.has(planned)
   @carried_out.push(planned)
   @model.editions.push(@model.live().filter((id, _) => not as_breakage(plan).gone.has(id)))
-  @outcomes.add(if plan.dependents.is_empty() { "withdrew one" } else { "withdrew several" })
+  @outcomes.add(if plan.dependents.is_empty() { :withdrew_one } else { :withdrew_several })
 }
 
 fn Trial.plan_restore(edit self, edition: Int, choice: Choice) {
   expected = @model.plan_restore(edition, choice) catch problem {
     expect @site.plan_restore(edition, choice) fails given and given == problem
     @outcomes.add(match problem {
-      :no_such_edition(_) => "no such edition"
-      :nothing_to_change => "nothing to change"
-      :still_required(_) => "still required"
+      :no_such_edition(_) => :no_such_edition
+      :nothing_to_change => :nothing_to_change
+      :still_required(_) => :still_required
       :plan_is_out_of_date => panic("there's no plan yet")
     })
 
@@ -482,7 +515,9 @@ fn Trial.restore(edit self, plan: Restore) {
   is_current = has_right_lists and @model.has_left_alone(changed, plan.based_on + 1)
   number = @site.restore(plan) catch problem {
     expect not is_current and problem == :plan_is_out_of_date
-    @outcomes.add(if has_right_lists { "restore changed back" } else { "restore has other lists" })
+    @outcomes.add(
+      if has_right_lists { :restore_has_touched_items } else { :restore_has_other_lists }
+    )
     return
   }
 
@@ -491,7 +526,7 @@ fn Trial.restore(edit self, plan: Restore) {
   @model.editions.push(@model.restored(@model.editions[plan.edition], plan.choice))
   @model.restored_from[number] = plan.edition
   are_all_chosen = plan.changes.all(change => change.is_chosen)
-  @outcomes.add(if are_all_chosen { "restored the chosen" } else { "restored more" })
+  @outcomes.add(if are_all_chosen { :restored_the_chosen } else { :restored_more })
 }
 
 // Expects all that can be read from the catalog to match the model.
@@ -553,14 +588,15 @@ fn random_step(edit rng: random.Rng) -> Step {
 
 // Generated lists are mostly too short for releases and withdrawals to get in each other's way.
 test "long runs agree with the model, and meet every outcome" {
-  var outcomes = Set<Text>()
+  var outcomes = Set<Outcome>()
   for seed in 0..300 {
     var rng = random.new(u64(seed)), trial = Trial {}
     for _ in 0..175 { trial.take_step(random_step(edit rng)) }
     outcomes.add_all(trial.outcomes)
   }
 
-  expect outcomes.size == 24
+  unmet = Outcome.all.filter(outcome => not outcomes.has(outcome))
+  expect unmet == []
 }
 
 // Changes one digit to another, or one item's name to another's.
@@ -582,9 +618,9 @@ fn damaged(text: Str, edit rng: random.Rng) -> List<u8> {
 
 // Starts a trial from a catalog that was read, with a model of what its file says.
 fn Trial.resume(take site: Catalog<Int>, file: SavedCatalog<Int>) -> Trial {
-  held = Map.of(file.revisions, save => (save.revision.number, copy save.revision.value))
+  by_number = Map.of(file.revisions, save => (save.revision.number, copy save.revision.value))
   var model = Model {
-    drafts: as_items(file.drafts, held),
+    drafts: as_items(file.drafts, by_number),
     saves: file.last_revision,
     restored_from: file.restores,
   }
@@ -592,7 +628,7 @@ fn Trial.resume(take site: Catalog<Int>, file: SavedCatalog<Int>) -> Trial {
   for changes in file.editions {
     var next = copy model.live()
     for id, change in changes {
-      if change is some(number) { next[id] = held[number] } else { next.swap_remove(id) }
+      if change is some(number) { next[id] = by_number[number] } else { next.swap_remove(id) }
     }
 
     model.editions.push(next)
@@ -601,7 +637,7 @@ fn Trial.resume(take site: Catalog<Int>, file: SavedCatalog<Int>) -> Trial {
   for id, release in file.releases {
     model.pending[id] = Pending {
       chosen: release.chosen.keys(),
-      items: as_items(release.revisions, held),
+      items: as_items(release.revisions, by_number),
       order: release.revisions.keys(),
       editions_then: release.based_on + 1,
       held_back: release.held_back,
@@ -611,8 +647,8 @@ fn Trial.resume(take site: Catalog<Int>, file: SavedCatalog<Int>) -> Trial {
   Trial { site, model, releases: file.releases.keys() }
 }
 
-fn as_items(numbers: Map<Text, Int>, held: Map<Int, Revision<Int>>) -> Items {
-  Map.of_pairs(numbers.map((id, number) => (Text(id), copy held[number])))
+fn as_items(numbers: Map<Text, Int>, by_number: Map<Int, Revision<Int>>) -> Items {
+  Map.of_pairs(numbers.map((id, number) => (Text(id), copy by_number[number])))
 }
 
 // Some damage can't be seen, as when it changes a revision's content.

@@ -1,13 +1,24 @@
 // What the tests of several subjects share.
 
 import bytes { Bytes }
-import editions { Catalog, SavedCatalog }
+import editions { Catalog, ReleaseId, SavedCatalog }
 import json { Json }
 
 // Lists an edition's items, each with its revision number.
 pub fn items_in(site: Catalog<Text>, number: Size) -> Text {
   edition = site.edition(number) else panic("there's no such edition")
   edition.ids().map(id => "{id} {edition.get(id)?.number else panic("it's listed")}").join(", ")
+}
+
+// Lists a release's items in order, each with its revision number. Those that were pulled in are in
+// parentheses.
+pub fn items_of(site: Catalog<Text>, id: ReleaseId) -> Text {
+  release = site.release(id) else panic("it isn't pending")
+  items = release.revisions.map((item, frozen) => {
+    if release.chosen.has(item) { "{item} {frozen.number}" } else { "({item} {frozen.number})" }
+  })
+
+  items.join(", ")
 }
 
 pub type Format = as_json | as_bytes

@@ -2,22 +2,11 @@
 
 import editions { Catalog, Link, ReleaseId, Revision }
 import json
-import ./helpers { after_any_trip, from_old_file, items_in, old_file }
+import ./helpers { after_any_trip, from_old_file, items_in, items_of, old_file }
 import ./samples { in_review }
 import ./shortcuts { publish_now, restore_now, withdraw_now }
 
 const reviewed = ReleaseId(2)
-
-// Lists a release's items in order, each with its revision number. Those that were pulled in are in
-// parentheses.
-fn items_of(site: Catalog<Text>, id: ReleaseId) -> Text {
-  release = site.release(id) else panic("it isn't pending")
-  items = release.revisions.map((item, frozen) => {
-    if release.chosen.has(item) { "{item} {frozen.number}" } else { "({item} {frozen.number})" }
-  })
-
-  items.join(", ")
-}
 
 test "a new release replaces the old one, and from an older file too" {
   var site = in_review()
@@ -147,6 +136,19 @@ test "a release waits for an unpublished item that it requires, chosen or not" {
   publish_now(edit site, ["map"])
   site = after_any_trip(site)
   expect site.publish(rest) == 3 and items_in(site, 3) == "birds 1, map 9, walks 5"
+}
+
+test "an item that's held back from one release can go out in another, which ends the wait" {
+  var site = Catalog<Text>.new()
+  site.save_draft("pic", "")
+  for id in ["a", "b"] { site.save_draft(id, "", required: ["pic"]) }
+  (first, second) = (site.freeze(["a"]), site.freeze(["b"]))
+  waiting = site.hold_back(first, "pic")
+  expect [Int(first), Int(second), Int(waiting)] == [1, 2, 3]
+  expect site.publish(waiting) fails :broken_reference(Link { source: "a", target: "pic" })
+
+  expect site.publish(second) == 1 and items_in(site, 1) == "b 3, pic 1"
+  expect site.publish(waiting) == 2 and items_in(site, 2) == "a 2, b 3, pic 1"
 }
 
 test "the rest can go out after an urgent fix to an item that was pulled in" {

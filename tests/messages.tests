@@ -4,6 +4,7 @@ import editions {
   Catalog, FreezeProblem, HoldBackProblem, Link, PublishProblem, ReleaseId, RestoreProblem,
   WithdrawProblem,
 }
+import ./samples { published_site }
 import ./shortcuts { publish_now, withdraw_now }
 
 test "a refusal to freeze, publish or withdraw names the items" {
@@ -53,4 +54,41 @@ test "a refusal says that a required item which was withdrawn isn't published" {
   walks = site.freeze(["walks"])
   withdraw_now(edit site, "map")
   expect refusal(edit site, walks) == "walks requires map, which isn't published"
+}
+
+test "a release's refusal says what has become of an item that it pulled in" {
+  var site = Catalog<Text>.new()
+  site.save_draft("pic", "")
+  first = site.freeze(["pic"])
+  site.save_draft("pic", "")
+  site.save_draft("page", "", required: ["pic"])
+  second = site.freeze(["page"])
+  _ = site.publish(first)
+  expect refusal(edit site, second)
+    == "pic has been published, so the release no longer needs its draft"
+
+  expect site.save_draft("pic", "") == 4
+  publish_now(edit site, ["pic"])
+  expect refusal(edit site, second) == "a newer revision of pic has been published"
+
+  withdraw_now(edit site, "pic")
+  expect refusal(edit site, second) == "pic was withdrawn after the release was frozen"
+}
+
+test "a refusal says that there's nothing to do" {
+  var site = Catalog<Text>.new()
+  expect site.freeze([]) fails problem and "{problem}" == "a release needs at least one item"
+  expect site.plan_restore(0, :everything) fails problem
+    and "{problem}" == "the restore would change nothing"
+}
+
+test "a refusal says that a plan is out of date" {
+  var site = published_site()
+  (withdrawal, undo) = (site.plan_withdrawal("home"), site.plan_restore(0, :everything))
+  site.save_draft("home", "rewritten")
+  publish_now(edit site, ["home"])
+  expect site.withdraw(withdrawal) fails problem
+    and "{problem}" == "the item or what relies on it has changed since the withdrawal was planned"
+  expect site.restore(undo) fails problem
+    and "{problem}" == "what the restore affects has changed since it was planned"
 }

@@ -2,7 +2,7 @@
 
 import editions { Catalog, Change, Link, Restore }
 import json
-import ./helpers { after_any_trip, from_old_file, items_in, passes_checks }
+import ./helpers { Format, after_any_trip, after_trip, from_old_file, items_in, passes_checks }
 import ./samples { after_a_mistake }
 import ./shortcuts { publish_now, restore_now, withdraw_now }
 
@@ -229,6 +229,21 @@ test "a plan outlasts a live revision going out again, and an unrelated item tha
   publish_now(edit site, ["birds", "about"])
   withdraw_now(edit site, "about")
   expect site.restore(plan) == 6
+}
+
+test "an edition that changed nothing can be restored, and doesn't put a plan out of date" {
+  var site = Catalog<Text>.new()
+  site.save_draft("a", "first")
+  expect publish_now(edit site, ["a"]) == 1 and publish_now(edit site, ["a"]) == 2
+  site.save_draft("a", "second")
+  expect publish_now(edit site, ["a"]) == 3
+  plan = site.plan_restore(2, :everything)
+  expect plan.changes == [chosen("a", 2, 1)]
+  expect publish_now(edit site, ["a"]) == 4
+
+  site = after_trip(site, each(Format.all))
+  expect site.restore(plan) == 5 and items_in(site, 5) == "a 1"
+  expect sources(after_trip(site, each(Format.all))) == [none, none, none, none, none, 2]
 }
 
 test "a plan is out of date if an item that it brings back has come and gone" {

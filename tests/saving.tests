@@ -1,9 +1,9 @@
 // Writing a catalog to a file, and reading it back.
 
 import bytes
-import editions { Catalog }
+import editions { Catalog, ReleaseId, SavedCatalog }
 import json
-import ./helpers { Format, after_trip, written }
+import ./helpers { Format, after_trip, items_in, items_of, read_as, written }
 import ./samples { Page, site_with_pages }
 import ./shortcuts { publish_now, withdraw_now }
 
@@ -22,6 +22,40 @@ test "a release that was frozen before a save can be published after a load" {
   expect site.pages.edition(1)?.get("home")?.content.title == "Home"
   expect site.pages.edition(2)?.ids() == ["logo"]
   expect site.pages.save_draft("news", Page { title: "News" }) == 3
+}
+
+test "a file names an item that was held back, but needn't hold its revision" {
+  var site = Catalog<Text>.new()
+  for id in ["tea", "jam"] { site.save_draft(id, "") }
+  both = site.freeze(["tea", "jam"])
+  rest = site.hold_back(both, "jam")
+  for id in ["tea", "jam"] { site.discard_draft(id) }
+
+  format = each(Format.all)
+  file = written(site, format)
+  expect read_as<SavedCatalog<Text>>(file, format).revisions.map(stored => stored.revision.number)
+    == [1]
+
+  site = read_as<Catalog<Text>>(file, format)
+  expect Int(rest) == 2 and items_of(site, rest) == "tea 1"
+  expect site.release(rest)?.held_back.keys() == ["jam"]
+  expect site.save_draft("jam", "") == 3
+  expect site.publish(rest) == 1 and items_in(site, 1) == "tea 1"
+}
+
+test "a backup refuses a plan for an edition that it lacks, and gives out its numbers again" {
+  var site = Catalog<Text>.new()
+  site.save_draft("pic", "")
+  publish_now(edit site, ["pic"])
+  format = each(Format.all)
+  backup = written(site, format)
+  expect site.save_draft("pic", "") == 2 and publish_now(edit site, ["pic"]) == 2
+  plan = site.plan_withdrawal("pic")
+
+  site = read_as<Catalog<Text>>(backup, format)
+  expect site.withdraw(plan) fails :plan_is_out_of_date
+  expect site.latest_edition() == 1
+  expect site.save_draft("pic", "") == 2 and site.freeze(["pic"]) == ReleaseId(2)
 }
 
 type Use = freeze | publish | withdraw

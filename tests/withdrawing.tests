@@ -1,7 +1,7 @@
 // Planning a withdrawal, and carrying it out.
 
 import editions { Catalog, Link, Withdrawal }
-import ./helpers { after_any_trip }
+import ./helpers { after_any_trip, items_in, items_of }
 import ./samples { page_and_picture, published_site }
 import ./shortcuts { publish_now, withdraw_now }
 
@@ -44,6 +44,20 @@ test "a withdrawal lists the drafts and the releases that rely on the item" {
   expect plan.drafts == ["blog", "poster", "shop"] and plan.releases == [shop, home]
 }
 
+test "a pending release's optional link isn't listed, and doesn't hold it up" {
+  var site = Catalog<Text>.new()
+  site.save_draft("pic", "")
+  publish_now(edit site, ["pic"])
+  site.save_draft("page", "", optional: ["pic"])
+  release = site.freeze(["page"])
+
+  plan = site.plan_withdrawal("pic")
+  expect plan.dependents == [] and plan.optional_links == []
+  expect plan.drafts == [] and plan.releases == []
+  expect site.withdraw(plan) == 2
+  expect site.publish(release) == 3 and items_in(site, 3) == "page 2"
+}
+
 test "only a published item can be withdrawn" {
   site = page_and_picture()
   expect site.plan_withdrawal("page") fails :not_published("page")
@@ -56,6 +70,23 @@ test "a withdrawal is one edition, and leaves the drafts and the past alone" {
   expect site.edition(1)?.ids() == ["blog", "home", "page", "picture"]
   expect site.needed_for(["home"]) == ["home", "page", "picture"]
   expect publish_now(edit site, ["home"]) == 3
+}
+
+test "a later release pulls a withdrawn item back in, unless its draft was discarded" {
+  var site = Catalog<Text>.new()
+  site.save_draft("pic", "")
+  site.save_draft("page", "", required: ["pic"])
+  expect publish_now(edit site, ["page"]) == 1
+  expect withdraw_now(edit site, "pic") == 2 and items_in(site, 2) == ""
+  expect site.save_draft("page", "", required: ["pic"]) == 3
+
+  var without_draft = copy site
+  without_draft.discard_draft("pic")
+  expect without_draft.freeze(["page"]) fails :no_draft(["pic"])
+
+  release = site.freeze(["page"])
+  expect items_of(site, release) == "page 3, (pic 1)"
+  expect site.publish(release) == 3 and items_in(site, 3) == "page 3, pic 1"
 }
 
 test "items that require each other are withdrawn together" {

@@ -20,14 +20,14 @@ import ./history { Changes, History }
 import ./reach { Backlinks, has_no_repeats, links_to, reachable }
 import ./requirements { Requirements }
 import ./revision { Revisions }
-import ./saves {
-  Save, Saves, are_changes_saved, are_numbers_of, are_numbers_of_changes, are_saved, by_number,
-  is_by_number, is_list_of, is_part_of, is_saved, look_up_changes, look_up_revisions, only_gained,
-  store_changes, store_revisions,
+import ./revision_index {
+  RevisionIndex, are_changes_indexed, are_indexed, are_numbers_of, are_numbers_of_changes,
+  index_by_number, is_by_number, is_indexed, is_list_of, is_part_of, look_up_changes,
+  look_up_revisions, only_gained, store_changes, store_revisions,
 }
 
 pub type Revision<T: Owned> = revision.Revision<T>
-pub type SavedRevision<T: Owned> = Save<T>
+pub type SavedRevision<T: Owned> = revision_index.SavedRevision<T>
 pub type Link = revision.Link
 
 // Holds items whose content is a T. Each item has an id, which is any text.
@@ -38,21 +38,21 @@ pub type Catalog<T: Owned> {
   last_release: ReleaseId,
   history: History<T>,
   // What each revision number stands for.
-  saves: ProofOnly<SpecMap<Int, Save<T>>>,
+  index: ProofOnly<SpecMap<Int, SavedRevision<T>>>,
 }
   // A number stands for the same revision of the same item, wherever it's found.
-  claim are_saved(@saves, @drafts)
-  claim every _, release in @releases { are_saved(@saves, release.revisions) }
+  claim are_indexed(@index, @drafts)
+  claim every _, release in @releases { are_indexed(@index, release.revisions) }
   claim every edition in 0..=@history.latest {
     every id: Text {
-      if @history.at(edition, id) is some(revision) { is_saved(@saves, id, revision) }
+      if @history.at(edition, id) is some(revision) { is_indexed(@index, id, revision) }
     }
   }
   // The counter is past every number, and an item's draft is its newest revision.
   claim every number: Int {
-    if @saves.get(number) is some(save) {
+    if @index.get(number) is some(entry) {
       1 <= number <= @last_revision
-        and (@drafts.get(save.item) is not some(draft) or number <= draft.number)
+        and (@drafts.get(entry.item) is not some(draft) or number <= draft.number)
     }
   }
   // Every pending release is one that freeze could have made, less any items that were held back.
@@ -92,7 +92,7 @@ pub fn Catalog.new() -> Catalog<T> {
     releases: Map(),
     last_release: 0,
     history: History.new(),
-    saves: proof_only(SpecMap<Int, Save<T>>()),
+    index: proof_only(SpecMap<Int, SavedRevision<T>>()),
   }
 }
 
@@ -117,7 +117,8 @@ pub fn Catalog.save_draft(
 
   @last_revision += 1
   @drafts[id] = Frozen.of(Revision { number: @last_revision, content, required, optional })
-  @saves = proof_only(@saves.with_entry(@last_revision, Save { item: id, revision: @drafts[id] }))
+  @index =
+    proof_only(@index.with_entry(@last_revision, SavedRevision { item: id, revision: @drafts[id] }))
   @last_revision
 }
 

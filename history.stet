@@ -6,7 +6,7 @@ part replay
 import ./reach { has_no_repeats }
 import ./requirements { Requirements }
 import ./revision { Revision }
-import ./saves { Saves, are_changes_saved, is_saved }
+import ./revision_index { RevisionIndex, are_changes_indexed, is_indexed }
 
 // What an edition does to each item that it touches: it publishes a revision, or withdraws the
 // item.

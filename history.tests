@@ -25,9 +25,9 @@ fn replays(
   restores: List<(Size, Size)> = [],
 ) -> Bool {
   changes = editions.map(pairs => Map.of_pairs(pairs))
-  var held = Saves<Text>()
-  for edition in changes { _ = saves.store_changes(edit held, edition) }
-  history = History<Text>.replay(changes, Map.of_pairs(restores), held) else return false
+  var index = RevisionIndex<Text>()
+  for edition in changes { _ = revision_index.store_changes(edit index, edition) }
+  history = History<Text>.replay(changes, Map.of_pairs(restores), index) else return false
   expect history.changes() == without_repeats(changes)
   expect history.restores == Map.of_pairs(restores)
   true

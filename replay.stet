@@ -44,9 +44,15 @@ pub fn History.changes(self) -> List<Changes<T>> {
 
 // Rebuilds a history, or returns none if an edition would have a broken reference, or make changes
 // that its kind of edition may not.
-pub fn History.replay(editions: [Changes<T>], restores: Restores, saves: Saves<T>) -> History<T>? {
-  proved require every changes in editions { are_changes_saved(SpecMap.of(saves), changes) }
-  claim if result is some(history) { history.is_made_by(editions) and history.is_saved_in(saves) }
+pub fn History.replay(
+  editions: [Changes<T>],
+  restores: Restores,
+  index: RevisionIndex<T>,
+) -> History<T>? {
+  proved require every changes in editions { are_changes_indexed(SpecMap.of(index), changes) }
+  claim if result is some(history) {
+    history.is_made_by(editions) and history.is_indexed_in(index)
+  }
 
   // The changes of any real history are accepted, and make the same editions again.
   claim every original: History<T> {
@@ -56,10 +62,10 @@ pub fn History.replay(editions: [Changes<T>], restores: Restores, saves: Saves<T
   }
 
   if not restores.all((edition, _) => 1 <= edition <= editions.size) { return none }
-  var history = History<T>.new(), requirements = Requirements.of(saves)
+  var history = History<T>.new(), requirements = Requirements.of(index)
   for done, changes in editions {
-    invariant requirements.are_those_of(saves) and history.meets(requirements)
-    invariant history.is_made_by(editions[..done]) and history.is_saved_in(saves)
+    invariant requirements.are_those_of(index) and history.meets(requirements)
+    invariant history.is_made_by(editions[..done]) and history.is_indexed_in(index)
     invariant every original: History<T> {
       if original.is_made_by(editions) and original.has_restores(restores) {
         original.continues(history)
@@ -76,7 +82,7 @@ pub fn History.replay(editions: [Changes<T>], restores: Restores, saves: Saves<T
     }
 
     if not history.can_make(changes, restored_from) { return none }
-    if not history.stays_whole(changes, saves, edit requirements) { return none }
+    if not history.stays_whole(changes, index, edit requirements) { return none }
     history.add_edition(changes, restored_from)
   }
 
@@ -105,19 +111,19 @@ fn History.can_make(self, changes: Changes<T>, restored_from: Size?) -> Bool {
 fn History.stays_whole(
   self,
   changes: Changes<T>,
-  saves: Saves<T>,
+  index: RevisionIndex<T>,
   edit requirements: Requirements,
 ) -> Bool {
-  proved require @is_saved_in(saves) and are_changes_saved(SpecMap.of(saves), changes)
-  proved require requirements.are_those_of(saves) and @meets(requirements)
+  proved require @is_indexed_in(index) and are_changes_indexed(SpecMap.of(index), changes)
+  proved require requirements.are_those_of(index) and @meets(requirements)
   claim result == @stays_whole_after(changes)
-  claim requirements.are_those_of(saves)
+  claim requirements.are_those_of(index)
   claim if result { @meets_after(changes, requirements) }
 
-  if not @spares_required_items(changes, saves, requirements) { return false }
+  if not @spares_required_items(changes, index, requirements) { return false }
   requirements.follow(changes)
   for item, change in changes {
-    invariant requirements.are_those_of(saves)
+    invariant requirements.are_those_of(index)
     invariant every id: Text {
       requirements.is_live(id) == (@live_after(changes, id) is not none)
     }
@@ -146,11 +152,11 @@ fn History.stays_whole(
 fn History.spares_required_items(
   self,
   changes: Changes<T>,
-  saves: Saves<T>,
+  index: RevisionIndex<T>,
   requirements: Requirements,
 ) -> Bool {
-  proved require @is_saved_in(saves) and are_changes_saved(SpecMap.of(saves), changes)
-  proved require requirements.are_those_of(saves)
+  proved require @is_indexed_in(index) and are_changes_indexed(SpecMap.of(index), changes)
+  proved require requirements.are_those_of(index)
   claim if @stays_whole_after(changes) { result }
   claim if result {
     every id: Text {
@@ -164,7 +170,7 @@ fn History.spares_required_items(
 
   changes.all((id, change) => {
     change is not none
-      or requirements.met_by(id).all(number => @number_after(changes, saves[number].item) != number)
+      or requirements.met_by(id).all(number => @number_after(changes, index[number].item) != number)
   })
 }
 
@@ -194,10 +200,10 @@ spec fn History.meets_after(self, changes: Changes<T>, requirements: Requirement
 }
 
 // Whether every revision in every edition is just what its number stands for.
-pub spec fn History.is_saved_in(self, saves: Saves<T>) -> Bool {
+pub spec fn History.is_indexed_in(self, index: RevisionIndex<T>) -> Bool {
   every edition in 0..=@latest {
     every id: Text {
-      if @at(edition, id) is some(revision) { is_saved(SpecMap.of(saves), id, revision) }
+      if @at(edition, id) is some(revision) { is_indexed(SpecMap.of(index), id, revision) }
     }
   }
 }

@@ -5,7 +5,7 @@
 
 import ./history { Changes, History }
 import ./revision { Revisions }
-import ./saves { Saves }
+import ./revision_index { RevisionIndex }
 
 // Each required reference of each revision is either met or open. Revisions go by their numbers.
 pub type Requirements {
@@ -21,23 +21,23 @@ pub type Requirements {
   }
 
 // Starts at edition 0, where every reference is open.
-pub fn Requirements.of<T: Owned>(saves: Saves<T>) -> Requirements {
-  claim result.are_those_of(saves)
+pub fn Requirements.of<T: Owned>(index: RevisionIndex<T>) -> Requirements {
+  claim result.are_those_of(index)
   claim every id: Text { not result.is_live(id) }
 
   var open = Map<Int, List<Text>>()
-  for number, save in saves {
+  for number, entry in index {
     // Without this, the proof fails for content that has floats or Maps.
     invariant every done: Int {
       every target: Text {
         (open.get(done) is some(targets) and targets.has(target))
           == (not _rest.has(done)
-            and saves.get(done) is some(held)
-            and held.revision.required.has(target))
+            and index.get(done) is some(earlier)
+            and earlier.revision.required.has(target))
       }
     }
 
-    open[number] = Set.of(save.revision.required).into_list()
+    open[number] = Set.of(entry.revision.required).into_list()
   }
 
   Requirements { met: Map(), open }
@@ -162,11 +162,11 @@ pub spec fn Requirements.is_checked(self, number: Int) -> Bool {
 }
 
 // Whether these are just the required references of those revisions.
-pub spec fn Requirements.are_those_of<T: Owned>(self, saves: Saves<T>) -> Bool {
+pub spec fn Requirements.are_those_of<T: Owned>(self, index: RevisionIndex<T>) -> Bool {
   every number: Int {
     every target: Text {
       @has(number, target)
-        == (saves.get(number) is some(save) and save.revision.required.has(target))
+        == (index.get(number) is some(entry) and entry.revision.required.has(target))
     }
   }
 }

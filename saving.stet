@@ -45,21 +45,21 @@ pub Catalog<T: Owned> is StandIn {
     claim @is_written_as(result)
 
     // Each revision is written once, and only if a draft, a pending release or an edition has it.
-    claim result.revisions.all_distinct(save => save.revision.number)
-    claim every save in result.revisions { @has_use_for(save) }
+    claim result.revisions.all_distinct(entry => entry.revision.number)
+    claim every entry in result.revisions { @has_use_for(entry) }
 
     // An edition lists an item only if it changed it.
     claim every at, numbers in result.editions {
       every id, number in numbers { number != @history.at(at, id)?.number }
     }
 
-    var saves = Saves<T>()
+    var index = RevisionIndex<T>()
     changes = @history.changes()
-    editions = store_editions(edit saves, changes)
-    releases = store_releases(edit saves, @releases)
-    drafts = store_revisions(edit saves, @drafts)
+    editions = store_editions(edit index, changes)
+    releases = store_releases(edit index, @releases)
+    drafts = store_revisions(edit index, @drafts)
     saved = SavedCatalog {
-      revisions: saves.values(),
+      revisions: index.values(),
       drafts,
       last_revision: @last_revision,
       releases,
@@ -68,16 +68,16 @@ pub Catalog<T: Owned> is StandIn {
       restores: @history.restores,
     }
 
-    spec held = SpecMap.of(saves)
-    proof changes_are_saved(self, changes)
-    proof values_are_a_list(saves)
-    prove every _, save in saves { @has_use_for(save) }
-    prove every _, save in saves { is_saved(@saves, save.item, save.revision.value) }
-    prove is_part_of(held, @saves)
-    prove are_saved(held, @drafts)
-    prove stand_for_releases(saved.releases, @releases, held)
-    prove stand_for_editions(saved.editions, changes, held)
-    prove is_list_of(saved.revisions, held) and @is_numbered_in(saved, held)
+    spec in_file = SpecMap.of(index)
+    proof changes_are_indexed(self, changes)
+    proof values_are_a_list(index)
+    prove every _, entry in index { @has_use_for(entry) }
+    prove every _, entry in index { is_indexed(@index, entry.item, entry.revision.value) }
+    prove is_part_of(in_file, @index)
+    prove are_indexed(in_file, @drafts)
+    prove stand_for_releases(saved.releases, @releases, in_file)
+    prove stand_for_editions(saved.editions, changes, in_file)
+    prove is_list_of(saved.revisions, in_file) and @is_numbered_in(saved, in_file)
     saved
   }
 
@@ -93,24 +93,24 @@ pub Catalog<T: Owned> is StandIn {
       }
     }
 
-    saves = try by_number(saved.revisions)
-    spec held = SpecMap.of(saves)
+    index = try index_by_number(saved.revisions)
+    spec in_file = SpecMap.of(index)
     prove every original: Catalog<T> {
-      if original.is_written_as(saved) { original.is_numbered_in(saved, held) }
+      if original.is_written_as(saved) { original.is_numbered_in(saved, in_file) }
     } by {
-      prove every real: SpecMap<Int, Save<T>> {
+      prove every real: SpecMap<Int, SavedRevision<T>> {
         if is_list_of(saved.revisions, real) and original.is_numbered_in(saved, real) {
-          original.is_numbered_in(saved, held)
+          original.is_numbered_in(saved, in_file)
         }
       } by {
-        order_of_saves_is_ignored(original, saved, real, held)
+        order_of_index_is_ignored(original, saved, real, in_file)
       }
     }
 
-    if not saved.has_sound_numbers(saves) { return none }
-    drafts = try look_up_revisions(saves, saved.drafts)
-    releases = try look_up_releases(saves, saved.releases)
-    editions = try look_up_editions(saves, saved.editions)
+    if not saved.has_sound_numbers(index) { return none }
+    drafts = try look_up_revisions(index, saved.drafts)
+    releases = try look_up_releases(index, saved.releases)
+    editions = try look_up_editions(index, saved.editions)
     prove every original: Catalog<T> {
       if original.is_written_as(saved) {
         identical(drafts.entry_list(), original.drafts.entry_list())
@@ -118,18 +118,18 @@ pub Catalog<T: Owned> is StandIn {
           and original.history.is_made_by(editions)
       }
     } by {
-      numbers_fix_revisions(saved.drafts, drafts, original.drafts, held)
-      numbers_fix_releases(saved.releases, releases, original.releases, held)
+      numbers_fix_revisions(saved.drafts, drafts, original.drafts, in_file)
+      numbers_fix_releases(saved.releases, releases, original.releases, in_file)
       prove every real: List<Changes<T>> {
-        if stand_for_editions(saved.editions, real, held) and original.history.is_made_by(real) {
+        if stand_for_editions(saved.editions, real, in_file) and original.history.is_made_by(real) {
           original.history.is_made_by(editions)
         }
       } by {
-        numbers_fix_editions(original.history, saved.editions, real, editions, held)
+        numbers_fix_editions(original.history, saved.editions, real, editions, in_file)
       }
     }
 
-    history = try History.replay(editions, saved.restores, saves)
+    history = try History.replay(editions, saved.restores, index)
     prove every original: Catalog<T> {
       if original.is_written_as(saved) {
         every _, release in releases { release.is_sound_in(history) }
@@ -138,23 +138,23 @@ pub Catalog<T: Owned> is StandIn {
       copies_are_sound(releases, history, original)
     }
 
-    if not could_all_be_frozen(releases, history, editions, saves) { return none }
+    if not could_all_be_frozen(releases, history, editions, index) { return none }
     Catalog {
       drafts,
       last_revision: saved.last_revision,
       releases,
       last_release: saved.last_release,
       history,
-      saves: proof_only(SpecMap.of(saves)),
+      index: proof_only(SpecMap.of(index)),
     }
   }
 }
 
-spec fn Catalog.has_use_for(self, save: Save<T>) -> Bool {
-  save.is_in(@drafts)
-    or (any _, release in @releases { save.is_in(release.revisions) })
+spec fn Catalog.has_use_for(self, entry: SavedRevision<T>) -> Bool {
+  entry.is_in(@drafts)
+    or (any _, release in @releases { entry.is_in(release.revisions) })
     or any edition in 0..=@history.latest {
-      identical(@history.at(edition, save.item), some(save.revision.value))
+      identical(@history.at(edition, entry.item), some(entry.revision.value))
     }
 }
 
@@ -162,31 +162,35 @@ spec fn Catalog.is_written_as(self, saved: SavedCatalog<T>) -> Bool {
   saved.last_revision == @last_revision
     and saved.last_release == @last_release
     and @history.has_restores(saved.restores)
-    and any held: SpecMap<Int, Save<T>> {
-      is_list_of(saved.revisions, held) and @is_numbered_in(saved, held)
+    and any in_file: SpecMap<Int, SavedRevision<T>> {
+      is_list_of(saved.revisions, in_file) and @is_numbered_in(saved, in_file)
     }
 }
 
 // Whether the file's numbers stand for this catalog's drafts, releases and editions, given the
-// saves that it holds.
-spec fn Catalog.is_numbered_in(self, saved: SavedCatalog<T>, held: SpecMap<Int, Save<T>>) -> Bool {
-  is_part_of(held, @saves)
+// revisions that it holds.
+spec fn Catalog.is_numbered_in(
+  self,
+  saved: SavedCatalog<T>,
+  in_file: SpecMap<Int, SavedRevision<T>>,
+) -> Bool {
+  is_part_of(in_file, @index)
     and are_numbers_of(saved.drafts, @drafts)
-    and are_saved(held, @drafts)
-    and stand_for_releases(saved.releases, @releases, held)
+    and are_indexed(in_file, @drafts)
+    and stand_for_releases(saved.releases, @releases, in_file)
     and any editions: List<Changes<T>> {
-      @history.is_made_by(editions) and stand_for_editions(saved.editions, editions, held)
+      @history.is_made_by(editions) and stand_for_editions(saved.editions, editions, in_file)
     }
 }
 
 spec fn stand_for_releases<T: Owned>(
   saved: Map<ReleaseId, SavedRelease>,
   releases: Map<ReleaseId, Release<T>>,
-  saves: SpecMap<Int, Save<T>>,
+  index: SpecMap<Int, SavedRevision<T>>,
 ) -> Bool {
   saved.size == releases.size
     and agree_up_to(saved, releases, saved.size)
-    and every _, release in releases { are_saved(saves, release.revisions) }
+    and every _, release in releases { are_indexed(index, release.revisions) }
 }
 
 spec fn agree_up_to<T: Owned>(
@@ -210,10 +214,10 @@ spec fn Release.is_written_as(self, saved: SavedRelease) -> Bool {
 spec fn stand_for_editions<T: Owned>(
   saved: [Map<Text, Int?>],
   editions: [Changes<T>],
-  saves: SpecMap<Int, Save<T>>,
+  index: SpecMap<Int, SavedRevision<T>>,
 ) -> Bool {
   saved.size == editions.size and every at, changes in editions {
-    are_numbers_of_changes(saved[at], changes) and are_changes_saved(saves, changes)
+    are_numbers_of_changes(saved[at], changes) and are_changes_indexed(index, changes)
   }
 }
 
@@ -243,15 +247,18 @@ spec fn Release.is_copy_of(self, original: Release<T>) -> Bool {
     and identical(@held_back, original.held_back)
 }
 
-fn store_editions<T: Owned>(edit saves: Saves<T>, editions: [Changes<T>]) -> List<Map<Text, Int?>> {
+fn store_editions<T: Owned>(
+  edit index: RevisionIndex<T>,
+  editions: [Changes<T>],
+) -> List<Map<Text, Int?>> {
   claim result.size == editions.size
     and every at, changes in editions { are_numbers_of_changes(result[at], changes) }
   claim every changes in editions {
-    every _, change in changes { change is not some(revision) or saves.has(revision.number) }
+    every _, change in changes { change is not some(revision) or index.has(revision.number) }
   }
 
-  claim only_gained(old saves, saves, save => any changes in editions {
-    save.is_published_by(changes)
+  claim only_gained(old index, index, entry => any changes in editions {
+    entry.is_published_by(changes)
   })
 
   var saved = List<Map<Text, Int?>>()
@@ -259,23 +266,23 @@ fn store_editions<T: Owned>(edit saves: Saves<T>, editions: [Changes<T>]) -> Lis
     invariant saved.size == done
       and every at in 0..done { are_numbers_of_changes(saved[at], editions[at]) }
 
-    saved.push(store_changes(edit saves, changes))
+    saved.push(store_changes(edit index, changes))
   }
 
   saved
 }
 
 fn store_releases<T: Owned>(
-  edit saves: Saves<T>,
+  edit index: RevisionIndex<T>,
   releases: Map<ReleaseId, Release<T>>,
 ) -> Map<ReleaseId, SavedRelease> {
   claim result.size == releases.size and agree_up_to(result, releases, releases.size)
   claim every _, release in releases {
-    every _, revision in release.revisions { saves.has(revision.number) }
+    every _, revision in release.revisions { index.has(revision.number) }
   }
 
-  claim only_gained(old saves, saves, save => any _, release in releases {
-    save.is_in(release.revisions)
+  claim only_gained(old index, index, entry => any _, release in releases {
+    entry.is_in(release.revisions)
   })
 
   var saved = Map<ReleaseId, SavedRelease>()
@@ -283,10 +290,10 @@ fn store_releases<T: Owned>(
     invariant saved.size + _rest.size() == releases.size
       and agree_up_to(saved, releases, saved.size)
     invariant every done, stored in releases {
-      _rest.has(done) or every _, revision in stored.revisions { saves.has(revision.number) }
+      _rest.has(done) or every _, revision in stored.revisions { index.has(revision.number) }
     }
 
-    revisions = store_revisions(edit saves, release.revisions)
+    revisions = store_revisions(edit index, release.revisions)
     saved[id] = SavedRelease {
       chosen: release.chosen,
       revisions,
@@ -298,27 +305,30 @@ fn store_releases<T: Owned>(
   saved
 }
 
-fn look_up_editions<T: Owned>(saves: Saves<T>, saved: [Map<Text, Int?>]) -> List<Changes<T>>? {
-  proved require is_by_number(saves)
-  claim if result is some(editions) { stand_for_editions(saved, editions, SpecMap.of(saves)) }
+fn look_up_editions<T: Owned>(
+  index: RevisionIndex<T>,
+  saved: [Map<Text, Int?>],
+) -> List<Changes<T>>? {
+  proved require is_by_number(index)
+  claim if result is some(editions) { stand_for_editions(saved, editions, SpecMap.of(index)) }
   claim every real: List<Changes<T>> {
-    if stand_for_editions(saved, real, SpecMap.of(saves)) { result is not none }
+    if stand_for_editions(saved, real, SpecMap.of(index)) { result is not none }
   }
 
   var editions = List<Changes<T>>()
-  for numbers in saved { editions.push(try look_up_changes(saves, numbers)) }
+  for numbers in saved { editions.push(try look_up_changes(index, numbers)) }
 
   editions
 }
 
 fn look_up_releases<T: Owned>(
-  saves: Saves<T>,
+  index: RevisionIndex<T>,
   saved: Map<ReleaseId, SavedRelease>,
 ) -> Map<ReleaseId, Release<T>>? {
-  proved require is_by_number(saves)
-  claim if result is some(releases) { stand_for_releases(saved, releases, SpecMap.of(saves)) }
+  proved require is_by_number(index)
+  claim if result is some(releases) { stand_for_releases(saved, releases, SpecMap.of(index)) }
   claim every real: Map<ReleaseId, Release<T>> {
-    if stand_for_releases(saved, real, SpecMap.of(saves)) { result is not none }
+    if stand_for_releases(saved, real, SpecMap.of(index)) { result is not none }
   }
 
   var releases = Map<ReleaseId, Release<T>>()
@@ -326,7 +336,7 @@ fn look_up_releases<T: Owned>(
     invariant releases.size + _rest.size() == saved.size
       and agree_up_to(saved, releases, releases.size)
 
-    revisions = try look_up_revisions(saves, release.revisions)
+    revisions = try look_up_revisions(index, release.revisions)
     releases[id] = Release {
       chosen: release.chosen,
       revisions,
@@ -340,13 +350,13 @@ fn look_up_releases<T: Owned>(
 
 // A number that's past its counter would be given out again. A draft that isn't its item's newest
 // revision couldn't be published.
-fn SavedCatalog.has_sound_numbers(self, saves: Saves<T>) -> Bool {
+fn SavedCatalog.has_sound_numbers(self, index: RevisionIndex<T>) -> Bool {
   @last_revision <= max_counter
     and 0 <= @last_release <= max_counter
     and @releases.all((id, _) => 1 <= id <= @last_release)
-    and saves.all((number, save) => {
+    and index.all((number, entry) => {
       1 <= number <= @last_revision
-        and (@drafts.get(save.item) is not some(draft) or number <= draft)
+        and (@drafts.get(entry.item) is not some(draft) or number <= draft)
     })
 }
 
@@ -359,16 +369,16 @@ fn could_all_be_frozen<T: Owned>(
   releases: Map<ReleaseId, Release<T>>,
   history: History<T>,
   editions: [Changes<T>],
-  saves: Saves<T>,
+  index: RevisionIndex<T>,
 ) -> Bool {
   proved require history.is_made_by(editions)
-  proved require every _, release in releases { are_saved(SpecMap.of(saves), release.revisions) }
+  proved require every _, release in releases { are_indexed(SpecMap.of(index), release.revisions) }
   claim result == every _, release in releases { release.is_sound_in(history) }
 
-  var requirements = Requirements.of(saves), edition: Size = 0
+  var requirements = Requirements.of(index), edition: Size = 0
   ids = releases.keys().sorted_by(id => releases[id].based_on)
   for done, id in ids {
-    invariant requirements.are_those_of(saves) and requirements.are_at(history, edition)
+    invariant requirements.are_those_of(index) and requirements.are_at(history, edition)
     invariant every at in 0..done { releases[ids[at]].is_sound_in(history) }
     invariant every at in done..ids.size { edition <= releases[ids[at]].based_on }
 
@@ -376,7 +386,7 @@ fn could_all_be_frozen<T: Owned>(
     if release.based_on > editions.size { return false }
     while edition < release.based_on {
       invariant edition <= release.based_on
-      invariant requirements.are_those_of(saves) and requirements.are_at(history, edition)
+      invariant requirements.are_those_of(index) and requirements.are_at(history, edition)
 
       requirements.follow(editions[edition])
       edition += 1

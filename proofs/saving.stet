@@ -2,11 +2,11 @@
 
 part of editions
 
-proof fn order_of_saves_is_ignored<T: Owned>(
+proof fn order_of_index_is_ignored<T: Owned>(
   original: Catalog<T>,
   saved: SavedCatalog<T>,
-  a: SpecMap<Int, Save<T>>,
-  b: SpecMap<Int, Save<T>>,
+  a: SpecMap<Int, SavedRevision<T>>,
+  b: SpecMap<Int, SavedRevision<T>>,
 ) {
   require original.is_numbered_in(saved, a)
   require every number: Int { identical(a.get(number), b.get(number)) }
@@ -17,10 +17,10 @@ proof fn numbers_fix_revisions<T: Owned>(
   numbers: Map<Text, Int>,
   a: Revisions<T>,
   b: Revisions<T>,
-  held: SpecMap<Int, Save<T>>,
+  in_file: SpecMap<Int, SavedRevision<T>>,
 ) {
-  require are_numbers_of(numbers, a) and are_saved(held, a)
-  require are_numbers_of(numbers, b) and are_saved(held, b)
+  require are_numbers_of(numbers, a) and are_indexed(in_file, a)
+  require are_numbers_of(numbers, b) and are_indexed(in_file, b)
   claim identical(a.entry_list(), b.entry_list())
 }
 
@@ -28,9 +28,9 @@ proof fn numbers_fix_releases<T: Owned>(
   saved: Map<ReleaseId, SavedRelease>,
   a: Map<ReleaseId, Release<T>>,
   b: Map<ReleaseId, Release<T>>,
-  held: SpecMap<Int, Save<T>>,
+  in_file: SpecMap<Int, SavedRevision<T>>,
 ) {
-  require stand_for_releases(saved, a, held) and stand_for_releases(saved, b, held)
+  require stand_for_releases(saved, a, in_file) and stand_for_releases(saved, b, in_file)
   claim are_copies(a, b)
 }
 
@@ -39,9 +39,9 @@ proof fn numbers_fix_editions<T: Owned>(
   saved: [Map<Text, Int?>],
   a: [Changes<T>],
   b: [Changes<T>],
-  held: SpecMap<Int, Save<T>>,
+  in_file: SpecMap<Int, SavedRevision<T>>,
 ) {
-  require stand_for_editions(saved, a, held) and stand_for_editions(saved, b, held)
+  require stand_for_editions(saved, a, in_file) and stand_for_editions(saved, b, in_file)
   require history.is_made_by(a)
   claim history.is_made_by(b)
 
@@ -66,14 +66,14 @@ proof fn copy_is_sound<T: Owned>(release: Release<T>, original: Release<T>, hist
   claim release.is_sound_in(history)
 }
 
-proof fn changes_are_saved<T: Owned>(catalog: Catalog<T>, editions: [Changes<T>]) {
+proof fn changes_are_indexed<T: Owned>(catalog: Catalog<T>, editions: [Changes<T>]) {
   require catalog.history.is_made_by(editions)
-  claim every changes in editions { are_changes_saved(catalog.saves, changes) }
+  claim every changes in editions { are_changes_indexed(catalog.index, changes) }
 }
 
-proof fn values_are_a_list<T: Owned>(saves: Saves<T>) {
-  require is_by_number(saves)
-  claim is_list_of(saves.values(), SpecMap.of(saves))
+proof fn values_are_a_list<T: Owned>(index: RevisionIndex<T>) {
+  require is_by_number(index)
+  claim is_list_of(index.values(), SpecMap.of(index))
 }
 
 proof fn search_misses_nothing<T: Owned>(release: Release<T>, order: [Text], found: [Text]) {

@@ -9,8 +9,10 @@ part proofs/restoring
 part proofs/saving
 part publishing
 part reading
+part release_checks
 part releasing
 part restoring
+part round_trip
 part saving
 part withdrawing
 

@@ -1,4 +1,6 @@
-// Lets a program write a catalog as JSON or bytes, if its content can be, and read it back.
+// Lets a program write a catalog as JSON or bytes, if its content can be, and read it back. This
+// has the file's form and the conversions. round_trip.stet says what they have to keep, and
+// replay.stet and release_checks.stet check what's read.
 
 part of editions
 
@@ -150,103 +152,6 @@ pub Catalog<T: Owned> is StandIn {
   }
 }
 
-spec fn Catalog.has_use_for(self, entry: SavedRevision<T>) -> Bool {
-  entry.is_in(@drafts)
-    or (any _, release in @releases { entry.is_in(release.revisions) })
-    or any edition in 0..=@history.latest {
-      identical(@history.at(edition, entry.item), some(entry.revision.value))
-    }
-}
-
-spec fn Catalog.is_written_as(self, saved: SavedCatalog<T>) -> Bool {
-  saved.last_revision == @last_revision
-    and saved.last_release == @last_release
-    and @history.has_restores(saved.restores)
-    and any in_file: SpecMap<Int, SavedRevision<T>> {
-      is_list_of(saved.revisions, in_file) and @is_numbered_in(saved, in_file)
-    }
-}
-
-// Whether the file's numbers stand for this catalog's drafts, releases and editions, given the
-// revisions that it holds.
-spec fn Catalog.is_numbered_in(
-  self,
-  saved: SavedCatalog<T>,
-  in_file: SpecMap<Int, SavedRevision<T>>,
-) -> Bool {
-  is_part_of(in_file, @index)
-    and are_numbers_of(saved.drafts, @drafts)
-    and are_indexed(in_file, @drafts)
-    and stand_for_releases(saved.releases, @releases, in_file)
-    and any editions: List<Changes<T>> {
-      @history.is_made_by(editions) and stand_for_editions(saved.editions, editions, in_file)
-    }
-}
-
-spec fn stand_for_releases<T: Owned>(
-  saved: Map<ReleaseId, SavedRelease>,
-  releases: Map<ReleaseId, Release<T>>,
-  index: SpecMap<Int, SavedRevision<T>>,
-) -> Bool {
-  saved.size == releases.size
-    and agree_up_to(saved, releases, saved.size)
-    and every _, release in releases { are_indexed(index, release.revisions) }
-}
-
-spec fn agree_up_to<T: Owned>(
-  saved: Map<ReleaseId, SavedRelease>,
-  releases: Map<ReleaseId, Release<T>>,
-  count: Int,
-) -> Bool {
-  count <= saved.size and count <= releases.size and every at in 0..count {
-    saved.key_at(at) == releases.key_at(at)
-      and releases.value_at(at).is_written_as(saved.value_at(at))
-  }
-}
-
-spec fn Release.is_written_as(self, saved: SavedRelease) -> Bool {
-  identical(saved.chosen, @chosen)
-    and are_numbers_of(saved.revisions, @revisions)
-    and saved.based_on == @based_on
-    and identical(saved.held_back, @held_back)
-}
-
-spec fn stand_for_editions<T: Owned>(
-  saved: [Map<Text, Int?>],
-  editions: [Changes<T>],
-  index: SpecMap<Int, SavedRevision<T>>,
-) -> Bool {
-  saved.size == editions.size and every at, changes in editions {
-    are_numbers_of_changes(saved[at], changes) and are_changes_indexed(index, changes)
-  }
-}
-
-// Whether this has the same drafts, pending releases, editions and counters as another catalog.
-pub spec fn Catalog.is_copy_of(self, original: Catalog<T>) -> Bool {
-  identical(@drafts.entry_list(), original.drafts.entry_list())
-    and @last_revision == original.last_revision
-    and are_copies(@releases, original.releases)
-    and @last_release == original.last_release
-    and @history.is_copy_of(original.history)
-}
-
-spec fn are_copies<T: Owned>(
-  releases: Map<ReleaseId, Release<T>>,
-  originals: Map<ReleaseId, Release<T>>,
-) -> Bool {
-  releases.size == originals.size and every at in 0..releases.size {
-    releases.key_at(at) == originals.key_at(at)
-      and releases.value_at(at).is_copy_of(originals.value_at(at))
-  }
-}
-
-spec fn Release.is_copy_of(self, original: Release<T>) -> Bool {
-  identical(@chosen, original.chosen)
-    and identical(@revisions.entry_list(), original.revisions.entry_list())
-    and @based_on == original.based_on
-    and identical(@held_back, original.held_back)
-}
-
 fn store_editions<T: Owned>(
   edit index: RevisionIndex<T>,
   editions: [Changes<T>],
@@ -358,103 +263,4 @@ fn SavedCatalog.has_sound_numbers(self, index: RevisionIndex<T>) -> Bool {
       1 <= number <= @last_revision
         and (@drafts.get(entry.item) is not some(draft) or number <= draft)
     })
-}
-
-pub spec fn Catalog.has_room_to_count(self) -> Bool {
-  @last_revision <= 1 << 53 and Int(@last_release) <= 1 << 53
-}
-
-// Goes through the editions, and checks each release at the one that it's based on.
-fn could_all_be_frozen<T: Owned>(
-  releases: Map<ReleaseId, Release<T>>,
-  history: History<T>,
-  editions: [Changes<T>],
-  index: RevisionIndex<T>,
-) -> Bool {
-  proved require history.is_made_by(editions)
-  proved require every _, release in releases { are_indexed(SpecMap.of(index), release.revisions) }
-  claim result == every _, release in releases { release.is_sound_in(history) }
-
-  var requirements = Requirements.of(index), edition: Size = 0
-  ids = releases.keys().sorted_by(id => releases[id].based_on)
-  for done, id in ids {
-    invariant requirements.are_those_of(index) and requirements.are_at(history, edition)
-    invariant every at in 0..done { releases[ids[at]].is_sound_in(history) }
-    invariant every at in done..ids.size { edition <= releases[ids[at]].based_on }
-
-    release = releases[id]
-    if release.based_on > editions.size { return false }
-    while edition < release.based_on {
-      invariant edition <= release.based_on
-      invariant requirements.are_those_of(index) and requirements.are_at(history, edition)
-
-      requirements.follow(editions[edition])
-      edition += 1
-    }
-
-    requirements.check_all(release.revisions)
-    if not release.could_be_frozen_in(history, requirements) { return false }
-  }
-
-  true
-}
-
-fn Release.could_be_frozen_in(self, history: History<T>, requirements: Requirements) -> Bool {
-  proved require @based_on <= history.latest and @is_checked_in(history, requirements)
-  claim result == @is_sound_in(history)
-
-  not @chosen.is_empty()
-    and @chosen.all(id => @revisions.has(id))
-    and @held_back.all(id => not @revisions.has(id))
-    and @revisions.all((id, frozen) => {
-      (history.at(@based_on, id) is not some(live)
-          or (@chosen.has(id) and live.number <= frozen.number))
-        and @pulled_in_by(id, requirements)
-          .all(target => @revisions.has(target) or @held_back.has(target))
-    })
-    and @has_no_stray_item(requirements)
-}
-
-// Returns what one of the release's items requires, but was unpublished at the freeze.
-fn Release.pulled_in_by(self, id: Str, requirements: Requirements) -> [Text] {
-  from requirements
-
-  if @revisions.get(id) is some(frozen) { requirements.open_for(frozen.number) } else { [] }
-}
-
-// Whether the release's revisions have been checked at the edition that it's based on.
-spec fn Release.is_checked_in(self, history: History<T>, requirements: Requirements) -> Bool {
-  every id: Text {
-    every target: Text {
-      @pulled_in_by(id, requirements).has(target)
-        == (@required_by(id).has(target) and history.at(@based_on, target) is none)
-    }
-  }
-}
-
-// This doesn't go by the order of the revisions, since a tool that stores JSON may sort them.
-fn Release.has_no_stray_item(self, requirements: Requirements) -> Bool {
-  proved require every id in @chosen { @revisions.has(id) }
-  proved require every id: Text {
-    every target, _ in @revisions {
-      @chosen.has(target)
-        or @pulled_in_by(id, requirements).has(target) == @required_by(id).has(target)
-    }
-  }
-
-  claim result == @needs_all_its_items()
-
-  found = reachable(@chosen.keys(), id => @pulled_in_by(id, requirements), id => @revisions.has(id))
-  needed = Set.of(found)
-  prove if (every id, _ in @revisions { found.has(id) }) { @is_explained_by(found) }
-
-  prove every order: List<Text> {
-    if @is_explained_by(order) {
-      every id in order { found.has(id) }
-    }
-  } by {
-    search_misses_nothing(self, order, found)
-  }
-
-  @revisions.all((id, _) => needed.has(id))
 }

@@ -75,15 +75,3 @@ proof fn values_are_a_list<T: Owned>(index: RevisionIndex<T>) {
   require is_by_number(index)
   claim is_list_of(index.values(), SpecMap.of(index))
 }
-
-proof fn search_misses_nothing<T: Owned>(release: Release<T>, order: [Text], found: [Text]) {
-  require release.is_explained_by(order)
-  require every id in release.chosen { found.has(id) }
-  require every id in found {
-    every target in release.required_by(id) {
-      found.has(target) or not release.revisions.has(target)
-    }
-  }
-
-  claim every at in 0..order.size { found.has(order[at]) }
-}

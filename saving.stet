@@ -70,6 +70,8 @@ pub Catalog<T: Owned> is StandIn {
       restores: @history.restores,
     }
 
+    // The file holds just the revisions that are in use, and so each number in it stands for the
+    // same revision as in the catalog.
     spec in_file = SpecMap.of(index)
     proof changes_are_indexed(self, changes)
     proof values_are_a_list(index)
@@ -95,52 +97,20 @@ pub Catalog<T: Owned> is StandIn {
       }
     }
 
+    // The three lemmas show that a real catalog's file gets past each of these steps.
     index = try index_by_number(saved.revisions)
-    spec in_file = SpecMap.of(index)
-    prove every original: Catalog<T> {
-      if original.is_written_as(saved) { original.is_numbered_in(saved, in_file) }
-    } by {
-      prove every real: SpecMap<Int, SavedRevision<T>> {
-        if is_list_of(saved.revisions, real) and original.is_numbered_in(saved, real) {
-          original.is_numbered_in(saved, in_file)
-        }
-      } by {
-        order_of_index_is_ignored(original, saved, real, in_file)
-      }
-    }
-
+    proof index_fits_original(saved, index)
     if not saved.has_sound_numbers(index) { return none }
+
     drafts = try look_up_revisions(index, saved.drafts)
     releases = try look_up_releases(index, saved.releases)
     editions = try look_up_editions(index, saved.editions)
-    prove every original: Catalog<T> {
-      if original.is_written_as(saved) {
-        identical(drafts.entry_list(), original.drafts.entry_list())
-          and are_copies(releases, original.releases)
-          and original.history.is_made_by(editions)
-      }
-    } by {
-      numbers_fix_revisions(saved.drafts, drafts, original.drafts, in_file)
-      numbers_fix_releases(saved.releases, releases, original.releases, in_file)
-      prove every real: List<Changes<T>> {
-        if stand_for_editions(saved.editions, real, in_file) and original.history.is_made_by(real) {
-          original.history.is_made_by(editions)
-        }
-      } by {
-        numbers_fix_editions(original.history, saved.editions, real, editions, in_file)
-      }
-    }
+    proof lookups_give_original(saved, SpecMap.of(index), drafts, releases, editions)
 
     history = try History.replay(editions, saved.restores, index)
-    prove every original: Catalog<T> {
-      if original.is_written_as(saved) {
-        every _, release in releases { release.is_sound_in(history) }
-      }
-    } by {
-      copies_are_sound(releases, history, original)
-    }
-
+    proof original_releases_are_sound(saved, releases, history)
     if not could_all_be_frozen(releases, history, editions, index) { return none }
+
     Catalog {
       drafts,
       last_revision: saved.last_revision,

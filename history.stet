@@ -17,10 +17,13 @@ pub type Restores = Map<Size, Size>
 
 type Entry<T: Owned> { edition: Size, revision: Frozen<Revision<T>>? }
 
+// The changes to each item, oldest first.
+type Timelines<T: Owned> = Map<Text, List<Entry<T>>>
+
 // Edition 0 is the empty one that comes before the first release.
 pub type History<T: Owned> {
   pub readonly latest: Size,
-  timelines: Map<Text, List<Entry<T>>>,
+  timelines: Timelines<T>,
   pub readonly restores: Restores,
   // The last restore that changed each item, so that a release needn't search the item's timeline.
   last_restores: Map<Text, Size>,
@@ -75,7 +78,7 @@ pub fn History.new() -> History<T> {
 pub fn History.at(self, edition: Size, id: Str) -> read Revision<T>? {
   from self
 
-  revision_in(try @timelines.get(id), edition)
+  revision_at(@timelines, edition, id)
 }
 
 // Returns the revision that the latest edition has of an item.
@@ -203,60 +206,88 @@ pub fn History.add_edition(edit self, changes: Changes<T>, restored_from: Size? 
   claim every id: Text { identical(@live(id), (old self).live_after(changes, id)) }
 
   edition = @latest + 1
+  add_entries(edit @timelines, edition, changes)
+  @latest = edition
+  if restored_from is some(source) {
+    record_restore(edit @restores, edit @last_restores, edition, source, changes)
+  }
+
+  // Every restore has to have changed something. The earlier ones changed what they did before.
+  prove every earlier in 1..edition {
+    every id: Text {
+      is_changed_in(@timelines, earlier, id) == is_changed_in(old @timelines, earlier, id)
+    }
+  }
+
+  // A new one changes its first item.
+  prove if restored_from is not none { is_changed_in(@timelines, edition, changes.key_at(0)) }
+}
+
+// Adds an entry to the timeline of each item that the edition really changes.
+fn add_entries<T: Owned>(edit timelines: Timelines<T>, edition: Size, changes: Changes<T>) {
+  proved require edition >= 1
+  proved require every _, timeline in timelines { is_in_order(timeline, edition - 1) }
+  proved require every id, change in changes { change is not none or timelines.has(id) }
+  claim every _, timeline in timelines { is_in_order(timeline, edition) }
+  claim every id: Text { is_updated(old timelines, timelines, id, edition, changes) }
+
+  // A new entry comes after all the others, so it only shows from its own edition on.
+  claim every earlier in 0..edition {
+    every id: Text {
+      identical(revision_at(timelines, earlier, id), revision_at(old timelines, earlier, id))
+    }
+  }
+
+  claim every id: Text {
+    was = revision_at(old timelines, edition - 1, id)
+    if changes.get(id) is some(change) and change?.number != was?.number {
+      identical(revision_at(timelines, edition, id), change?.value)
+    } else {
+      identical(revision_at(timelines, edition, id), was)
+    }
+  }
+
   for id, revision in changes {
-    invariant every _, timeline in @timelines { is_in_order(timeline, edition) }
+    invariant every _, timeline in timelines { is_in_order(timeline, edition) }
     invariant every other: Text {
-      if (old self).is_changed_by(changes, other) and not _rest.has(other) {
-        @timelines.get(other) is some(timeline)
-          and identical(
-            timeline,
-            ((old @timelines).get(other) else []) + [Entry { edition, revision: changes[other] }],
-          )
+      if _rest.has(other) {
+        identical(timelines.get(other), (old timelines).get(other))
       } else {
-        identical(@timelines.get(other), (old @timelines).get(other))
+        is_updated(old timelines, timelines, other, edition, changes)
       }
     }
 
-    edit timeline = @timelines.get_or_insert(id, [])
+    edit timeline = timelines.get_or_insert(id, [])
     live = timeline.last()?.revision?.number
     if revision?.number != live { timeline.push(Entry { edition, revision }) }
   }
+}
 
-  @latest = edition
-  if restored_from is some(source) {
-    @restores[edition] = source
-    for id, _ in changes {
-      invariant every other: Text {
-        @last_restores.get(other)
-          == if changes.has(other) and not _rest.has(other) {
-            some(edition)
-          } else {
-            (old @last_restores).get(other)
-          }
-      }
-
-      @last_restores[id] = edition
-    }
+// Records where a restore came from, and that it's the last one to have changed its items.
+fn record_restore<T: Owned>(
+  edit restores: Restores,
+  edit last_restores: Map<Text, Size>,
+  edition: Size,
+  source: Size,
+  changes: Changes<T>,
+) {
+  claim every other: Size {
+    restores.get(other) == if other == edition { some(source) } else { (old restores).get(other) }
   }
 
-  prove @continues(old self)
-  prove every id: Text { identical(@live(id), (old self).live_after(changes, id)) }
-  prove every earlier in 0..edition {
-    every id: Text {
-      @is_restored_by(earlier, id) == (old self).is_restored_by(earlier, id)
-    }
+  claim every id: Text {
+    last_restores.get(id)
+      == if changes.has(id) { some(edition) } else { (old last_restores).get(id) }
   }
 
-  prove every id: Text {
-    @is_restored_by(edition, id) == (restored_from is not none and changes.has(id))
-  }
+  restores[edition] = source
+  for id, _ in changes { last_restores[id] = edition }
+}
 
-  prove every id: Text {
-    @last_restores.get(id)
-      == if @is_restored_by(edition, id) { some(edition) } else { (old @last_restores).get(id) }
-  }
+fn revision_at<T: Owned>(timelines: Timelines<T>, edition: Size, id: Str) -> read Revision<T>? {
+  from timelines
 
-  prove if restored_from is not none { @is_restored_by(edition, changes.key_at(0)) }
+  revision_in(try timelines.get(id), edition)
 }
 
 fn revision_in<T: Owned>(timeline: [Entry<T>], edition: Size) -> read Revision<T>? {
@@ -275,8 +306,21 @@ pub spec fn History.live_after(self, changes: Changes<T>, id: Str) -> Revision<T
   (try change).value
 }
 
-spec fn History.is_changed_by(self, changes: Changes<T>, id: Str) -> Bool {
-  changes.get(id) is some(change) and change?.number != @live(id)?.number
+// Whether the item's timeline has gained an entry if the edition really changes it, and is
+// otherwise as it was.
+spec fn is_updated<T: Owned>(
+  before: Timelines<T>,
+  after: Timelines<T>,
+  id: Text,
+  edition: Size,
+  changes: Changes<T>,
+) -> Bool {
+  was = before.get(id) else []
+  if changes.get(id) is some(revision) and revision?.number != was.last()?.revision?.number {
+    after.get(id) is some(now) and identical(now, was + [Entry { edition, revision }])
+  } else {
+    identical(after.get(id), before.get(id))
+  }
 }
 
 // Whether each change that has its item's live number is that very revision.
@@ -331,9 +375,13 @@ pub spec fn History.has_had_since(self, edition: Size, id: Str) -> Bool {
 
 // Whether an edition is a restore that changed the item.
 pub spec fn History.is_restored_by(self, edition: Size, id: Str) -> Bool {
-  @restores.has(edition)
-    and edition >= 1
-    and @at(edition, id)?.number != @at(edition - 1, id)?.number
+  @restores.has(edition) and is_changed_in(@timelines, edition, id)
+}
+
+spec fn is_changed_in<T: Owned>(timelines: Timelines<T>, edition: Size, id: Str) -> Bool {
+  edition >= 1
+    and revision_at(timelines, edition, id)?.number
+      != revision_at(timelines, edition - 1, id)?.number
 }
 
 // Whether this history has all the editions of an earlier one, just as they were.

@@ -88,17 +88,7 @@ pub fn History.live(self, id: Str) -> read Revision<T>? {
   @at(@latest, id)
 }
 
-// Returns what the item's live revision requires, which is nothing if it has none.
-pub fn History.required_by(self, id: Str) -> [Text] {
-  from self
-  claim every target: Text {
-    result.has(target) == (@live(id) is some(live) and live.required.has(target))
-  }
-
-  if @live(id) is some(revision) { revision.required } else { [] }
-}
-
-// The same, for the revision that an edition has.
+// Returns what an edition's revision of the item requires, which is nothing if it has none.
 pub fn History.required_in(self, edition: Size, id: Str) -> [Text] {
   from self
   claim every target: Text {
@@ -106,6 +96,13 @@ pub fn History.required_in(self, edition: Size, id: Str) -> [Text] {
   }
 
   if @at(edition, id) is some(revision) { revision.required } else { [] }
+}
+
+// The same, for the latest edition.
+pub fn History.required_by(self, id: Str) -> [Text] {
+  from self
+
+  @required_in(@latest, id)
 }
 
 // Returns whether the latest edition has the item in any other way than this one did.

@@ -4,7 +4,9 @@
 pub module
 
 part holding_back
+part planning
 part problems
+part proofs/planning
 part proofs/restoring
 part proofs/saving
 part publishing

@@ -67,14 +67,15 @@ pub fn Catalog.plan_withdrawal(self, id: Str) -> Withdrawal fails WithdrawProble
   prove going[0] == id
 
   gone = Set.of(going)
+  changed = gone  // Unlike a restore, a withdrawal only changes the items that it takes down.
   Withdrawal {
     id,
     dependents: going[1..],
     optional_links: links_to(gone, live, item => {
       if not gone.has(item) and @published(item) is some(staying) { staying.optional } else { [] }
     }),
-    drafts: @drafts_that_need(gone, changed: gone),
-    releases: @releases_that_need(gone, changed: gone),
+    drafts: @drafts_that_need(gone, changed),
+    releases: @releases_that_need(gone, changed),
     based_on: @history.latest,
   }
 }
@@ -209,94 +210,6 @@ fn Withdrawal.lists_same_as(self, other: Withdrawal) -> Bool {
 
 spec fn has_same_members<Item: Exact + Equal>(a: [Item], b: [Item]) -> Bool {
   (every item in a { b.has(item) }) and every item in b { a.has(item) }
-}
-
-// Returns the other items whose drafts would need one that's gone. An item that's changed and isn't
-// gone would be published.
-fn Catalog.drafts_that_need(self, gone: Set<Text>, changed: Set<Text>) -> List<Text> {
-  claim has_no_repeats(result)
-  claim every item: Text {
-    every target in @required_by_draft(item) {
-      if gone.has(target) or (@stays_unpublished(changed, target) and result.has(target)) {
-        gone.has(item) or result.has(item)
-      }
-    }
-  }
-
-  claim every at, item in result {
-    not gone.has(item) and any target in @required_by_draft(item) {
-      gone.has(target) or (@stays_unpublished(changed, target) and result[..at].has(target))
-    }
-  }
-
-  requirers = Backlinks.of(@draft_ids(), item => @required_by_draft(item))
-
-  // A release never pulls in the draft of an item that's published, so the search stops there.
-  found = reachable(
-    gone.keys(),
-    item => if gone.has(item) or @stays_unpublished(changed, item) {
-      requirers.to(item)
-    } else {
-      []
-    },
-    _ => true,
-  )
-
-  // The search missed nothing. Without this step and the next, the proof only just passes.
-  prove every item: Text {
-    every target in @required_by_draft(item) {
-      if gone.has(target) or (@stays_unpublished(changed, target) and found.has(target)) {
-        found.has(item)
-      }
-    }
-  } by {
-    prove requirers.to(target).has(item) and found.has(target)
-  }
-
-  // An earlier item led to each one that it found.
-  prove every at, item in found {
-    gone.has(item) or any i in 0..at {
-      @required_by_draft(item).has(found[i])
-        and (gone.has(found[i]) or @stays_unpublished(changed, found[i]))
-    }
-  }
-
-  without(found, gone)
-}
-
-fn Catalog.stays_unpublished(self, changed: Set<Text>, item: Str) -> Bool {
-  @published(item) is none and not changed.has(item)
-}
-
-// Leaves out the items that are gone, and keeps the others in order.
-fn without(items: [Text], gone: Set<Text>) -> List<Text> {
-  claim if has_no_repeats(items) { has_no_repeats(result) }
-  claim every item: Text { result.has(item) == (items.has(item) and not gone.has(item)) }
-  claim every at, item in result {
-    any j in 0..items.size {
-      items[j] == item and every i in 0..j { gone.has(items[i]) or result[..at].has(items[i]) }
-    }
-  }
-
-  items.filter(item => not gone.has(item))
-}
-
-// Returns the pending releases that hold an item that's changed, or require one that's gone.
-fn Catalog.releases_that_need(self, gone: Set<Text>, changed: Set<Text>) -> List<ReleaseId> {
-  claim result.is_sorted() and has_no_repeats(result)
-  claim every id: ReleaseId {
-    result.has(id) == (@release(id) is some(release) and release.relies_on(gone, changed))
-  }
-
-  @pending_releases().filter(id => @releases[id].relies_on(gone, changed))
-}
-
-fn Release.relies_on(self, gone: Set<Text>, changed: Set<Text>) -> Bool {
-  claim result == any item, frozen in @revisions {
-    changed.has(item) or any target in frozen.required { gone.has(target) }
-  }
-
-  @revisions.any((item, frozen) => changed.has(item) or frozen.required.any(id => gone.has(id)))
 }
 
 fn removals<T: Owned>(plan: Withdrawal) -> Changes<T> {

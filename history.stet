@@ -144,34 +144,17 @@ pub fn History.was_restored_after(self, edition: Size, id: Str) -> Bool {
   @last_restores.get(id) is some(last) and last > edition
 }
 
-// Returns whether this edition and all the later ones have the same revision of the item.
-pub fn History.has_kept_since(self, edition: Size, id: Str) -> Bool {
-  claim result
-    == (edition <= @latest
-      and @live(id) is some(live)
-      and every later in edition..=@latest { @at(later, id)?.number == live.number })
-
-  @live(id) is not none and @has_left_alone_since(edition, id)
-}
-
-// The same, but also true if none of those editions has the item.
-pub fn History.has_left_alone_since(self, edition: Size, id: Str) -> Bool {
+// Returns whether this edition and all the later ones have the same revision of the item, or none.
+pub fn History.is_untouched_since(self, edition: Size, id: Str) -> Bool {
   claim result
     == (edition <= @latest
       and every later in edition..=@latest { @at(later, id)?.number == @live(id)?.number })
 
   if edition > @latest { return false }
-  timeline = @timelines.get(id) else return true
-  was = revision_in(timeline, edition)?.number
-  since = timeline[entries_up_to(timeline, edition)..]
 
-  // An entry that differs shows in its own edition. Without this step, the proof takes a long
-  // search.
-  prove every entry in since {
-    edition < entry.edition <= @latest and @at(entry.edition, id)?.number == entry.revision?.number
-  }
-
-  since.all(entry => entry.revision?.number == was)
+  // Every entry is a real change, so only the last one matters.
+  last = @timelines.get(id)?.last() else return true
+  last.edition <= edition
 }
 
 // Returns the changes that would put these items back as an edition had them.

@@ -4,6 +4,17 @@
 
 part of editions
 
+// A plan is only carried out if this is true of each item that it changes, since the edition that
+// it's based on. That stops it from working twice, or on a revision that nobody saw in it.
+fn Catalog.is_untouched_since(self, edition: Size, id: Str) -> Bool {
+  claim result
+    == (edition <= @history.latest and every later in edition..=@history.latest {
+      identical(@history.at(later, id), @published(id))
+    })
+
+  @history.is_untouched_since(edition, id)
+}
+
 // Returns the other items whose drafts would need one that's gone.
 fn Catalog.drafts_that_need(self, gone: Set<Text>, changed: Set<Text>) -> List<Text> {
   claim has_no_repeats(result)

@@ -136,14 +136,14 @@ pub fn Catalog.plan_restore(self, edition: Int, choice: Choice) -> Restore fails
 }
 
 // Makes a plan's changes as one edition, and returns that edition's number. It's refused unless
-// plan_restore would give the same lists now, and no edition since the planning has changed an item
-// that the plan changes. So nothing changes or breaks unseen.
+// plan_restore would give the same lists now, and the items that it changes are untouched since it
+// was made. So nothing changes or breaks unseen.
 pub fn Catalog.restore(edit self, plan: Restore) -> Size fails RestoreProblem {
   claim terminates
   claim succeeds
     == ((old self).plan_restore(plan.edition, plan.choice) returns current
       and current.lists_same_as(plan)
-      and (old self).has_left_items_of(plan))
+      and every change in plan.changes { (old self).is_untouched_since(plan.based_on, change.id) })
   claim if fails problem {
     problem is :plan_is_out_of_date and identical(self, old self)
   }
@@ -197,8 +197,13 @@ pub fn Catalog.restore(edit self, plan: Restore) -> Size fails RestoreProblem {
   }
 
   current = @plan_restore(plan.edition, plan.choice) catch _ { fail :plan_is_out_of_date }
-  if not current.lists_same_as(plan) or not @has_left_items_of(plan) { fail :plan_is_out_of_date }
+  is_current = current.lists_same_as(plan)
+    and plan.changes.all(change => @is_untouched_since(plan.based_on, change.id))
+  if not is_current { fail :plan_is_out_of_date }
+
   changes = @history.changes_back_to(plan.edition, plan.changed_ids())
+
+  // These changes make just the edition that was planned, which has no broken reference.
   prove every id: Text { changes.has(id) == current.changes_item(id) }
   prove every id: Text {
     identical(@history.live_after(changes, id), @would_have(current, id))
@@ -208,17 +213,6 @@ pub fn Catalog.restore(edit self, plan: Restore) -> Size fails RestoreProblem {
   @history.add_edition(changes, restored_from: plan.edition)
   proof only_changes_hold_up(old self, self)
   @history.latest
-}
-
-// Returns whether no edition since the planning has changed an item that the plan changes.
-fn Catalog.has_left_items_of(self, plan: Restore) -> Bool {
-  claim result == every change in plan.changes {
-    plan.based_on <= @history.latest and every edition in plan.based_on..=@history.latest {
-      identical(@history.at(edition, change.id), @published(change.id))
-    }
-  }
-
-  plan.changes.all(change => @history.has_left_alone_since(plan.based_on, change.id))
 }
 
 fn Restore.changed_ids(self) -> List<Text> {

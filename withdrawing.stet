@@ -81,14 +81,17 @@ pub fn Catalog.plan_withdrawal(self, id: Str) -> Withdrawal fails WithdrawProble
 }
 
 // Withdraws an item and its dependents as one edition, and returns that edition's number. It's
-// refused unless the plan lists just what plan_withdrawal would now, and the revisions that it
-// takes down have been live ever since it was made. So nothing goes or breaks unseen.
+// refused unless the plan lists just what plan_withdrawal would now, and the items that it
+// takes down are untouched since it was made. So nothing goes or breaks unseen.
 pub fn Catalog.withdraw(edit self, plan: Withdrawal) -> Size fails WithdrawProblem {
   claim terminates
   claim succeeds
     == ((old self).plan_withdrawal(plan.id) returns current
       and current.lists_same_as(plan)
-      and (old self).has_kept_items_of(plan))
+      and every item: Text {
+        if plan.takes_down(item) { (old self).is_untouched_since(plan.based_on, item) }
+      })
+
   claim if fails problem {
     problem
       == if @published(plan.id) is none { :not_published(plan.id) } else { :plan_is_out_of_date }
@@ -129,26 +132,14 @@ pub fn Catalog.withdraw(edit self, plan: Withdrawal) -> Size fails WithdrawProbl
   }
 
   current = @plan_withdrawal(plan.id)
-  if not current.lists_same_as(plan) or not @has_kept_items_of(plan) { fail :plan_is_out_of_date }
+  is_current = current.lists_same_as(plan)
+    and @is_untouched_since(plan.based_on, plan.id)
+    and plan.dependents.all(item => @is_untouched_since(plan.based_on, item))
+  if not is_current { fail :plan_is_out_of_date }
+
   @history.add_edition(removals<T>(plan))
   proof only_changes_hold_up(old self, self)
   @history.latest
-}
-
-// Returns whether all that a plan takes down has been live, in one revision, ever since it was
-// made.
-fn Catalog.has_kept_items_of(self, plan: Withdrawal) -> Bool {
-  claim result
-    == (plan.based_on <= @history.latest and every item: Text {
-      if plan.takes_down(item) {
-        @published(item) is some(live) and every edition in plan.based_on..=@history.latest {
-          identical(@history.at(edition, item), some(live))
-        }
-      }
-    })
-
-  @history.has_kept_since(plan.based_on, plan.id)
-    and plan.dependents.all(item => @history.has_kept_since(plan.based_on, item))
 }
 
 // Whether an item is the one to be withdrawn, or goes with it.

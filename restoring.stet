@@ -33,6 +33,19 @@ pub data Restore {
   based_on: Size,
 }
 
+// The items that a restore would change.
+type Scope {
+  edition: Size,
+  // The chosen items that aren't already as the edition had them.
+  chosen: List<Text>,
+  // Those, and then the unpublished ones that their revisions in the edition require, directly or
+  // through each other.
+  ids: List<Text>,
+  // The same ids, and those of them that would be withdrawn.
+  changed: Set<Text>,
+  gone: Set<Text>,
+}
+
 // Lists what it would take for the chosen items to read as they did in an edition, and changes
 // nothing.
 pub fn Catalog.plan_restore(self, edition: Int, choice: Choice) -> Restore fails RestoreProblem {
@@ -77,60 +90,30 @@ pub fn Catalog.plan_restore(self, edition: Int, choice: Choice) -> Restore fails
   }
 
   if not 0 <= edition <= @history.latest { fail :no_such_edition(edition) }
-  chosen = @chosen_to_change(edition, choice)
-  if chosen.is_empty() { fail :nothing_to_change }
+  scope = @scope_of_restore(edition, choice)
+  if scope.ids.is_empty() { fail :nothing_to_change }
 
-  needed = @needed_to_restore(edition, chosen)
-  spec change_order = needed
-  ids = needed.sorted()
-  changed = Set.of(ids)
-  gone = Set.of(chosen.filter(id => @history.at(edition, id) is none))
   known = @history.ids()
-  prove every id: Text { changed.has(id) == change_order.has(id) }
-  prove every id: Text { @would_withdraw(edition, choice, id) == gone.has(id) }
-  prove every id: Text {
-    if choice.includes(id) and not changed.has(id) {
-      identical(@published(id), @history.at(edition, id))
-    }
-  }
+  broken = @links_broken_by(scope, known)
+  if not broken.is_empty() { fail :still_required(broken) }
 
-  prove every id in ids {
-    @history.differs_from(edition, id)
-      and chosen.has(id) == choice.includes(id)
-      and (chosen.has(id) or @published(id) is none)
-  }
-
-  // An edition has all that its revisions require, so only the other live items can be broken.
-  broken = links_to(gone, known, id => if changed.has(id) { [] } else { @history.required_by(id) })
-  prove every link: Link { broken.has(link) == @would_break(edition, choice, link) }
-  if not broken.is_empty() { fail :still_required(broken.sorted()) }
-
-  cut = links_to(gone, known, id => {
-    afterward = @history.at(if changed.has(id) { edition } else { @history.latest }, id)
-    if afterward is some(revision) { revision.optional } else { [] }
-  })
-
-  drafts = @drafts_that_need(gone, changed)
+  drafts = @drafts_that_need(scope.gone, scope.changed)
   spec draft_order = drafts
   plan = Restore {
     edition,
     choice,
-    changes: @changes_to(edition, ids, Set.of(chosen)),
-    optional_links: cut.sorted(),
+    changes: @changes_in(scope),
+    optional_links: @links_cut_by(scope, known),
     drafts: drafts.sorted(),
-    releases: @releases_that_need(gone, changed),
+    releases: @releases_that_need(scope.gone, scope.changed),
     based_on: @history.latest,
   }
 
-  prove plan.changed_ids() == ids
-  prove every id: Text { plan.changes_item(id) == changed.has(id) }
-  prove @has_right_changes(plan)
-  prove every id: Text {
-    (@would_have(plan, id) is none) == (gone.has(id) or @stays_unpublished(changed, id))
-  }
+  // The lists were worked out from the scope, and the claims are in terms of the plan.
+  proof plan_matches_scope(self, plan, scope)
 
-  prove @lists_all_affected(plan)
-  prove @explains_changes(plan, change_order)
+  // Before they were sorted, the searches' results showed why each item is listed.
+  prove @explains_changes(plan, scope.ids)
   prove @explains_drafts(plan, draft_order)
   plan
 }
@@ -229,6 +212,17 @@ fn Restore.lists_same_as(self, other: Restore) -> Bool {
     and @releases == other.releases
 }
 
+fn Catalog.scope_of_restore(self, edition: Size, choice: Choice) -> Scope {
+  proved require edition <= @history.latest
+  claim result.edition == edition and @is_right_scope(result, choice)
+
+  chosen = @chosen_to_change(edition, choice)
+  ids = reachable(chosen, id => @history.required_in(edition, id), id => @published(id) is none)
+  changed = Set.of(ids)
+  gone = Set.of(chosen.filter(id => @history.at(edition, id) is none))
+  Scope { edition, chosen, ids, changed, gone }
+}
+
 // Returns the chosen items that aren't already as the edition had them.
 fn Catalog.chosen_to_change(self, edition: Size, choice: Choice) -> List<Text> {
   claim every id: Text {
@@ -241,45 +235,97 @@ fn Catalog.chosen_to_change(self, edition: Size, choice: Choice) -> List<Text> {
   }
 }
 
-// Returns the chosen items, and then the unpublished ones that their revisions in the edition
-// require, directly or through each other.
-fn Catalog.needed_to_restore(self, edition: Size, chosen: [Text]) -> List<Text> {
-  proved require edition <= @history.latest
-  claim has_no_repeats(result)
-  claim every id in chosen { result.has(id) }
-  claim every id in result {
-    every target in @history.required_in(edition, id) {
-      result.has(target) or @published(target) is not none
+// Returns the required references that would be broken, sorted. `known` has every item that was
+// ever published.
+fn Catalog.links_broken_by(self, scope: Scope, known: [Text]) -> List<Link> {
+  proved require every id: Text { @published(id) is none or known.has(id) }
+  claim result.is_sorted() and has_no_repeats(result)
+  claim every choice: Choice {
+    if @is_right_scope(scope, choice) {
+      every link: Link {
+        result.has(link) == @would_break(scope.edition, choice, link)
+      }
     }
   }
 
-  claim every at, id in result {
-    chosen.has(id)
-      or (@published(id) is none
-        and any i in 0..at { @history.required_in(edition, result[i]).has(id) })
-  }
+  // An edition has all that its revisions require, so only the other live items can be broken.
+  links = links_to(scope.gone, known, id => {
+    if scope.changed.has(id) { [] } else { @history.required_by(id) }
+  })
 
-  claim every id in result {
-    chosen.has(id) or (@published(id) is none and @history.at(edition, id) is not none)
-  }
-
-  reachable(chosen, id => @history.required_in(edition, id), id => @published(id) is none)
+  links.sorted()
 }
 
-fn Catalog.changes_to(self, edition: Size, ids: [Text], chosen: Set<Text>) -> List<Change> {
-  claim result.size == ids.size and every at, change in result {
-    change.id == ids[at]
-      and change.before == @published(change.id)?.number
-      and change.after == @history.at(edition, change.id)?.number
-      and change.is_chosen == chosen.has(change.id)
+// Returns the optional references that would lead to a withdrawn item afterward, sorted.
+fn Catalog.links_cut_by(self, scope: Scope, known: [Text]) -> List<Link> {
+  proved require every id: Text { @revision_after(scope, id) is none or known.has(id) }
+  claim result.is_sorted() and has_no_repeats(result)
+  claim every link: Link {
+    result.has(link)
+      == (@revision_after(scope, link.source) is some(revision)
+        and revision.optional.has(link.target)
+        and scope.gone.has(link.target))
   }
 
-  ids.map(id => Change {
+  links = links_to(scope.gone, known, id => {
+    if @revision_after(scope, id) is some(revision) { revision.optional } else { [] }
+  })
+
+  links.sorted()
+}
+
+fn Catalog.revision_after(self, scope: Scope, id: Str) -> read Revision<T>? {
+  from self
+
+  @history.at(if scope.changed.has(id) { scope.edition } else { @history.latest }, id)
+}
+
+// Says what would become of each item, in the order of their ids.
+fn Catalog.changes_in(self, scope: Scope) -> List<Change> {
+  claim @are_changes_in(result, scope)
+
+  chosen = Set.of(scope.chosen)
+  scope.ids.sorted().map(id => Change {
     id,
     before: @published(id)?.number,
-    after: @history.at(edition, id)?.number,
+    after: @history.at(scope.edition, id)?.number,
     is_chosen: chosen.has(id),
   })
+}
+
+// Whether the scope has just the items that a restore of the chosen ones would change.
+spec fn Catalog.is_right_scope(self, scope: Scope, choice: Choice) -> Bool {
+  edition = scope.edition
+  edition <= @history.latest
+    and has_no_repeats(scope.ids)
+    and (every id: Text {
+      scope.chosen.has(id) == (choice.includes(id) and @history.differs_from(edition, id))
+        and scope.changed.has(id) == scope.ids.has(id)
+        and scope.gone.has(id) == @would_withdraw(edition, choice, id)
+    })
+    // No item is left out.
+    and (every id in scope.chosen { scope.ids.has(id) })
+    and (every id in scope.ids {
+      every target in @history.required_in(edition, id) {
+        scope.ids.has(target) or @published(target) is not none
+      }
+    })
+    // Each that wasn't chosen comes back, because an earlier one requires it.
+    and every at, id in scope.ids {
+      scope.chosen.has(id)
+        or (@published(id) is none
+          and @history.at(edition, id) is not none
+          and any i in 0..at { @history.required_in(edition, scope.ids[i]).has(id) })
+    }
+}
+
+spec fn Catalog.are_changes_in(self, changes: [Change], scope: Scope) -> Bool {
+  changes.size == scope.ids.size and every at, change in changes {
+    change.id == scope.ids.sorted()[at]
+      and change.before == @published(change.id)?.number
+      and change.after == @history.at(scope.edition, change.id)?.number
+      and change.is_chosen == scope.chosen.has(change.id)
+  }
 }
 
 // An item that's neither live nor in the edition is left alone, so everything can include it too.

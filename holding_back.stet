@@ -27,7 +27,7 @@ pub fn Catalog.hold_back(edit self, id: ReleaseId, item: Str) -> ReleaseId fails
   claim if succeeds {
     (old self).release(id) is some(was)
       and @release(result) is some(now)
-      and now.is_left_of(was, item)
+      and now.is_remainder_of(was, item)
   }
 
   // Whatever stood in the way of an item that stays still does, so no check can be dodged.
@@ -52,17 +52,18 @@ pub fn Catalog.hold_back(edit self, id: ReleaseId, item: Str) -> ReleaseId fails
   if not release.revisions.has(item) { fail :not_in_release(item) }
   if release.chosen.all(other => other == item) { fail :no_chosen_item_left(item) }
 
-  rest = release.without(item)
+  rest = release.remainder(item)
   @releases.swap_remove(id)
   @last_release += 1
   @releases[@last_release] = rest
   @last_release
 }
 
-// Makes the search that freeze made, but in the frozen revisions, and never through the item.
-fn Release.without(self, item: Str) -> Release<T> {
+// Returns what stays once the item is held back. It makes the search that freeze made, but in the
+// frozen revisions, and never through the item.
+fn Release.remainder(self, item: Str) -> Release<T> {
   proved require every id in @chosen { @revisions.has(id) }
-  claim result.is_left_of(self, item)
+  claim result.is_remainder_of(self, item)
 
   chosen = @chosen.keys().filter(id => id != item)
   ids = reachable(chosen, id => @required_by(id), id => id != item and @revisions.has(id))
@@ -89,7 +90,7 @@ spec fn Catalog.refusal_to_hold_back(self, id: ReleaseId, item: Text) -> HoldBac
 }
 
 // Whether this is just what's left of a release once the item is held back.
-spec fn Release.is_left_of(self, original: Release<T>, item: Text) -> Bool {
+spec fn Release.is_remainder_of(self, original: Release<T>, item: Text) -> Bool {
   // It has only revisions that the original had, and never the item.
   (every id, frozen in @revisions {
     id != item and identical(original.revisions.get(id), some(frozen))

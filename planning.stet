@@ -64,7 +64,7 @@ fn Catalog.drafts_that_need(self, gone: Set<Text>, changed: Set<Text>) -> List<T
     }
   }
 
-  without(found, gone)
+  filter_out(found, gone)
 }
 
 // Returns whether the item is unpublished, and the plan wouldn't bring it back.
@@ -73,7 +73,7 @@ fn Catalog.stays_unpublished(self, changed: Set<Text>, item: Str) -> Bool {
 }
 
 // Leaves out the items that are gone, and keeps the others in order.
-fn without(items: [Text], gone: Set<Text>) -> List<Text> {
+fn filter_out(items: [Text], gone: Set<Text>) -> List<Text> {
   claim if has_no_repeats(items) { has_no_repeats(result) }
   claim every item: Text { result.has(item) == (items.has(item) and not gone.has(item)) }
   claim every at, item in result {

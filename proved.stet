@@ -80,7 +80,7 @@ pub fn publish_after_restore(
 // Holding an item back is no way around that. What's left of the release never undoes the restore.
 pub fn publish_rest_after_restore(
   id: ReleaseId,
-  held: Str,
+  item: Str,
   plan: Restore,
   edit site: Catalog<Int>,
 ) {
@@ -89,7 +89,7 @@ pub fn publish_rest_after_restore(
   }
 
   _ = site.restore(plan)
-  rest = site.hold_back(id, held)
+  rest = site.hold_back(id, item)
   _ = site.publish(rest)
 }
 

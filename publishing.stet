@@ -58,7 +58,7 @@ pub fn Catalog.publish(edit self, id: ReleaseId) -> Size fails PublishProblem {
     @edition(result) is some(edition) and edition.restored_from() is none
   }
 
-  // It publishes something.
+  // The release wasn't empty. Its edition may still change nothing, if it was all live already.
   claim if succeeds {
     (old self).release(id) is some(release) and not release.revisions.is_empty()
   }

@@ -9,7 +9,8 @@ pub type ReleaseId = distinct Int
 pub data Release<T: Owned> {
   // The items that were asked for. Any others were pulled in to satisfy a required reference.
   chosen: Set<Text>,
-  // In the order that needed_for gives.
+  // A freeze puts these in the order that needed_for gives, and hold_back searches them again in
+  // the same way. A release that's read has its file's order, which a tool may have sorted.
   revisions: Map<Text, Frozen<Revision<T>>>,
   // The number of the edition that was the latest when this was frozen.
   based_on: Size,

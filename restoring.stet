@@ -193,6 +193,14 @@ pub fn Catalog.restore(edit self, plan: Restore) -> Size fails RestoreProblem {
   }
 
   proof restore_stays_whole(self, current)
+
+  // There's at least one, and each is a real change. Without these, the proof takes a long search.
+  prove changes.has(current.changes[0].id)
+  prove every id, change in changes {
+    change?.number == @history.at(plan.edition, id)?.number
+      and @history.differs_from(plan.edition, id)
+  }
+
   @history.add_edition(changes, restored_from: plan.edition)
   proof only_changes_hold_up(old self, self)
   @history.latest

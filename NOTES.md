@@ -36,7 +36,6 @@
 - A file is refused if a restore lists no item, or one that it doesn't change, since no restore writes that.
 - A densely linked catalog may take longer to read than its file's size suggests. A small file can
   describe editions that have far more references in all, and rule 9 needs every one of them checked.
-- A file in the earlier form, which repeated its revisions, is refused.
 - A catalog whose counter is past 2^53 needn't read back. Its calls go on working.
 - Publishing leaves the drafts as they are, so an item's draft is its last save until it's discarded.
 - A withdrawn item keeps its draft, so a release that's frozen later can pull it back in. Discard the

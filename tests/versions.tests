@@ -84,7 +84,7 @@ test "old and new content keep their meaning, however often they're written and 
   expect tea_prices(site) == [300, 400, 500]
 }
 
-// This is the conversion that README.md shows.
+// This is the conversion that OLDER-FILES.md shows.
 type Unversioned = distinct Catalog<Cents>
 Unversioned is Json, Bytes
 
@@ -135,7 +135,7 @@ test "an item's id isn't taken for a version" {
 type Portion = small | large
 data Dish is Json, Bytes { name: Text, price: u16, size: Portion, note: Text } where price > 0
 
-// This has each kind of change that README.md calls safe without a new version.
+// This has each kind of change that OLDER-FILES.md calls safe without a new version.
 type ChangedPortion = small | medium | large
 
 data ChangedDish {

@@ -20,24 +20,25 @@
 10. An edition stores only what it changed, so releasing a revision that's already live adds nothing for its item.
 
 ## Other rules
-- A reference names an item and not a revision, so any published version satisfies it. To send a newer
-  draft of the target out too, choose it for the release.
-- A release that has gone stale is refused, and never adjusts itself. The editor can hold back the item
-  that's in the way.
-- A release that's made by holding an item back counts as frozen when the old one was. So a withdrawal
-  or a restore since then still stands in the way of the items that stay, as rule 7 needs.
-- An unpublished item may be held back even if the rest requires it. The release then waits for it.
-- An item's published dependents are withdrawn with it, in one edition.
-- A plan doesn't list optional references from drafts or pending releases.
+- Publishing leaves the drafts as they are, so an item's draft is its last save until it's discarded.
+- A release whose revisions are all live already still makes an edition, which changes nothing.
+- After an item is held back, the rest come in the order that a freeze of them would give.
 - A plan goes by edition numbers, so it's only for the catalog that made it, or a later state of that one.
-  It can't tell if a restored backup has since made other editions with the same numbers.
 - A restore of "everything" means what's live or in that edition when it's carried out. So its plan is
   out of date while an item that was first published after the planning is live.
-- A file is refused if a restore lists no item, or one that it doesn't change, since no restore writes that.
-- A densely linked catalog may take longer to read than its file's size suggests. A small file can
-  describe editions that have far more references in all, and rule 9 needs every one of them checked.
-- A catalog whose counter is past 2^53 needn't read back. Its calls go on working.
-- Publishing leaves the drafts as they are, so an item's draft is its last save until it's discarded.
-- A withdrawn item keeps its draft, so a release that's frozen later can pull it back in. Discard the
-  draft to prevent that.
-- A restore leaves the mistake in the item's draft, so a release that's frozen later can publish it again.
+- A revision that no draft, pending release or edition has is dropped if it's read from a file.
+- A catalog's JSON may be indented or sorted. A `json.RawJson` then reads back with the new whitespace.
+- A catalog whose counter is past 2^53 needn't read back, but its calls go on working.
+- Besides a name that the package doesn't write, a file is refused if it has:
+  - a number for which it holds no revision, or one item's revision used for another item
+  - two revisions with one number, even if they're alike
+  - a draft that's older than another revision of its item
+  - an edition that has a broken reference, or withdraws an item that isn't live
+  - an edition that takes a live item back to an older revision, and isn't a restore
+  - a restore that isn't one of the editions, names an edition that isn't earlier, changes an item to
+    anything but what that edition had, lists an item that it doesn't change, or lists none
+  - a pending release that has nothing chosen, lacks an item that wasn't held back, has one that was or that
+    it didn't need, or has an older revision than was live when it was frozen
+  - a number or a release id that's under 1 or past its counter, or a counter that's negative or over 2^53.
+- A file isn't refused if an item comes back from a withdrawal in an older revision, or if it has lost the
+  record of a restore that took no live item back. That restore then stops no release.

@@ -1,39 +1,57 @@
 # editions
-Keeps working and published versions of linked items. It works out what must go live together, what
-a withdrawal would break, and what it takes to restore a past edition. It's a Stet package that works in
-memory, and uses no files, clock or network.
+This Stet package keeps working and published versions of items that link to each other, such as the pages and
+pictures of a site. It works out what must go live together, freezes that for review, and publishes it as one
+numbered edition. Past editions stay readable. It can also withdraw an item or restore an edition, and first
+lists what that would break. It works in memory, and uses no files, clock or network.
 
-Add it to your project with `stet add PATH/TO/THIS/FOLDER local/editions`.
+## From drafts to an edition
+Add the package to your project with `stet add PATH/TO/THIS/FOLDER local/editions`. Then put this program in
+src/main.stet, and run it with `stet run`.
 
 ```stet
+import json
 import local/editions { Catalog }
 
 fn main() {
-  var site = Catalog<Text>.new()  // The content can be of any type.
+  // Save some drafts. The content is Text here, but can be of any type.
+  var site = Catalog<Text>.new()
   site.save_draft("heron", "heron.jpg")
   site.save_draft("birds", "Birds of the marsh", required: ["heron"], optional: ["blog"])
 
-  release = site.freeze(["birds"])        // This takes the picture too, since it's only a draft.
+  // Freeze the page as a release. That pulls in its picture, which is only a draft so far.
+  release = site.freeze(["birds"])
   site.save_draft("heron", "blurry.jpg")  // This is too late for the release.
-  Console.print("edition {site.publish(release)}")  // edition 1
 
-  plan = site.plan_withdrawal("heron")
-  Console.print("also takes down {plan.dependents.join(", ")}")  // also takes down birds
-  Console.print("edition {site.withdraw(plan)}")                 // edition 2
+  // Review what was frozen, and publish it.
+  review = site.release(release) else panic("it was just frozen")
+  for id, revision in review.revisions { Console.print("Review {id}: {revision.content}") }
+  Console.print("Published edition {site.publish(release)}")
 
-  Console.print(site.edition(1)?.get("heron")?.content else "nothing")  // heron.jpg
-
-  undo = site.plan_restore(1, :only(["birds"]))  // This brings back heron.jpg too, and not the draft.
-  Console.print("edition {site.restore(undo)}")  // edition 3
+  // Write the catalog as text that you can store anywhere, and read it back.
+  file = json.encode(site)
+  reopened = json.decode_saved<Catalog<Text>>(file)
+  Console.print("Live: {reopened.published("heron")?.content else "nothing"}")
+  Console.print("Draft: {reopened.draft("heron")?.content else "nothing"}")
 }
 ```
 
-demo/main.stet is a longer example, which also reviews a release and holds an item back from it.
+It prints:
+
+```text
+Review birds: Birds of the marsh
+Review heron: heron.jpg
+Published edition 1
+Live: heron.jpg
+Draft: blurry.jpg
+```
+
+demo/main.stet is a longer example, which also holds an item back, withdraws one and restores one.
 
 ## Calls
-An item has an id, which is any text. Each save of it is a `Revision`, with a `number`, its
-`content`, and the ids that it refers to. A `required` reference has to lead to a published item. An
-`optional` one never pulls anything in or holds anything up, so look its target up before you show it.
+An item has an id, which is any text. Each save of it is a `Revision`, with a `number`, its `content`, and the
+ids that it refers to. A `required` reference has to lead to a published item. Any revision will do, so to send
+out a newer draft of that item too, choose it for the release. An `optional` reference never pulls anything in or
+holds anything up, so look its target up before you show it.
 
 | Call | What it does |
 |-|-|
@@ -47,12 +65,11 @@ An item has an id, which is any text. Each save of it is a `Revision`, with a `n
 | `obstacle_to(release)` | Says why `publish` would refuse it, if it would. |
 | `published(id)`, `latest_edition()` | Read what's live. |
 | `edition(number)` | Returns any edition, which has `get(id)`, `ids()` and `restored_from()`. Edition 0 is empty. |
-| `plan_withdrawal(id)` | Lists the published items, optional links, drafts and pending releases that rely on an item. |
-| `withdraw(plan)` | Withdraws the item and its `dependents` as the next edition. It fails if the plan is out of date. |
-| `plan_restore(edition, choice)` | Lists what it takes to put `:only(ids)`, or `:everything`, back as that edition had it. |
-| `restore(plan)` | Makes the plan's `changes` as the next edition, and returns its number. It fails if the plan is out of date. |
+| `plan_withdrawal(id)`, `withdraw(plan)` | List what relies on an item, and then withdraw it as the next edition. |
+| `plan_restore(edition, choice)`, `restore(plan)` | List what it takes to put `:only(ids)` or `:everything` back as an edition had it, and then do that as the next edition. |
 
-Several releases can be in review at once. If other editions come out first, `publish` refuses a
+### When a release is refused
+Several releases can be in review at once, so other editions may come out first. `publish` then refuses a
 release in these cases. Hold back the item that's in the way, or discard the release and freeze a new one.
 
 | Problem | What happened since the freeze |
@@ -63,204 +80,131 @@ release in these cases. Hold back the item that's in the way, or discard the rel
 | `:already_satisfied(id)` | An item that it only pulled in was published, in an older revision. |
 | `:restored(id)` | A restore changed one of its items. The release is refused for good, even if that's undone. |
 
-`hold_back` keeps the other chosen items, and the pulled-in ones that they require, directly or through
-others that stay. They keep their frozen revisions, and come in the order that a freeze would give. The new
-release counts as frozen when the old one was, and its `held_back` names each item that has been held back
-since. If what stays requires one of those, the release can't go out while that item is unpublished. The
-call fails with the first of `:not_pending`, `:not_in_release(id)` and `:no_chosen_item_left(id)` that's true.
+`hold_back` keeps the other chosen items, and the pulled-in ones that they still need, in their frozen revisions.
+The new release counts as frozen when the old one was, and its `held_back` names each item that has been held
+back. If it still requires one of those, it waits until that item is published. The call fails with the first of
+`:not_pending`, `:not_in_release(id)` and `:no_chosen_item_left(id)` that's true.
 
-That waiting has a limit. Say that you hold back "terms" from a release with "prices", both are new, and each
-requires the other. A release of the mended "terms" pulls in the current draft of "prices". If that has changed,
-the waiting release can't send out the revision that was reviewed. The way out is to send the same content
-under a new number:
-1. Keep a copy of the draft of "prices", and save the waiting release's revision of it as the draft again,
-   with its references.
-2. Freeze "terms", which pulls that in, and then save your copy back as the draft.
-3. Publish that release. Hold "prices" back from the waiting one, and publish the rest. If no other chosen
-   item is left in it, discard it.
+### Withdrawing and restoring
+A withdrawal takes down the item and its `dependents`, which are the published items that require it, directly
+or through each other. It fails with `:not_published(id)` if the item isn't live.
 
-`withdraw` refuses a plan as `:plan_is_out_of_date` if its lists are no longer right, or if the item or
-a dependent has been withdrawn, or published in another revision, since the edition that the plan is
-`based_on`. That holds even if the same revision is live again. A plan outlasts any other change, and
-saving and reading the catalog. If the item isn't published, the problem is `:not_published(id)`.
+A restore gives each chosen item the revision that the edition had, under its old number, or withdraws it if the
+edition had none. Unpublished items that those revisions require come back too. The plan's `changes` list each
+item that would change, with its numbers `before` and `after`. Planning fails with `:no_such_edition(number)`,
+with `:nothing_to_change` if every chosen item is already so, or with `:still_required(links)` if live items that
+weren't chosen require one that would be withdrawn.
 
-A restore gives each chosen item the revision that the edition had, under its old number, or withdraws it
-if the edition had none. One that's already so is left alone. Unpublished items that the restored revisions
-require come back as that edition had them. Other live items, and all drafts, stay as they are. The plan
-has four sorted lists:
+Both kinds of plan also have these lists:
 
 | List | What's in it |
 |-|-|
-| `changes` | Each item that would change, with its revision numbers `before` and `after`, and whether it `is_chosen`. |
-| `optional_links` | The optional references from revisions that would be live afterward to items that it withdraws. |
-| `drafts` | The other items whose drafts require one that it withdraws, directly or through the drafts of items that would be unpublished. |
-| `releases` | The pending releases that hold an item that it changes, or require one that it withdraws. |
+| `optional_links` | The optional references to a withdrawn item, from the revisions that would be live afterward. |
+| `drafts` | The other items whose drafts require a withdrawn one, directly or through the drafts of items that would be unpublished. |
+| `releases` | The pending releases that hold an item that would change, or require one that would be withdrawn. |
 
-`plan_restore` fails with `:no_such_edition(number)`, with `:nothing_to_change`, or with
-`:still_required(links)` if live items that weren't chosen require one that would be withdrawn. `restore`
-refuses a plan as `:plan_is_out_of_date` if the same request would now fail or give other lists, or if an
-edition since the one that it's `based_on` has changed an item among its `changes`, even if it was changed
-back. A plan outlasts any other change, and saving and reading the catalog.
+A plan is refused as `:plan_is_out_of_date` if the same request would no longer give the same lists, or if an
+edition since the planning has changed one of the items that it changes, even if that was undone. It outlasts
+any other change, and writing and reading the catalog.
 
 ## Keeping a catalog
-To keep a catalog, write it with `json.encode(site)` and read it with
-`json.decode_saved<Catalog<Text>>(text)`, or use `bytes`. That includes past editions, restores and pending
-releases, and works if your content has that format. A file holds each revision once, and its drafts,
-releases and editions name theirs by number. A revision that none of them has isn't written, and is
-dropped if it's read. An edition lists only the items that it changed, so a release whose revisions were all
-live already makes one that lists none. You may indent the JSON. A `json.RawJson` then reads back with the
-new whitespace.
+Write a catalog with `json.encode` and read it with `json.decode_saved`, or use `bytes.encode` and
+`bytes.try_decode`. That works if your content has the same format. The file has the drafts, pending releases
+and past editions, and holds each of their revisions once.
 
-**Don't read a catalog with `json.decode` or `json.try_decode`,** even inside a record of your own. They skip
-a name that they don't know, so one damaged letter could forget a restore. `decode_saved` refuses such a name
-in your content too, so if you drop a field, list it in its line's `removed`.
-
-A catalog only reads back while its counters of revisions and of releases are at most 2^53.
-
-A file is refused as it's read if it has:
-- a name that the package doesn't write, apart from `"stet_version":1`, which Stet accepts on any record
-- a number for which it holds no revision, or one item's revision used for another item
-- an edition that has a broken reference, or withdraws an item that isn't live
-- an edition that takes a live item back to an older revision, and isn't a restore
-- a restore that isn't one of the editions, names an edition that isn't earlier, changes an item to
-  anything but what that edition had, lists an item that it doesn't change, or lists none
-- a pending release that has nothing chosen, lacks an item that wasn't held back, has one that was or that
-  it didn't need, or has an older revision than was live when it was frozen
-- two revisions with one number, even if they're alike
-- a draft that's older than another revision of its item
-- a number or a release id that's under 1 or past its counter, or a counter that's negative or over 2^53.
-
-That isn't a checksum. Damage that leaves the file consistent, such as a change to a revision's content,
-isn't noticed. Nor is an item that comes back from a withdrawal in an older revision, or the lost record
-of a restore that took no live item back, since a file with no record of restores looks like an older one.
-
-If you keep the catalog inside a record of your own, **the outermost record's line needs `is_saved = true`**,
-as in `Shop is Json { is_saved = true }`. Without that, its file has no versions, and nothing is upgraded.
+- **Don't read a catalog with `json.decode` or `json.try_decode`,** even inside a record of your own. They skip
+  a name that they don't know, so one damaged letter could forget a restore.
+- If you keep the catalog inside a record of your own, **the outermost record's line needs `is_saved = true`**,
+  as in `Shop is Json { is_saved = true }`. Without that, your content can't be upgraded later.
+- A file is refused if its parts don't agree, as when an edition has a broken reference. That isn't a checksum,
+  so damage that leaves the file consistent, such as a change to some content, isn't noticed.
 
 Once you have files, read [OLDER-FILES.md](OLDER-FILES.md) before you change your content's type or take a newer
 package.
 
-## Cost
-A release takes time in proportion to its own items and references, as does holding one of them back. An
-edition stores only what it changed, in memory and in a file, even if you release all the drafts each time.
-An edition's `ids()` looks at every item that was ever published. So does a withdrawal or a restore, and at
-every draft and pending release too.
+## Limits
+- **Withdrawn, restored or held-back work can go out again in another release, with no warning.** The drafts
+  stay as they are, so freezing a page pulls its withdrawn picture back in, and freezing a restored page sends
+  the mistake out again. Discard or mend the draft to prevent that. Holding an item back only takes it out of
+  that one release, so another release that has it still publishes it.
+- **A plan doesn't list the optional links of a pending release,** or of a draft. So a page that has been
+  reviewed can go out with a link to an item that was withdrawn in the meantime.
+- **Withdrawing or holding back many items, one at a time, is slow in a large catalog.** With 200,000 items,
+  each withdrawal takes about 0.4 s, and holding one back from a release of them all takes about 0.1 s.
+- **After you go back to a backup, numbers and ids are given out again.** A plan or a release id from before
+  may then act on other work.
+- **If one revision's content doesn't read back, the whole file is refused,** even if only a past edition has
+  it. Writing gives no warning of that.
+- **A release can wait on an item that requires it in turn.** Say that "terms" and "prices" are new and require
+  each other, and you hold "terms" back. A release of the mended "terms" pulls in the current draft of "prices",
+  which may not be what was reviewed. To send out the reviewed content:
+  1. Keep a copy of that draft, and save the waiting release's revision of "prices" again, with its references.
+  2. Freeze "terms", save your copy back as the draft of "prices", and publish the new release.
+  3. Hold "prices" back from the waiting release and publish the rest, or discard it if nothing else was chosen.
 
-Writing and reading a catalog take time in proportion to its file, with one exception. When a revision
-is used again, the reader looks again at each of its required items that has been unpublished since the
-last use. That only adds up if many revisions each require many of the same items, and are withdrawn,
-restored or frozen along with them over and over. With 200 items that all require each other, published and
-withdrawn 200 times, a 1 MB file takes 0.7 s to read.
-
-In test/large.stet, with a chain of 200,000 items and 100,000 editions, a small release takes under a
-microsecond. Releasing, withdrawing, restoring, writing or reading the whole catalog each takes about a
-second or less, and holding an item back from a release of all of it takes about a tenth of that.
+A release takes time in proportion to its own items and references, and an edition stores only what it changed.
+An edition's `ids()` looks at every item that was ever published. So does a withdrawal or a restore, and at every
+draft and pending release too. Writing and reading take time in proportion to the file, but reading takes longer
+if densely linked items were withdrawn and brought back over and over.
+With 200,000 items and 100,000 editions, releasing, withdrawing, restoring, writing or reading all of it takes
+about a second or less.
 
 ## What's proved
-These rules are proved for calls that return. The proofs use Int or the demo's type as the content, which
-the package never looks at.
-
-A catalog that's read from a file keeps the rules too, but it only knows the past that the file tells. After
-you go back to a backup, numbers and ids are given out again, so a plan or a release id from before may act
-on other work. And if a damaged file has lost the record of a restore, that restore stops no release.
+These rules are proved for calls that return. The proofs use Int or the demo's type as the content, which the
+package never looks at. A catalog that's read from a file keeps them too, but it only knows the past that the
+file tells.
 
 **Editions**
 - No edition contains a required reference to an unpublished item.
-- An edition stores an item only if it changed it, in memory and in a file. Every restore changes something.
 - No call changes a past edition, or which one it was restored from.
+- An edition stores an item only if it changed it, in memory and in a file. Every restore changes something.
 - Only a restore takes a live item back to an older revision, and it only changes items to what an earlier
   edition had.
 
 **Releases**
-- A release freezes the current drafts of the chosen items, and of just those unpublished items that
-  they require, directly or through each other. A published item is only in it if it was chosen.
-- `freeze` is refused just when nothing is chosen or a draft is missing, and lists the missing ones.
-- A pending release never changes. Publishing it makes the next edition, with exactly its revisions
-  and every other item as it was.
-- Only `freeze` and `hold_back` make a release, and one that was published, discarded or replaced is never
-  pending again.
-- Publishing never takes a live item back to an older revision, changes anything about a live item that
-  wasn't chosen, or brings back one that was withdrawn during the review.
-- `publish` is refused just when the release isn't pending or has a problem in the table above, and the
-  problem is true of the items that it names. A release that was just frozen is never refused.
+- A release freezes the current drafts of the chosen items, and of just those unpublished items that they
+  require, directly or through each other. `freeze` is refused just when nothing is chosen or a draft is missing.
+- A pending release never changes. Publishing it makes the next edition, with exactly its revisions and every
+  other item as it was. A release that was published, discarded or replaced is never pending again.
+- Publishing never changes a live item that wasn't chosen, or brings back one that was withdrawn during the review.
+- `publish` is refused just when the release isn't pending or has a problem in the table above, and the problem
+  is true of the items that it names. A release that was just frozen is never refused.
+- `hold_back` keeps just what's described above, and changes no draft, edition or other release. It's refused
+  just when one of its problems is true. Whatever stood in the way of an item that stays still does, and the
+  only new problem can be a broken reference to the item that was held back.
 - Each save gets a higher revision number than any before it, and each release a higher id.
 
-**Holding back**
-- The new release has only revisions that the old one had, and never the item that was held back. It has
-  the other chosen items, still chosen, and just the pulled-in ones that they require, directly or through
-  others that stay.
-- The new release gets the next id, and the old one is no longer pending. No draft, edition or other release
-  changes.
-- `hold_back` is refused just when one of its three problems is true, and with the first of them.
-- Whatever stood in the way of publishing an item that stays still does. The only new problem can be a
-  broken reference to the item that was held back.
-
-**Withdrawals**
-- A plan lists all of these, each once, and nothing else:
-  - `dependents`: the other published items that require the item, directly or through each other
-  - `optional_links`: the optional references from an item that stays published to one that goes
-  - `drafts`: the other items whose drafts require one that goes, directly or through the drafts of
-    unpublished items
-  - `releases`: the pending releases that hold or require one that goes.
-- `withdraw` is refused just when the item isn't published, a new plan would list other things, or the item
-  or a dependent has been withdrawn or published in another revision since the planning.
-- Otherwise it withdraws the item and its `dependents` and nothing else, and gives no new problem to a
-  release that wasn't listed.
-- A catalog carries out a plan once at most, and takes down only revisions that have been live ever since
-  it made that plan.
-
-**Restores**
-- `plan_restore` is refused just when there's no such edition, every chosen item is already as that edition
-  had it, or a live item that wasn't chosen requires one that would go. The last problem lists just those
-  references, sorted.
-- A plan's `changes` are just the chosen items that differ, and the unpublished ones that their restored
-  revisions require, directly or through each other. Its other three lists have just what the table above
-  says. All four are sorted, with no repeats.
-- `restore` is refused just when the same request would now be refused or give other lists, or an edition
-  since the planning has changed an item among its `changes`. That it notices a difference in
+**Withdrawals and restores**
+- A plan's lists have just what's described above, with no repeats, and a restore's are sorted.
+- Planning, and carrying out a plan, are refused in just the cases above. That `restore` notices a difference in
   `optional_links` or `drafts` is only tested.
-- Otherwise it makes the next edition, which says where it was restored from. Every chosen item then reads
-  exactly as in that edition, and just the listed changes were made. It changes no draft, and no live item
-  that wasn't chosen, and gives no new problem to a release that wasn't listed.
-- A catalog carries out a plan once at most, and changes only items that have stayed the same ever since it
-  made that plan.
+- Carrying out a plan makes just the listed changes. It changes no draft, and gives no new problem to a release
+  that wasn't listed.
+- A catalog carries out a plan once at most, and changes only items that are untouched since it made that plan.
+- After a restore, every chosen item reads exactly as in that edition, and no other item that was live has changed.
 - A release that was frozen before a restore, and holds an item that it changed, is never published.
 
-**Refusals and files**
-- A refused `freeze`, `hold_back`, `publish`, `withdraw` or `restore` changes nothing, and uses up no id.
+**Refusals, files and lists**
+- A refused call changes nothing, and uses up no id.
 - A catalog with Int content reads back from JSON or bytes with the same drafts, pending releases, editions,
-  restores and counters, while its counters are at most 2^53. Other content is only tested, and has to read
-  back by itself. If one revision's doesn't, even in a past edition, the whole file is refused.
-- A file holds each revision once, and only those that a draft, a pending release or an edition has.
-- The checks on a file that has been decoded never panic. Nor do `needed_for`, `obstacle_to`,
-  `plan_withdrawal`, `plan_restore` or the conversion to a `SavedCatalog`.
-
-A `SavedCatalog` is the form in which a catalog is written, and these proofs about files are of that form.
-That `encode` and `decode` of a `Catalog` just convert to and from it is only tested.
-
-**Searches and lists**
-- The calls that follow references always end, whatever cycles there are: `needed_for`, `freeze`, `hold_back`,
-  `obstacle_to`, `publish`, `plan_withdrawal`, `withdraw`, `plan_restore`, `restore`, and converting to or
-  from a `SavedCatalog`. That says nothing of how long they take.
-- `draft_ids`, `pending_releases` and an edition's `ids` are complete and sorted, with nothing extra and
-  no repeats.
+  restores and counters, while its counters are at most 2^53. A file holds each revision once, and only those
+  that are in use. These proofs are about `SavedCatalog`, the form in which a catalog is written. That encoding
+  and decoding a `Catalog` just convert to and from that form is only tested.
+- Converting to or from that form never panics, and nor do `needed_for`, `obstacle_to` and the two calls that
+  make a plan. The calls that follow references always end, whatever cycles there are.
+- `draft_ids`, `pending_releases` and an edition's `ids` are complete and sorted, with nothing extra and no repeats.
 
 ## What's only tested
-tests/model.tests compares the package with a slow model, over generated steps and long random runs that
-reload the catalog through both formats. It also damages files, and expects any that's accepted to go on
-agreeing with the model. Besides the gaps above, only tests check:
-- the order of the other lists, such as nearest first, and of a release's items after one is held back
-- the problems' messages
-- the time to read a catalog, which test/reading_time.stet checks on random histories that are long, wide,
-  or use large revisions many times
-- that restoring 200,000 items takes about as long as withdrawing them, which test/restoring_time.stet checks
-- that files from before restores, or from before `hold_back`, open
-- that content is upgraded once for each later version, which tests/versions.tests checks on generated
-  steps, the conversion of a file that has no versions, and that old files open after a safe change
-- that a file is refused, and not read some other way, if it misreports a restore or has an unknown name
-- that other content than Int reads back, such as raw JSON, a NaN or a type with no `==`
-- that a file is refused if it holds a revision twice, lacks one, or gives one to another item. It's only
-  proved that each number in a catalog that's read stands for one revision of one item.
+The tests compare the package with a slow model, over long random runs that also write, damage and read its
+files. Besides the gaps above, only tests check these things:
+- The other lists are in the right order, such as nearest first, and each refusal has the right words.
+- Content other than Int reads back, such as raw JSON, a NaN or a type with no `==`.
+- Older files open, and content is upgraded once for each later version.
+- A file is refused, and not read some other way, if it misreports a restore, has an unknown name, or holds a
+  revision twice, lacks one or gives one to another item.
+- Reading takes time in proportion to the file, and a restore takes about as long as a withdrawal.
 
-Nothing proves that the other calls don't panic. A few indexes and counters are checked at run time. A
-counter would overflow after more than 2^55 calls, even in a catalog that was read from a file.
+Nothing proves that the other calls don't panic, since a few indexes and counters are checked at run time.
+
+To work on the package, read [NOTES.md](NOTES.md) for its rules and [tests/README.md](tests/README.md) for its
+tests. `stet prove --thorough` checks the proofs, and `stet test --thorough --scripts` runs the tests.

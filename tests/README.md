@@ -1,7 +1,8 @@
 # The tests
 There are two folders, because Stet runs two kinds of test. `stet test` runs the .tests files in this folder,
 where the clock is simulated. With `--scripts` it also builds and runs each program in test/, and those can use
-the real clock, so they try large catalogs and time them. Both see only what a user of the package does.
+the real clock, so they try large catalogs and time them. One also runs README.md's example in a new project.
+Both kinds see only what a user of the package does.
 
 | To find the tests of | Read |
 |-|-|

@@ -14,14 +14,6 @@ proof fn index_fits_original<T: Owned>(saved: SavedCatalog<T>, index: RevisionIn
 
   claim every original: Catalog<T> {
     if original.is_written_as(saved) { original.is_numbered_in(saved, in_file) }
-  } by {
-    prove every real: SpecMap<Int, SavedRevision<T>> {
-      if is_list_of(saved.revisions, real) and original.is_numbered_in(saved, real) {
-        original.is_numbered_in(saved, in_file)
-      }
-    } by {
-      order_of_index_is_ignored(original, saved, real, in_file)
-    }
   }
 }
 
@@ -43,8 +35,6 @@ proof fn lookups_give_original<T: Owned>(
         and original.history.is_made_by(editions)
     }
   } by {
-    numbers_fix_revisions(saved.drafts, drafts, original.drafts, in_file)
-    numbers_fix_releases(saved.releases, releases, original.releases, in_file)
     prove every real: List<Changes<T>> {
       if stand_for_editions(saved.editions, real, in_file) and original.history.is_made_by(real) {
         original.history.is_made_by(editions)
@@ -74,38 +64,6 @@ proof fn original_releases_are_sound<T: Owned>(
   } by {
     copies_are_sound(releases, history, original)
   }
-}
-
-proof fn order_of_index_is_ignored<T: Owned>(
-  original: Catalog<T>,
-  saved: SavedCatalog<T>,
-  a: SpecMap<Int, SavedRevision<T>>,
-  b: SpecMap<Int, SavedRevision<T>>,
-) {
-  require original.is_numbered_in(saved, a)
-  require every number: Int { identical(a.get(number), b.get(number)) }
-  claim original.is_numbered_in(saved, b)
-}
-
-proof fn numbers_fix_revisions<T: Owned>(
-  numbers: Map<Text, Int>,
-  a: Revisions<T>,
-  b: Revisions<T>,
-  in_file: SpecMap<Int, SavedRevision<T>>,
-) {
-  require are_numbers_of(numbers, a) and are_indexed(in_file, a)
-  require are_numbers_of(numbers, b) and are_indexed(in_file, b)
-  claim identical(a.entry_list(), b.entry_list())
-}
-
-proof fn numbers_fix_releases<T: Owned>(
-  saved: Map<ReleaseId, SavedRelease>,
-  a: Map<ReleaseId, Release<T>>,
-  b: Map<ReleaseId, Release<T>>,
-  in_file: SpecMap<Int, SavedRevision<T>>,
-) {
-  require stand_for_releases(saved, a, in_file) and stand_for_releases(saved, b, in_file)
-  claim are_copies(a, b)
 }
 
 proof fn numbers_fix_editions<T: Owned>(

@@ -193,14 +193,17 @@ pub fn History.add_edition(edit self, changes: Changes<T>, restored_from: Size? 
   }
 
   // Every restore has to have changed something. The earlier ones changed what they did before.
-  prove every earlier in 1..edition {
-    every id: Text {
+  prove every earlier, _ in old @restores { changes_something(@timelines, earlier) } by {
+    prove changes_something(old @timelines, earlier)
+    prove every id: Text {
       is_changed_in(@timelines, earlier, id) == is_changed_in(old @timelines, earlier, id)
     }
   }
 
   // A new one changes its first item.
-  prove if restored_from is not none { is_changed_in(@timelines, edition, changes.key_at(0)) }
+  prove if restored_from is not none { changes_something(@timelines, edition) } by {
+    prove is_changed_in(@timelines, edition, changes.key_at(0))
+  }
 }
 
 // Adds an entry to the timeline of each item that the edition really changes.
@@ -267,10 +270,7 @@ fn record_restore<T: Owned>(
 fn revision_at<T: Owned>(timelines: Timelines<T>, edition: Size, id: Str) -> read Revision<T>? {
   from timelines
 
-  revision_in(try timelines.get(id), edition)
-}
-
-fn revision_in<T: Owned>(timeline: [Entry<T>], edition: Size) -> read Revision<T>? {
+  timeline = try timelines.get(id)
   entries_so_far = entries_up_to(timeline, edition)
   if entries_so_far == 0 { return none }
   (try timeline[entries_so_far - 1].revision).value
@@ -356,6 +356,10 @@ pub spec fn History.has_had_since(self, edition: Size, id: Str) -> Bool {
 // Whether an edition is a restore that changed the item.
 pub spec fn History.is_restored_by(self, edition: Size, id: Str) -> Bool {
   @restores.has(edition) and is_changed_in(@timelines, edition, id)
+}
+
+spec fn changes_something<T: Owned>(timelines: Timelines<T>, edition: Size) -> Bool {
+  any id: Text { is_changed_in(timelines, edition, id) }
 }
 
 spec fn is_changed_in<T: Owned>(timelines: Timelines<T>, edition: Size, id: Str) -> Bool {

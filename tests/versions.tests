@@ -31,7 +31,7 @@ Shop<T: Bytes<For> + Owned> is Bytes { is_saved = true }
 type Place = by_itself | in_a_shop
 
 // Like after_trip, but the file is read by a program whose content is now a New.
-fn reopened_as<New: Json + Bytes<bytes.Anywhere> + Owned, Old: Json + Bytes<bytes.Anywhere> + Owned>(
+fn reread_as<New: Json + Bytes<bytes.Anywhere> + Owned, Old: Json + Bytes<bytes.Anywhere> + Owned>(
   take catalog: Catalog<Old>,
   format: Format,
   place: Place,
@@ -62,7 +62,7 @@ fn tea_prices(site: Catalog<Cents>) -> List<u32?> {
 }
 
 test "an edition, a pending release and a draft are all upgraded" {
-  site = reopened_as<Cents, Dollars>(in_dollars(), each(Format.all), each(Place.all))
+  site = reread_as<Cents, Dollars>(in_dollars(), each(Format.all), each(Place.all))
   expect tea_prices(site) == [300, 400, 500]
 }
 
@@ -74,10 +74,10 @@ test "a file that has no versions is taken as version 1" {
 
 test "old and new content keep their meaning, however often they're written and read" {
   (format, place) = (each(Format.all), each(Place.all))
-  var site = reopened_as<Cents, Dollars>(in_dollars(), format, place)
+  var site = reread_as<Cents, Dollars>(in_dollars(), format, place)
   expect site.save_draft("jam", Cents { price: 250 }) == 4
   expect publish_now(edit site, ["jam"]) == 2
-  for _ in 0..2 { site = reopened_as<Cents, Cents>(site, format, place) }
+  for _ in 0..2 { site = reread_as<Cents, Cents>(site, format, place) }
 
   edition = try site.edition(2)
   expect edition.get("jam")?.content.price == 250 and edition.get("tea")?.content.price == 300
@@ -100,7 +100,7 @@ test "a file whose content was already past version 1 is converted once" {
 }
 
 test "a file that has versions is refused if it's converted again" {
-  site = reopened_as<Cents, Dollars>(in_dollars(), :as_json, :by_itself)
+  site = reread_as<Cents, Dollars>(in_dollars(), :as_json, :by_itself)
   expect json.decode_saved<Unversioned>(json.encode(site)) fails json.Error { .. }
   expect bytes.try_decode<Unversioned>(bytes.encode(site)) is none
 }
@@ -112,13 +112,13 @@ test "an old file needs no conversion if the catalog was inside a saved record" 
 }
 
 test "a file is refused by a program whose content has an earlier version" {
-  site = reopened_as<Cents, Dollars>(in_dollars(), :as_json, :by_itself)
+  site = reread_as<Cents, Dollars>(in_dollars(), :as_json, :by_itself)
   expect json.decode_saved<Catalog<Dollars>>(json.encode(site)) fails json.Error { .. }
   expect bytes.try_decode<Catalog<Dollars>>(bytes.encode(site)) is none
 }
 
 test "content isn't upgraded again because the name of its version is damaged" {
-  file = json.encode(reopened_as<Cents, Dollars>(in_dollars(), :as_json, :by_itself))
+  file = json.encode(reread_as<Cents, Dollars>(in_dollars(), :as_json, :by_itself))
   damaged = file.replace("stet_version", "stet_versiom")
   expect json.decode_saved<Catalog<Cents>>(damaged) fails json.Error { .. }
 }
@@ -128,7 +128,7 @@ test "an item's id isn't taken for a version" {
   site.save_draft("stet_version", Dollars { price: 3 })
   publish_now(edit site, ["stet_version"])
   _ = site.freeze(["stet_version"])
-  loaded = reopened_as<Cents, Dollars>(site, each(Format.all), :by_itself)
+  loaded = reread_as<Cents, Dollars>(site, each(Format.all), :by_itself)
   expect loaded.published("stet_version")?.content.price == 300
 }
 
@@ -155,7 +155,7 @@ test "a catalog reads the same after a change that's safe to vouch for" {
   var site = Catalog<Dish>.new()
   site.save_draft("soup", Dish { name: "Soup", price: 6, size: :large, note: "Hot" })
   publish_now(edit site, ["soup"])
-  loaded = reopened_as<ChangedDish, Dish>(site, each(Format.all), each(Place.all))
+  loaded = reread_as<ChangedDish, Dish>(site, each(Format.all), each(Place.all))
   expect loaded.published("soup")?.content
     == ChangedDish { title: "Soup", price: 6, size: :large, tags: [], photo: none }
 }
@@ -235,7 +235,7 @@ fn take_steps<T: Priced>(
         save(edit site, item.name, T.of(price), fate)
         save(edit twin, item.name, Mills { price: T.of(price).in_mills() }, fate)
       }
-      :reopen(format) => site = reopened_as<T, T>(site, format, place)
+      :reopen(format) => site = reread_as<T, T>(site, format, place)
     }
   }
 
@@ -253,11 +253,11 @@ test "every revision keeps its meaning, through any versions and any trips to a 
   take_steps(edit first, edit twin, under_dollars, place)
 
   var third = if under_cents is some(steps) {
-    var second = reopened_as<Cents, Dollars>(first, format, place)
+    var second = reread_as<Cents, Dollars>(first, format, place)
     take_steps(edit second, edit twin, steps, place)
-    reopened_as<Mills, Cents>(second, format, place)
+    reread_as<Mills, Cents>(second, format, place)
   } else {
-    reopened_as<Mills, Dollars>(first, format, place)
+    reread_as<Mills, Dollars>(first, format, place)
   }
 
   take_steps(edit third, edit twin, under_mills, place)
@@ -273,7 +273,7 @@ test "a record that's deep inside the content is upgraded once, even in a catalo
   outer.save_draft("archive", inner)
 
   (format, place) = (each(Format.all), each(Place.all))
-  var site = reopened_as<Catalog<Menu<Cents>>, Catalog<Menu<Dollars>>>(outer, format, place)
-  site = reopened_as<Catalog<Menu<Cents>>, Catalog<Menu<Cents>>>(site, format, place)
+  var site = reread_as<Catalog<Menu<Cents>>, Catalog<Menu<Dollars>>>(outer, format, place)
+  site = reread_as<Catalog<Menu<Cents>>, Catalog<Menu<Cents>>>(site, format, place)
   expect site.draft("archive")?.content.draft("menu")?.content.prices[0].price == 300
 }
